@@ -1,0 +1,3 @@
+# Drilling Mud Accounted For
+
+An HTTP service on Postgres that balances drilling mud between a rig's tanks and its deepening well.

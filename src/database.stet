@@ -1,0 +1,22 @@
+// The tables.
+import server/db
+import server/idempotency_sql
+
+pub type Migrations {}
+
+// To change a table, add a step at the end, and never edit one that has run.
+pub Migrations is db.Schema {
+  steps = [
+    db.app_id("ea98bee88690a80f"),
+    idempotency_sql.create_table,
+    db.step(
+      "create_well",
+      """
+        create table well (
+          id bigserial primary key,
+          revision bigint not null default 1,
+          program jsonb not null)
+        """,
+    ),
+  ]
+}

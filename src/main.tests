@@ -1,4 +1,5 @@
 // These tests run the real server beside an empty database, on a simulated network and clock.
+import json
 import keys { FakeKeys }
 import server/db { Schema }
 import server/scenarios { TestClient, anonymous, as_user }
@@ -20,11 +21,33 @@ fn with_token(name: Str, token: Str) -> TestClient {
 
 fn admin() -> TestClient { with_token("admin", admin_token) }
 
-test "a stranger can't add a well" {
+fn hire(name: Str, role: Str) -> TestClient {
+  id = admin()
+    .post("/accounts", json.object().put("name", name).put("role", role).finish())
+    .int_at("id")
+  with_token(name, admin().post("/accounts/{id}/token", "").text_at("token"))
+}
+
+test "only an engineer adds a well" {
   with_server(() => {
     body = `{"name":"Heron 1"}`
     expect anonymous().post("/wells", body).status() == 401
     expect with_token("eve", "a guess").post("/wells", body).status() == 401
-    expect admin().post("/wells", body).int_at("id") == 1
+    expect hire("hal", "hand").post("/wells", body).status() == 403
+    expect hire("ena", "engineer").post("/wells", body).int_at("id") == 1
+  })
+}
+
+test "only the admin manages accounts, and a token ends when it's replaced or revoked" {
+  with_server(() => {
+    (ena, hal) = (hire("ena", "engineer"), hire("hal", "hand"))
+    expect ena.post("/accounts", `{"name":"eve","role":"admin"}`).status() == 403
+    expect ena.post("/accounts/3/token", "").status() == 403
+    expect ena.delete("/accounts/3/token").status() == 403
+    expect hal.get("/accounts").text_at("items.1.name") == "ena"
+
+    expect admin().post("/accounts/2/token", "").status() == 201
+    expect admin().delete("/accounts/3/token").status() == 204
+    expect ena.get("/accounts").status() == 401 and hal.get("/accounts").status() == 401
   })
 }

@@ -51,4 +51,6 @@ pub fn accounts_for_admin(_: Staff<Text>) -> sql.Writable<Accounts, sql.Everyone
 pub type Wells {}
 Wells is tables.Shared { name = "well" }
 
+pub fn wells(_: SignedIn<Text>) -> sql.Rows<Wells> { Wells.rows().read_only() }
+
 pub fn wells_for_engineer(_: Engineer) -> sql.Writable<Wells, sql.Everyone> { Wells.rows() }

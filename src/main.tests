@@ -4,6 +4,8 @@ import keys { FakeKeys }
 import server/db { Schema }
 import server/scenarios { TestClient, anonymous, as_user }
 import server/test_db
+import ./program { Program }
+import ./samples { heron_json }
 
 with scenarios
 
@@ -30,11 +32,10 @@ fn hire(name: Str, role: Str) -> TestClient {
 
 test "only an engineer adds a well" {
   with_server(() => {
-    body = `{"name":"Heron 1"}`
-    expect anonymous().post("/wells", body).status() == 401
-    expect with_token("eve", "a guess").post("/wells", body).status() == 401
-    expect hire("hal", "hand").post("/wells", body).status() == 403
-    expect hire("ena", "engineer").post("/wells", body).int_at("id") == 1
+    expect anonymous().post("/wells", heron_json).status() == 401
+    expect with_token("eve", "a guess").post("/wells", heron_json).status() == 401
+    expect hire("hal", "hand").post("/wells", heron_json).status() == 403
+    expect hire("ena", "engineer").post("/wells", heron_json).int_at("id") == 1
   })
 }
 
@@ -49,5 +50,16 @@ test "only the admin manages accounts, and a token ends when it's replaced or re
     expect admin().post("/accounts/2/token", "").status() == 201
     expect admin().delete("/accounts/3/token").status() == 204
     expect ena.get("/accounts").status() == 401 and hal.get("/accounts").status() == 401
+  })
+}
+
+test "a well's program is read back as it was sent" {
+  with_server(() => {
+    (ena, hal) = (hire("ena", "engineer"), hire("hal", "hand"))
+    expect ena.post("/wells", heron_json.replace(`"top_m": 100`, `"top_m": 90`)).status() == 400
+    expect ena.post("/wells", heron_json).status() == 201
+    expect hal.get("/wells").json_at("items") == `[{"id":1,"name":"Heron 1"}]`
+    expect json.decode<Program>(hal.get("/wells/1").json_at("program")) == samples.heron()
+    expect hal.get("/wells/2").status() == 404
   })
 }

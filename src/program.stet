@@ -1,7 +1,71 @@
-// A well's program is what its engineer sets up before the hands record anything.
+// A well's program is what its engineer sets up: the tanks, the products in the sack store, the
+// layers of rock, and the sections of hole to drill.
 import json { Json }
+import ./units { Depth, Kilograms, Liters, MaterialDensity, Millimeters }
 
-pub type Name = Text where 1 <= it.char_count() <= 60
+pub type Name = Text where 1 <= it.char_count() <= 40
+pub type Capacity = Liters where 100 <= it <= 1_000_000
+pub type SackWeight = Kilograms where 1 <= it <= 2_000
+pub type Diameter = Millimeters where 50 <= it <= 2_000
+pub type LossPercent = Int where 0 <= it <= 500
+pub type UtcOffset = Int where -12 * 60 <= it <= 14 * 60
 
-pub data Program { name: Name }
+pub data TankSetup { name: Name, capacity_liters: Capacity }
+
+// `density` is that of the solid itself, which says how much mud a sack displaces.
+pub data Product { name: Name, sack_kg: SackWeight, density: MaterialDensity }
+
+// Each 100 liters of this rock carry away `cuttings_loss_percent` liters of mud.
+pub data Layer { name: Name, top_m: Depth, bottom_m: Depth, cuttings_loss_percent: LossPercent }
+  where top_m < bottom_m, "its bottom_m must be deeper than its top_m"
+
+pub data Section { name: Name, top_m: Depth, bottom_m: Depth, diameter_mm: Diameter }
+  where top_m < bottom_m, "its bottom_m must be deeper than its top_m"
+
+pub type ReserveTanks = List<TankSetup> where 1 <= it.size <= 30, "must list 1 to 30 tanks"
+
+pub type Products = List<Product>
+  where it.size <= 50 and are_unique(it.map(product => copy product.name)),
+    "must list at most 50 products, each with its own name"
+
+pub type Layers = List<Layer>
+  where 1 <= it.size <= 100
+      and are_unique(it.map(layer => copy layer.name))
+      and are_stacked(it.map(layer => (layer.top_m, layer.bottom_m))),
+    "must list 1 to 100 layers, each with its own name, from 0 m down with no gap or overlap"
+
+pub type Sections = List<Section>
+  where 1 <= it.size <= 20
+      and are_unique(it.map(section => copy section.name))
+      and are_stacked(it.map(section => (section.top_m, section.bottom_m))),
+    "must list 1 to 20 sections, each with its own name, from 0 m down with no gap or overlap"
+
+// The hole circulates through the active tank, and mud is mixed and stored in the reserve tanks.
+pub data Program {
+  name: Name,
+  utc_offset_minutes: UtcOffset = 0,
+  active_tank: TankSetup,
+  reserve_tanks: ReserveTanks,
+  products: Products,
+  layers: Layers,
+  sections: Sections,
+}
+  where are_unique(reserve_tanks.map(tank => copy tank.name) + [copy active_tank.name]),
+    "each tank must have its own name",
+    layers.any(layer => sections.all(section => section.bottom_m <= layer.bottom_m)),
+    "the layers must reach the bottom of the last section"
+
 pub Program is Json { is_saved = true }
+
+fn are_unique(names: [Name]) -> Bool { Set.of(names).size == names.size }
+
+// Whether these tops and bottoms follow each other from the surface down.
+fn are_stacked(intervals: [(Depth, Depth)]) -> Bool {
+  var reached: Depth = 0
+  for (top, bottom) in intervals {
+    if top != reached { return false }
+    reached = bottom
+  }
+
+  true
+}

@@ -1,14 +1,32 @@
-// The routes with which an engineer sets up a well.
+// The routes for wells and their programs.
+import error
 import json { Json }
 import sql { Row }
-import server/db { Tx }
-import server/http { Created }
+import server/db { Page, Tx }
+import server/http { Created, SignedIn }
+import server/owned
 import server/row
 import server/verbs { Verbs }
 import ./access { Engineer }
 import ./program { Program }
 
-pub fn add_routes(edit router: http.Router<Text>) { router.change("POST /wells", add_well) }
+pub fn add_routes(edit router: http.Router<Text>) {
+  router.read("GET /wells", list_wells)
+  router.query("GET /wells/:id", show_well)
+  router.change("POST /wells", add_well)
+}
+
+data Well is Json, Row { id: Int, revision: Int, program: json.AsText<Program> }
+data Listed is Json, Row { id: Int, name: Text? }
+
+fn list_wells(caller: SignedIn<Text>, paging: owned.Wanted<100>) -> Page<Listed> {
+  rows: sql.Rows<Listed> = "select id, program ->> 'name' as name from {access.wells(caller)}"
+  db.page<Listed>(rows, "id", paging.page())
+}
+
+fn show_well(caller: SignedIn<Text>, edit tx: Tx, id: Int) -> Well {
+  error.found(tx.find<Well>(access.wells(caller), id))
+}
 
 data Saved is Json, Row { id: Int, revision: Int }
 

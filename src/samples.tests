@@ -1,0 +1,30 @@
+// The well that most tests use.
+import json
+import ./program { Program }
+
+// A diameter of 356.825 mm would hold 100 liters a meter, and one of 252.313 mm would hold 50.
+pub const heron_json: Str = """
+  \{
+    "name": "Heron 1",
+    "active_tank": \{"name": "active", "capacity_liters": 60000},
+    "reserve_tanks": [
+      \{"name": "mix", "capacity_liters": 20000},
+      \{"name": "spare", "capacity_liters": 30000}
+    ],
+    "products": [
+      \{"name": "barite", "sack_kg": 25, "density": 4000},
+      \{"name": "bentonite", "sack_kg": 25, "density": 2500}
+    ],
+    "layers": [
+      \{"name": "clay", "top_m": 0, "bottom_m": 100, "cuttings_loss_percent": 50},
+      \{"name": "salt", "top_m": 100, "bottom_m": 150, "cuttings_loss_percent": 0},
+      \{"name": "sand", "top_m": 150, "bottom_m": 1200, "cuttings_loss_percent": 20}
+    ],
+    "sections": [
+      \{"name": "upper", "top_m": 0, "bottom_m": 200, "diameter_mm": 356.82},
+      \{"name": "lower", "top_m": 200, "bottom_m": 1000, "diameter_mm": 252.31}
+    ]
+  }
+  """
+
+pub fn heron() -> Program { json.decode<Program>(heron_json) }

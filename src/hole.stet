@@ -1,0 +1,61 @@
+// How much a stretch of hole holds, and how much mud its cuttings carry away.
+import ./program { Diameter, Layer, Section }
+import ./units { Depth, Liters, Meters }
+
+// What a tenth of a meter of hole holds, to the nearest milliliter. Depths come in tenths, so the
+// volumes of a hole's stretches add up exactly, however often its depth is recorded.
+fn volume_of_a_tenth(diameter: Diameter) -> Liters {
+  claim result > 0
+
+  quarter_pi = 78_539_816  // in hundred-millionths
+  scale = 10_000_000_000_000
+  Liters.units((diameter.units * diameter.units * quarter_pi + scale / 2) / scale)
+}
+
+fn overlap(top: Depth, bottom: Depth, from: Depth, to: Depth) -> Meters {
+  max(min(bottom, to) - max(top, from), 0)
+}
+
+fn volume_in_section(section: Section, from: Depth, to: Depth) -> Liters {
+  claim result >= 0
+
+  volume_of_a_tenth(section.diameter_mm) * overlap(section.top_m, section.bottom_m, from, to).units
+}
+
+// What `volume` returns, in milliliters, for proofs.
+pub spec fn milliliters(sections: [Section], from: Depth, to: Depth) -> Int {
+  sections.sum(section => volume_in_section(section, from, to).units)
+}
+
+// The volume of the hole between two depths, which is also that of the rock that came out of it.
+pub fn volume(sections: [Section], from: Depth, to: Depth) -> Liters {
+  claim result >= 0 and result.units == milliliters(sections, from, to)
+
+  Liters.units(sections.sum(section => volume_in_section(section, from, to).units))
+}
+
+pub proof fn volumes_add_up(sections: [Section], from: Depth, to: Depth) {
+  require from <= to
+  claim milliliters(sections, 0, from) + milliliters(sections, from, to)
+    == milliliters(sections, 0, to)
+
+  if sections.last() is some(last) {
+    volumes_add_up(sections[..sections.size - 1], from, to)
+    prove volume_in_section(last, 0, from) + volume_in_section(last, from, to)
+      == volume_in_section(last, 0, to)
+  }
+}
+
+pub fn meters_in_layer(layer: Layer, from: Depth, to: Depth) -> Meters {
+  overlap(layer.top_m, layer.bottom_m, from, to)
+}
+
+// The mud that leaves on this layer's cuttings while the bit goes from one depth to the other.
+pub fn cuttings_loss(sections: [Section], layer: Layer, from: Depth, to: Depth) -> Liters {
+  claim result >= 0
+  claim if layer.cuttings_loss_percent == 0 { result == 0 }
+
+  if meters_in_layer(layer, from, to) == 0 { return 0 }
+  rock = volume(sections, max(from, layer.top_m), min(to, layer.bottom_m))
+  (rock * layer.cuttings_loss_percent).div(100, :half_even)
+}

@@ -57,6 +57,19 @@ pub data Program {
 
 pub Program is Json { is_saved = true }
 
+// The active tank, and then the reserve tanks.
+pub fn Program.tanks(self) -> List<TankSetup> { [copy @active_tank] + @reserve_tanks }
+
+// Returns the tank's place in `tanks()`.
+pub fn Program.find_tank(self, name: Str) -> Size? {
+  if name == @active_tank.name { return 0 }
+  1 + try @reserve_tanks.find_where(tank => tank.name == name)
+}
+
+pub fn Program.find_product(self, name: Str) -> Size? {
+  @products.find_where(product => product.name == name)
+}
+
 fn are_unique(names: [Name]) -> Bool { Set.of(names).size == names.size }
 
 // Whether these tops and bottoms follow each other from the surface down.

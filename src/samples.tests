@@ -1,6 +1,9 @@
-// The well that most tests use.
+// The well that most tests use, and short ways to write its events.
 import json
-import ./program { Program }
+import ./events { Addition, Event, Moved, NamedSacks, SurfaceLoss, Transfer }
+import ./ledger { Ledger }
+import ./program { Name, Program }
+import ./tank { SackCount }
 
 // A diameter of 356.825 mm would hold 100 liters a meter, and one of 252.313 mm would hold 50.
 pub const heron_json: Str = """
@@ -28,3 +31,27 @@ pub const heron_json: Str = """
   """
 
 pub fn heron() -> Program { json.decode<Program>(heron_json) }
+
+pub fn heron_after(events: [Event]) -> Ledger {
+  var ledger = Ledger(heron())
+  for event in events { ledger.record(event) }
+  ledger
+}
+
+pub fn water(tank: Name, liters: Moved) -> Event { :add(Addition { tank, fluid_liters: liters }) }
+
+pub fn delivery(product: Name, count: SackCount) -> Event {
+  :delivery(NamedSacks { product, count })
+}
+
+pub fn sacks(tank: Name, product: Name, count: SackCount) -> Event {
+  :add(Addition { tank, sacks: [NamedSacks { product, count }] })
+}
+
+pub fn transfer(from: Name, to: Name, liters: Moved) -> Event {
+  :transfer(Transfer { from, to, liters })
+}
+
+pub fn spill(tank: Name, liters: Moved) -> Event {
+  :loss(SurfaceLoss { tank, cause: :spilled, liters })
+}

@@ -1,0 +1,32 @@
+// What a hand can record. Tanks, products and layers go by their names in the well's program.
+import json { Json }
+import ./program { Name }
+import ./tank { SackCount }
+import ./units { Depth, Liters, MaterialDensity, TankLiters }
+
+pub type Event = delivery(NamedSacks) | add(Addition) | transfer(Transfer) | loss(SurfaceLoss)
+
+pub Event is Json {
+  tag = :member("type")
+  is_saved = true
+}
+
+pub type Moved = Liters where 0 < it <= 1_000_000
+
+pub data NamedSacks { product: Name, count: SackCount }
+pub type SackList = List<NamedSacks> where it.size <= 12, "must list at most 12 products"
+
+// The fluid is water, unless it has another density, as brine, oil or ready-made mud does.
+pub data Addition {
+  tank: Name,
+  fluid_liters: TankLiters = 0,
+  fluid_density: MaterialDensity = 1_000,
+  sacks: SackList = [],
+} where fluid_liters > 0 or not sacks.is_empty(), "it must add some fluid or some sacks"
+
+pub data Transfer { from: Name, to: Name, liters: Moved }
+  where from != to, "it must go from one tank to another"
+
+// `equipment` is what centrifuges, desanders and the like discard.
+pub type SurfaceCause = spilled | dumped | equipment
+pub data SurfaceLoss { tank: Name, cause: SurfaceCause, liters: Moved }

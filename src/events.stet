@@ -4,7 +4,14 @@ import ./program { Name }
 import ./tank { SackCount }
 import ./units { Depth, Liters, MaterialDensity, TankLiters }
 
-pub type Event = delivery(NamedSacks) | add(Addition) | transfer(Transfer) | loss(SurfaceLoss)
+pub type Event =
+  | delivery(NamedSacks)
+  | add(Addition)
+  | transfer(Transfer)
+  | loss(SurfaceLoss)
+  | downhole_loss(DownholeLoss)
+  | depth(Progress)
+  | level(Reading)
 
 pub Event is Json {
   tag = :member("type")
@@ -30,3 +37,13 @@ pub data Transfer { from: Name, to: Name, liters: Moved }
 // `equipment` is what centrifuges, desanders and the like discard.
 pub type SurfaceCause = spilled | dumped | equipment
 pub data SurfaceLoss { tank: Name, cause: SurfaceCause, liters: Moved }
+
+// Mud from the active tank that was seen to go into a layer's cracks or pores.
+pub data DownholeLoss { layer: Name, liters: Moved }
+
+// How deep the hole is now, and not how much was drilled.
+pub data Progress { depth_m: Depth }
+
+// A reading of the active tank has to have the hole's depth at that time. Without it, mud that has
+// filled new hole since the last recorded depth would look lost.
+pub data Reading { tank: Name, liters: TankLiters, depth_m: Depth? = none }

@@ -1,19 +1,32 @@
 // The state of a well's mud, and how each event changes it.
-import ./events { Addition, Event, NamedSacks, SurfaceCause, SurfaceLoss, Transfer }
+import ./events {
+  Addition, DownholeLoss, Event, NamedSacks, Reading, SurfaceCause, SurfaceLoss, Transfer,
+}
+import ./hole
 import ./program { Program }
-import ./tank { Charge, Overflow, Sacks, Shortfall, Tank }
-import ./units { Liters }
+import ./tank { Amount, Charge, Overflow, Sacks, Shortfall, Tank }
+import ./units { Depth, Liters }
 
 // Why an event can't have happened.
 pub type Refusal =
   | unknown_tank
   | unknown_product
+  | unknown_layer
   | overflows(Liters)
   | runs_dry(Liters)
   | out_of_stock(Int)
+  | depth_needed
+  | shallower_than(Depth)
+  | deeper_than(Depth)
+  | layer_not_reached
 
-pub type Cause = surface(SurfaceCause)
+// A layer is given by its place in the program.
+pub type Cause = surface(SurfaceCause) | cuttings(Size) | downhole(Size)
 pub data Loss { cause: Cause, liters: Liters }
+
+// How much less a tank had than was booked, so a gain is negative. For the active tank, `layer` is
+// where the bit was.
+pub data Difference { tank: Size, layer: Size?, liters: Liters }
 
 // The active tank's place in a ledger's `tanks`. The reserve tanks follow it.
 pub const active = 0
@@ -24,13 +37,22 @@ pub type Ledger {
   pub readonly program: Program,
   pub readonly tanks: List<Tank>,
   pub readonly stock: List<Size>,
+  pub readonly depth: Depth = 0,
   pub readonly opening: Liters = 0,
   pub readonly added: Liters = 0,
   pub readonly losses: List<Loss> = [],
+  pub readonly differences: List<Difference> = [],
 }
   // Every liter is accounted for.
   claim @opening + @added
-    == @tanks.sum(tank => tank.liters + tank.in_hole) + @losses.sum(loss => loss.liters)
+    == @tanks.sum(tank => tank.liters + tank.in_hole)
+      + @losses.sum(loss => loss.liters)
+      + @differences.sum(difference => difference.liters)
+
+  // The hole is always full, and no more than full.
+  claim @tanks.size > 0
+    and @tanks[active].in_hole.units == hole.milliliters(@program.sections, 0, @depth)
+  claim every at in 1..@tanks.size { @tanks[at].in_hole == 0 }
 
 pub fn Ledger.new(program: Program) -> Ledger {
   tanks = program.tanks().map(setup => Tank.empty(setup.capacity_liters))
@@ -42,14 +64,52 @@ pub fn Ledger.held(self) -> Liters { @tanks.sum(tank => tank.liters + tank.in_ho
 
 pub fn Ledger.named_losses(self) -> Liters { @losses.sum(loss => loss.liters) }
 
+pub fn Ledger.unexplained(self) -> Liters { @differences.sum(difference => difference.liters) }
+
+// The mud that's expected to leave on cuttings between two depths, in milliliters.
+spec fn on_cuttings(program: Program, from: Depth, to: Depth) -> Int {
+  program.layers.sum(layer => hole.cuttings_loss(program.sections, layer, from, to).units)
+}
+
+// Whether the only named loss between two ledgers is on cuttings, and all that's unexplained is the
+// part of the active tank's fall that neither those nor the new hole account for.
+spec fn spares_new_hole(before: Ledger, after: Ledger) -> Bool {
+  new_hole = hole.milliliters(before.program.sections, before.depth, after.depth)
+  cuttings = on_cuttings(before.program, before.depth, after.depth)
+  fall = before.tanks[active].liters.units - after.tanks[active].liters.units
+  named = after.losses.sum(loss => loss.liters.units) - before.losses.sum(loss => loss.liters.units)
+  unexplained = after.differences.sum(each => each.liters.units)
+    - before.differences.sum(each => each.liters.units)
+  named == cuttings and unexplained == fall - new_hole - cuttings
+}
+
 // A refused event may have been partly booked, so discard the ledger if this fails.
 pub fn Ledger.record(edit self, event: Event) fails Refusal {
+  claim @opening == old @opening
+
+  // Drilling leaves nothing unexplained.
+  claim if succeeds and event is :depth(progress) {
+    @depth == progress.depth_m
+      and spares_new_hole(old self, self)
+      and @differences == old @differences
+  }
+
+  // Nor does a reading take the new hole for a loss, even if it's the first news of the drilling.
+  claim if succeeds and event is :level(reading) and reading.tank == @program.active_tank.name {
+    reading.depth_m == some(@depth)
+      and @tanks[active].liters == reading.liters
+      and spares_new_hole(old self, self)
+  }
+
   {
     match event {
       :delivery(sacks) => @deliver(sacks)
       :add(addition) => @add(addition)
       :transfer(transfer) => @transfer(transfer)
       :loss(loss) => @lose_at_surface(loss)
+      :downhole_loss(loss) => @lose_downhole(loss)
+      :depth(progress) => @drill(progress.depth_m)
+      :level(reading) => @read_level(reading)
     }
   } catch e {
     match e {
@@ -102,4 +162,74 @@ fn Ledger.lose_at_surface(edit self, loss: SurfaceLoss) {
   from = @tank_named(loss.tank)
   @tanks[from].draw(loss.liters)
   @losses.push(Loss { cause: :surface(loss.cause), liters: loss.liters })
+}
+
+fn Ledger.lose_downhole(edit self, loss: DownholeLoss) {
+  layer =
+    @program.layers.find_where(each => each.name == loss.layer) else fail Refusal.unknown_layer
+  if @program.layers[layer].top_m >= @depth { fail Refusal.layer_not_reached }
+  @tanks[active].draw(loss.liters)
+  @losses.push(Loss { cause: :downhole(layer), liters: loss.liters })
+}
+
+// What it takes from the active tank to make the hole deeper. `lost` is the total of `losses`.
+data Drilling { filled: Amount, lost: Amount, losses: List<Loss> }
+
+fn Ledger.drilling_to(self, depth: Depth) -> Drilling {
+  claim if succeeds {
+    @tanks[active].in_hole.units + result.filled.units
+        == hole.milliliters(@program.sections, 0, depth)
+      and result.filled.units == hole.milliliters(@program.sections, @depth, depth)
+      and result.lost.units == on_cuttings(@program, @depth, depth)
+      and result.lost == result.losses.sum(loss => loss.liters)
+  }
+
+  if depth < @depth { fail Refusal.shallower_than(@depth) }
+  if depth > @program.total_depth() { fail Refusal.deeper_than(@program.total_depth()) }
+  proof hole.volumes_add_up(@program.sections, @depth, depth)
+
+  var drilling = Drilling {
+    filled: hole.volume(@program.sections, @depth, depth),
+    lost: 0,
+    losses: [],
+  }
+
+  for at, layer in @program.layers {
+    liters = hole.cuttings_loss(@program.sections, layer, @depth, depth)
+    drilling.lost += liters
+    if liters > 0 { drilling.losses.push(Loss { cause: :cuttings(at), liters }) }
+  }
+
+  drilling
+}
+
+fn Ledger.drill(edit self, depth: Depth) {
+  drilling = @drilling_to(depth)
+  @tanks[active].supply_hole(drilling.filled, drilling.lost)
+  @losses.extend(drilling.losses)
+  @depth = depth
+}
+
+fn Ledger.read_level(edit self, reading: Reading) {
+  tank = @tank_named(reading.tank)
+  if tank == active {
+    return @read_active(reading.liters, reading.depth_m else fail Refusal.depth_needed)
+  }
+
+  if reading.depth_m is some(depth) { @drill(depth) }
+
+  booked = @tanks[tank].liters
+  @tanks[tank].gauge(reading.liters)
+  @differences.push(Difference { tank, layer: none, liters: booked - reading.liters })
+}
+
+// The reading stands even if the books had too little mud for the drilling. It's then a gain.
+fn Ledger.read_active(edit self, liters: Amount, depth: Depth) {
+  drilling = @drilling_to(depth)
+  expected = @tanks[active].liters - drilling.filled - drilling.lost
+  layer = @program.layer_at(depth)
+  @tanks[active].gauge(liters, drilling.filled)
+  @losses.extend(drilling.losses)
+  @depth = depth
+  @differences.push(Difference { tank: active, layer, liters: expected - liters })
 }

@@ -1,4 +1,4 @@
-import ./samples { delivery, heron_after, sacks, spill, transfer, water }
+import ./samples { delivery, depth, heron_after, level, sacks, spill, transfer, water }
 
 test "mud that's mixed in one tank takes its density to the next" {
   ledger = heron_after([
@@ -25,6 +25,10 @@ test "what can't have happened is refused" {
     (transfer("spare", "active", 51), Refusal.runs_dry(1)),
     (spill("active", 5), Refusal.runs_dry(5)),
     (sacks("spare", "barite", 5), Refusal.out_of_stock(2)),
+    (level("mix", 20_001), Refusal.overflows(1)),
+    (level("active", 0), Refusal.depth_needed),
+    (depth(1), Refusal.runs_dry(150)),
+    (depth(1_000.1), Refusal.deeper_than(1_000)),
     (water("pit", 1), Refusal.unknown_tank),
     (delivery("cement", 1), Refusal.unknown_product),
   )
@@ -35,4 +39,53 @@ test "a product that's listed twice comes out of the same stock" {
   two = NamedSacks { product: "barite", count: 2 }
   addition = Addition { tank: "mix", sacks: [copy two, two] }
   expect heron_after([delivery("barite", 3), :add(addition)]) fails Refusal.out_of_stock(1)
+}
+
+test "mud that fills new hole isn't lost, and the cuttings' share goes to each layer" {
+  ledger = heron_after([water("active", 50_000), depth(160)])
+  expect ledger.tanks[active].in_hole == 16_000 and ledger.tanks[active].liters == 28_800
+  expect ledger.losses
+    == [Loss { cause: :cuttings(0), liters: 5_000 }, Loss { cause: :cuttings(2), liters: 200 }]
+  expect ledger.unexplained() == 0
+}
+
+test "a reading that's the first news of drilling doesn't take the new hole for a loss" {
+  ledger = heron_after([water("active", 50_000), level("active", 28_800, 160)])
+  expect ledger.unexplained() == 0 and ledger.named_losses() == 5_200 and ledger.depth == 160
+}
+
+test "a difference goes to the layer at the bit, unless it's in a reserve tank" {
+  ledger = heron_after([
+    water("active", 50_000),
+    level("active", 49_990, 0),
+    level("active", 34_900, 100),
+    level("spare", 70, 101),
+    level("active", 34_825, 101),
+  ])
+
+  expect ledger.differences == [
+    Difference { tank: active, layer: none, liters: 10 },
+    Difference { tank: active, layer: 0, liters: 90 },
+    Difference { tank: 2, layer: none, liters: -70 },
+    Difference { tank: active, layer: 1, liters: -25 },
+  ]
+}
+
+test "a reading stands even if the books had too little mud for the drilling" {
+  ledger = heron_after([water("active", 100), level("active", 30, 1)])
+  expect ledger.unexplained() == -80 and ledger.tanks[active].liters == 30
+}
+
+test "the hole never gets shallower, and only a layer that it has reached can take mud" {
+  var ledger = heron_after([water("active", 50_000), depth(100)])
+  ledger.record(:downhole_loss(DownholeLoss { layer: "clay", liters: 300 }))
+  expect ledger.losses.last() == Loss { cause: :downhole(0), liters: 300 }
+
+  (event, refusal) = each(
+    (depth(99.9), Refusal.shallower_than(100)),
+    (level("active", 1, 99.9), Refusal.shallower_than(100)),
+    (Event.downhole_loss(DownholeLoss { layer: "salt", liters: 1 }), Refusal.layer_not_reached),
+    (Event.downhole_loss(DownholeLoss { layer: "coal", liters: 1 }), Refusal.unknown_layer),
+  )
+  expect ledger.record(event) fails e and e == refusal
 }

@@ -70,6 +70,13 @@ pub fn Program.find_product(self, name: Str) -> Size? {
   @products.find_where(product => product.name == name)
 }
 
+pub fn Program.total_depth(self) -> Depth { @sections[@sections.size - 1].bottom_m }
+
+// The layer that was last drilled when the hole is this deep. There's none before drilling begins.
+pub fn Program.layer_at(self, depth: Depth) -> Size? {
+  @layers.find_where(layer => layer.top_m < depth <= layer.bottom_m)
+}
+
 fn are_unique(names: [Name]) -> Bool { Set.of(names).size == names.size }
 
 // Whether these tops and bottoms follow each other from the surface down.

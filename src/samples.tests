@@ -1,9 +1,10 @@
 // The well that most tests use, and short ways to write its events.
 import json
-import ./events { Addition, Event, Moved, NamedSacks, SurfaceLoss, Transfer }
+import ./events { Addition, Event, Moved, NamedSacks, Progress, Reading, SurfaceLoss, Transfer }
 import ./ledger { Ledger }
 import ./program { Name, Program }
 import ./tank { SackCount }
+import ./units { Depth, TankLiters }
 
 // A diameter of 356.825 mm would hold 100 liters a meter, and one of 252.313 mm would hold 50.
 pub const heron_json: Str = """
@@ -54,4 +55,10 @@ pub fn transfer(from: Name, to: Name, liters: Moved) -> Event {
 
 pub fn spill(tank: Name, liters: Moved) -> Event {
   :loss(SurfaceLoss { tank, cause: :spilled, liters })
+}
+
+pub fn depth(depth_m: Depth) -> Event { :depth(Progress { depth_m }) }
+
+pub fn level(tank: Name, liters: TankLiters, depth_m: Depth? = none) -> Event {
+  :level(Reading { tank, liters, depth_m })
 }

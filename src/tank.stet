@@ -88,10 +88,9 @@ pub fn Tank.supply_hole(edit self, filled: Amount, lost: Amount) {
   @in_hole += filled
 }
 
-// Takes a hand's reading as the truth, and returns how much less that is than was booked.
-pub fn Tank.gauge(edit self, reading: Amount) -> Liters {
+// Takes a hand's reading as the truth. The hole has grown by `filled` in the meantime.
+pub fn Tank.gauge(edit self, reading: Amount, filled: Amount = 0) {
   if reading > @capacity { fail Overflow { by: reading - @capacity } }
-  missing = @liters - reading
   @liters = reading
-  missing
+  @in_hole += filled
 }

@@ -1,10 +1,12 @@
 // Who is calling, and which rows they may reach. A statement takes each table from one of these
 // functions.
 
+import error
 import json { Json }
 import keys
 import sql { Row }
 import server/auth
+import server/db { Tx }
 import server/http { SignedIn, Staff }
 import server/tables
 import server/verbs
@@ -39,6 +41,10 @@ pub fn sign_in(request: http.SignInRequest, admin_token: keys.Key) -> auth.SignI
   })
 }
 
+pub fn account_id(caller: SignedIn<Text>) -> Int {
+  caller.id.to_int() else panic("`sign_in` gives each caller their account's id")
+}
+
 pub type Accounts {}
 Accounts is tables.Shared { name = "account" }
 
@@ -54,3 +60,24 @@ Wells is tables.Shared { name = "well" }
 pub fn wells(_: SignedIn<Text>) -> sql.Rows<Wells> { Wells.rows().read_only() }
 
 pub fn wells_for_engineer(_: Engineer) -> sql.Writable<Wells, sql.Everyone> { Wells.rows() }
+
+// Holds the well until the transaction ends. Fails with 404 if there's no such well.
+pub fn lock_well(edit tx: Tx, _: SignedIn<Text>, well: Int) {
+  _ = error.found(tx.execute_one<Int>("select id from {Wells.rows()} where id = {well} for update"))
+}
+
+pub type Entries {}
+
+Entries is tables.Shared {
+  name = "entry"
+  fixed = ["well_id", "at", "event", "recorded_by", "recorded_at"]
+}
+
+pub fn entries(caller: SignedIn<Text>, well: Int) -> sql.Rows<Entries> {
+  entries_to_write(caller, well).read_only()
+}
+
+// Use this only inside `journal.change`.
+pub fn entries_to_write(_: SignedIn<Text>, well: Int) -> sql.Writable<Entries, sql.Everyone> {
+  Entries.rows().where("well_id = {well}")
+}

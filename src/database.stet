@@ -29,5 +29,18 @@ pub Migrations is db.Schema {
         insert into account (name, role) values ('admin', 'admin')
         """,
     ),
+    db.step(
+      "create_entry",
+      """
+        create table entry (
+          id bigserial primary key,
+          well_id bigint not null references well,
+          at timestamptz not null,
+          event jsonb not null,
+          recorded_by bigint not null references account,
+          recorded_at timestamptz not null);
+        create index entry_by_well on entry (well_id, id)
+        """,
+    ),
   ]
 }

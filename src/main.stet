@@ -11,11 +11,20 @@ import server/http
 import ./access { Role }
 import ./accounts
 import ./database
+import ./entries
+import ./reports
 import ./wells
 
 fn add_routes(edit router: http.Router<Text>) {
   accounts.add_routes(edit router)
-  wells.add_routes(edit router)
+
+  // Most of these replay a well's whole history.
+  router.with(http.Options { cpu: 3s }, group => {
+    wells.add_routes(edit group)
+    entries.add_routes(edit group)
+    reports.add_routes(edit group)
+  })
+
   router.health("/healthz", () => true)
 }
 
@@ -34,9 +43,9 @@ fn main() {
   // Check the settings first, since a migration can't be undone.
   http_config.validate(host)
 
-  // Transactions behave as if they ran one at a time, across all copies of the server. So what a
-  // handler has checked is still true when it commits.
-  var opened = db.open_from_settings(db.all_serializable())
+  // A well's writers take turns by its lock, in `journal.change`. Each reads all of its entries, so
+  // serializable transactions would only keep failing each other.
+  var opened = db.open_from_settings(db.all_read_committed())
   opened.migrate<database.Migrations>()
 
   cores.each(config.core_count(port), _ => {

@@ -1,11 +1,13 @@
 // These tests run the real server beside an empty database, on a simulated network and clock.
 import json
 import keys { FakeKeys }
+import tasks
 import server/db { Schema }
-import server/scenarios { TestClient, anonymous, as_user }
+import server/scenarios { Reply, TestClient, anonymous, as_user, kill, start }
 import server/test_db
+import ./events { Event }
 import ./program { Program }
-import ./samples { heron_json }
+import ./samples { depth, heron_json, level, spill, transfer, water }
 
 with scenarios
 
@@ -61,5 +63,116 @@ test "a well's program is read back as it was sent" {
     expect hal.get("/wells").json_at("items") == `[{"id":1,"name":"Heron 1"}]`
     expect json.decode<Program>(hal.get("/wells/1").json_at("program")) == samples.heron()
     expect hal.get("/wells/2").status() == 404
+  })
+}
+
+// Runs a scene with an engineer, a hand and the sample well, whose id is 1. It's 2027-03-01 09:00.
+fn at_the_rig(scene: fn(TestClient, TestClient)) {
+  with_server(() => {
+    (ena, hal) = (hire("ena", "engineer"), hire("hal", "hand"))
+    expect ena.post("/wells", heron_json).status() == 201
+    scene(ena, hal)
+  })
+}
+
+fn entry_json(event: Event, at: Str?) -> Text {
+  time = if at is some(given) { ",\"at\":\"{given}\"" } else { "" }
+  "\{\"event\":{json.encode(event)}{time}}"
+}
+
+fn send(hand: TestClient, event: Event, at: Str? = none) -> Reply {
+  hand.post("/wells/1/entries", entry_json(event, at))
+}
+
+fn record(hand: TestClient, event: Event, at: Str? = none) -> Int {
+  send(hand, event, at).int_at("id")
+}
+
+fn liters_in(client: TestClient, tank: Int) -> Text {
+  client.get("/wells/1/state").json_at("tanks.{tank}.liters")
+}
+
+test "what the hands record gives each tank's volume and density, and outlasts a kill" {
+  at_the_rig((_, hal) => {
+    for event in [
+      `{"type":"delivery","product":"barite","count":200}`,
+      `{"type":"add","tank":"mix","fluid_liters":9000,"sacks":[{"product":"barite","count":160}]}`,
+      `{"type":"transfer","from":"mix","to":"active","liters":8000}`,
+      `{"type":"depth","depth_m":20}`,
+      `{"type":"loss","tank":"mix","cause":"dumped","liters":500}`,
+      `{"type":"downhole_loss","layer":"clay","liters":100}`,
+      `{"type":"level","tank":"active","liters":4700,"depth_m":21}`,
+    ] {
+      expect hal.post("/wells/1/entries", "\{\"event\":{event}}").status() == 201
+    }
+
+    kill()
+    start([])
+    state = hal.get("/wells/1/state")
+    expect state.json_at("depth_m") == "21.0" and state.json_at("hole_liters") == "2100.000"
+    expect state.json_at("tanks.0") == `{"name":"active","liters":4700.000,"density":1300.000}`
+    expect state.json_at("tanks.1.liters") == "1500.000" and state.int_at("stock.0.sacks") == 40
+    expect hal.get("/wells/1/entries").int_at("items.6.recorded_by") == 3
+  })
+}
+
+test "wells keep their own entries" {
+  at_the_rig((ena, hal) => {
+    expect hal.post("/wells/2/entries", entry_json(water("mix", 5), none)).status() == 404
+    expect hal.get("/wells/2/entries").status() == 404
+    _ = ena.post("/wells", heron_json)
+    _ = hal.post("/wells/2/entries", entry_json(water("mix", 5), none)).int_at("id")
+    expect liters_in(hal, 1) == "0.000" and hal.get("/wells/1/entries").int_at("items.size") == 0
+  })
+}
+
+test "a late entry takes its place in time, unless it makes a later one impossible" {
+  at_the_rig((_, hal) => {
+    _ = record(hal, water("mix", 1_000), "2027-03-01T06:00:00Z")
+    _ = record(hal, transfer("mix", "spare", 900), "2027-03-01T08:00:00Z")
+    expect send(hal, spill("spare", 1), "2027-03-01T07:00:00Z").text_at("code") == "runs_dry"
+
+    refused = send(hal, spill("mix", 101), "2027-03-01T07:00:00Z")
+    expect refused.status() == 409
+    expect refused.text_at("error")
+      == "Entry 2, at 2027-03-01T08:00:00.000Z, needs 1.000 liters more than its tank has."
+
+    _ = record(hal, spill("mix", 100), "2027-03-01T07:00:00Z")
+    expect liters_in(hal, 1) == "0.000" and hal.get("/wells/1/entries").int_at("items.size") == 3
+  })
+}
+
+test "an entry has to make sense by itself" {
+  at_the_rig((_, hal) => {
+    for at in ["2027-03-01T10:00:00Z", "1970-01-01T00:00:00Z"] {
+      expect send(hal, water("mix", 1), at).text_at("code") == "bad_time"
+    }
+
+    for event in [
+      `{"type":"add","tank":"mix"}`,
+      `{"type":"add","tank":"mix","fluid_liters":-1}`,
+      `{"type":"transfer","from":"mix","to":"mix","liters":1}`,
+      `{"type":"depth","depth_m":1,"tank":"mix"}`,
+    ] {
+      expect hal.post("/wells/1/entries", "\{\"event\":{event}}").status() == 400
+    }
+
+    expect send(hal, level("active", 0)).text_at("code") == "depth_needed"
+  })
+}
+
+test "hands who fill one tank at once can't overflow it" {
+  at_the_rig((ena, hal) => {
+    crew = [ena, hal]
+    statuses = tasks.map_index(6, i => send(crew[i % 2], water("mix", 6_000)).status())
+    expect statuses.sorted() == [201, 201, 201, 409, 409, 409] and liters_in(hal, 1) == "18000.000"
+  })
+}
+
+test "an entry that's sent again under its key counts once, even if a reply was lost" {
+  at_the_rig((_, hal) => {
+    retrying = hal.with_header("idempotency-key", "k")
+    _ = simulate(only: [:lost_reply], () => send(retrying, water("mix", 100)))
+    expect send(retrying, water("mix", 100)).status() == 201 and liters_in(hal, 1) == "100.000"
   })
 }

@@ -1,6 +1,8 @@
 // The well that most tests use, and short ways to write its events.
 import json
+import time
 import ./events { Addition, Event, Moved, NamedSacks, Progress, Reading, SurfaceLoss, Transfer }
+import ./history { Entry, History }
 import ./ledger { Ledger }
 import ./program { Name, Program }
 import ./tank { SackCount }
@@ -37,6 +39,17 @@ pub fn heron_after(events: [Event]) -> Ledger {
   var ledger = Ledger(heron())
   for event in events { ledger.record(event) }
   ledger
+}
+
+// Each event comes after its time.
+pub fn heron_history(timed: [(Str, Event)]) -> History {
+  var entries = List<Entry>()
+  for (when, event) in timed {
+    at = time.parse(when) else panic("a test's times are valid")
+    entries.push(Entry { id: entries.size + 1, at, event: json.AsText(copy event) })
+  }
+
+  History { program: heron(), entries }
 }
 
 pub fn water(tank: Name, liters: Moved) -> Event { :add(Addition { tank, fluid_liters: liters }) }

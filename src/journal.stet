@@ -1,0 +1,69 @@
+// Loads a well's history, and is the one way to change it.
+import error
+import json
+import sql { Row }
+import server/db { Tx }
+import server/http { SignedIn }
+import ./access
+import ./history { Entry, History, Impossible }
+import ./ledger { Ledger, Refusal }
+import ./program { Program }
+
+// Each request replays the well, so this bounds its time. It's a year of 137 entries a day.
+const max_entries = 50_000
+
+data StoredProgram is Row { id: Int, program: json.AsText<Program> }
+
+pub fn load(edit tx: Tx, caller: SignedIn<Text>, well: Int) -> History {
+  stored = error.found(tx.find<StoredProgram>(access.wells(caller), well))
+  entries = tx.all<Entry>("""
+    select id, at, event from {access.entries(caller, well)} order by at, id
+    """)
+  History { program: stored.program.value, entries }
+}
+
+pub fn current_ledger(edit tx: Tx, caller: SignedIn<Text>, well: Int) -> Ledger {
+  load(edit tx, caller, well).replay() catch _ { panic("`change` saves only what replays") }
+}
+
+// Runs `write`, and then fails, which rolls that back, unless the whole history can still have
+// happened. The well's lock makes its writers take turns, so each sees all that the last one saved.
+pub fn change<T: Owned>(
+  edit tx: Tx,
+  caller: SignedIn<Text>,
+  well: Int,
+  write: fn(edit Tx) -> T fails error.Error,
+) -> T {
+  access.lock_well(edit tx, caller, well)
+  written = write(edit tx)
+  check(load(edit tx, caller, well), max_entries)
+  written
+}
+
+fn check(history: History, entry_limit: Int) {
+  if history.entries.size > entry_limit {
+    fail error.conflict("A well can have at most {entry_limit} entries.", code: "too_many_entries")
+  }
+
+  _ = history.replay() catch impossible { fail conflict(impossible) }
+}
+
+fn conflict(impossible: Impossible) -> error.Error {
+  (code, reason) = explain(impossible.refusal)
+  error.conflict("Entry {impossible.entry}, at {impossible.at}, {reason}.", code: code)
+}
+
+fn explain(refusal: Refusal) -> (error.Sentence, error.Sentence) {
+  match refusal {
+    :unknown_tank => ("unknown_tank", "names a tank that isn't in the program")
+    :unknown_product => ("unknown_product", "names a product that isn't in the program")
+    :unknown_layer => ("unknown_layer", "names a layer that isn't in the program")
+    :overflows(liters) => ("overflows", "would overflow its tank by {liters} liters")
+    :runs_dry(liters) => ("runs_dry", "needs {liters} liters more than its tank has")
+    :out_of_stock(sacks) => ("out_of_stock", "needs {sacks} more sacks than are in stock")
+    :depth_needed => ("depth_needed", "reads the active tank, so it needs a depth_m")
+    :shallower_than(depth) => ("shallower", "is shallower than the {depth} m drilled by then")
+    :deeper_than(depth) => ("too_deep", "is below the last section, which ends at {depth} m")
+    :layer_not_reached => ("layer_not_reached", "names a layer that the hole hasn't reached")
+  }
+}

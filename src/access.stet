@@ -70,7 +70,7 @@ pub type Entries {}
 
 Entries is tables.Shared {
   name = "entry"
-  fixed = ["well_id", "at", "event", "recorded_by", "recorded_at"]
+  fixed = ["well_id", "at", "event", "recorded_by", "recorded_at", "original_id"]
 }
 
 pub fn entries(caller: SignedIn<Text>, well: Int) -> sql.Rows<Entries> {
@@ -80,4 +80,8 @@ pub fn entries(caller: SignedIn<Text>, well: Int) -> sql.Rows<Entries> {
 // Use this only inside `journal.change`.
 pub fn entries_to_write(_: SignedIn<Text>, well: Int) -> sql.Writable<Entries, sql.Everyone> {
   Entries.rows().where("well_id = {well}")
+}
+
+pub fn may_correct(caller: SignedIn<Text>, author: Int) -> Bool {
+  caller.role >= Int(Role.engineer) or author == account_id(caller)
 }

@@ -42,5 +42,15 @@ pub Migrations is db.Schema {
         create index entry_by_well on entry (well_id, id)
         """,
     ),
+    db.step(
+      "add_corrections",
+      """
+        alter table entry
+          add column original_id bigint references entry,
+          add column withdrawn_by bigint references account,
+          add column withdrawn_at timestamptz,
+          add constraint withdrawn_by_someone check ((withdrawn_by is null) = (withdrawn_at is null))
+        """,
+    ),
   ]
 }

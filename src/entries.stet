@@ -14,6 +14,8 @@ import ./journal
 pub fn add_routes(edit router: http.Router<Text>) {
   router.query("GET /wells/:well/entries", list_entries)
   router.change("POST /wells/:well/entries", add_entry)
+  router.change("POST /wells/:well/entries/:id/correction", correct_entry)
+  router.change("DELETE /wells/:well/entries/:id", withdraw_entry)
 }
 
 // 2000-01-01. Anything earlier is a slip, or a clock that was never set.
@@ -23,29 +25,82 @@ data NewEntry is Json { at: Moment? = none, event: Event }
 data Recorded is Json, Row { id: Int, at: Moment }
 
 fn add_entry(caller: SignedIn<Text>, edit tx: Tx, well: Int, new: NewEntry) -> Created<Recorded> {
+  Created(
+    journal.change(edit tx, caller, well, locked => insert(edit locked, caller, well, new, none))
+  )
+}
+
+// Both halves are one change, since later entries may be impossible with neither or with both.
+fn correct_entry(
+  caller: SignedIn<Text>,
+  edit tx: Tx,
+  well: Int,
+  id: Int,
+  new: NewEntry,
+) -> Created<Recorded> {
   Created(journal.change(edit tx, caller, well, locked => {
-    // The clock is read under the lock, so entries with no time keep the order they were saved in.
-    now = Clock.now()
-    at = new.at else now
-    error.check(
-      earliest <= at <= now,
-      "`at` can't be in the future or before 2000.",
-      code: "bad_time",
-    )
-    row.required(locked.execute_one<Recorded>("""
-      insert into {access.entries_to_write(caller, well)} (well_id, at, event, recorded_by, recorded_at)
-      values ({well}, {at}, {json.AsText(copy new.event)}, {access.account_id(caller)}, {now})
-      returning id, at
-      """))
+    wrong = withdraw(edit locked, caller, well, id)
+    right = NewEntry { at: new.at else wrong.at, event: new.event }
+    insert(edit locked, caller, well, right, wrong.original_id else wrong.id)
   }))
 }
 
-data Listed is Json, Row {
+fn withdraw_entry(caller: SignedIn<Text>, edit tx: Tx, well: Int, id: Int) {
+  _ = journal.change(edit tx, caller, well, locked => withdraw(edit locked, caller, well, id))
+}
+
+fn insert(
+  edit tx: Tx,
+  caller: SignedIn<Text>,
+  well: Int,
+  new: NewEntry,
+  original_id: Int?,
+) -> Recorded {
+  // The clock is read under the lock, so entries with no time keep the order they were saved in.
+  now = Clock.now()
+  at = new.at else now
+  error.check(
+    earliest <= at <= now,
+    "`at` can't be in the future or before 2000.",
+    code: "bad_time",
+  )
+  row.required(tx.execute_one<Recorded>("""
+    insert into {access.entries_to_write(caller, well)}
+      (well_id, at, event, original_id, recorded_by, recorded_at)
+    values ({well}, {at}, {json.AsText(copy new.event)}, {original_id},
+      {access.account_id(caller)}, {now})
+    returning id, at
+    """))
+}
+
+// The row stays, so that anyone can see what was corrected and by whom.
+fn withdraw(edit tx: Tx, caller: SignedIn<Text>, well: Int, id: Int) -> Stored {
+  entry = error.found(tx.find<Stored>(access.entries(caller, well), id))
+  if not access.may_correct(caller, entry.recorded_by) {
+    fail error.forbidden("Only its author or an engineer may change an entry.")
+  }
+
+  if entry.withdrawn_at is not none {
+    fail error.conflict("That entry has already been corrected or withdrawn.", code: "withdrawn")
+  }
+
+  tx.must_change("""
+    update {access.entries_to_write(caller, well)}
+    set withdrawn_by = {access.account_id(caller)}, withdrawn_at = {Clock.now()} where id = {id}
+    """)
+  entry
+}
+
+// A correction's `original_id` is the entry that was first recorded, however often it's corrected.
+data Stored is Json, Row {
   id: Int,
   at: Moment,
   event: json.AsText<Event>,
   recorded_by: Int,
   recorded_at: Moment,
+  original_id: Int?,
+  withdrawn_by: Int?,
+  withdrawn_at: Moment?,
 }
 
 fn list_entries(
@@ -53,7 +108,7 @@ fn list_entries(
   edit tx: Tx,
   well: Int,
   paging: owned.Wanted<100>,
-) -> Page<Listed> {
+) -> Page<Stored> {
   _ = error.found(tx.one<Int>("select id from {access.wells(caller)} where id = {well}"))
-  tx.page<Listed>(access.entries(caller, well), "id", paging.page())
+  tx.page<Stored>(access.entries(caller, well), "id", paging.page())
 }

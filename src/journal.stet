@@ -16,8 +16,11 @@ data StoredProgram is Row { id: Int, program: json.AsText<Program> }
 
 pub fn load(edit tx: Tx, caller: SignedIn<Text>, well: Int) -> History {
   stored = error.found(tx.find<StoredProgram>(access.wells(caller), well))
+
+  // Among entries with the same time, a correction keeps its original's place.
   entries = tx.all<Entry>("""
-    select id, at, event from {access.entries(caller, well)} order by at, id
+    select id, at, event from {access.entries(caller, well)}
+    where withdrawn_at is null order by at, coalesce(original_id, id)
     """)
   History { program: stored.program.value, entries }
 }
@@ -35,21 +38,24 @@ pub fn change<T: Owned>(
   write: fn(edit Tx) -> T fails error.Error,
 ) -> T {
   access.lock_well(edit tx, caller, well)
+  last_saved = tx.one<Int>("select id from {access.entries(caller, well)} order by id desc limit 1")
   written = write(edit tx)
-  check(load(edit tx, caller, well), max_entries)
+  check(load(edit tx, caller, well), last_saved else 0, max_entries)
   written
 }
 
-fn check(history: History, entry_limit: Int) {
+fn check(history: History, last_saved: Int, entry_limit: Int) {
   if history.entries.size > entry_limit {
     fail error.conflict("A well can have at most {entry_limit} entries.", code: "too_many_entries")
   }
 
-  _ = history.replay() catch impossible { fail conflict(impossible) }
+  _ = history.replay() catch impossible { fail conflict(impossible, last_saved) }
 }
 
-fn conflict(impossible: Impossible) -> error.Error {
+// An entry after `last_saved` is the caller's own, whose id is about to be rolled back.
+fn conflict(impossible: Impossible, last_saved: Int) -> error.Error {
   (code, reason) = explain(impossible.refusal)
+  if impossible.entry > last_saved { return error.conflict("This entry {reason}.", code: code) }
   error.conflict("Entry {impossible.entry}, at {impossible.at}, {reason}.", code: code)
 }
 

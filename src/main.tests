@@ -130,7 +130,8 @@ test "a late entry takes its place in time, unless it makes a later one impossib
   at_the_rig((_, hal) => {
     _ = record(hal, water("mix", 1_000), "2027-03-01T06:00:00Z")
     _ = record(hal, transfer("mix", "spare", 900), "2027-03-01T08:00:00Z")
-    expect send(hal, spill("spare", 1), "2027-03-01T07:00:00Z").text_at("code") == "runs_dry"
+    expect send(hal, spill("spare", 1), "2027-03-01T07:00:00Z").text_at("error")
+      == "This entry needs 1.000 liters more than its tank has."
 
     refused = send(hal, spill("mix", 101), "2027-03-01T07:00:00Z")
     expect refused.status() == 409
@@ -174,5 +175,46 @@ test "an entry that's sent again under its key counts once, even if a reply was 
     retrying = hal.with_header("idempotency-key", "k")
     _ = simulate(only: [:lost_reply], () => send(retrying, water("mix", 100)))
     expect send(retrying, water("mix", 100)).status() == 201 and liters_in(hal, 1) == "100.000"
+  })
+}
+
+fn correct(hand: TestClient, id: Int, event: Event) -> Reply {
+  hand.post("/wells/1/entries/{id}/correction", entry_json(event, none))
+}
+
+test "a correction takes its original's place, and the original stays on record" {
+  at_the_rig((ena, hal) => {
+    wrong = record(hal, water("mix", 19_000), "2027-03-01T06:00:00Z")
+    _ = record(hal, transfer("mix", "spare", 1_000), "2027-03-01T06:00:00Z")
+    expect hal.delete("/wells/1/entries/{wrong}").text_at("code") == "runs_dry"
+    expect correct(hal, wrong, water("mix", 999)).text_at("code") == "runs_dry"
+
+    closer = correct(hal, wrong, water("mix", 9_000)).int_at("id")
+    expect correct(ena, closer, water("mix", 1_900)).status() == 201
+    expect liters_in(hal, 1) == "900.000"
+
+    listed = hal.get("/wells/1/entries")
+    expect listed.json_at("items.0.event.fluid_liters") == "19000.000"
+    expect listed.int_at("items.0.withdrawn_by") == 3 and listed.int_at("items.2.withdrawn_by") == 2
+    expect listed.int_at("items.3.original_id") == wrong
+  })
+}
+
+test "a hand changes only their own entries, and only through their own well" {
+  at_the_rig((ena, hal) => {
+    (hugo, id) = (hire("hugo", "hand"), record(hal, water("mix", 100)))
+    expect hugo.delete("/wells/1/entries/{id}").status() == 403
+    expect correct(hugo, id, water("mix", 1)).status() == 403
+    _ = ena.post("/wells", heron_json)
+    expect hal.delete("/wells/2/entries/{id}").status() == 404
+    expect hal.delete("/wells/1/entries/{id}").status() == 204 and liters_in(hal, 1) == "0.000"
+  })
+}
+
+test "when two people correct an entry at once, only one correction counts" {
+  at_the_rig((ena, hal) => {
+    (crew, id) = ([ena, hal], record(hal, water("mix", 100)))
+    statuses = tasks.map_index(2, i => correct(crew[i], id, water("mix", 70)).status())
+    expect statuses.sorted() == [201, 409] and liters_in(hal, 1) == "70.000"
   })
 }

@@ -218,3 +218,34 @@ test "when two people correct an entry at once, only one correction counts" {
     expect statuses.sorted() == [201, 409] and liters_in(hal, 1) == "70.000"
   })
 }
+
+fn revise(engineer: TestClient, revision: Int, from: Str, to: Str) -> Reply {
+  engineer.put("/wells/1", "\{\"revision\":{revision},\"program\":{heron_json.replace(from, to)}}")
+}
+
+test "a revised program applies to what's been recorded, and has to fit it" {
+  at_the_rig((ena, hal) => {
+    _ = record(hal, water("active", 50_000))
+    _ = record(hal, depth(100))
+    expect revise(hal, 1, "Heron", "Egret").status() == 403
+    expect revise(ena, 1, "60000", "49999").text_at("code") == "overflows"
+    expect revise(ena, 1, `"active"`, `"suction"`).text_at("code") == "unknown_tank"
+    expect liters_in(hal, 0) == "35000.000"
+
+    expect revise(ena, 1, `percent": 50`, `percent": 80`).int_at("revision") == 2
+    expect liters_in(hal, 0) == "32000.000"
+    expect revise(ena, 1, "Heron", "Egret").text_at("code") == "stale_revision"
+  })
+}
+
+test "a tank can't be shrunk while it's being filled" {
+  at_the_rig((ena, hal) => {
+    statuses = tasks.map_index(2, i => {
+      if i == 0 { return revise(ena, 1, "60000", "1000").status() }
+      send(hal, water("active", 2_000)).status()
+    })
+
+    expect statuses.count(status => status == 409) == 1
+      and hal.get("/wells/1/state").status() == 200
+  })
+}

@@ -8,12 +8,14 @@ import server/owned
 import server/row
 import server/verbs { Verbs }
 import ./access { Engineer }
+import ./journal
 import ./program { Program }
 
 pub fn add_routes(edit router: http.Router<Text>) {
   router.read("GET /wells", list_wells)
   router.query("GET /wells/:id", show_well)
   router.change("POST /wells", add_well)
+  router.change("PUT /wells/:id", revise_well)
 }
 
 data Well is Json, Row { id: Int, revision: Int, program: json.AsText<Program> }
@@ -35,4 +37,22 @@ fn add_well(engineer: Engineer, edit tx: Tx, new: Program) -> Created<Saved> {
     insert into {access.wells_for_engineer(engineer)} (program) values ({json.AsText(new)})
     returning id, revision
     """)))
+}
+
+// `revision` is the one that the engineer read, so that nobody undoes a change they haven't seen.
+data Revised is Json { revision: Int, program: Program }
+
+// The new program applies to the whole history, as when a layer began higher than was forecast.
+fn revise_well(engineer: Engineer, edit tx: Tx, id: Int, revised: Revised) -> Saved {
+  journal.change(edit tx, engineer.caller, id, locked => {
+    locked.execute_one<Saved>("""
+      update {access.wells_for_engineer(engineer)}
+      set program = {json.AsText(copy revised.program)}, revision = revision + 1
+      where id = {id} and revision = {revised.revision} returning id, revision
+      """)
+      else fail error.conflict(
+        "The program has changed since that revision.",
+        code: "stale_revision",
+      )
+  })
 }

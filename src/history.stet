@@ -20,7 +20,27 @@ pub fn History.replay(self) -> Ledger fails Impossible {
   ledger
 }
 
+// Returns the ledger as it was just before each of these times. The second has the period's
+// account.
+pub fn History.replay_period(self, from: Moment, until: Moment) -> (Ledger, Ledger)
+    fails Impossible {
+  require from <= until
+  claim if succeeds { result.1.opening == result.0.held() }
+
+  first = @entries.partition_point(entry => entry.at < from)
+  past_last = @entries.partition_point(entry => entry.at < until)
+  var start = Ledger(@program)
+  book(edit start, @entries[..first])
+  start.begin_period()
+
+  var end = copy start
+  book(edit end, @entries[first..past_last])
+  (start, end)
+}
+
 fn book(edit ledger: Ledger, entries: [Entry]) fails Impossible {
+  claim ledger.opening == old ledger.opening
+
   for entry in entries {
     ledger.record(entry.event.value) catch refusal {
       fail Impossible { entry: entry.id, at: entry.at, refusal }

@@ -2,9 +2,11 @@
 import error
 import json
 import sql { Row }
+import time { Date }
 import server/db { Tx }
 import server/http { SignedIn }
 import ./access
+import ./daily
 import ./history { Entry, History, Impossible }
 import ./ledger { Ledger, Refusal }
 import ./program { Program }
@@ -14,7 +16,7 @@ const max_entries = 50_000
 
 data StoredProgram is Row { id: Int, program: json.AsText<Program> }
 
-pub fn load(edit tx: Tx, caller: SignedIn<Text>, well: Int) -> History {
+fn load(edit tx: Tx, caller: SignedIn<Text>, well: Int) -> History {
   stored = error.found(tx.find<StoredProgram>(access.wells(caller), well))
 
   // Among entries with the same time, a correction keeps its original's place.
@@ -27,6 +29,11 @@ pub fn load(edit tx: Tx, caller: SignedIn<Text>, well: Int) -> History {
 
 pub fn current_ledger(edit tx: Tx, caller: SignedIn<Text>, well: Int) -> Ledger {
   load(edit tx, caller, well).replay() catch _ { panic("`change` saves only what replays") }
+}
+
+pub fn day_account(edit tx: Tx, caller: SignedIn<Text>, well: Int, date: Date) -> daily.Account {
+  history = load(edit tx, caller, well)
+  daily.account(history, date) catch _ { panic("`change` saves only what replays") }
 }
 
 // Runs `write`, and then fails, which rolls that back, unless the whole history can still have

@@ -66,6 +66,14 @@ pub fn Ledger.named_losses(self) -> Liters { @losses.sum(loss => loss.liters) }
 
 pub fn Ledger.unexplained(self) -> Liters { @differences.sum(difference => difference.liters) }
 
+// Starts a new account, which opens with the mud that there is now.
+pub fn Ledger.begin_period(edit self) {
+  @opening = @held()
+  @added = 0
+  @losses = []
+  @differences = []
+}
+
 // The mud that's expected to leave on cuttings between two depths, in milliliters.
 spec fn on_cuttings(program: Program, from: Depth, to: Depth) -> Int {
   program.layers.sum(layer => hole.cuttings_loss(program.sections, layer, from, to).units)

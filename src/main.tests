@@ -249,3 +249,21 @@ test "a tank can't be shrunk while it's being filled" {
       and hal.get("/wells/1/state").status() == 200
   })
 }
+
+test "a late entry explains a day's difference" {
+  at_the_rig((ena, hal) => {
+    _ = record(hal, water("active", 30_000), "2027-02-27T12:00:00+01:00")
+    _ = record(hal, level("active", 22_000, 50), "2027-02-28T18:00:00Z")
+    before = ena.get("/wells/1/days/2027-02-28")
+    expect before.json_at("new_hole_liters") == "5000.000"
+    expect before.json_at("layers.0.cuttings_liters") == "2500.000"
+    expect before.json_at("layers.0.unexplained_liters") == "500.000"
+
+    _ = record(hal, transfer("active", "spare", 500), "2027-02-28T17:00:00Z")
+    after = ena.get("/wells/1/days/2027-02-28")
+    expect after.json_at("unexplained_liters") == "0.000"
+    expect after.json_at("closing_liters") == "27500.000"
+    expect ena.get("/wells/1/days/2027-03-01").json_at("opening_liters") == "27500.000"
+    expect ena.get("/wells/1/days/2027-02-29").status() == 404
+  })
+}

@@ -1,14 +1,17 @@
 // The routes that show what the entries add up to.
 import json { Json }
+import time { Date }
 import server/db { Tx }
 import server/http { SignedIn }
 import server/verbs { Verbs }
+import ./daily
 import ./journal
 import ./ledger { active }
 import ./units { Density, Depth, Liters }
 
 pub fn add_routes(edit router: http.Router<Text>) {
   router.query("GET /wells/:well/state", show_state)
+  router.query("GET /wells/:well/days/:date", show_day)
 }
 
 data TankState { name: Text, liters: Liters, density: Density }
@@ -40,4 +43,8 @@ fn show_state(caller: SignedIn<Text>, edit tx: Tx, well: Int) -> State {
   }
 
   state
+}
+
+fn show_day(caller: SignedIn<Text>, edit tx: Tx, well: Int, date: Date) -> daily.Account {
+  journal.day_account(edit tx, caller, well, date)
 }

@@ -1,0 +1,125 @@
+// The account of one day, from midnight to midnight at the rig.
+import json { Json }
+import time { Date }
+import ./history { History }
+import ./hole
+import ./ledger { Cause, Ledger, active }
+import ./units { Density, Depth, Liters, Meters }
+
+pub data LayerAccount {
+  name: Text,
+  drilled_m: Meters,
+  cuttings_liters: Liters,
+  downhole_liters: Liters,
+  unexplained_liters: Liters,
+}
+
+pub data SurfaceAccount {
+  spilled_liters: Liters,
+  dumped_liters: Liters,
+  equipment_liters: Liters,
+  unexplained_liters: Liters,
+}
+
+// A transfer that nobody recorded shows here, as a loss in one tank and a gain in another.
+pub data TankAccount {
+  name: Text,
+  opening_liters: Liters,
+  closing_liters: Liters,
+  closing_density: Density,
+  unexplained_liters: Liters,
+}
+
+// The opening and closing liters are those of the tanks and the hole together. `layers` and
+// `surface` divide up the losses, and `layers` has only those that were drilled or took mud.
+pub data Account {
+  date: Date,
+  opening_depth_m: Depth,
+  closing_depth_m: Depth,
+  opening_liters: Liters,
+  added_liters: Liters,
+  closing_liters: Liters,
+  named_loss_liters: Liters,
+  unexplained_liters: Liters,
+  new_hole_liters: Liters,
+  layers: List<LayerAccount>,
+  surface: SurfaceAccount,
+  tanks: List<TankAccount>,
+}
+
+pub Account is Json
+
+pub fn account(history: History, date: Date) -> Account {
+  claim if succeeds {
+    result.opening_liters + result.added_liters
+      == result.closing_liters + result.named_loss_liters + result.unexplained_liters
+  }
+
+  midnight = date.start_of_day() - 1m * history.program.utc_offset_minutes
+  (start, end) = history.replay_period(midnight, midnight + 24h)
+  Account {
+    date,
+    opening_depth_m: start.depth,
+    closing_depth_m: end.depth,
+    opening_liters: start.held(),
+    added_liters: end.added,
+    closing_liters: end.held(),
+    named_loss_liters: end.named_losses(),
+    unexplained_liters: end.unexplained(),
+    new_hole_liters: end.tanks[active].in_hole - start.tanks[active].in_hole,
+    layers: by_layer(start, end),
+    surface: at_surface(end),
+    tanks: by_tank(start, end),
+  }
+}
+
+fn lost_to(ledger: Ledger, cause: Cause) -> Liters {
+  ledger.losses.filter(loss => loss.cause == cause).sum(loss => loss.liters)
+}
+
+fn unexplained_in(ledger: Ledger, layer: Size?) -> Liters {
+  ledger.differences.filter(each => each.layer == layer).sum(each => each.liters)
+}
+
+fn by_layer(start: Ledger, end: Ledger) -> List<LayerAccount> {
+  var rows = List<LayerAccount>()
+  for at, layer in end.program.layers {
+    row = LayerAccount {
+      name: layer.name,
+      drilled_m: hole.meters_in_layer(layer, start.depth, end.depth),
+      cuttings_liters: lost_to(end, :cuttings(at)),
+      downhole_liters: lost_to(end, :downhole(at)),
+      unexplained_liters: unexplained_in(end, at),
+    }
+
+    if row.drilled_m > 0 or row.downhole_liters > 0 or row.unexplained_liters != 0 {
+      rows.push(row)
+    }
+  }
+
+  rows
+}
+
+fn at_surface(end: Ledger) -> SurfaceAccount {
+  SurfaceAccount {
+    spilled_liters: lost_to(end, :surface(:spilled)),
+    dumped_liters: lost_to(end, :surface(:dumped)),
+    equipment_liters: lost_to(end, :surface(:equipment)),
+    unexplained_liters: unexplained_in(end, none),
+  }
+}
+
+fn by_tank(start: Ledger, end: Ledger) -> List<TankAccount> {
+  var rows = List<TankAccount>()
+  for at, setup in end.program.tanks() {
+    rows.push(TankAccount {
+      name: setup.name,
+      opening_liters: start.tanks[at].liters,
+      closing_liters: end.tanks[at].liters,
+      closing_density: end.tanks[at].density,
+      unexplained_liters: end.differences.filter(each => each.tank == at).sum(each => each.liters),
+    })
+  }
+
+  rows
+}

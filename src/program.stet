@@ -1,12 +1,13 @@
 // A well's program is what its engineer sets up: the tanks, the products in the sack store, the
 // layers of rock, and the sections of hole to drill.
 import json { Json }
-import ./units { Depth, Kilograms, Liters, MaterialDensity, Millimeters }
+import ./units { Density, Depth, Kilograms, Liters, MaterialDensity, Millimeters }
 
 pub type Name = Text where 1 <= it.char_count() <= 40
 pub type Capacity = Liters where 100 <= it <= 1_000_000
 pub type SackWeight = Kilograms where 1 <= it <= 2_000
 pub type Diameter = Millimeters where 50 <= it <= 2_000
+pub type Dose = Density where 0 < it <= 500
 pub type LossPercent = Int where 0 <= it <= 500
 pub type UtcOffset = Int where -12 * 60 <= it <= 14 * 60
 
@@ -19,7 +20,20 @@ pub data Product { name: Name, sack_kg: SackWeight, density: MaterialDensity }
 pub data Layer { name: Name, top_m: Depth, bottom_m: Depth, cuttings_loss_percent: LossPercent }
   where top_m < bottom_m, "its bottom_m must be deeper than its top_m"
 
-pub data Section { name: Name, top_m: Depth, bottom_m: Depth, diameter_mm: Diameter }
+// Each cubic meter of new mud gets at least this much of the product.
+pub data Additive { product: Name, kg_per_m3: Dose }
+pub type Additives = List<Additive> where it.size <= 10, "must list at most 10 additives"
+
+// The mud that the engineer wants: a fluid, its additives, and the product that makes it heavier.
+pub data Mud {
+  min_density: MaterialDensity,
+  max_density: MaterialDensity,
+  fluid_density: MaterialDensity = 1_000,
+  weighting: Name,
+  additives: Additives = [],
+} where min_density < max_density, "its max_density must be above its min_density"
+
+pub data Section { name: Name, top_m: Depth, bottom_m: Depth, diameter_mm: Diameter, mud: Mud }
   where top_m < bottom_m, "its bottom_m must be deeper than its top_m"
 
 pub type ReserveTanks = List<TankSetup> where 1 <= it.size <= 30, "must list 1 to 30 tanks"
@@ -53,7 +67,9 @@ pub data Program {
   where are_unique(reserve_tanks.map(tank => copy tank.name) + [copy active_tank.name]),
     "each tank must have its own name",
     layers.any(layer => sections.all(section => section.bottom_m <= layer.bottom_m)),
-    "the layers must reach the bottom of the last section"
+    "the layers must reach the bottom of the last section",
+    sections.all(section => has_products_for(products, section.mud)),
+    "each product that a section's mud names must be among the products"
 
 pub Program is Json { is_saved = true }
 
@@ -75,6 +91,11 @@ pub fn Program.total_depth(self) -> Depth { @sections[@sections.size - 1].bottom
 // The layer that was last drilled when the hole is this deep. There's none before drilling begins.
 pub fn Program.layer_at(self, depth: Depth) -> Size? {
   @layers.find_where(layer => layer.top_m < depth <= layer.bottom_m)
+}
+
+fn has_products_for(products: [Product], mud: Mud) -> Bool {
+  products.any(product => product.name == mud.weighting)
+    and mud.additives.all(additive => products.any(product => product.name == additive.product))
 }
 
 fn are_unique(names: [Name]) -> Bool { Set.of(names).size == names.size }

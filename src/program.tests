@@ -24,7 +24,7 @@ test "no name is used twice" {
   (from, to) = each(
     (`"spare"`, `"mix"`),
     (`"spare"`, `"active"`),
-    (`"bentonite"`, `"barite"`),
+    (`"name": "bentonite"`, `"name": "barite"`),
     (`"salt"`, `"sand"`),
     (`"lower"`, `"upper"`),
   )
@@ -34,4 +34,10 @@ test "no name is used twice" {
 test "a quantity in the wrong unit is refused" {
   expect objection(`"density": 4000`, `"density": 4.2`).contains("products[0].density")
   expect objection("356.82", "12.25").contains("sections[0].diameter_mm")
+}
+
+test "a section's mud has a range, and uses the well's products" {
+  expect objection("1320", "1280").contains("must be above")
+  expect objection(`"weighting": "barite"`, `"weighting": "lead"`).contains("among the products")
+  expect objection(`"product": "bentonite"`, `"product": "lime"`).contains("among the products")
 }

@@ -1,0 +1,125 @@
+// Finds what to pour into one tank to bring its mud into a density range.
+import ./program { Dose, Mud, Product, Program }
+import ./tank { Amount, Charge, Sacks, Tank, sack_liters, sack_micrograms }
+import ./units { Density, Liters, MaterialDensity }
+
+pub data DensityRange { low: MaterialDensity, high: MaterialDensity }
+
+pub fn DensityRange.has(self, density: Density) -> Bool { @low <= density <= @high }
+
+// A section's mud, with its products looked up.
+pub data Formula {
+  range: DensityRange,
+  fluid_density: MaterialDensity,
+  weighting: Product,
+  additives: List<(Product, Dose)>,
+}
+
+pub fn Formula.of(program: Program, mud: Mud) -> Formula {
+  Formula {
+    range: DensityRange { low: mud.min_density, high: mud.max_density },
+    fluid_density: mud.fluid_density,
+    weighting: product_named(program, mud.weighting),
+    additives: mud.additives.map(each => (product_named(program, each.product), each.kg_per_m3)),
+  }
+}
+
+fn product_named(program: Program, name: Str) -> Product {
+  program.products[program.find_product(name) else panic("a program has its muds' products")]
+}
+
+// Take `draw_off` out of the tank as it is `before`, and then pour in `charge`.
+pub type Mix {
+  pub readonly range: DensityRange,
+  pub readonly before: Tank,
+  pub readonly draw_off: Amount,
+  pub readonly charge: Charge,
+  pub readonly after: Tank,
+}
+  // It fits in the tank.
+  claim @draw_off <= @before.liters
+    and @after.liters == @before.liters - @draw_off + @charge.liters()
+    and @after.liters <= @before.capacity
+
+  // It reaches the range, along with any mud in the hole.
+  claim @after.in_hole == @before.in_hole and @range.low <= @after.density <= @range.high
+
+  // That density is the total mass over the total volume, to the nearest gram per cubic meter.
+  claim 2
+      * (
+        @after.density.units * @after.held().units
+          - (@before.held() - @draw_off).units * @before.density.units
+          - @charge.micrograms()
+      ).abs()
+    <= @after.held().units
+
+// The only way to make a Mix. It does to the tank just what the ledger will when the mix is
+// recorded.
+fn try_out(before: Tank, range: DensityRange, draw_off: Amount, charge: Charge) -> Mix? {
+  claim if result is some(mix) { mix.before == before and mix.range == range }
+
+  var after = before
+  after.draw(draw_off) catch _ { return none }
+  after.pour(charge) catch _ { return none }
+  if after.held() == 0 or not range.has(after.density) { return none }
+  Mix { range, before, draw_off, charge, after }
+}
+
+// The search tries each multiple of this fraction of the tank.
+const steps = 1_000
+
+// Of the mixes that it finds, this returns the one that discards least, then the one that comes
+// closest to leaving `wanted` liters in the tank, and then the one that adds least.
+pub fn propose(tank: Tank, formula: Formula, wanted: Liters) -> Mix? {
+  claim if result is some(mix) { mix.before == tank and mix.range == formula.range }
+
+  var best: Mix? = none
+  for step in 0..=steps {
+    mix = by_adding(tank, formula, (tank.capacity * step).div(steps, :down)) else continue
+    if best is some(other) and other.cost(wanted) <= mix.cost(wanted) { continue }
+    best = mix
+  }
+
+  best
+}
+
+fn Mix.cost(self, wanted: Liters) -> (Liters, Liters, Liters) {
+  (@draw_off, max(wanted - @after.liters, 0), @charge.liters())
+}
+
+// Tries to reach the range by adding this much in all. The additives get their dose of it, and the
+// rest is shared between the fluid and the weighting so as to come nearest the middle of the range.
+fn by_adding(tank: Tank, formula: Formula, added: Amount) -> Mix? {
+  claim if result is some(mix) { mix.before == tank and mix.range == formula.range }
+
+  var charge = Charge { fluid_liters: 0, fluid_density: formula.fluid_density }
+  for (product, dose) in formula.additives {
+    count = (dose.units * added.units).ceil_div(sack_micrograms(product))
+    if count > 0 { charge.sacks.push(Sacks { product, count }) }
+  }
+
+  rest = added - charge.liters()
+  if rest < 0 { return none }
+
+  draw_off = max(tank.liters + added - tank.capacity, 0)
+  kept = tank.held() - draw_off
+  unweighted =
+    kept.units * tank.density.units + charge.micrograms() + rest.units * formula.fluid_density.units
+  aim = (kept + added).units * (formula.range.low + formula.range.high).units / 2
+  count = weighting_sacks(formula, aim - unweighted, rest)
+  if count > 0 {
+    charge.sacks.push(Sacks { product: formula.weighting, count })
+  }
+
+  // Nobody at a rig measures less than a liter.
+  charge.fluid_liters = Liters((added - charge.liters()).to_int(:floor))
+  try_out(tank, formula.range, draw_off, charge)
+}
+
+// How many sacks, each in place of its own volume of fluid, come nearest to adding `micrograms`.
+fn weighting_sacks(formula: Formula, micrograms: Int, room: Liters) -> Int {
+  each = sack_liters(formula.weighting).units
+  gain = sack_micrograms(formula.weighting) - each * formula.fluid_density.units
+  if gain <= 0 or micrograms <= 0 { return 0 }
+  min((micrograms + gain / 2) / gain, room.units / each)
+}

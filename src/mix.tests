@@ -1,0 +1,121 @@
+import ./program { Capacity, SackWeight }
+import ./samples { heron }
+
+// Water and barite, with no additives.
+fn plain(low: MaterialDensity, high: MaterialDensity) -> Formula {
+  Formula {
+    range: DensityRange { low, high },
+    fluid_density: 1_000,
+    weighting: heron().products[0],
+    additives: [],
+  }
+}
+
+fn holding(capacity: Capacity, liters: Amount, density: Density, in_hole: Amount = 0) -> Tank {
+  var tank = Tank.empty(capacity)
+  tank.pour(Charge { fluid_liters: capacity, fluid_density: density })
+  tank.gauge(liters, in_hole)
+  tank
+}
+
+fn found(tank: Tank, formula: Formula, wanted: Liters = 0) -> Mix {
+  propose(tank, formula, wanted) else panic("there's a mix")
+}
+
+fn counts(mix: Mix) -> List<Int> { mix.charge.sacks.map(sacks => sacks.count) }
+
+test "a fresh batch aims at the middle of the range, and has its additives" {
+  well = heron()
+  mix = found(Tank.empty(20_000), Formula.of(well, well.sections[1].mud), 10_000)
+
+  // 500 kg of bentonite take up 200 liters, and 3,600 kg of barite 900.
+  expect counts(mix) == [20, 144] and mix.charge.fluid_liters == 8_900
+  expect mix.after.liters == 10_000 and mix.after.density == 1_300
+}
+
+test "weighting up counts the mud in the hole" {
+  mix = found(holding(20_000, 7_000, 1_000, in_hole: 20_000), plain(1_300, 1_320))
+  expect counts(mix) == [480] and mix.charge.fluid_liters == 0 and mix.after.liters == 10_000
+}
+
+test "heavy mud is thinned, and some is drawn off only if there's no room otherwise" {
+  roomy = found(holding(20_000, 10_000, 1_500), plain(1_200, 1_250))
+  expect roomy.draw_off == 0 and roomy.charge.fluid_liters == 10_000 and counts(roomy) == []
+  tight = found(holding(20_000, 16_000, 1_500), plain(1_200, 1_250))
+  expect tight.draw_off == 6_000 and tight.charge.fluid_liters == 10_000
+}
+
+test "mud that's in range needs nothing" {
+  mix = found(holding(20_000, 20_000, 1_200), plain(1_200, 1_250), 50_000)
+  expect mix.draw_off == 0 and mix.charge.liters() == 0
+}
+
+test "a range that can't be reached has no mix" {
+  expect propose(Tank.empty(20_000), each(plain(900, 950), plain(4_001, 4_100)), 100) is none
+  expect propose(holding(1_000, 500, 2_000, in_hole: 50_000), plain(1_100, 1_200), 0) is none
+}
+
+test "the largest tank can be filled from the smallest sacks" {
+  var formula = plain(7_900, 8_000)
+  formula.weighting = Product { name: "galena", sack_kg: 1, density: 8_000 }
+  mix = found(holding(1_000_000, 0, 8_000, in_hole: 62_000_000), formula, 1_000_000)
+  expect mix.after.liters > 999_999
+}
+
+type Percent = Int where 0 <= it <= 100
+type Weight = Int where 1_000 <= it <= 2_400
+
+// This works from the sacks' weights and densities in floats, and not through a Tank.
+test "a mix really has the density and the level that it says" (
+  capacity: Capacity,
+  full: Percent,
+  hole: Percent,
+  density: Weight,
+  low: Weight,
+  width: Percent,
+  sack_kg: SackWeight,
+  solid: MaterialDensity,
+  dose: Dose,
+) {
+  tank = holding(capacity, (capacity * full).div(100, :down), Density(density), Liters(hole * 100))
+  var formula = plain(Density(low), Density(low + width))
+  formula.additives.push((Product { name: "gel", sack_kg, density: solid }, dose))
+  mix = propose(tank, formula, capacity) else return
+
+  var liters = F64(tank.held() - mix.draw_off + mix.charge.fluid_liters)
+  var grams =
+    F64(tank.held() - mix.draw_off) * F64(tank.density) + F64(mix.charge.fluid_liters) * 1_000.0
+  for sacks in mix.charge.sacks {
+    poured = F64(sacks.count) * F64(sacks.product.sack_kg) * 1_000.0
+    grams += poured
+    liters += poured / F64(sacks.product.density)
+  }
+
+  // Each sack's volume is booked up to a milliliter high.
+  rounding = F64(counts(mix).sum()) * 0.001
+  expect liters - F64(tank.in_hole) <= F64(capacity) + 0.000001
+  expect F64(low) - 0.001 <= grams / liters
+    and grams / (liters + rounding) <= F64(low + width) + 0.001
+}
+
+test "if some sacks and water would do without discarding mud, so does the proposal" (
+  full: Percent,
+  density: Weight,
+  low: Weight,
+) {
+  tank = holding(1_000, Liters(full * 10), Density(density))
+  var is_possible = false
+  for sacks in 0..=160 {
+    for water in 0..=1_000 by 10 {
+      liters = F64(full * 10 + water) + F64(sacks) * 6.25
+      reached = F64(full * 10 * density + water * 1_000 + sacks * 25_000) / liters
+      if 100.0 <= liters <= 1_000.0 and F64(low + 5) <= reached <= F64(low + 35) {
+        is_possible = true
+      }
+    }
+  }
+
+  if is_possible {
+    expect found(tank, plain(Density(low), Density(low + 40))).draw_off == 0
+  }
+}

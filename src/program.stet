@@ -1,7 +1,7 @@
 // A well's program is what its engineer sets up: the tanks, the products in the sack store, the
 // layers of rock, and the sections of hole to drill.
 import json { Json }
-import ./units { Density, Depth, Kilograms, Liters, MaterialDensity, Millimeters }
+import ./units { Density, Depth, Kilograms, Liters, MaterialDensity, Millimeters, TankLiters }
 
 pub type Name = Text where 1 <= it.char_count() <= 40
 pub type Capacity = Liters where 100 <= it <= 1_000_000
@@ -33,8 +33,16 @@ pub data Mud {
   additives: Additives = [],
 } where min_density < max_density, "its max_density must be above its min_density"
 
-pub data Section { name: Name, top_m: Depth, bottom_m: Depth, diameter_mm: Diameter, mud: Mud }
-  where top_m < bottom_m, "its bottom_m must be deeper than its top_m"
+// `spare_liters` should be left in the tanks at the section's bottom, if nothing unexpected is
+// lost.
+pub data Section {
+  name: Name,
+  top_m: Depth,
+  bottom_m: Depth,
+  diameter_mm: Diameter,
+  mud: Mud,
+  spare_liters: TankLiters,
+} where top_m < bottom_m, "its bottom_m must be deeper than its top_m"
 
 pub type ReserveTanks = List<TankSetup> where 1 <= it.size <= 30, "must list 1 to 30 tanks"
 

@@ -28,11 +28,11 @@ pub const heron_json: Str = """
     ],
     "sections": [
       \{
-        "name": "upper", "top_m": 0, "bottom_m": 200, "diameter_mm": 356.82,
+        "name": "upper", "top_m": 0, "bottom_m": 200, "diameter_mm": 356.82, "spare_liters": 24000,
         "mud": \{"min_density": 1050, "max_density": 1100, "weighting": "barite"}
       },
       \{
-        "name": "lower", "top_m": 200, "bottom_m": 1000, "diameter_mm": 252.31,
+        "name": "lower", "top_m": 200, "bottom_m": 1000, "diameter_mm": 252.31, "spare_liters": 10000,
         "mud": \{
           "min_density": 1280, "max_density": 1320, "weighting": "barite",
           "additives": [\{"product": "bentonite", "kg_per_m3": 50}]

@@ -1,0 +1,64 @@
+import ./events { Addition, Event }
+import ./program { Name }
+import ./samples { delivery, depth, heron, heron_after, water }
+import ./units { MaterialDensity, Meters, TankLiters }
+
+fn mud(tank: Name, fluid_liters: TankLiters, fluid_density: MaterialDensity) -> Event {
+  :add(Addition { tank, fluid_liters, fluid_density })
+}
+
+fn lower_plan(events: [Event]) -> Plan { plan(heron_after(events), heron().sections[1], 1) }
+
+// Each batch's tank, how often it's made, and the liters that it leaves there.
+fn outline(made: Plan) -> List<(Int, Int, Liters)> {
+  made.supply.batches.map(batch => (batch.tank, batch.times, batch.mix.after.liters))
+}
+
+test "the next section is the first that hasn't been begun" {
+  (at, name) = each((0, "upper"), (1, "lower"), (200, "lower"), (999, "lower"), (1_000, "none"))
+  expect (next_section(heron(), Meters(at))?.name else "none") == name
+}
+
+test "a new well's mud is made in batches, and the order allows for the stock" {
+  made =
+    plan(heron_after([delivery("barite", 40), delivery("bentonite", 9)]), heron().sections[0], 1)
+  expect made.demand
+    == Demand { new_hole_liters: 20_000, cuttings_liters: 6_000, spare_liters: 24_000 }
+  expect outline(made) == [(1, 1, 20_000), (1, 2, 15_000)]
+
+  // At 1,075 kg/m3, there's a sack of barite in each 250 liters.
+  expect made.order == [
+    OrderLine { product: "barite", needed: 200, in_stock: 40, to_order: 160 },
+    OrderLine { product: "bentonite", needed: 0, in_stock: 9, to_order: 0 },
+  ]
+}
+
+test "mud that's in range is used, and other mud in a reserve tank isn't" {
+  drilled = [mud("active", 60_000, 1_300), depth(200)]
+  enough = lower_plan(drilled + [mud("spare", 30_000, 1_290), mud("mix", 10, 1_290)])
+  expect enough.demand.total() == 58_000 and enough.supply.ready == 64_010
+  expect enough.supply.batches.is_empty() and enough.order.all(line => line.to_order == 0)
+
+  // A batch of 4,000 liters would fall just short once its water was rounded, so it's one step
+  // more.
+  short = lower_plan(drilled + [mud("spare", 30_000, 1_270)])
+  expect short.supply.ready == 34_000 and outline(short) == [(1, 1, 20_000), (1, 1, 4_019.25)]
+}
+
+test "the circulating mud is brought into range first" {
+  made = lower_plan([water("active", 50_000), depth(200)])
+  expect made.supply.batches[0].tank == active
+    and made.supply.batches[0].mix.after.in_hole == 20_000
+}
+
+test "a plan says which tank has no mix" {
+  expect lower_plan([
+    mud("active", 60_000, 3_000),
+    depth(200),
+    mud("active", 20_000, 3_000),
+  ]) fails NoMix.for_active_tank
+
+  var section = copy heron().sections[0]
+  section.mud.fluid_density = 1_200
+  expect plan(heron_after([]), section, 1) fails NoMix.for_mixing_tank
+}

@@ -12,6 +12,7 @@ import ./access { Role }
 import ./accounts
 import ./database
 import ./entries
+import ./recipes
 import ./reports
 import ./wells
 
@@ -23,6 +24,7 @@ fn add_routes(edit router: http.Router<Text>) {
     wells.add_routes(edit group)
     entries.add_routes(edit group)
     reports.add_routes(edit group)
+    recipes.add_routes(edit group)
   })
 
   router.health("/healthz", () => true)

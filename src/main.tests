@@ -7,7 +7,8 @@ import server/scenarios { Reply, TestClient, anonymous, as_user, kill, start }
 import server/test_db
 import ./events { Event }
 import ./program { Program }
-import ./samples { depth, heron_json, level, spill, transfer, water }
+import ./samples { delivery, depth, heron_json, level, spill, transfer, water }
+import ./units { Liters, Meters }
 
 with scenarios
 
@@ -265,5 +266,79 @@ test "a late entry explains a day's difference" {
     expect after.json_at("closing_liters") == "27500.000"
     expect ena.get("/wells/1/days/2027-03-01").json_at("opening_liters") == "27500.000"
     expect ena.get("/wells/1/days/2027-02-29").status() == 404
+  })
+}
+
+fn liters_at(reply: Reply, path: Str) -> Liters { json.decode<Liters>(reply.json_at(path)) }
+
+// Makes each of a recipe's mixes, and expects it to end as promised. New mud goes to the spare tank
+// or, while there's room, to the active one.
+fn follow(hand: TestClient, recipe: Reply) {
+  for line in 0..recipe.int_at("order.size") {
+    count = recipe.int_at("order.{line}.to_order")
+    if count > 0 {
+      _ = record(hand, delivery(recipe.text_at("order.{line}.product"), count))
+    }
+  }
+
+  for at in 0..recipe.int_at("mixes.size") {
+    tank = recipe.text_at("mixes.{at}.event.tank")
+    place = if tank == "active" { "tanks.0" } else { "tanks.1" }
+    for _ in 0..recipe.int_at("mixes.{at}.times") {
+      draw_off = liters_at(recipe, "mixes.{at}.draw_off_liters")
+      if draw_off > 0 { _ = record(hand, spill(tank, draw_off)) }
+      _ = record(hand, json.decode<Event>(recipe.json_at("mixes.{at}.event")))
+
+      state = hand.get("/wells/1/state")
+      expect state.json_at("{place}.liters") == recipe.json_at("mixes.{at}.final_liters")
+      expect state.json_at("{place}.density") == recipe.json_at("mixes.{at}.final_density")
+      if tank == "active" { continue }
+      made = liters_at(state, "tanks.1.liters")
+      has_room = liters_at(state, "tanks.0.liters") + made <= 60_000
+      _ = record(hand, transfer("mix", if has_room { "active" } else { "spare" }, made))
+    }
+  }
+}
+
+test "a crew that follows the recipes has the mud and the sacks to drill the whole well" {
+  at_the_rig((ena, hal) => {
+    for (section, bottom) in [("upper", 200), ("lower", 1_000)] {
+      recipe = ena.get("/wells/1/recipe")
+      expect recipe.text_at("section") == section
+      follow(hal, recipe)
+      expect ena.get("/wells/1/recipe").int_at("mixes.size") == 0
+      _ = record(hal, depth(Meters(bottom)))
+    }
+
+    state = ena.get("/wells/1/state")
+    expect 10_000
+      <= liters_at(state, "tanks.0.liters") + liters_at(state, "tanks.2.liters")
+      < 10_100
+    expect state.int_at("stock.0.sacks") == 0 and state.int_at("stock.1.sacks") == 0
+    expect ena.get("/wells/1/recipe").text_at("code") == "drilled"
+  })
+}
+
+test "a recipe makes room in a tank that's too full to weight up" {
+  at_the_rig((ena, hal) => {
+    _ = record(hal, water("active", 60_000))
+    recipe = ena.get("/wells/1/recipe")
+    expect liters_at(recipe, "mixes.0.draw_off_liters") == 1_020
+    follow(hal, recipe)
+  })
+}
+
+test "the engineer may choose the section and the mixing tank" {
+  at_the_rig((ena, hal) => {
+    recipe = ena.get("/wells/1/recipe?section=lower&tank=spare")
+    expect recipe.json_at("demand.new_hole_liters") == "60000.000"
+    expect recipe.text_at("mixes.0.event.tank") == "spare"
+    expect ena.get("/wells/1/recipe?tank=active").text_at("code") == "unknown_tank"
+    expect ena.get("/wells/1/recipe?section=middle").text_at("code") == "unknown_section"
+
+    _ = record(hal, level("active", 100, 200))
+    expect ena.get("/wells/1/recipe?section=upper").text_at("code") == "drilled"
+    _ = revise(ena, 1, "60000", "100").int_at("revision")
+    expect ena.get("/wells/1/recipe").text_at("code") == "no_mix_for_active_tank"
   })
 }

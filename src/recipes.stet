@@ -1,0 +1,107 @@
+// The route that gives a section's recipe and the sacks to order.
+import error
+import json { Json }
+import server/db { Tx }
+import server/http { SignedIn }
+import server/verbs { Verbs }
+import ./events { Addition, Event, NamedSacks }
+import ./journal
+import ./ledger { Ledger, active }
+import ./plan { Batch, Demand, NoMix, OrderLine }
+import ./program { Program, Section }
+import ./units { Density, Liters }
+
+pub fn add_routes(edit router: http.Router<Text>) {
+  router.query("GET /wells/:well/recipe", show_recipe)
+}
+
+// `tank` is the reserve tank to make new mud in.
+data Wanted is http.Query { section: Text? = none, tank: Text? = none }
+
+// Once `event` has been done, it can be recorded just as it is.
+data MixView {
+  times: Int,
+  draw_off_liters: Liters,
+  event: Event,
+  final_liters: Liters,
+  final_density: Density,
+}
+
+data Recipe is Json {
+  section: Text,
+  demand: Demand,
+  ready_liters: Liters,
+  mixes: List<MixView>,
+  order: List<OrderLine>,
+}
+
+fn show_recipe(caller: SignedIn<Text>, edit tx: Tx, well: Int, wanted: Wanted) -> Recipe {
+  now = journal.current_ledger(edit tx, caller, well)
+  section = choose_section(now, wanted.section)
+  made = plan.plan(now, section, choose_tank(now.program, wanted.tank)) catch NoMix(why) {
+    fail no_mix(why)
+  }
+
+  Recipe {
+    section: section.name,
+    demand: made.demand,
+    ready_liters: made.supply.ready,
+    mixes: made.supply.batches.map(batch => view(now.program, batch)),
+    order: made.order,
+  }
+}
+
+fn choose_section(now: Ledger, name: Text?) -> Section {
+  wanted = name else {
+    return plan.next_section(now.program, now.depth)
+      else fail error.conflict("Every section has been drilled.", code: "drilled")
+  }
+
+  section = now.program.sections.first_where(each => each.name == wanted)
+    else fail error.bad_request("That section isn't in the program.", code: "unknown_section")
+  if section.bottom_m <= now.depth {
+    fail error.conflict("That section has been drilled.", code: "drilled")
+  }
+
+  section
+}
+
+fn choose_tank(program: Program, name: Text?) -> Size {
+  wanted = name else return active + 1
+  if program.find_tank(wanted) is some(tank) and tank != active { return tank }
+  fail error.bad_request("That isn't one of the reserve tanks.", code: "unknown_tank")
+}
+
+fn no_mix(why: NoMix) -> error.Error {
+  match why {
+    :for_active_tank => error.conflict(
+      "No mix was found that fits in the active tank and brings it and the hole into that range. Try changing the density in stages.",
+      code: "no_mix_for_active_tank",
+    )
+    :for_mixing_tank => error.conflict(
+      "No mix of that fluid and whole sacks was found that reaches that range in the mixing tank.",
+      code: "no_mix_for_mixing_tank",
+    )
+  }
+}
+
+fn view(program: Program, batch: Batch) -> MixView {
+  charge = batch.mix.charge
+  addition = Addition {
+    tank: program.tanks()[batch.tank].name,
+    fluid_liters: charge.fluid_liters,
+    fluid_density: charge.fluid_density,
+    sacks: charge.sacks.map(sacks => NamedSacks {
+      product: sacks.product.name,
+      count: sacks.count,
+    }),
+  }
+
+  MixView {
+    times: batch.times,
+    draw_off_liters: batch.mix.draw_off,
+    event: :add(addition),
+    final_liters: batch.mix.after.liters,
+    final_density: batch.mix.after.density,
+  }
+}

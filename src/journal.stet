@@ -28,7 +28,8 @@ fn load(edit tx: Tx, caller: SignedIn<Text>, well: Int) -> History {
 }
 
 pub fn current_ledger(edit tx: Tx, caller: SignedIn<Text>, well: Int) -> Ledger {
-  load(edit tx, caller, well).replay() catch _ { panic("`change` saves only what replays") }
+  history = load(edit tx, caller, well)
+  history.replay() catch _ { panic("`change` saves only what replays") }
 }
 
 pub fn day_account(edit tx: Tx, caller: SignedIn<Text>, well: Int, date: Date) -> daily.Account {

@@ -120,7 +120,10 @@ test "what the hands record gives each tank's volume and density, and outlasts a
 test "wells keep their own entries" {
   at_the_rig((ena, hal) => {
     expect hal.post("/wells/2/entries", entry_json(water("mix", 5), none)).status() == 404
-    expect hal.get("/wells/2/entries").status() == 404
+    for page in ["entries", "state", "days/2027-03-01", "recipe"] {
+      expect hal.get("/wells/2/{page}").status() == 404
+    }
+
     _ = ena.post("/wells", heron_json)
     _ = hal.post("/wells/2/entries", entry_json(water("mix", 5), none)).int_at("id")
     expect liters_in(hal, 1) == "0.000" and hal.get("/wells/1/entries").int_at("items.size") == 0

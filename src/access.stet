@@ -61,9 +61,14 @@ pub fn wells(_: SignedIn<Text>) -> sql.Rows<Wells> { Wells.rows().read_only() }
 
 pub fn wells_for_engineer(_: Engineer) -> sql.Writable<Wells, sql.Everyone> { Wells.rows() }
 
-// Holds the well until the transaction ends. Fails with 404 if there's no such well.
-pub fn lock_well(edit tx: Tx, _: SignedIn<Text>, well: Int) {
+// Shows that this transaction holds a well's lock. Only `journal.change` may ask for one, so no
+// entry is written without the check that it makes.
+pub check Locked { pub readonly well: Int }
+
+// Fails with 404 if there's no such well.
+pub fn lock_well(edit tx: Tx, _: SignedIn<Text>, well: Int) -> Locked {
   _ = error.found(tx.execute_one<Int>("select id from {Wells.rows()} where id = {well} for update"))
+  Locked { well }
 }
 
 pub type Entries {}
@@ -73,13 +78,12 @@ Entries is tables.Shared {
   fixed = ["well_id", "at", "event", "recorded_by", "recorded_at", "original_id"]
 }
 
-pub fn entries(caller: SignedIn<Text>, well: Int) -> sql.Rows<Entries> {
-  entries_to_write(caller, well).read_only()
+pub fn entries(_: SignedIn<Text>, well: Int) -> sql.Rows<Entries> {
+  Entries.rows().where("well_id = {well}").read_only()
 }
 
-// Use this only inside `journal.change`.
-pub fn entries_to_write(_: SignedIn<Text>, well: Int) -> sql.Writable<Entries, sql.Everyone> {
-  Entries.rows().where("well_id = {well}")
+pub fn entries_to_write(locked: Locked) -> sql.Writable<Entries, sql.Everyone> {
+  Entries.rows().where("well_id = {locked.well}")
 }
 
 pub fn may_correct(caller: SignedIn<Text>, author: Int) -> Bool {

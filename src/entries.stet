@@ -7,7 +7,7 @@ import server/http { Created, SignedIn }
 import server/owned
 import server/row
 import server/verbs { Verbs }
-import ./access
+import ./access { Locked }
 import ./events { Event }
 import ./journal
 
@@ -26,7 +26,12 @@ data Recorded is Json, Row { id: Int, at: Moment }
 
 fn add_entry(caller: SignedIn<Text>, edit tx: Tx, well: Int, new: NewEntry) -> Created<Recorded> {
   Created(
-    journal.change(edit tx, caller, well, locked => insert(edit locked, caller, well, new, none))
+    journal.change(
+      edit tx,
+      caller,
+      well,
+      (same, locked) => insert(edit same, caller, locked, new, none),
+    )
   )
 }
 
@@ -38,21 +43,26 @@ fn correct_entry(
   id: Int,
   new: NewEntry,
 ) -> Created<Recorded> {
-  Created(journal.change(edit tx, caller, well, locked => {
-    wrong = withdraw(edit locked, caller, well, id)
+  Created(journal.change(edit tx, caller, well, (same, locked) => {
+    wrong = withdraw(edit same, caller, locked, id)
     right = NewEntry { at: new.at else wrong.at, event: new.event }
-    insert(edit locked, caller, well, right, wrong.original_id else wrong.id)
+    insert(edit same, caller, locked, right, wrong.original_id else wrong.id)
   }))
 }
 
 fn withdraw_entry(caller: SignedIn<Text>, edit tx: Tx, well: Int, id: Int) {
-  _ = journal.change(edit tx, caller, well, locked => withdraw(edit locked, caller, well, id))
+  _ = journal.change(
+    edit tx,
+    caller,
+    well,
+    (same, locked) => withdraw(edit same, caller, locked, id),
+  )
 }
 
 fn insert(
   edit tx: Tx,
   caller: SignedIn<Text>,
-  well: Int,
+  locked: Locked,
   new: NewEntry,
   original_id: Int?,
 ) -> Recorded {
@@ -65,17 +75,17 @@ fn insert(
     code: "bad_time",
   )
   row.required(tx.execute_one<Recorded>("""
-    insert into {access.entries_to_write(caller, well)}
+    insert into {access.entries_to_write(locked)}
       (well_id, at, event, original_id, recorded_by, recorded_at)
-    values ({well}, {at}, {json.AsText(copy new.event)}, {original_id},
+    values ({locked.well}, {at}, {json.AsText(copy new.event)}, {original_id},
       {access.account_id(caller)}, {now})
     returning id, at
     """))
 }
 
 // The row stays, so that anyone can see what was corrected and by whom.
-fn withdraw(edit tx: Tx, caller: SignedIn<Text>, well: Int, id: Int) -> Stored {
-  entry = error.found(tx.find<Stored>(access.entries(caller, well), id))
+fn withdraw(edit tx: Tx, caller: SignedIn<Text>, locked: Locked, id: Int) -> Stored {
+  entry = error.found(tx.find<Stored>(access.entries(caller, locked.well), id))
   if not access.may_correct(caller, entry.recorded_by) {
     fail error.forbidden("Only its author or an engineer may change an entry.")
   }
@@ -85,7 +95,7 @@ fn withdraw(edit tx: Tx, caller: SignedIn<Text>, well: Int, id: Int) -> Stored {
   }
 
   tx.must_change("""
-    update {access.entries_to_write(caller, well)}
+    update {access.entries_to_write(locked)}
     set withdrawn_by = {access.account_id(caller)}, withdrawn_at = {Clock.now()} where id = {id}
     """)
   entry

@@ -5,7 +5,7 @@ import sql { Row }
 import time { Date }
 import server/db { Tx }
 import server/http { SignedIn }
-import ./access
+import ./access { Locked }
 import ./daily
 import ./history { Entry, History, Impossible }
 import ./ledger { Ledger, Refusal }
@@ -43,11 +43,11 @@ pub fn change<T: Owned>(
   edit tx: Tx,
   caller: SignedIn<Text>,
   well: Int,
-  write: fn(edit Tx) -> T fails error.Error,
+  write: fn(edit Tx, Locked) -> T fails error.Error,
 ) -> T {
-  access.lock_well(edit tx, caller, well)
+  locked = access.lock_well(edit tx, caller, well)
   last_saved = tx.one<Int>("select id from {access.entries(caller, well)} order by id desc limit 1")
-  written = write(edit tx)
+  written = write(edit tx, locked)
   check(load(edit tx, caller, well), last_saved else 0, max_entries)
   written
 }

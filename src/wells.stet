@@ -44,8 +44,8 @@ data Revised is Json { revision: Int, program: Program }
 
 // The new program applies to the whole history, as when a layer began higher than was forecast.
 fn revise_well(engineer: Engineer, edit tx: Tx, id: Int, revised: Revised) -> Saved {
-  journal.change(edit tx, engineer.caller, id, locked => {
-    locked.execute_one<Saved>("""
+  journal.change(edit tx, engineer.caller, id, (same, _) => {
+    same.execute_one<Saved>("""
       update {access.wells_for_engineer(engineer)}
       set program = {json.AsText(copy revised.program)}, revision = revision + 1
       where id = {id} and revision = {revised.revision} returning id, revision

@@ -2,12 +2,14 @@
 import json
 import keys { FakeKeys }
 import tasks
+import server/access_test { Customer }
 import server/db { Schema }
+import server/request_search
 import server/scenarios { Reply, TestClient, anonymous, as_user, kill, start }
 import server/test_db
-import ./events { Event }
+import ./events { DownholeLoss, Event }
 import ./program { Program }
-import ./samples { delivery, depth, heron_json, level, spill, transfer, water }
+import ./samples { delivery, depth, heron_json, level, sacks, spill, transfer, water }
 import ./units { Liters, Meters }
 
 with scenarios
@@ -344,4 +346,59 @@ test "the engineer may choose the section and the mixing tank" {
     _ = revise(ena, 1, "60000", "100").int_at("revision")
     expect ena.get("/wells/1/recipe").text_at("code") == "no_mix_for_active_tank"
   })
+}
+
+fn set_up_crew(name: Str) -> Customer {
+  (engineer, hand) = (hire("{name} engineer", "engineer"), hire("{name} hand", "hand"))
+  program = json.encode(Program { ..samples.heron(), name, utc_offset_minutes: 60 })
+  well = "/wells/{engineer.post("/wells", program).int_at("id")}"
+  _ = engineer.put(well, "\{\"revision\":1,\"program\":{program}}").int_at("id")
+
+  var last = 0
+  for event in [
+    water("active", 9_000),
+    delivery("barite", 9),
+    sacks("active", "barite", 2),
+    depth(1),
+    level("active", 8_000, 2),
+    :downhole_loss(DownholeLoss { layer: "clay", liters: 7 }),
+    transfer("active", "mix", 50),
+    spill("mix", 5),
+  ] {
+    body = entry_json(event, none)
+    first = engineer.post("{well}/entries", body).int_at("id")
+    last = engineer.post("{well}/entries/{first}/correction", body).int_at("id")
+  }
+
+  _ = engineer.delete("{well}/entries/{last}")
+  _ = hand.get("{well}/days/2027-03-01")
+  _ = hand.get("{well}/recipe?section=lower&tank=spare")
+  for list in ["/accounts", "{well}/entries"] {
+    _ = hand.get("{list}?after={hand.get("{list}?limit=1").text_at("next")}")
+  }
+
+  Customer {
+    people: [engineer, hand],
+    staff: [admin()],
+    staff_only: ["POST DELETE /accounts/*"],
+    never_changes: [
+      ([hand], "select * from well"),
+      (
+        [hand],
+        "select * from entry where recorded_by in (select id from account where role <> 'hand')",
+      ),
+      ([engineer, hand], "select id, name, role, token_hash::text from account"),
+    ],
+  }
+}
+
+// This finds each route by itself, including any that's added later.
+test "no route lets a hand change a program or an engineer's entry" {
+  set_time_limit(5m)
+  access_test.run(with_server, set_up_crew, [:shared("/*")], read_rows: test_db.rows)
+}
+
+test "no sequence of requests gets a 500" (seed: request_search.Seed) {
+  set_time_limit(5m)
+  request_search.run(with_server, seed, set_up_crew, requests: 300)
 }

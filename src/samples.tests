@@ -42,7 +42,9 @@ pub const heron_json: Str = """
   }
   """
 
-pub fn heron() -> Program { json.decode<Program>(heron_json) }
+pub fn heron() -> Program {
+  json.try_decode<Program>(heron_json) else panic("the sample is valid")
+}
 
 pub fn heron_after(events: [Event]) -> Ledger {
   var ledger = Ledger(heron())

@@ -19,8 +19,8 @@ import ./wells
 fn add_routes(edit router: http.Router<Text>) {
   accounts.add_routes(edit router)
 
-  // Most of these replay a well's whole history.
-  router.with(http.Options { cpu: 3s }, group => {
+  // Most of these replay a well's whole history, which takes about a second at the very largest.
+  router.with(http.Options { cpu: 10s }, group => {
     wells.add_routes(edit group)
     entries.add_routes(edit group)
     reports.add_routes(edit group)

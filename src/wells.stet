@@ -14,8 +14,12 @@ import ./program { Program }
 pub fn add_routes(edit router: http.Router<Text>) {
   router.read("GET /wells", list_wells)
   router.query("GET /wells/:id", show_well)
-  router.change("POST /wells", add_well)
-  router.change("PUT /wells/:id", revise_well)
+
+  // There's room for the largest program, even with every character of its names escaped.
+  router.with(http.Options { max_body: 512 << 10 }, group => {
+    group.change("POST /wells", add_well)
+    group.change("PUT /wells/:id", revise_well)
+  })
 }
 
 data Well is Json, Row { id: Int, revision: Int, program: json.AsText<Program> }

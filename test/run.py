@@ -1,0 +1,159 @@
+#!/usr/bin/env python3
+"""Runs two copies of the built server on one database: a race between them, and the largest well."""
+import json
+import os
+import subprocess
+import time
+import urllib.error
+import urllib.request
+from concurrent.futures import ThreadPoolExecutor
+from decimal import Decimal
+
+TOKEN = "the-admin-token-for-this-script"
+PORTS = [int(os.environ["PORT"]), int(os.environ["PORT"]) + 1]
+MAX_ENTRIES = 50_000
+
+
+def call(method, path, body=None, copy=0):
+    request = urllib.request.Request(
+        f"http://127.0.0.1:{PORTS[copy]}{path}",
+        data=None if body is None else json.dumps(body, ensure_ascii=False).encode(),
+        method=method,
+        headers={"authorization": f"Bearer {TOKEN}", "content-type": "application/json"},
+    )
+    try:
+        reply = urllib.request.urlopen(request, timeout=60)
+    except urllib.error.HTTPError as refusal:
+        reply = refusal
+    text = reply.read()
+    return reply.status, json.loads(text, parse_float=Decimal) if text.startswith(b"{") else None
+
+
+def expect(status, method, path, body=None):
+    began = time.monotonic()
+    got, reply = call(method, path, body)
+    print(f"{method} {path}: {got} in {time.monotonic() - began:.2f} s")
+    assert got == status, reply
+    return reply
+
+
+def wait_until_serving(copy):
+    for _ in range(300):
+        try:
+            return call("GET", "/healthz", copy=copy)
+        except OSError:
+            time.sleep(0.1)
+    raise SystemExit("the server didn't start")
+
+
+def name(kind, number):
+    """A name of the greatest length, which differs from the others only at its end."""
+    return f"{kind}{number}".rjust(40, "\N{OIL DRUM}")
+
+
+def largest_program():
+    mud = {
+        "min_density": 1500,
+        "max_density": 1510,
+        "weighting": name("product", 49),
+        "additives": [{"product": name("product", n), "kg_per_m3": 5} for n in range(10)],
+    }
+    return {
+        "name": name("well", 0),
+        "active_tank": {"name": name("active", 0), "capacity_liters": 1_000_000},
+        "reserve_tanks": [{"name": name("tank", n), "capacity_liters": 1_000_000} for n in range(30)],
+        "products": [{"name": name("product", n), "sack_kg": 1, "density": 4000} for n in range(50)],
+        "layers": [
+            {"name": name("layer", n), "top_m": 200 * n, "bottom_m": 200 * (n + 1), "cuttings_loss_percent": 500}
+            for n in range(100)
+        ],
+        "sections": [
+            {"name": name("section", n), "top_m": 1000 * n, "bottom_m": 1000 * (n + 1), "diameter_mm": 2000,
+             "mud": mud, "spare_liters": 1_000_000}
+            for n in range(20)
+        ],
+    }
+
+
+def load(well, events):
+    """Writes entries straight to the database, since sending each would replay all before it."""
+    rows = "".join(
+        f"{well}\t2020-01-01T12:00:00Z\t{json.dumps(event, ensure_ascii=False)}\t1\tnow\n" for event in events
+    )
+    statement = "copy entry (well_id, at, event, recorded_by, recorded_at) from stdin"
+    subprocess.run(["psql", "-q", os.environ["DATABASE_URL"], "-c", statement], input=rows.encode(), check=True)
+
+
+def two_copies_never_overflow_a_tank():
+    well = expect(201, "POST", "/wells", largest_program())["id"]
+    entry = {"event": {"type": "add", "tank": name("tank", 0), "fluid_liters": 40_000}}
+    with ThreadPoolExecutor(10) as pool:
+        statuses = list(pool.map(lambda n: call("POST", f"/wells/{well}/entries", entry, n % 2)[0], range(40)))
+    assert sorted(statuses) == [201] * 25 + [409] * 15, statuses
+    assert expect(200, "GET", f"/wells/{well}/state")["tanks"][1]["liters"] == 1_000_000
+
+
+def every_route_takes_a_full_well(events):
+    program = largest_program()
+    well = expect(201, "POST", "/wells", program)["id"]
+    assert len(events) == MAX_ENTRIES - 1
+    load(well, events)
+
+    path = f"/wells/{well}"
+    entry = {"event": {"type": "delivery", "product": name("product", 0), "count": 1}}
+    last = expect(201, "POST", f"{path}/entries", entry)["id"]
+    assert expect(409, "POST", f"{path}/entries", entry)["code"] == "too_many_entries"
+    last = expect(201, "POST", f"{path}/entries/{last}/correction", entry)["id"]
+    expect(204, "DELETE", f"{path}/entries/{last}")
+    expect(200, "PUT", path, {"revision": 1, "program": program})
+    expect(200, "GET", f"{path}/entries")
+    expect(200, "GET", f"{path}/state")
+    assert expect(200, "GET", f"{path}/recipe")["mixes"]
+
+    day = expect(200, "GET", f"{path}/days/2020-01-01")
+    spent = day["closing_liters"] + day["named_loss_liters"] + day["unexplained_liters"]
+    assert day["opening_liters"] + day["added_liters"] == spent
+    return day
+
+
+def largest_entries():
+    products = [name("product", n) for n in range(38, 50)]
+    deliveries = [{"type": "delivery", "product": product, "count": 10_000_000} for product in products]
+    addition = {"type": "add", "tank": name("tank", 29), "sacks": [{"product": p, "count": 1} for p in products]}
+    return deliveries + [addition] * (MAX_ENTRIES - 1 - len(deliveries))
+
+
+def most_drilling():
+    # The mud starts in range, since no tankful could change the density of a hole this large.
+    mud = {"type": "add", "tank": name("active", 0), "fluid_liters": 1000, "fluid_density": 1505}
+    return [mud] + [
+        {"type": "level", "tank": name("active", 0), "liters": 0, "depth_m": (n * 4) / 10}
+        for n in range(2, MAX_ENTRIES)
+    ]
+
+
+def main():
+    servers = [
+        subprocess.Popen(
+            [os.environ["PROGRAM"]],
+            env={**os.environ, "PORT": str(port), "ADMIN_TOKEN": TOKEN},
+            stderr=open(f"server-{port}.log", "w"),
+        )
+        for port in PORTS
+    ]
+    try:
+        for copy in range(2):
+            wait_until_serving(copy)
+        two_copies_never_overflow_a_tank()
+        every_route_takes_a_full_well(largest_entries())
+        assert len(every_route_takes_a_full_well(most_drilling())["layers"]) == 100
+    except AssertionError:
+        print(open(f"server-{PORTS[0]}.log").read()[-2000:])
+        raise
+    finally:
+        for server in servers:
+            server.terminate()
+            server.wait()
+
+
+main()

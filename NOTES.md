@@ -18,3 +18,28 @@
 5. The sacks in stock and the sacks to order together cover every mix that's proposed.
 6. An entry that was accepted counts exactly once, and a correction never erases what it corrected.
 7. Only an engineer changes a well's program or someone else's entry.
+
+## Other rules
+- A well starts at 0 m, with empty tanks and no sacks. Its first mud is an addition.
+- A day runs from midnight to midnight at the program's fixed `utc_offset_minutes`. Drilling counts
+  on the day of the entry that reports it.
+- No day is ever closed. A late entry, a correction or a revised program changes past accounts.
+- Entries count in the order of their times, and then in the order they were first recorded. A
+  correction keeps its original's time unless it gives another. No time may be in the future.
+- The active tank and the hole are one well-mixed body of mud, and the hole is always full. Drilled
+  rock adds nothing to the mud's density.
+- A level reading replaces the booked level. A gain is a negative unexplained difference, and has
+  the tank's last density, or water's if it never had mud.
+- An entry that needs more mud, room or sacks than the books show is refused. Record the missing
+  reading, addition or delivery first, or a long run of drilling in parts. A reading of the active
+  tank stands even if the books had too little mud for its drilling.
+- Tanks, products and layers go by name, so one that an entry names can't be renamed or removed.
+- The next section is the first that hasn't been begun, or else the last. Its recipe starts from the
+  tanks as they are now, and covers all drilling from the present depth, at that section's density.
+- A recipe first brings the active tank and the hole into range, with as little added as will do.
+  If one tankful can't, there's no recipe or order until the engineer sets a nearer range.
+- Reserve mud that's in range counts as ready. What's in the mixing tank goes into the first batch.
+  Mud is drawn off only if no mix fits otherwise, and isn't counted on again.
+- Additives are dosed on the added volume alone, and rounded up to whole sacks.
+- Mixes are searched in steps of a thousandth of the tank, so a very narrow range may find none.
+- A well has at most 50,000 standing entries, 31 tanks, 50 products, 100 layers and 20 sections.

@@ -1,3 +1,110 @@
 # Drilling Mud Accounted For
 
 An HTTP service on Postgres that balances drilling mud between a rig's tanks and its deepening well.
+Hands record levels, transfers, sacks and depth. The service works out each tank's volume and
+density, and gives the mud engineer a daily account of losses by rock layer, a recipe for the next
+section and the sacks to order.
+
+## Running it
+`stet build` writes the program to tmp/main. It needs Postgres 14 or later, and makes its own tables.
+
+    export ADMIN_TOKEN=$(openssl rand -hex 16)
+    DATABASE_URL=postgres://mud@localhost/mud tmp/main &
+
+To try it on a development database, run `kit/bin/with-database tmp/main &` instead. It listens on
+127.0.0.1:8080, unless `HOST` and `PORT` say otherwise. When it's deployed, list its names in `HOSTS`.
+
+## A first well
+Quantities are in liters, meters, kilograms and kg/m³. The hole circulates through the one active
+tank, and new mud is made in a reserve tank.
+
+    api() { curl -s "127.0.0.1:8080$1" -H "Authorization: Bearer $ADMIN_TOKEN" ${2:+--json "$2"}; echo; }
+
+    api /wells '{
+      "name": "Heron 1", "utc_offset_minutes": 0,
+      "active_tank": {"name": "active", "capacity_liters": 60000},
+      "reserve_tanks": [{"name": "mix", "capacity_liters": 20000}],
+      "products": [
+        {"name": "barite", "sack_kg": 25, "density": 4200},
+        {"name": "bentonite", "sack_kg": 25, "density": 2600}],
+      "layers": [
+        {"name": "clay", "top_m": 0, "bottom_m": 100, "cuttings_loss_percent": 80},
+        {"name": "sand", "top_m": 100, "bottom_m": 900, "cuttings_loss_percent": 30}],
+      "sections": [
+        {"name": "upper", "top_m": 0, "bottom_m": 200, "diameter_mm": 311.15, "spare_liters": 20000,
+         "mud": {"min_density": 1040, "max_density": 1100, "weighting": "barite"}},
+        {"name": "lower", "top_m": 200, "bottom_m": 900, "diameter_mm": 215.9, "spare_liters": 30000,
+         "mud": {"min_density": 1200, "max_density": 1240, "weighting": "barite",
+                 "additives": [{"product": "bentonite", "kg_per_m3": 50}]}}]}'
+
+    api /wells/1/entries '{"event": {"type": "delivery", "product": "barite", "count": 300}}'
+    api /wells/1/entries '{"event": {"type": "add", "tank": "active", "fluid_liters": 45000,
+                                     "sacks": [{"product": "barite", "count": 160}]}}'
+    api /wells/1/entries '{"event": {"type": "level", "tank": "active", "liters": 21500, "depth_m": 200}}'
+    api /wells/1/days/$(date -u +%F)
+    api /wells/1/recipe
+
+The tank fell by 24,452 liters. The account shows that 15,208 of those filled the new hole and 8,364
+left on cuttings, so only 880 are unexplained.
+
+- A layer's `cuttings_loss_percent` is the liters of mud that leave with each 100 liters of its rock.
+- A product's `density` is that of the solid, and not of the loose powder.
+- A section's `spare_liters` is the mud that should be left in the tanks at its bottom. Its `mud` is
+  made with water, unless it has a `fluid_density`.
+
+## Routes
+Each takes a bearer token. The roles are `hand`, `engineer` and `admin`, and each may do all that
+the one before may. A write that's repeated with the same `Idempotency-Key` header is done once. A
+list takes `limit`, and `after` with the last page's `next`.
+
+| Route | Who | What it does |
+|-|-|-|
+| `POST /accounts` | admin | Adds an account, from its `name` and `role` |
+| `POST`, `DELETE /accounts/:id/token` | admin | Issues a new token, or revokes it |
+| `GET /accounts`, `/wells`, `/wells/:id` | hand | Lists the crew or the wells, or shows a well's program |
+| `POST /wells` | engineer | Adds a well, from its program |
+| `PUT /wells/:id` | engineer | Takes a new `program`, and the `revision` that it replaces |
+| `POST /wells/:id/entries` | hand | Records an `event`, now or at an earlier time `at` (RFC 3339) |
+| `POST /wells/:id/entries/:entry/correction` | its author, or an engineer | Replaces an entry, from the same fields |
+| `DELETE /wells/:id/entries/:entry` | its author, or an engineer | Withdraws an entry |
+| `GET /wells/:id/entries` | hand | Lists the entries as they were recorded, even withdrawn ones |
+| `GET /wells/:id/state` | hand | Shows the depth, the hole's volume, each tank and the stock |
+| `GET /wells/:id/days/:date` | hand | Gives the day's account, by layer and by tank |
+| `GET /wells/:id/recipe` | hand | Gives the mixes and the order. It may name a `section` and a reserve `tank` |
+
+| An event's `type` | Its other fields |
+|-|-|
+| `delivery` | `product`, `count` |
+| `add` | `tank`, and `fluid_liters`, `sacks` or both. `fluid_density` is 1000 if it's left out |
+| `transfer` | `from`, `to`, `liters` |
+| `depth` | `depth_m`, the hole's whole depth |
+| `level` | `tank`, `liters` and `depth_m`, which only a reserve tank may leave out |
+| `loss` | `tank`, `liters`, and a `cause` of `spilled`, `dumped` or `equipment` |
+| `downhole_loss` | `layer`, `liters` |
+
+A change that makes any entry impossible gets 409, with a `code` such as `overflows` or `runs_dry`.
+
+To follow a recipe, make each of its `mixes` in order, `times` times. Take `draw_off_liters` out of
+the tank, do what `event` says, and record that event as it is. Empty the mixing tank between batches.
+
+## What's proved, and what isn't
+**Proved,** for all inputs:
+- Each day's opening liters plus additions equal its closing liters plus named losses and the
+  unexplained difference. That difference comes from the readings, and is never a balancing figure.
+- When a depth or a reading of the active tank is booked, the new hole's volume is neither a named
+  loss nor unexplained, and the hole holds just what its depth calls for. The formulas for that
+  volume and for the cuttings' share are only tested.
+- No tank is booked below empty or above its capacity. Pouring into one gives it the total mass over
+  the total volume.
+- A recipe's batches and ready mud together meet its demand, and the order makes the stock up to
+  what the batches need. Working out the demand, which mud is ready and the batches' sack totals is
+  only tested.
+
+**Checked on every call:** each proposed mix is tried on a copy of its tank, and is dropped unless it
+fits and reaches the section's density range. It's proved that no mix in a plan skips that check.
+That the search finds a mix when there is one is only tested, on a small tank.
+
+**Only tested:** how losses are divided among days, layers and tanks, and that a day opens as the last
+one closed, all against a plain model of a rig. So are storage and replies, roles, late entries,
+corrections, retries and callers who act at once. test/run.py races two copies of the built server,
+and takes a well with the most entries through its routes.

@@ -354,12 +354,13 @@ fn set_up_crew(name: Str) -> Customer {
   well = "/wells/{engineer.post("/wells", program).int_at("id")}"
   _ = engineer.put(well, "\{\"revision\":1,\"program\":{program}}").int_at("id")
 
+  // These are sent again afterward, so none has a depth that the hole has passed by then.
   var last = 0
   for event in [
     water("active", 9_000),
     delivery("barite", 9),
     sacks("active", "barite", 2),
-    depth(1),
+    depth(2),
     level("active", 8_000, 2),
     :downhole_loss(DownholeLoss { layer: "clay", liters: 7 }),
     transfer("active", "mix", 50),
@@ -392,10 +393,42 @@ fn set_up_crew(name: Str) -> Customer {
   }
 }
 
-// This finds each route by itself, including any that's added later.
+// This finds each route by itself, including any that's added later. It notes that some case of
+// `event` never worked, because it makes up its own request for each, and mends one field at a
+// time. Its `add` has no fluid and no sacks, and its `transfer` never names two real tanks at once.
+// The next two tests send every case.
 test "no route lets a hand change a program or an engineer's entry" {
   set_time_limit(5m)
   access_test.run(with_server, set_up_crew, [:shared("/*")], read_rows: test_db.rows)
+}
+
+test "a hand may record and correct each kind of event, and only an engineer may change another's" {
+  at_the_rig((ena, hal) => {
+    hugo = hire("hugo", "hand")
+    for event in [
+      delivery("barite", 9),
+      water("active", 9_000),
+      sacks("active", "barite", 2),
+      depth(1),
+      level("active", 8_000, 2),
+      :downhole_loss(DownholeLoss { layer: "clay", liters: 7 }),
+      transfer("active", "mix", 50),
+      spill("mix", 5),
+    ] {
+      own = correct(hal, record(hal, event), event).int_at("id")
+      expect correct(hugo, own, event).status() == 403
+      expect correct(hal, correct(ena, own, event).int_at("id"), event).status() == 403
+    }
+  })
+}
+
+test "whatever event a hand sends, it can't replace an engineer's entry" (event: Event) {
+  at_the_rig((ena, hal) => {
+    id = record(ena, water("active", 9_000))
+    before = hal.get("/wells/1/entries").body
+    expect correct(hal, id, event).status() == 403
+    expect hal.get("/wells/1/entries").body == before
+  })
 }
 
 test "no sequence of requests gets a 500" (seed: request_search.Seed) {

@@ -7,6 +7,11 @@ import ./units { Depth, Liters, Meters }
 fn volume_of_a_tenth(diameter: Diameter) -> Liters {
   claim result > 0
 
+  // It's within 0.51 ml of the cylinder, whatever pi is between 3.14159265 and 3.14159266.
+  spec squared = diameter.units * diameter.units
+  claim (100 * result.units - 51) * 400_000_000_000 <= 314_159_265 * squared
+  claim (100 * result.units + 51) * 400_000_000_000 >= 314_159_266 * squared
+
   quarter_pi = 78_539_816  // in hundred-millionths
   scale = 10_000_000_000_000
   Liters.units((diameter.units * diameter.units * quarter_pi + scale / 2) / scale)
@@ -17,14 +22,19 @@ fn overlap(top: Depth, bottom: Depth, from: Depth, to: Depth) -> Meters {
 }
 
 fn volume_in_section(section: Section, from: Depth, to: Depth) -> Liters {
-  claim result >= 0
+  claim result >= 0 and result.units == milliliters_in(section, from, to)
 
   volume_of_a_tenth(section.diameter_mm) * overlap(section.top_m, section.bottom_m, from, to).units
 }
 
-// What `volume` returns, in milliliters, for proofs.
+// What the hole holds between two depths, for claims.
 pub spec fn milliliters(sections: [Section], from: Depth, to: Depth) -> Int {
-  sections.sum(section => volume_in_section(section, from, to).units)
+  sections.sum(section => milliliters_in(section, from, to))
+}
+
+spec fn milliliters_in(section: Section, from: Depth, to: Depth) -> Int {
+  tenths = min(section.bottom_m, to).units - max(section.top_m, from).units
+  if tenths > 0 { tenths * volume_of_a_tenth(section.diameter_mm).units } else { 0 }
 }
 
 // The volume of the hole between two depths, which is also that of the rock that came out of it.
@@ -41,8 +51,8 @@ pub proof fn volumes_add_up(sections: [Section], from: Depth, to: Depth) {
 
   if sections.last() is some(last) {
     volumes_add_up(sections[..sections.size - 1], from, to)
-    prove volume_in_section(last, 0, from) + volume_in_section(last, from, to)
-      == volume_in_section(last, 0, to)
+    prove milliliters_in(last, 0, from) + milliliters_in(last, from, to)
+      == milliliters_in(last, 0, to)
   }
 }
 
@@ -54,6 +64,10 @@ pub fn meters_in_layer(layer: Layer, from: Depth, to: Depth) -> Meters {
 pub fn cuttings_loss(sections: [Section], layer: Layer, from: Depth, to: Depth) -> Liters {
   claim result >= 0
   claim if layer.cuttings_loss_percent == 0 { result == 0 }
+
+  // It's the layer's share of the rock that came out of it, to the nearest milliliter.
+  spec drilled = milliliters(sections, max(from, layer.top_m), min(to, layer.bottom_m))
+  claim (100 * result.units - drilled * layer.cuttings_loss_percent).abs() <= 50
 
   if meters_in_layer(layer, from, to) == 0 { return 0 }
   rock = volume(sections, max(from, layer.top_m), min(to, layer.bottom_m))

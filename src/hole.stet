@@ -60,14 +60,22 @@ pub fn meters_in_layer(layer: Layer, from: Depth, to: Depth) -> Meters {
   overlap(layer.top_m, layer.bottom_m, from, to)
 }
 
+// The layer's share of the rock that came out of it, to the nearest milliliter, for claims.
+pub spec fn carried(sections: [Section], layer: Layer, from: Depth, to: Depth) -> Int {
+  claim result >= 0
+  claim if min(to, layer.bottom_m) <= max(from, layer.top_m) { result == 0 }
+
+  rock = milliliters(sections, max(from, layer.top_m), min(to, layer.bottom_m))
+  hundredths = rock * layer.cuttings_loss_percent
+  (whole, rest) = (hundredths / 100, hundredths % 100)
+  if rest > 50 or rest == 50 and whole % 2 == 1 { whole + 1 } else { whole }
+}
+
 // The mud that leaves on this layer's cuttings while the bit goes from one depth to the other.
 pub fn cuttings_loss(sections: [Section], layer: Layer, from: Depth, to: Depth) -> Liters {
   claim result >= 0
   claim if layer.cuttings_loss_percent == 0 { result == 0 }
-
-  // It's the layer's share of the rock that came out of it, to the nearest milliliter.
-  spec drilled = milliliters(sections, max(from, layer.top_m), min(to, layer.bottom_m))
-  claim (100 * result.units - drilled * layer.cuttings_loss_percent).abs() <= 50
+  claim result.units == carried(sections, layer, from, to)
 
   if meters_in_layer(layer, from, to) == 0 { return 0 }
   rock = volume(sections, max(from, layer.top_m), min(to, layer.bottom_m))

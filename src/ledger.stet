@@ -76,15 +76,15 @@ pub fn Ledger.begin_period(edit self) {
 
 // The mud that's expected to leave on cuttings between two depths, in milliliters.
 spec fn on_cuttings(program: Program, from: Depth, to: Depth) -> Int {
-  program.layers.sum(layer => hole.cuttings_loss(program.sections, layer, from, to).units)
+  program.layers.sum(layer => hole.carried(program.sections, layer, from, to))
 }
 
 // Whether the only named loss between two ledgers is on cuttings, and all that's unexplained is the
-// part of the active tank's fall that neither those nor the new hole account for.
+// part of the tanks' fall that neither those nor the new hole account for.
 spec fn spares_new_hole(before: Ledger, after: Ledger) -> Bool {
   new_hole = hole.milliliters(before.program.sections, before.depth, after.depth)
   cuttings = on_cuttings(before.program, before.depth, after.depth)
-  fall = before.tanks[active].liters.units - after.tanks[active].liters.units
+  fall = before.tanks.sum(tank => tank.liters.units) - after.tanks.sum(tank => tank.liters.units)
   named = after.losses.sum(loss => loss.liters.units) - before.losses.sum(loss => loss.liters.units)
   unexplained = after.differences.sum(each => each.liters.units)
     - before.differences.sum(each => each.liters.units)
@@ -100,13 +100,24 @@ pub fn Ledger.record(edit self, event: Event) fails Refusal {
     @depth == progress.depth_m
       and spares_new_hole(old self, self)
       and @differences == old @differences
+      and @tanks[1..] == (old @tanks)[1..]
   }
 
   // Nor does a reading take the new hole for a loss, even if it's the first news of the drilling.
+  claim if succeeds and event is :level(reading) {
+    @depth == (reading.depth_m else old @depth) and spares_new_hole(old self, self)
+  }
+
+  // A reading of the active tank always says how deep the hole is, and changes no other tank.
   claim if succeeds and event is :level(reading) and reading.tank == @program.active_tank.name {
     reading.depth_m == some(@depth)
       and @tanks[active].liters == reading.liters
-      and spares_new_hole(old self, self)
+      and @tanks[1..] == (old @tanks)[1..]
+  }
+
+  // Nothing else makes the hole deeper, or leaves anything unexplained.
+  claim if event is not (:depth(_) | :level(_)) {
+    @depth == old @depth and @differences == old @differences
   }
 
   {
@@ -212,6 +223,8 @@ fn Ledger.drilling_to(self, depth: Depth) -> Drilling {
 }
 
 fn Ledger.drill(edit self, depth: Depth) {
+  claim if succeeds { @depth == depth and spares_new_hole(old self, self) }
+
   drilling = @drilling_to(depth)
   @tanks[active].supply_hole(drilling.filled, drilling.lost)
   @losses.extend(drilling.losses)
@@ -219,6 +232,8 @@ fn Ledger.drill(edit self, depth: Depth) {
 }
 
 fn Ledger.read_level(edit self, reading: Reading) {
+  claim if succeeds { spares_new_hole(old self, self) }
+
   tank = @tank_named(reading.tank)
   if tank == active {
     return @read_active(reading.liters, reading.depth_m else fail Refusal.depth_needed)
@@ -233,6 +248,8 @@ fn Ledger.read_level(edit self, reading: Reading) {
 
 // The reading stands even if the books had too little mud for the drilling. It's then a gain.
 fn Ledger.read_active(edit self, liters: Amount, depth: Depth) {
+  claim if succeeds { spares_new_hole(old self, self) }
+
   drilling = @drilling_to(depth)
   expected = @tanks[active].liters - drilling.filled - drilling.lost
   layer = @program.layer_at(depth)

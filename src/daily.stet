@@ -1,9 +1,11 @@
 // The account of one day, from midnight to midnight at the rig.
 import json { Json }
 import time { Date }
-import ./history { History }
+import ./history { Entry, History }
 import ./hole
 import ./ledger { Cause, Ledger, active }
+import ./program { Program, Section }
+import ./reckoning
 import ./units { Density, Depth, Liters, Meters }
 
 pub data LayerAccount {
@@ -49,11 +51,64 @@ pub data Account {
 
 pub Account is Json
 
+// The entries from before a day begins at the rig, or with `days` of 1, from before it ends.
+spec fn entries_before(history: History, date: Date, days: Int) -> [Entry] {
+  minutes = days * 24 * 60 - history.program.utc_offset_minutes
+  history.entries.filter(
+    entry => entry.at.micros() < date.start_of_day().micros() + minutes * 60_000_000
+  )
+}
+
+// Whether the day opens and closes with the depths and the levels that the entries give.
+spec fn has_levels(day: Account, program: Program, opening: [Entry], closing: [Entry]) -> Bool {
+  day.opening_depth_m == reckoning.depth(opening)
+    and day.closing_depth_m == reckoning.depth(closing)
+    and day.tanks.size == 1 + program.reserve_tanks.size
+    and every at, row in day.tanks {
+      row.opening_liters.units == reckoning.level(program, opening, at)
+        and row.closing_liters.units == reckoning.level(program, closing, at)
+    }
+}
+
+// Whether the day's totals are its tanks and a full hole, and its new hole is what it drilled.
+spec fn counts_the_hole(day: Account, sections: [Section]) -> Bool {
+  (from, to) = (day.opening_depth_m, day.closing_depth_m)
+  day.opening_liters.units
+      == day.tanks.sum(row => row.opening_liters.units) + hole.milliliters(sections, 0, from)
+    and day.closing_liters.units
+      == day.tanks.sum(row => row.closing_liters.units) + hole.milliliters(sections, 0, to)
+    and day.new_hole_liters.units == hole.milliliters(sections, from, to)
+}
+
+pub proof fn opens_as_the_last_closed(history: History, date: Date, next: Date) {
+  require date.plus_days(1) == next
+  claim if account(history, date) returns last and account(history, next) returns day {
+    day.opening_liters == last.closing_liters
+      and day.opening_depth_m == last.closing_depth_m
+      and day.tanks.map(row => row.opening_liters) == last.tanks.map(row => row.closing_liters)
+  }
+
+  prove entries_before(history, next, 0) == entries_before(history, date, 1)
+
+  if account(history, date) returns last and account(history, next) returns day {
+    prove day.tanks.size == last.tanks.size
+    prove every at, row in day.tanks { row.opening_liters == last.tanks[at].closing_liters }
+    prove day.tanks.map(row => row.opening_liters) == last.tanks.map(row => row.closing_liters)
+    prove day.tanks.sum(row => row.opening_liters.units)
+      == last.tanks.sum(row => row.closing_liters.units)
+  }
+}
+
 pub fn account(history: History, date: Date) -> Account {
   claim if succeeds {
     result.opening_liters + result.added_liters
       == result.closing_liters + result.named_loss_liters + result.unexplained_liters
   }
+
+  spec opening = entries_before(history, date, 0)
+  spec closing = entries_before(history, date, 1)
+  claim if succeeds { has_levels(result, history.program, opening, closing) }
+  claim if succeeds { counts_the_hole(result, history.program.sections) }
 
   midnight = date.start_of_day() - 1m * history.program.utc_offset_minutes
   (start, end) = history.replay_period(midnight, midnight + 24h)
@@ -110,6 +165,12 @@ fn at_surface(end: Ledger) -> SurfaceAccount {
 }
 
 fn by_tank(start: Ledger, end: Ledger) -> List<TankAccount> {
+  proved require start.program == end.program
+  claim result.size == end.tanks.size
+  claim every at, row in result {
+    row.opening_liters == start.tanks[at].liters and row.closing_liters == end.tanks[at].liters
+  }
+
   var rows = List<TankAccount>()
   for at, setup in end.program.tanks() {
     rows.push(TankAccount {

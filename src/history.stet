@@ -5,18 +5,34 @@ import sql { Row }
 import ./events { Event }
 import ./ledger { Ledger, Refusal }
 import ./program { Program }
+import ./reckoning
 
 pub data Entry is Row { id: Int, at: Moment, event: json.AsText<Event> }
 
-// The entries are in the order of their times.
 pub data History { program: Program, entries: List<Entry> }
+  where every at in 1..entries.size { entries[at - 1].at <= entries[at].at }
 
 // The first entry that can't have happened after those before it.
 pub data Impossible { entry: Int, at: Moment, refusal: Refusal }
 
+pub spec fn History.before(self, moment: Moment) -> [Entry] {
+  @entries.filter(entry => entry.at < moment)
+}
+
+// Whether a ledger has the depth and the levels that these entries give.
+pub spec fn stands_after(ledger: Ledger, program: Program, entries: [Entry]) -> Bool {
+  ledger.program == program
+    and ledger.depth == reckoning.depth(entries)
+    and every at, tank in ledger.tanks {
+      tank.liters.units == reckoning.level(program, entries, at)
+    }
+}
+
 pub fn History.replay(self) -> Ledger fails Impossible {
+  claim if succeeds { stands_after(result, @program, @entries) }
+
   var ledger = Ledger(@program)
-  book(edit ledger, @entries)
+  @book(edit ledger, 0, @entries.size)
   ledger
 }
 
@@ -25,23 +41,41 @@ pub fn History.replay(self) -> Ledger fails Impossible {
 pub fn History.replay_period(self, from: Moment, until: Moment) -> (Ledger, Ledger)
     fails Impossible {
   require from <= until
-  claim if succeeds { result.1.opening == result.0.held() }
+  claim if succeeds {
+    result.1.opening == result.0.held() and result.0.depth <= result.1.depth
+  }
 
-  first = @entries.partition_point(entry => entry.at < from)
-  past_last = @entries.partition_point(entry => entry.at < until)
+  claim if succeeds { stands_after(result.0, @program, @before(from)) }
+  claim if succeeds { stands_after(result.1, @program, @before(until)) }
+
+  (first, past_last) = (@count_before(from), @count_before(until))
   var start = Ledger(@program)
-  book(edit start, @entries[..first])
+  @book(edit start, 0, first)
   start.begin_period()
 
   var end = copy start
-  book(edit end, @entries[first..past_last])
+  @book(edit end, first, past_last)
   (start, end)
 }
 
-fn book(edit ledger: Ledger, entries: [Entry]) fails Impossible {
-  claim ledger.opening == old ledger.opening
+fn History.count_before(self, moment: Moment) -> Size {
+  claim result <= @entries.size and @entries[..result] == @before(moment)
+  claim every at, entry in @entries { (at < result) == (entry.at < moment) }
 
-  for entry in entries {
+  @entries.partition_point(entry => entry.at < moment)
+}
+
+// Books the entries in `first..past_last`, in a ledger that has all those before them.
+fn History.book(self, edit ledger: Ledger, first: Size, past_last: Size) fails Impossible {
+  proved require first <= past_last <= @entries.size
+  proved require stands_after(ledger, @program, @entries[..first])
+  claim ledger.opening == old ledger.opening and ledger.depth >= old ledger.depth
+  claim if succeeds { stands_after(ledger, @program, @entries[..past_last]) }
+
+  for at in first..past_last {
+    invariant stands_after(ledger, @program, @entries[..at])
+
+    entry = @entries[at]
     ledger.record(entry.event.value) catch refusal {
       fail Impossible { entry: entry.id, at: entry.at, refusal }
     }

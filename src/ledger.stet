@@ -1,10 +1,11 @@
 // The state of a well's mud, and how each event changes it.
 import ./events {
-  Addition, DownholeLoss, Event, NamedSacks, Reading, SurfaceCause, SurfaceLoss, Transfer,
+  Addition, DownholeLoss, Event, NamedSacks, Progress, Reading, SurfaceCause, SurfaceLoss, Transfer,
 }
 import ./hole
 import ./program { Program }
-import ./tank { Amount, Charge, Overflow, Sacks, Shortfall, Tank }
+import ./reckoning { on_cuttings }
+import ./tank { Amount, Charge, Overflow, Sacks, Shortfall, Tank, sack_liters }
 import ./units { Depth, Liters }
 
 // Why an event can't have happened.
@@ -49,6 +50,8 @@ pub type Ledger {
       + @losses.sum(loss => loss.liters)
       + @differences.sum(difference => difference.liters)
 
+  claim @tanks.size == 1 + @program.reserve_tanks.size
+
   // The hole is always full, and no more than full.
   claim @tanks.size > 0
     and @tanks[active].in_hole.units == hole.milliliters(@program.sections, 0, @depth)
@@ -74,11 +77,6 @@ pub fn Ledger.begin_period(edit self) {
   @differences = []
 }
 
-// The mud that's expected to leave on cuttings between two depths, in milliliters.
-spec fn on_cuttings(program: Program, from: Depth, to: Depth) -> Int {
-  program.layers.sum(layer => hole.carried(program.sections, layer, from, to))
-}
-
 // Whether the only named loss between two ledgers is on cuttings, and all that's unexplained is the
 // part of the tanks' fall that neither those nor the new hole account for.
 spec fn spares_new_hole(before: Ledger, after: Ledger) -> Bool {
@@ -91,9 +89,22 @@ spec fn spares_new_hole(before: Ledger, after: Ledger) -> Bool {
   named == cuttings and unexplained == fall - new_hole - cuttings
 }
 
+// Whether one ledger has the depth and the levels that an event gives the other.
+spec fn follows(before: Ledger, after: Ledger, event: Event) -> Bool {
+  after.program == before.program
+    and after.depth == reckoning.depth_after(before.depth, event)
+    and after.tanks.size == before.tanks.size
+    and every at, tank in before.tanks {
+      after.tanks[at].liters.units
+        == reckoning.level_after(before.program, before.depth, tank.liters.units, event, at)
+    }
+}
+
 // A refused event may have been partly booked, so discard the ledger if this fails.
 pub fn Ledger.record(edit self, event: Event) fails Refusal {
   claim @opening == old @opening
+  claim @depth >= old @depth
+  claim if succeeds { follows(old self, self, event) }
 
   // Drilling leaves nothing unexplained.
   claim if succeeds and event is :depth(progress) {
@@ -153,9 +164,15 @@ fn Ledger.deliver(edit self, sacks: NamedSacks) {
 }
 
 fn Ledger.add(edit self, addition: Addition) {
+  claim if succeeds { follows(old self, self, :add(addition)) }
+
   into = @tank_named(addition.tank)
   var charge = Charge { fluid_liters: addition.fluid_liters, fluid_density: addition.fluid_density }
-  for sacks in addition.sacks {
+  for at, sacks in addition.sacks {
+    invariant charge.fluid_liters == addition.fluid_liters
+    invariant charge.sacks.sum(each => each.count * sack_liters(each.product).units)
+      == addition.sacks[..at].sum(each => each.count * reckoning.in_a_sack(@program, each.product))
+
     product = @product_named(sacks.product)
     if sacks.count > @stock[product] { fail Refusal.out_of_stock(sacks.count - @stock[product]) }
     @stock[product] -= sacks.count
@@ -169,6 +186,7 @@ fn Ledger.add(edit self, addition: Addition) {
 fn Ledger.transfer(edit self, transfer: Transfer) {
   // Mud that only moves is neither added nor lost.
   claim @added == old @added and @losses == old @losses
+  claim if succeeds { follows(old self, self, :transfer(transfer)) }
 
   (from, to) = (@tank_named(transfer.from), @tank_named(transfer.to))
   var source = @tanks[from]
@@ -178,12 +196,16 @@ fn Ledger.transfer(edit self, transfer: Transfer) {
 }
 
 fn Ledger.lose_at_surface(edit self, loss: SurfaceLoss) {
+  claim if succeeds { follows(old self, self, :loss(loss)) }
+
   from = @tank_named(loss.tank)
   @tanks[from].draw(loss.liters)
   @losses.push(Loss { cause: :surface(loss.cause), liters: loss.liters })
 }
 
 fn Ledger.lose_downhole(edit self, loss: DownholeLoss) {
+  claim if succeeds { follows(old self, self, :downhole_loss(loss)) }
+
   layer =
     @program.layers.find_where(each => each.name == loss.layer) else fail Refusal.unknown_layer
   if @program.layers[layer].top_m >= @depth { fail Refusal.layer_not_reached }
@@ -224,6 +246,7 @@ fn Ledger.drilling_to(self, depth: Depth) -> Drilling {
 
 fn Ledger.drill(edit self, depth: Depth) {
   claim if succeeds { @depth == depth and spares_new_hole(old self, self) }
+  claim if succeeds { follows(old self, self, :depth(Progress { depth_m: depth })) }
 
   drilling = @drilling_to(depth)
   @tanks[active].supply_hole(drilling.filled, drilling.lost)
@@ -233,6 +256,7 @@ fn Ledger.drill(edit self, depth: Depth) {
 
 fn Ledger.read_level(edit self, reading: Reading) {
   claim if succeeds { spares_new_hole(old self, self) }
+  claim if succeeds { follows(old self, self, :level(reading)) }
 
   tank = @tank_named(reading.tank)
   if tank == active {

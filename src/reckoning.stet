@@ -1,0 +1,82 @@
+// What a well's entries say about its mud, worked out in the plainest way, one figure at a time.
+// Only claims use it. Volumes are in milliliters, and a tank is given by its place in the program.
+import ./events { Event }
+import ./history { Entry }
+import ./hole
+import ./ledger { active }
+import ./program { Program }
+import ./tank { sack_liters }
+import ./units { Depth }
+
+// The mud that's expected to leave on cuttings between two depths.
+pub spec fn on_cuttings(program: Program, from: Depth, to: Depth) -> Int {
+  program.layers.sum(layer => hole.carried(program.sections, layer, from, to))
+}
+
+pub spec fn depth_after(depth: Depth, event: Event) -> Depth {
+  match event {
+    :depth(progress) => progress.depth_m
+    :level(reading) => reading.depth_m else depth
+    else => depth
+  }
+}
+
+pub spec fn in_a_sack(program: Program, product: Str) -> Int {
+  at = program.find_product(product) else return 0
+  sack_liters(program.products[at]).units
+}
+
+pub spec fn added_by(program: Program, event: Event) -> Int {
+  :add(addition) = event else return 0
+  addition.fluid_liters.units
+    + addition.sacks.sum(sacks => sacks.count * in_a_sack(program, sacks.product))
+}
+
+spec fn if_named(program: Program, name: Str, tank: Int, amount: Int) -> Int {
+  if program.find_tank(name) is some(named) and named == tank { amount } else { 0 }
+}
+
+// What a tank should gain from an event that begins at this depth, if nothing goes missing.
+pub spec fn gain(program: Program, depth: Depth, event: Event, tank: Int) -> Int {
+  match event {
+    :delivery(_) => 0
+    :add(addition) => if_named(program, addition.tank, tank, added_by(program, event))
+    :transfer(moved) => if_named(program, moved.to, tank, moved.liters.units)
+      - if_named(program, moved.from, tank, moved.liters.units)
+    :loss(loss) => -if_named(program, loss.tank, tank, loss.liters.units)
+    :downhole_loss(loss) => if tank == active { -loss.liters.units } else { 0 }
+    :depth(_) | :level(_) => {
+      if tank != active { return 0 }
+      deeper = depth_after(depth, event)
+      -hole.milliliters(program.sections, depth, deeper) - on_cuttings(program, depth, deeper)
+    }
+  }
+}
+
+// A reading of the tank is the truth, whatever it was expected to have.
+pub spec fn level_after(
+  program: Program,
+  depth: Depth,
+  level: Int,
+  event: Event,
+  tank: Int,
+) -> Int {
+  if event is :level(reading) and program.find_tank(reading.tank) is some(read) and read == tank {
+    return reading.liters.units
+  }
+
+  level + gain(program, depth, event, tank)
+}
+
+// The hole's depth after all of these entries.
+pub spec fn depth(entries: [Entry]) -> Depth {
+  last = entries.last() else return 0
+  depth_after(depth(entries[..entries.size - 1]), last.event.value)
+}
+
+// A tank's level after all of these entries.
+pub spec fn level(program: Program, entries: [Entry], tank: Int) -> Int {
+  last = entries.last() else return 0
+  earlier = entries[..entries.size - 1]
+  level_after(program, depth(earlier), level(program, earlier, tank), last.event.value, tank)
+}

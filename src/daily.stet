@@ -80,6 +80,18 @@ spec fn counts_the_hole(day: Account, sections: [Section]) -> Bool {
     and day.new_hole_liters.units == hole.milliliters(sections, from, to)
 }
 
+// Whether the rows leave out none of the day's losses, and count none twice.
+spec fn adds_up(day: Account) -> Bool {
+  surface = day.surface
+  in_layers = day.layers.sum(row => row.cuttings_liters.units + row.downhole_liters.units)
+  on_top =
+    surface.spilled_liters.units + surface.dumped_liters.units + surface.equipment_liters.units
+  day.named_loss_liters.units == in_layers + on_top
+    and day.unexplained_liters.units
+      == day.layers.sum(row => row.unexplained_liters.units) + surface.unexplained_liters.units
+    and day.unexplained_liters.units == day.tanks.sum(row => row.unexplained_liters.units)
+}
+
 pub proof fn opens_as_the_last_closed(history: History, date: Date, next: Date) {
   require date.plus_days(1) == next
   claim if account(history, date) returns last and account(history, next) returns day {
@@ -105,6 +117,8 @@ pub fn account(history: History, date: Date) -> Account {
       == result.closing_liters + result.named_loss_liters + result.unexplained_liters
   }
 
+  claim if succeeds { adds_up(result) }
+
   spec opening = entries_before(history, date, 0)
   spec closing = entries_before(history, date, 1)
   claim if succeeds { has_levels(result, history.program, opening, closing) }
@@ -112,6 +126,7 @@ pub fn account(history: History, date: Date) -> Account {
 
   midnight = date.start_of_day() - 1m * history.program.utc_offset_minutes
   (start, end) = history.replay_period(midnight, midnight + 24h)
+  proof hole.volumes_add_up(history.program.sections, start.depth, end.depth)
   Account {
     date,
     opening_depth_m: start.depth,
@@ -129,16 +144,48 @@ pub fn account(history: History, date: Date) -> Account {
 }
 
 fn lost_to(ledger: Ledger, cause: Cause) -> Liters {
+  claim result.units
+    == ledger.losses.sum(loss => if loss.cause == cause { loss.liters.units } else { 0 })
+
   ledger.losses.filter(loss => loss.cause == cause).sum(loss => loss.liters)
 }
 
 fn unexplained_in(ledger: Ledger, layer: Size?) -> Liters {
+  claim result.units
+    == ledger.differences.sum(each => if each.layer == layer { each.liters.units } else { 0 })
+
   ledger.differences.filter(each => each.layer == layer).sum(each => each.liters)
 }
 
+// These two add up what went to the top `count` layers.
+spec fn lost_in_layers(ledger: Ledger, count: Int) -> Int {
+  ledger.losses.sum(loss => if loss.cause.layer() is some(at) and at < count {
+    loss.liters.units
+  } else {
+    0
+  })
+}
+
+spec fn unexplained_in_layers(ledger: Ledger, count: Int) -> Int {
+  ledger.differences.sum(each => if each.layer is some(at) and at < count {
+    each.liters.units
+  } else {
+    0
+  })
+}
+
 fn by_layer(start: Ledger, end: Ledger) -> List<LayerAccount> {
+  claim result.sum(row => row.cuttings_liters.units + row.downhole_liters.units)
+    == lost_in_layers(end, end.program.layers.size)
+  claim result.sum(row => row.unexplained_liters.units)
+    == unexplained_in_layers(end, end.program.layers.size)
+
   var rows = List<LayerAccount>()
   for at, layer in end.program.layers {
+    invariant rows.sum(row => row.cuttings_liters.units + row.downhole_liters.units)
+      == lost_in_layers(end, at)
+    invariant rows.sum(row => row.unexplained_liters.units) == unexplained_in_layers(end, at)
+
     row = LayerAccount {
       name: layer.name,
       drilled_m: hole.meters_in_layer(layer, start.depth, end.depth),
@@ -147,15 +194,24 @@ fn by_layer(start: Ledger, end: Ledger) -> List<LayerAccount> {
       unexplained_liters: unexplained_in(end, at),
     }
 
-    if row.drilled_m > 0 or row.downhole_liters > 0 or row.unexplained_liters != 0 {
-      rows.push(row)
-    }
+    prove lost_in_layers(end, at + 1)
+      == lost_in_layers(end, at) + row.cuttings_liters.units + row.downhole_liters.units
+    prove unexplained_in_layers(end, at + 1)
+      == unexplained_in_layers(end, at) + row.unexplained_liters.units
+    took_mud = row.cuttings_liters != 0 or row.downhole_liters != 0 or row.unexplained_liters != 0
+    if row.drilled_m > 0 or took_mud { rows.push(row) }
   }
 
   rows
 }
 
 fn at_surface(end: Ledger) -> SurfaceAccount {
+  spec layers = end.program.layers.size
+  claim result.spilled_liters.units + result.dumped_liters.units + result.equipment_liters.units
+    == end.losses.sum(loss => loss.liters.units) - lost_in_layers(end, layers)
+  claim result.unexplained_liters.units
+    == end.differences.sum(each => each.liters.units) - unexplained_in_layers(end, layers)
+
   SurfaceAccount {
     spilled_liters: lost_to(end, :surface(:spilled)),
     dumped_liters: lost_to(end, :surface(:dumped)),
@@ -171,8 +227,16 @@ fn by_tank(start: Ledger, end: Ledger) -> List<TankAccount> {
     row.opening_liters == start.tanks[at].liters and row.closing_liters == end.tanks[at].liters
   }
 
+  claim result.sum(row => row.opening_liters.units) == start.tanks.sum(tank => tank.liters.units)
+  claim result.sum(row => row.closing_liters.units) == end.tanks.sum(tank => tank.liters.units)
+  claim result.sum(row => row.unexplained_liters.units)
+    == end.differences.sum(each => each.liters.units)
+
   var rows = List<TankAccount>()
   for at, setup in end.program.tanks() {
+    invariant rows.sum(row => row.unexplained_liters.units)
+      == end.differences.sum(each => if each.tank < at { each.liters.units } else { 0 })
+
     rows.push(TankAccount {
       name: setup.name,
       opening_liters: start.tanks[at].liters,

@@ -23,6 +23,14 @@ pub type Refusal =
 
 // A layer is given by its place in the program.
 pub type Cause = surface(SurfaceCause) | cuttings(Size) | downhole(Size)
+
+pub spec fn Cause.layer(self) -> Size? {
+  match self {
+    :surface(_) => none
+    :cuttings(at) | :downhole(at) => at
+  }
+}
+
 pub data Loss { cause: Cause, liters: Liters }
 
 // How much less a tank had than was booked, so a gain is negative. For the active tank, `layer` is
@@ -52,6 +60,12 @@ pub type Ledger {
 
   claim @tanks.size == 1 + @program.reserve_tanks.size
 
+  // Each loss and difference belongs to a layer or a tank that the program has.
+  claim every loss in @losses { (loss.cause.layer() else 0) < @program.layers.size }
+  claim every difference in @differences {
+    difference.tank < @tanks.size and (difference.layer else 0) < @program.layers.size
+  }
+
   // The hole is always full, and no more than full.
   claim @tanks.size > 0
     and @tanks[active].in_hole.units == hole.milliliters(@program.sections, 0, @depth)
@@ -63,7 +77,12 @@ pub fn Ledger.new(program: Program) -> Ledger {
 }
 
 // All of the mud, in the tanks and in the hole.
-pub fn Ledger.held(self) -> Liters { @tanks.sum(tank => tank.liters + tank.in_hole) }
+pub fn Ledger.held(self) -> Liters {
+  claim result.units
+    == @tanks.sum(tank => tank.liters.units) + hole.milliliters(@program.sections, 0, @depth)
+
+  @tanks.sum(tank => tank.liters + tank.in_hole)
+}
 
 pub fn Ledger.named_losses(self) -> Liters { @losses.sum(loss => loss.liters) }
 
@@ -223,6 +242,7 @@ fn Ledger.drilling_to(self, depth: Depth) -> Drilling {
       and result.filled.units == hole.milliliters(@program.sections, @depth, depth)
       and result.lost.units == on_cuttings(@program, @depth, depth)
       and result.lost == result.losses.sum(loss => loss.liters)
+      and every loss in result.losses { loss.cause is :cuttings(at) and at < @program.layers.size }
   }
 
   if depth < @depth { fail Refusal.shallower_than(@depth) }

@@ -5,7 +5,7 @@ import ./history { Entry, History }
 import ./hole
 import ./ledger { Cause, Ledger, active }
 import ./program { Program, Section }
-import ./reckoning
+import ./reckoning { Figure, between }
 import ./units { Density, Depth, Liters, Meters }
 
 pub data LayerAccount {
@@ -80,6 +80,34 @@ spec fn counts_the_hole(day: Account, sections: [Section]) -> Bool {
     and day.new_hole_liters.units == hole.milliliters(sections, from, to)
 }
 
+// Whether the additions, and the rows for the surface and the tanks, are what the entries give.
+spec fn has_figures(day: Account, program: Program, opening: [Entry], closing: [Entry]) -> Bool {
+  surface = day.surface
+  day.added_liters.units == between(program, opening, closing, :added)
+    and surface.spilled_liters.units
+      == between(program, opening, closing, :lost(:surface(:spilled)))
+    and surface.dumped_liters.units == between(program, opening, closing, :lost(:surface(:dumped)))
+    and surface.equipment_liters.units
+      == between(program, opening, closing, :lost(:surface(:equipment)))
+    and surface.unexplained_liters.units
+      == between(program, opening, closing, :unexplained_in(none))
+    and every at, row in day.tanks {
+      row.unexplained_liters.units == between(program, opening, closing, :missing_from(at))
+    }
+}
+
+// Whether each layer's row has what the entries give for the layer of that name.
+spec fn has_layers(day: Account, program: Program, opening: [Entry], closing: [Entry]) -> Bool {
+  every row in day.layers {
+    any at, layer in program.layers {
+      row.name == layer.name
+        and row.cuttings_liters.units == between(program, opening, closing, :lost(:cuttings(at)))
+        and row.downhole_liters.units == between(program, opening, closing, :lost(:downhole(at)))
+        and row.unexplained_liters.units == between(program, opening, closing, :unexplained_in(at))
+    }
+  }
+}
+
 // Whether the rows leave out none of the day's losses, and count none twice.
 spec fn adds_up(day: Account) -> Bool {
   surface = day.surface
@@ -122,6 +150,8 @@ pub fn account(history: History, date: Date) -> Account {
   spec opening = entries_before(history, date, 0)
   spec closing = entries_before(history, date, 1)
   claim if succeeds { has_levels(result, history.program, opening, closing) }
+  claim if succeeds { has_figures(result, history.program, opening, closing) }
+  claim if succeeds { has_layers(result, history.program, opening, closing) }
   claim if succeeds { counts_the_hole(result, history.program.sections) }
 
   midnight = date.start_of_day() - 1m * history.program.utc_offset_minutes
@@ -144,15 +174,13 @@ pub fn account(history: History, date: Date) -> Account {
 }
 
 fn lost_to(ledger: Ledger, cause: Cause) -> Liters {
-  claim result.units
-    == ledger.losses.sum(loss => if loss.cause == cause { loss.liters.units } else { 0 })
+  claim result.units == ledger.total(:lost(cause))
 
   ledger.losses.filter(loss => loss.cause == cause).sum(loss => loss.liters)
 }
 
 fn unexplained_in(ledger: Ledger, layer: Size?) -> Liters {
-  claim result.units
-    == ledger.differences.sum(each => if each.layer == layer { each.liters.units } else { 0 })
+  claim result.units == ledger.total(:unexplained_in(layer))
 
   ledger.differences.filter(each => each.layer == layer).sum(each => each.liters)
 }
@@ -174,7 +202,19 @@ spec fn unexplained_in_layers(ledger: Ledger, count: Int) -> Int {
   })
 }
 
+spec fn is_row_of(row: LayerAccount, ledger: Ledger, at: Size) -> Bool {
+  ledger.program.layers.get(at) is some(layer)
+    and row.name == layer.name
+    and row.cuttings_liters.units == ledger.total(:lost(:cuttings(at)))
+    and row.downhole_liters.units == ledger.total(:lost(:downhole(at)))
+    and row.unexplained_liters.units == ledger.total(:unexplained_in(at))
+}
+
 fn by_layer(start: Ledger, end: Ledger) -> List<LayerAccount> {
+  claim every row in result {
+    any at in 0..end.program.layers.size { is_row_of(row, end, at) }
+  }
+
   claim result.sum(row => row.cuttings_liters.units + row.downhole_liters.units)
     == lost_in_layers(end, end.program.layers.size)
   claim result.sum(row => row.unexplained_liters.units)
@@ -182,6 +222,10 @@ fn by_layer(start: Ledger, end: Ledger) -> List<LayerAccount> {
 
   var rows = List<LayerAccount>()
   for at, layer in end.program.layers {
+    invariant every row in rows {
+      any above in 0..at { is_row_of(row, end, above) }
+    }
+
     invariant rows.sum(row => row.cuttings_liters.units + row.downhole_liters.units)
       == lost_in_layers(end, at)
     invariant rows.sum(row => row.unexplained_liters.units) == unexplained_in_layers(end, at)
@@ -198,6 +242,7 @@ fn by_layer(start: Ledger, end: Ledger) -> List<LayerAccount> {
       == lost_in_layers(end, at) + row.cuttings_liters.units + row.downhole_liters.units
     prove unexplained_in_layers(end, at + 1)
       == unexplained_in_layers(end, at) + row.unexplained_liters.units
+    prove is_row_of(row, end, at)
     took_mud = row.cuttings_liters != 0 or row.downhole_liters != 0 or row.unexplained_liters != 0
     if row.drilled_m > 0 or took_mud { rows.push(row) }
   }
@@ -224,7 +269,9 @@ fn by_tank(start: Ledger, end: Ledger) -> List<TankAccount> {
   proved require start.program == end.program
   claim result.size == end.tanks.size
   claim every at, row in result {
-    row.opening_liters == start.tanks[at].liters and row.closing_liters == end.tanks[at].liters
+    row.opening_liters == start.tanks[at].liters
+      and row.closing_liters == end.tanks[at].liters
+      and row.unexplained_liters.units == end.total(:missing_from(at))
   }
 
   claim result.sum(row => row.opening_liters.units) == start.tanks.sum(tank => tank.liters.units)

@@ -5,7 +5,7 @@ import sql { Row }
 import ./events { Event }
 import ./ledger { Ledger, Refusal }
 import ./program { Program }
-import ./reckoning
+import ./reckoning { Figure }
 
 pub data Entry is Row { id: Int, at: Moment, event: json.AsText<Event> }
 
@@ -47,6 +47,11 @@ pub fn History.replay_period(self, from: Moment, until: Moment) -> (Ledger, Ledg
 
   claim if succeeds { stands_after(result.0, @program, @before(from)) }
   claim if succeeds { stands_after(result.1, @program, @before(until)) }
+  claim every figure: Figure {
+    if succeeds {
+      result.1.total(figure) == reckoning.between(@program, @before(from), @before(until), figure)
+    }
+  }
 
   (first, past_last) = (@count_before(from), @count_before(until))
   var start = Ledger(@program)
@@ -71,9 +76,21 @@ fn History.book(self, edit ledger: Ledger, first: Size, past_last: Size) fails I
   proved require stands_after(ledger, @program, @entries[..first])
   claim ledger.opening == old ledger.opening and ledger.depth >= old ledger.depth
   claim if succeeds { stands_after(ledger, @program, @entries[..past_last]) }
+  claim every figure: Figure {
+    if succeeds {
+      ledger.total(figure)
+        == (old ledger).total(figure)
+          + reckoning.between(@program, @entries[..first], @entries[..past_last], figure)
+    }
+  }
 
   for at in first..past_last {
     invariant stands_after(ledger, @program, @entries[..at])
+    invariant every figure: Figure {
+      ledger.total(figure)
+        == (old ledger).total(figure)
+          + reckoning.between(@program, @entries[..first], @entries[..at], figure)
+    }
 
     entry = @entries[at]
     ledger.record(entry.event.value) catch refusal {

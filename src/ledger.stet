@@ -4,7 +4,7 @@ import ./events {
 }
 import ./hole
 import ./program { Program }
-import ./reckoning { on_cuttings }
+import ./reckoning { Figure, on_cuttings }
 import ./tank { Amount, Charge, Overflow, Sacks, Shortfall, Tank, sack_liters }
 import ./units { Depth, Liters }
 
@@ -88,6 +88,22 @@ pub fn Ledger.named_losses(self) -> Liters { @losses.sum(loss => loss.liters) }
 
 pub fn Ledger.unexplained(self) -> Liters { @differences.sum(difference => difference.liters) }
 
+pub spec fn milliliters_lost(losses: [Loss], cause: Cause) -> Int {
+  losses.sum(loss => if loss.cause == cause { loss.liters.units } else { 0 })
+}
+
+// What the current period's account has for a figure, in milliliters.
+pub spec fn Ledger.total(self, figure: Figure) -> Int {
+  match figure {
+    :added => @added.units
+    :lost(cause) => milliliters_lost(@losses, cause)
+    :unexplained_in(layer) =>
+      @differences.sum(each => if each.layer == layer { each.liters.units } else { 0 })
+    :missing_from(tank) =>
+      @differences.sum(each => if each.tank == tank { each.liters.units } else { 0 })
+  }
+}
+
 // Starts a new account, which opens with the mud that there is now.
 pub fn Ledger.begin_period(edit self) {
   @opening = @held()
@@ -119,11 +135,21 @@ spec fn follows(before: Ledger, after: Ledger, event: Event) -> Bool {
     }
 }
 
+// Whether each figure of the account has grown by just what the event gives it.
+spec fn accounts_for(before: Ledger, after: Ledger, event: Event) -> Bool {
+  level = before.tanks[reckoning.tank_read(before.program, event)].liters.units
+  every figure: Figure {
+    after.total(figure)
+      == before.total(figure) + reckoning.share(before.program, before.depth, level, event, figure)
+  }
+}
+
 // A refused event may have been partly booked, so discard the ledger if this fails.
 pub fn Ledger.record(edit self, event: Event) fails Refusal {
   claim @opening == old @opening
   claim @depth >= old @depth
   claim if succeeds { follows(old self, self, event) }
+  claim if succeeds { accounts_for(old self, self, event) }
 
   // Drilling leaves nothing unexplained.
   claim if succeeds and event is :depth(progress) {
@@ -178,12 +204,15 @@ fn Ledger.product_named(self, name: Str) -> Size {
 }
 
 fn Ledger.deliver(edit self, sacks: NamedSacks) {
+  claim if succeeds { accounts_for(old self, self, :delivery(sacks)) }
+
   product = @product_named(sacks.product)
   @stock[product] += sacks.count
 }
 
 fn Ledger.add(edit self, addition: Addition) {
   claim if succeeds { follows(old self, self, :add(addition)) }
+  claim if succeeds { accounts_for(old self, self, :add(addition)) }
 
   into = @tank_named(addition.tank)
   var charge = Charge { fluid_liters: addition.fluid_liters, fluid_density: addition.fluid_density }
@@ -206,6 +235,7 @@ fn Ledger.transfer(edit self, transfer: Transfer) {
   // Mud that only moves is neither added nor lost.
   claim @added == old @added and @losses == old @losses
   claim if succeeds { follows(old self, self, :transfer(transfer)) }
+  claim if succeeds { accounts_for(old self, self, :transfer(transfer)) }
 
   (from, to) = (@tank_named(transfer.from), @tank_named(transfer.to))
   var source = @tanks[from]
@@ -216,6 +246,7 @@ fn Ledger.transfer(edit self, transfer: Transfer) {
 
 fn Ledger.lose_at_surface(edit self, loss: SurfaceLoss) {
   claim if succeeds { follows(old self, self, :loss(loss)) }
+  claim if succeeds { accounts_for(old self, self, :loss(loss)) }
 
   from = @tank_named(loss.tank)
   @tanks[from].draw(loss.liters)
@@ -224,6 +255,7 @@ fn Ledger.lose_at_surface(edit self, loss: SurfaceLoss) {
 
 fn Ledger.lose_downhole(edit self, loss: DownholeLoss) {
   claim if succeeds { follows(old self, self, :downhole_loss(loss)) }
+  claim if succeeds { accounts_for(old self, self, :downhole_loss(loss)) }
 
   layer =
     @program.layers.find_where(each => each.name == loss.layer) else fail Refusal.unknown_layer
@@ -245,6 +277,17 @@ fn Ledger.drilling_to(self, depth: Depth) -> Drilling {
       and every loss in result.losses { loss.cause is :cuttings(at) and at < @program.layers.size }
   }
 
+  claim every at: Size {
+    if succeeds {
+      milliliters_lost(result.losses, :cuttings(at))
+        == if @program.layers.get(at) is some(layer) {
+          hole.carried(@program.sections, layer, @depth, depth)
+        } else {
+          0
+        }
+    }
+  }
+
   if depth < @depth { fail Refusal.shallower_than(@depth) }
   if depth > @program.total_depth() { fail Refusal.deeper_than(@program.total_depth()) }
   proof hole.volumes_add_up(@program.sections, @depth, depth)
@@ -256,6 +299,15 @@ fn Ledger.drilling_to(self, depth: Depth) -> Drilling {
   }
 
   for at, layer in @program.layers {
+    invariant every other: Size {
+      milliliters_lost(drilling.losses, :cuttings(other))
+        == if other < at {
+          hole.carried(@program.sections, @program.layers[other], @depth, depth)
+        } else {
+          0
+        }
+    }
+
     liters = hole.cuttings_loss(@program.sections, layer, @depth, depth)
     drilling.lost += liters
     if liters > 0 { drilling.losses.push(Loss { cause: :cuttings(at), liters }) }
@@ -267,6 +319,9 @@ fn Ledger.drilling_to(self, depth: Depth) -> Drilling {
 fn Ledger.drill(edit self, depth: Depth) {
   claim if succeeds { @depth == depth and spares_new_hole(old self, self) }
   claim if succeeds { follows(old self, self, :depth(Progress { depth_m: depth })) }
+  claim if succeeds {
+    accounts_for(old self, self, :depth(Progress { depth_m: depth }))
+  }
 
   drilling = @drilling_to(depth)
   @tanks[active].supply_hole(drilling.filled, drilling.lost)
@@ -277,12 +332,10 @@ fn Ledger.drill(edit self, depth: Depth) {
 fn Ledger.read_level(edit self, reading: Reading) {
   claim if succeeds { spares_new_hole(old self, self) }
   claim if succeeds { follows(old self, self, :level(reading)) }
+  claim if succeeds { accounts_for(old self, self, :level(reading)) }
 
   tank = @tank_named(reading.tank)
-  if tank == active {
-    return @read_active(reading.liters, reading.depth_m else fail Refusal.depth_needed)
-  }
-
+  if tank == active { return @read_active(reading) }
   if reading.depth_m is some(depth) { @drill(depth) }
 
   booked = @tanks[tank].liters
@@ -291,14 +344,28 @@ fn Ledger.read_level(edit self, reading: Reading) {
 }
 
 // The reading stands even if the books had too little mud for the drilling. It's then a gain.
-fn Ledger.read_active(edit self, liters: Amount, depth: Depth) {
+fn Ledger.read_active(edit self, reading: Reading) {
+  proved require reading.tank == @program.active_tank.name
   claim if succeeds { spares_new_hole(old self, self) }
+  claim if succeeds { follows(old self, self, :level(reading)) }
+  claim if succeeds { accounts_for(old self, self, :level(reading)) }
 
+  depth = reading.depth_m else fail Refusal.depth_needed
   drilling = @drilling_to(depth)
   expected = @tanks[active].liters - drilling.filled - drilling.lost
   layer = @program.layer_at(depth)
-  @tanks[active].gauge(liters, drilling.filled)
+  @tanks[active].gauge(reading.liters, drilling.filled)
   @losses.extend(drilling.losses)
   @depth = depth
-  @differences.push(Difference { tank: active, layer, liters: expected - liters })
+  @differences.push(Difference { tank: active, layer, liters: expected - reading.liters })
+  prove reckoning.tank_read(@program, :level(reading)) == active
+  prove every cause: Cause {
+    milliliters_lost(drilling.losses, cause)
+      == reckoning.lost_to(@program, old @depth, :level(reading), cause)
+  }
+
+  prove every cause: Cause {
+    milliliters_lost(@losses, cause)
+      == milliliters_lost(old @losses, cause) + milliliters_lost(drilling.losses, cause)
+  }
 }

@@ -3,7 +3,7 @@
 import ./events { Event }
 import ./history { Entry }
 import ./hole
-import ./ledger { active }
+import ./ledger { Cause, active }
 import ./program { Program }
 import ./tank { sack_liters }
 import ./units { Depth }
@@ -79,4 +79,67 @@ pub spec fn level(program: Program, entries: [Entry], tank: Int) -> Int {
   last = entries.last() else return 0
   earlier = entries[..entries.size - 1]
   level_after(program, depth(earlier), level(program, earlier, tank), last.event.value, tank)
+}
+
+// A line of an account. What's `unexplained_in` no layer is the surface's.
+pub type Figure = added | lost(Cause) | unexplained_in(Size?) | missing_from(Size)
+
+// The tank that an event reads. Any other event counts as the active tank's.
+pub spec fn tank_read(program: Program, event: Event) -> Size {
+  :level(reading) = event else return active
+  program.find_tank(reading.tank) else active
+}
+
+// What an event adds to a figure. `level` is that of the tank that it reads, just before it.
+pub spec fn share(program: Program, depth: Depth, level: Int, event: Event, figure: Figure) -> Int {
+  tank = tank_read(program, event)
+  missing = if event is :level(reading) {
+    level + gain(program, depth, event, tank) - reading.liters.units
+  } else {
+    0
+  }
+
+  layer = if tank == active { program.layer_at(depth_after(depth, event)) } else { none }
+  match figure {
+    :added => added_by(program, event)
+    :lost(cause) => lost_to(program, depth, event, cause)
+    :unexplained_in(place) => if place == layer { missing } else { 0 }
+    :missing_from(place) => if place == tank { missing } else { 0 }
+  }
+}
+
+// A named loss is one that a hand recorded, or else the cuttings' share of what was drilled.
+pub spec fn lost_to(program: Program, depth: Depth, event: Event, cause: Cause) -> Int {
+  match cause {
+    :surface(kind) => if event is :loss(loss) and loss.cause == kind {
+      loss.liters.units
+    } else {
+      0
+    }
+    :downhole(at) => {
+      :downhole_loss(loss) = event else return 0
+      if program.layers.find_where(layer => layer.name == loss.layer) == at {
+        loss.liters.units
+      } else {
+        0
+      }
+    }
+    :cuttings(at) => {
+      layer = program.layers.get(at) else return 0
+      hole.carried(program.sections, layer, depth, depth_after(depth, event))
+    }
+  }
+}
+
+// A figure's total over all of these entries.
+pub spec fn total(program: Program, entries: [Entry], figure: Figure) -> Int {
+  last = entries.last() else return 0
+  (earlier, event) = (entries[..entries.size - 1], last.event.value)
+  booked = level(program, earlier, tank_read(program, event))
+  total(program, earlier, figure) + share(program, depth(earlier), booked, event, figure)
+}
+
+// A figure's total for a period, given the entries from before it opens and before it closes.
+pub spec fn between(program: Program, opening: [Entry], closing: [Entry], figure: Figure) -> Int {
+  total(program, closing, figure) - total(program, opening, figure)
 }

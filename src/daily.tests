@@ -1,7 +1,8 @@
-import ./events { Addition, DownholeLoss, Event }
-import ./history { Entry }
-import ./model { Day, Rig, Step, pit_names }
-import ./samples { delivery, depth, heron_history, level, sacks, spill, transfer, water }
+import ./compare { as_event, expect_same_day }
+import ./events { DownholeLoss }
+import ./model { Line, Step }
+import ./program { UtcOffset }
+import ./samples { delivery, depth, heron_history, level, spill, water }
 
 fn march(day: Int) -> Date { Date.of(2027, 3, day) else panic("March has that day") }
 
@@ -45,68 +46,58 @@ test "a day runs from midnight at the rig" {
   expect account(history, march(1)).closing_depth_m == 0
 }
 
-// What a hand would record for a step that left the rig like this.
-fn as_event(step: Step, rig: Rig) -> Event {
-  match step {
-    :brine(pit, tons) => :add(Addition {
-      tank: pit_names[pit],
-      fluid_liters: Liters(tons * 800),
-      fluid_density: 1_250,
-    })
-    :barite(pit, tons) => sacks(pit_names[pit], "barite", tons * 40)
-    :pump(pit, tons) => transfer(pit_names[pit], pit_names[(pit + 1) % 3], Liters(tons * 400))
-    :spill(pit, tons) => spill(pit_names[pit], Liters(tons * 10))
-    :drill(_) | :midnight => depth(Meters(rig.depth))
-    :gauge(pit, _, _) => level(pit_names[pit], Liters(rig.liters[pit]), Meters(rig.depth))
+type Pause = at_once | hours | until_last_minute | until_midnight
+
+fn after(minute: Int, pause: Pause) -> Int {
+  midnight = (minute + 1).round_up(24 * 60)
+  match pause {
+    :at_once => minute
+    :hours => minute + 5 * 60
+    :until_last_minute => midnight - 1
+    :until_midnight => midnight
   }
 }
 
-fn expect_same_day(day: Account, wanted: Day) {
-  expect day.added_liters == Liters(wanted.added) and day.closing_liters == Liters(wanted.closing)
-  expect day.named_loss_liters == Liters(wanted.spilled + wanted.cuttings.sum())
-  expect day.unexplained_liters == Liters(wanted.unexplained.sum())
-  expect day.surface.spilled_liters == Liters(wanted.spilled)
-  expect day.surface.unexplained_liters == Liters(wanted.unexplained[3])
-  for at, name in ["clay", "salt", "sand"] {
-    rows = day.layers.filter(row => row.name == name)
-    expect rows.sum(row => row.cuttings_liters) == Liters(wanted.cuttings[at])
-    expect rows.sum(row => row.unexplained_liters) == Liters(wanted.unexplained[at])
-  }
-}
-
-test "the accounts agree with a plain model, and each day opens as the last one closed" (
-  steps: List<Step>,
-) {
-  var history = heron_history([("2027-03-01T00:00:00Z", delivery("barite", 10_000_000))])
-  var rig = Rig {}, days = [Day {}] + List<Day>()
-  for step in [Step.brine(0, 25), :brine(0, 25)] + steps {
-    var next = copy rig
-    next.step(step)
-    if not next.is_possible() { continue }
-    rig = next
-    if step is :midnight { days.push(Day {}) }
-    days[days.size - 1] = rig.today
-    at = march(1).start_of_day() + 24h * (days.size - 1)
+// The lines' minutes are on the rig's clock, from the start of March there.
+fn history_of(lines: [Line], offset: UtcOffset) -> History {
+  var history = heron_history([("2027-02-01T00:00:00Z", delivery("barite", 10_000_000))])
+  history.program.utc_offset_minutes = offset
+  for line in lines {
     history.entries.push(Entry {
       id: history.entries.size + 1,
-      at,
-      event: json.AsText(as_event(step, rig)),
+      at: march(1).start_of_day() + 1m * (line.minute - offset),
+      event: json.AsText(as_event(line.report)),
     })
   }
 
-  var opening: Liters = 0
-  for index, wanted in days {
-    day = account(history, march(1).plus_days(index) else panic("that's a date"))
-    expect day.opening_liters == opening
-    expect_same_day(day, wanted)
-    opening = day.closing_liters
+  history
+}
+
+test "the accounts and the refusals agree with a plain model, in any time zone" (
+  steps: List<(Pause, Step)>,
+  offset: UtcOffset,
+) {
+  var lines = model.first_lines(0), minute = 0
+  for (pause, step) in steps {
+    minute = after(minute, pause)
+    longer = lines + [model.line_for(lines, minute, step)]
+    if model.are_possible(longer) {
+      lines = longer
+    } else {
+      expect history_of(longer, offset).replay() fails _
+    }
   }
 
-  tanks = history.replay().tanks
-  for pit in 0..3 {
-    expect tanks[pit].liters == Liters(rig.liters[pit])
-    if rig.volume(pit) == 0 { continue }
-    density = 1_000.0 * rig.kilograms[pit] / F64(rig.volume(pit))
-    expect (F64(tanks[pit].density) - density).abs() < 0.0005 * F64(history.entries.size)
+  history = history_of(lines, offset)
+  for index in -1..=minute / (24 * 60) + 1 {
+    day = account(history, march(1).plus_days(index) else panic("that's a date"))
+    wanted = model.day_from(lines, index * 24 * 60) else panic("those lines are possible")
+    expect_same_day(day, wanted, history.entries.size)
+  }
+
+  rig = model.rig_before(lines, minute + 1) else panic("those lines are possible")
+  for pit, tank in history.replay().tanks {
+    expect tank.liters == Liters(rig.liters[pit])
+    expect (F64(tank.density) - rig.densities[pit]).abs() < 0.0005 * F64(history.entries.size)
   }
 }

@@ -1,102 +1,165 @@
-// A plain model of the sample rig, which tracks whole liters and float kilograms, and drills a
+// A plain model of the sample rig, which tracks whole liters and float densities, and drills a
 // meter at a time. It calls none of the program's code.
 
 pub type Pit = Int where 0 <= it <= 2
+pub type Stratum = Int where 0 <= it <= 2
 pub type Tons = Int where 1 <= it <= 25
 pub type Run = Int where 0 <= it <= 130
+pub type Leak = Int where -130 <= it <= 130
 
-// In a `gauge`, the rig has drilled and leaked without telling anyone.
-pub type Step =
+// Spilled, dumped or lost to equipment.
+pub type Waste = Int where 0 <= it <= 2
+
+pub type Chore =
   | brine(Pit, Tons)
   | barite(Pit, Tons)
   | pump(Pit, Tons)
-  | spill(Pit, Tons)
-  | drill(Run)
-  | gauge(Pit, Run, Run)
-  | midnight
+  | waste(Pit, Waste, Tons)
+  | seep(Stratum, Tons)
+
+// What tests draw. Before a `gauge` or a `glance`, the rig has leaked without telling anyone. A
+// `gauge` also has the first news of some drilling, and a `glance` has no depth.
+pub type Step = chore(Chore) | drill(Run) | gauge(Pit, Run, Leak) | glance(Pit, Leak)
+
+// What a hand writes down, which stays as it is when an earlier line changes.
+pub type Report = chore(Chore) | depth(Int) | level(Pit, Int, Int?)
+pub data Line { minute: Int, report: Report }
 
 pub const pit_names: List<Text> = ["active", "mix", "spare"]
+pub const stratum_names: List<Text> = ["clay", "salt", "sand"]
 const capacities = [60_000, 20_000, 30_000]
+const tops = [0, 100, 150]
 
-// The last item of `unexplained` is the surface's.
-pub data Day {
+// The last item of `unexplained` is the surface's, and `missing` has the same liters by pit.
+pub data Tally {
   added: Int = 0,
-  spilled: Int = 0,
+  wasted: [Int; 3] = [0; 3],
+  meters: [Int; 3] = [0; 3],
   cuttings: [Int; 3] = [0; 3],
+  seeped: [Int; 3] = [0; 3],
   unexplained: [Int; 4] = [0; 4],
-  closing: Int = 0,
+  missing: [Int; 3] = [0; 3],
 }
 
-// The first pit's kilograms include those in the hole.
+// The first pit's density is also that of the mud in the hole.
 pub data Rig {
   liters: [Int; 3] = [0; 3],
-  kilograms: [F64; 3] = [0.0; 3],
+  densities: [F64; 3] = [1_000.0; 3],
   hole: Int = 0,
   depth: Int = 0,
-  today: Day = Day {},
+  today: Tally = Tally {},
 }
 
-pub fn Rig.volume(self, pit: Pit) -> Int {
-  @liters[pit] + if pit == 0 { @hole } else { 0 }
+pub data Day { opening: Rig, closing: Rig }
+
+// A tankful and some more, so that most steps are possible.
+pub fn first_lines(minute: Int) -> List<Line> {
+  List.filled(2, Line { minute, report: :chore(:brine(0, 25)) })
 }
 
-pub fn Rig.is_possible(self) -> Bool {
-  @depth <= 1_000 and [0, 1, 2].all(pit => 0 <= @liters[pit] <= capacities[pit])
+// The rig just before a minute, or none if the lines can't have happened. Its tally is from `since`
+// on. Lines of the same minute count in the order that they're listed.
+pub fn rig_before(lines: [Line], until: Int, since: Int = 0) -> Rig? {
+  var rig = Rig {}
+  for line in lines.filter(each => each.minute < until).sorted_by(each => each.minute) {
+    if not rig.note(line.report) { return none }
+    if line.minute < since { rig.today = Tally {} }
+  }
+
+  rig
 }
 
-fn Rig.put(edit self, pit: Pit, liters: Int, kilograms: F64) {
+pub fn are_possible(lines: [Line]) -> Bool { rig_before(lines, Int.max_value()) is not none }
+
+pub fn day_from(lines: [Line], midnight: Int) -> Day? {
+  Day {
+    opening: try rig_before(lines, midnight),
+    closing: try rig_before(lines, midnight + 24 * 60, midnight),
+  }
+}
+
+// What a hand would write for a step that comes after the lines up to that minute.
+pub fn line_for(lines: [Line], minute: Int, step: Step) -> Line {
+  var rig = rig_before(lines, minute + 1) else Rig {}
+  report: Report = match step {
+    :chore(chore) => :chore(chore)
+    :drill(meters) => :depth(rig.depth + meters)
+    :gauge(pit, meters, leaked) => {
+      rig.drill_to(rig.depth + meters)
+      :level(pit, max(rig.liters[pit] - leaked, 0), rig.depth)
+    }
+    :glance(pit, leaked) => :level(pit, max(rig.liters[pit] - leaked, 0), none)
+  }
+
+  Line { minute, report }
+}
+
+fn Rig.put(edit self, pit: Pit, liters: Int, density: F64) {
+  had = F64(@liters[pit] + if pit == 0 { @hole } else { 0 })
+  @densities[pit] = (had * @densities[pit] + F64(liters) * density) / (had + F64(liters))
   @liters[pit] += liters
-  @kilograms[pit] += kilograms
-}
-
-fn Rig.remove(edit self, pit: Pit, liters: Int) -> F64 {
-  kilograms = @kilograms[pit] * F64(liters) / F64(max(@volume(pit), 1))
-  @put(pit, -liters, -kilograms)
-  kilograms
 }
 
 fn Rig.layer(self) -> Int {
   if @depth == 0 { 3 } else if @depth <= 100 { 0 } else if @depth <= 150 { 1 } else { 2 }
 }
 
-fn Rig.drill(edit self, meters: Int) {
-  for _ in 0..meters {
+fn Rig.drill_to(edit self, depth: Int) {
+  while @depth < depth {
     @depth += 1
     rock = if @depth <= 200 { 100 } else { 50 }
     carried = rock * [50, 0, 20][@layer()] / 100
-    _ = @remove(0, carried)
+    @today.meters[@layer()] += 1
     @today.cuttings[@layer()] += carried
-    @liters[0] -= rock
+    @liters[0] -= rock + carried
     @hole += rock
   }
 }
 
-pub fn Rig.step(edit self, step: Step) {
-  match step {
+fn Rig.do(edit self, chore: Chore) {
+  match chore {
     :brine(pit, tons) => {
-      @put(pit, tons * 800, F64(tons * 1_000))
+      @put(pit, tons * 800, 1_250.0)
       @today.added += tons * 800
     }
     :barite(pit, tons) => {
-      @put(pit, tons * 250, F64(tons * 1_000))
+      @put(pit, tons * 250, 4_000.0)
       @today.added += tons * 250
     }
     :pump(pit, tons) => {
-      kilograms = @remove(pit, tons * 400)
-      @put((pit + 1) % 3, tons * 400, kilograms)
+      @liters[pit] -= tons * 400
+      @put((pit + 1) % 3, tons * 400, @densities[pit])
     }
-    :spill(pit, tons) => {
-      _ = @remove(pit, tons * 10)
-      @today.spilled += tons * 10
+    :waste(pit, waste, tons) => {
+      @liters[pit] -= tons * 10
+      @today.wasted[waste] += tons * 10
     }
-    :drill(meters) => @drill(meters)
-    :gauge(pit, meters, leaked) => {
-      @drill(meters)
-      _ = @remove(pit, leaked)
-      @today.unexplained[if pit == 0 { @layer() } else { 3 }] += leaked
+    :seep(stratum, tons) => {
+      @liters[0] -= tons * 30
+      @today.seeped[stratum] += tons * 30
     }
-    :midnight => @today = Day {}
+  }
+}
+
+// Returns false if that can't have happened.
+fn Rig.note(edit self, report: Report) -> Bool {
+  match report {
+    :chore(chore) => {
+      if chore is :seep(stratum, _) and @depth <= tops[stratum] { return false }
+      @do(chore)
+    }
+    :depth(depth) => {
+      if depth < @depth { return false }
+      @drill_to(depth)
+    }
+    :level(pit, liters, depth) => {
+      if (depth else @depth) < @depth or pit == 0 and depth is none { return false }
+      @drill_to(depth else @depth)
+      @today.unexplained[if pit == 0 { @layer() } else { 3 }] += @liters[pit] - liters
+      @today.missing[pit] += @liters[pit] - liters
+      @liters[pit] = liters
+    }
   }
 
-  @today.closing = @liters.sum() + @hole
+  @depth <= 1_000 and [0, 1, 2].all(pit => 0 <= @liters[pit] <= capacities[pit])
 }

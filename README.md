@@ -84,8 +84,9 @@ list takes `limit`, and `after` with the last page's `next`.
 
 A change that makes any entry impossible gets 409, with a `code` such as `overflows` or `runs_dry`.
 
-To follow a recipe, make each of its `mixes` in order, `times` times. Take `draw_off_liters` out of
-the tank, do what `event` says, and record that event as it is. Empty the mixing tank between batches.
+To follow a recipe, make each of its `mixes` in order, `times` times. Each time, the tank has to be
+at `starting_liters`, so if that's 0, first move its mud to other tanks. Then take `draw_off_liters`
+out of it, do what `event` says, and record that event as it is.
 
 ## What's proved, and what isn't
 **Proved,** for all inputs:

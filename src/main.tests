@@ -373,6 +373,8 @@ fn follow(hand: TestClient, recipe: Reply) {
     tank = recipe.text_at("mixes.{at}.event.tank")
     place = if tank == "active" { "tanks.0" } else { "tanks.1" }
     for _ in 0..recipe.int_at("mixes.{at}.times") {
+      expect hand.get("/wells/1/state").json_at("{place}.liters")
+        == recipe.json_at("mixes.{at}.starting_liters")
       draw_off = liters_at(recipe, "mixes.{at}.draw_off_liters")
       if draw_off > 0 { _ = record(hand, spill(tank, draw_off)) }
       _ = record(hand, json.decode<Event>(recipe.json_at("mixes.{at}.event")))

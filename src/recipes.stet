@@ -18,9 +18,11 @@ pub fn add_routes(edit router: http.Router<Text>) {
 // `tank` is the reserve tank to make new mud in.
 data Wanted is http.Query { section: Text? = none, tank: Text? = none }
 
-// Once `event` has been done, it can be recorded just as it is.
+// The tank has to be at `starting_liters` first. That may be empty even for its first mix, since
+// ready mud that fills it needs no mix. Once `event` has been done, it can be recorded as it is.
 data MixView {
   times: Int,
+  starting_liters: Liters,
   draw_off_liters: Liters,
   event: Event,
   final_liters: Liters,
@@ -36,7 +38,10 @@ data Recipe is Json {
 }
 
 fn show_recipe(caller: SignedIn<Text>, edit tx: Tx, well: Int, wanted: Wanted) -> Recipe {
-  now = journal.current_ledger(edit tx, caller, well)
+  recipe_for(journal.current_ledger(edit tx, caller, well), wanted)
+}
+
+fn recipe_for(now: Ledger, wanted: Wanted) -> Recipe {
   section = choose_section(now, wanted.section)
   made = plan.plan(now, section, choose_tank(now.program, wanted.tank)) catch NoMix(why) {
     fail no_mix(why)
@@ -86,6 +91,13 @@ fn no_mix(why: NoMix) -> error.Error {
 }
 
 fn view(program: Program, batch: Batch) -> MixView {
+  // The figures that the crew is given add up, and fit the tank that the mix was tried in.
+  claim result.final_liters
+    == result.starting_liters - result.draw_off_liters + batch.mix.charge.liters()
+  claim result.draw_off_liters <= result.starting_liters
+    and result.final_liters <= batch.mix.before.capacity
+  claim batch.mix.range.low <= result.final_density <= batch.mix.range.high
+
   charge = batch.mix.charge
   addition = Addition {
     tank: program.tanks()[batch.tank].name,
@@ -99,6 +111,7 @@ fn view(program: Program, batch: Batch) -> MixView {
 
   MixView {
     times: batch.times,
+    starting_liters: batch.mix.before.liters,
     draw_off_liters: batch.mix.draw_off,
     event: :add(addition),
     final_liters: batch.mix.after.liters,

@@ -1,0 +1,203 @@
+import ./program { Additive, Mud, TankSetup }
+import ./samples { delivery, depth, heron, level, spill, transfer }
+import ./units { Meters }
+
+type Percent = Int where 0 <= it <= 100
+type Thousands = Int where 2 <= it <= 90
+type Stock = Int where 0 <= it <= 3_000
+type Start = Int where 0 <= it <= 999
+type Lowest = Int where 1_050 <= it <= 2_000
+type Width = Int where 20 <= it <= 100
+type Weight = Int where 900 <= it <= 2_400
+type Dose = Int where 0 <= it <= 60
+
+// What a tank holds is given by the wanted range, or else few would be in it.
+type Contents = in_range(Percent) | just_light | just_heavy | other(Weight)
+data Heel { thousands: Thousands, full: Percent, contents: Contents }
+
+// The sample well, partly drilled, with other tanks and another mud for its lower section.
+data Site {
+  heels: [Heel; 3],
+  barite: Stock,
+  bentonite: Stock,
+  depth_m: Start,
+  low: Lowest,
+  width: Width,
+  dose: Dose,
+  spare_thousands: Percent,
+  mixes_in_spare: Bool,
+}
+
+const tank_names: List<Text> = ["active", "mix", "spare"]
+
+// The crew keeps finished batches in this tank, which starts empty.
+const store: Str = "store"
+
+fn Site.program(self) -> Program {
+  setups = [0, 1, 2].map(at => TankSetup {
+    name: tank_names[at],
+    capacity_liters: Liters(@heels[at].thousands * 1_000),
+  })
+
+  var sections = heron().sections
+  sections[1].spare_liters = Liters(@spare_thousands * 1_000)
+  sections[1].mud = Mud {
+    min_density: Density(@low),
+    max_density: Density(@low + @width),
+    weighting: "barite",
+    additives: if @dose == 0 {
+      []
+    } else {
+      [Additive { product: "bentonite", kg_per_m3: Density(@dose) }]
+    },
+  }
+
+  Program {
+    ..heron(),
+    active_tank: setups[0],
+    reserve_tanks: setups[1..] + [TankSetup { name: store, capacity_liters: 1_000_000 }],
+    sections,
+  }
+}
+
+fn Site.density(self, contents: Contents) -> Density {
+  match contents {
+    :in_range(percent) => Density(@low + @width * percent / 100)
+    :just_light => Density(@low) - 0.001
+    :just_heavy => Density(@low + @width) + 0.001
+    :other(weight) => Density(weight)
+  }
+}
+
+fn Site.ledger(self) -> Ledger {
+  var ledger = Ledger(@program())
+  for at, heel in @heels {
+    (tank, fluid_density) = (tank_names[at], @density(heel.contents))
+    ledger.record(:add(Addition { tank, fluid_liters: 1, fluid_density }))
+    ledger.record(level(tank, Liters(heel.thousands * heel.full * 10), Meters(@depth_m)))
+  }
+
+  if @barite > 0 { ledger.record(delivery("barite", @barite)) }
+  if @bentonite > 0 { ledger.record(delivery("bentonite", @bentonite)) }
+  ledger
+}
+
+fn Site.allows(self, density: Density) -> Bool {
+  Density(@low) <= density <= Density(@low + @width)
+}
+
+// Whether a tankful of the lightest or the heaviest mix takes the active tank and the hole well
+// into the range. Neither has more than 60 kg/m3 of bentonite, so they're under 1,040 and over
+// 3,800.
+fn Site.can_be_treated(self, now: Ledger) -> Bool {
+  tank = now.tanks[active]
+  (hole, capacity) = (F64(tank.in_hole), F64(tank.capacity))
+  lightest = (hole * F64(tank.density) + capacity * 1_040.0) / (hole + capacity)
+  heaviest = (hole * F64(tank.density) + capacity * 3_800.0) / (hole + capacity)
+  @allows(tank.density) or lightest <= F64(@low + @width - 10) and heaviest >= F64(@low + 10)
+}
+
+// Does what README.md says, and expects each mix to end as promised.
+fn make_mixes(edit ledger: Ledger, site: Site, recipe: Recipe) {
+  for line in recipe.order {
+    if line.to_order > 0 { ledger.record(delivery(line.product, line.to_order)) }
+  }
+
+  for mix in recipe.mixes {
+    :add(addition) = mix.event else panic("a mix is an addition")
+    at = ledger.program.find_tank(addition.tank) else panic("a mix is for one of the tanks")
+    for _ in 0..mix.times {
+      in_the_way = ledger.tanks[at].liters
+      if at != active and mix.starting_liters == 0 and in_the_way > 0 {
+        ledger.record(transfer(addition.tank, store, in_the_way))
+      }
+
+      expect ledger.tanks[at].liters == mix.starting_liters
+      if mix.draw_off_liters > 0 { ledger.record(spill(addition.tank, mix.draw_off_liters)) }
+      ledger.record(mix.event)
+      expect ledger.tanks[at].liters == mix.final_liters
+      expect ledger.tanks[at].density == mix.final_density and site.allows(mix.final_density)
+      if at != active {
+        ledger.record(transfer(addition.tank, store, mix.final_liters))
+      }
+    }
+  }
+}
+
+fn fill_active_tank(edit ledger: Ledger, site: Site) {
+  for index, setup in ledger.program.reserve_tanks.map(each => copy each.name) {
+    room = ledger.tanks[active].capacity - ledger.tanks[active].liters
+    liters = min(ledger.tanks[1 + index].liters, room)
+    if liters > 0 and site.allows(ledger.tanks[1 + index].density) {
+      ledger.record(transfer(setup, "active", liters))
+    }
+  }
+}
+
+// Drills with only mud that's in range. A tenth of a meter takes at most 15 liters.
+fn drill_to_the_bottom(edit ledger: Ledger, site: Site) {
+  while ledger.depth < 1_000 {
+    fill_active_tank(edit ledger, site)
+    expect site.allows(ledger.tanks[active].density)
+    tenths = max(ledger.tanks[active].liters.to_int(:floor) / 15, 1)
+    ledger.record(depth(min(ledger.depth + Meters.units(tenths), 1_000)))
+  }
+}
+
+fn follow_the_recipe(site: Site) {
+  var ledger = site.ledger()
+  wanted = Wanted { section: "lower", tank: if site.mixes_in_spare { "spare" } else { none } }
+  made = recipe_for(ledger, wanted) catch refusal {
+    expect refusal.code == "no_mix_for_active_tank" and not site.can_be_treated(ledger)
+    return
+  }
+
+  recipe = json.decode<Recipe>(json.encode(made))
+  make_mixes(edit ledger, site, recipe)
+  for at, line in recipe.order {
+    expect ledger.stock[at] == max([site.barite, site.bentonite][at] - line.needed, 0)
+  }
+
+  ledger.begin_period()
+  hole_before = ledger.tanks[active].in_hole
+  drill_to_the_bottom(edit ledger, site)
+  expect ledger.tanks[active].in_hole - hole_before == recipe.demand.new_hole_liters
+  expect ledger.named_losses() == recipe.demand.cuttings_liters
+
+  left = ledger.tanks.filter(tank => site.allows(tank.density)).sum(tank => tank.liters)
+  expect left >= Liters(site.spare_thousands * 1_000)
+
+  // The recipe's figures are all of the mud that there turns out to be.
+  promised = recipe.ready_liters + recipe.mixes.sum(mix => mix.final_liters * mix.times)
+  expect left == promised - recipe.demand.new_hole_liters - recipe.demand.cuttings_liters
+}
+
+test "a crew that follows the recipe reaches the bottom, whatever its tanks and stock" (
+  site: Site,
+) {
+  follow_the_recipe(site)
+}
+
+test "a mixing tank that's full of ready mud has to be emptied before its first mix" {
+  empty = Heel { thousands: 20, full: 0, contents: :just_light }
+  site = Site {
+    heels: [
+      Heel { ..empty, contents: :in_range(50) },
+      Heel { thousands: 20, full: 100, contents: :in_range(50) },
+      empty,
+    ],
+    barite: 0,
+    bentonite: 0,
+    depth_m: 200,
+    low: 1_280,
+    width: 40,
+    dose: 0,
+    spare_thousands: 0,
+    mixes_in_spare: false,
+  }
+
+  recipe = recipe_for(site.ledger(), Wanted {})
+  expect recipe.ready_liters == 20_000
+  expect recipe.mixes.map(mix => (mix.starting_liters, mix.draw_off_liters)) == [(0, 0)]
+  follow_the_recipe(site)
+}

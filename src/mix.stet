@@ -53,10 +53,26 @@ pub type Mix {
       ).abs()
     <= @after.held().units
 
+// Whether the tank or the hole behind it has mud, and that's in range already.
+pub spec fn is_usable(tank: Tank, range: DensityRange) -> Bool {
+  tank.liters.units + tank.in_hole.units > 0 and range.low <= tank.density <= range.high
+}
+
 // The only way to make a Mix. It does to the tank just what the ledger will when the mix is
 // recorded.
 fn try_out(before: Tank, range: DensityRange, draw_off: Amount, charge: Charge) -> Mix? {
-  claim if result is some(mix) { mix.before == before and mix.range == range }
+  claim if result is some(mix) {
+    mix.before == before
+      and mix.range == range
+      and mix.draw_off == draw_off
+      and mix.charge == charge
+  }
+
+  claim if is_usable(before, range) and draw_off == 0 and charge.liters() == 0 {
+    result is not none
+  }
+
+  claim if result is not none and charge.liters() == 0 { is_usable(before, range) }
 
   var after = before
   after.draw(draw_off) catch _ { return none }
@@ -73,8 +89,25 @@ const steps = 1_000
 pub fn propose(tank: Tank, formula: Formula, wanted: Liters) -> Mix? {
   claim if result is some(mix) { mix.before == tank and mix.range == formula.range }
 
+  // Mud that's in range is never refused or discarded, and is left alone if there's enough of it.
+  claim if is_usable(tank, formula.range) {
+    result is some(mix) and mix.draw_off == 0 and (wanted > tank.liters or mix.charge.liters() == 0)
+  }
+
+  claim if result is some(mix) and mix.charge.liters() == 0 { is_usable(tank, formula.range) }
+
   var best: Mix? = none
-  for step in 0..=steps {
+  for step in 0..steps + 1 {
+    invariant if best is some(mix) {
+      mix.before == tank
+        and mix.range == formula.range
+        and (mix.charge.liters() > 0 or is_usable(tank, formula.range))
+    }
+
+    invariant if step > 0 and is_usable(tank, formula.range) {
+      best is some(mix) and mix.draw_off == 0 and (wanted > tank.liters or mix.charge.liters() == 0)
+    }
+
     mix = by_adding(tank, formula, (tank.capacity * step).div(steps, :down)) else continue
     if best is some(other) and other.cost(wanted) <= mix.cost(wanted) { continue }
     best = mix
@@ -91,6 +124,10 @@ fn Mix.cost(self, wanted: Liters) -> (Liters, Liters, Liters) {
 // rest is shared between the fluid and the weighting so as to come nearest the middle of the range.
 fn by_adding(tank: Tank, formula: Formula, added: Amount) -> Mix? {
   claim if result is some(mix) { mix.before == tank and mix.range == formula.range }
+  claim if result is some(mix) and mix.charge.liters() == 0 { is_usable(tank, formula.range) }
+  claim if added == 0 and is_usable(tank, formula.range) {
+    result is some(mix) and mix.draw_off == 0 and mix.charge.liters() == 0
+  }
 
   var charge = Charge { fluid_liters: 0, fluid_density: formula.fluid_density }
   for (product, dose) in formula.additives {

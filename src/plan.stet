@@ -1,8 +1,9 @@
 // The mixes that take a well from where it is to the bottom of a section, and the sacks to order.
 import ./hole
 import ./ledger { Ledger, active }
-import ./mix { Formula, Mix }
+import ./mix { DensityRange, Formula, Mix, is_usable }
 import ./program { Program, Section }
+import ./reckoning
 import ./tank { Tank }
 import ./units { Depth, Liters }
 
@@ -42,7 +43,22 @@ pub fn next_section(program: Program, depth: Depth) -> Section? {
 pub fn plan(now: Ledger, section: Section, mixing_tank: Size) -> Plan fails NoMix {
   require now.depth < section.bottom_m, active < mixing_tank < now.tanks.size
 
+  spec range = DensityRange { low: section.mud.min_density, high: section.mud.max_density }
+  claim if succeeds { is_demand_of(result.demand, now, section) }
+  claim if succeeds { counts_mud_once(result.supply, now.tanks, range) }
+
+  // Mud that's out of range is never left to circulate, and mud that's in range is never refused.
+  claim if succeeds and needs_treating(now.tanks[active], range) {
+    treats_first(result.supply, now.tanks[active])
+  }
+
+  claim if fails NoMix.for_active_tank { needs_treating(now.tanks[active], range) }
+
   claim if succeeds { milliliters(result.supply) >= result.demand.total().units }
+  claim if succeeds {
+    has_none_too_many(result.supply, result.demand.total().units)
+  }
+
   claim if succeeds {
     every batch in result.supply.batches {
       batch.mix.range.low == section.mud.min_density
@@ -58,7 +74,18 @@ pub fn plan(now: Ledger, section: Section, mixing_tank: Size) -> Plan fails NoMi
   Plan { demand, supply, order: order_for(now, supply.batches) }
 }
 
+// Whether that's what the ledger will book for drilling to the section's bottom, and the spare mud.
+spec fn is_demand_of(demand: Demand, now: Ledger, section: Section) -> Bool {
+  demand.new_hole_liters.units
+      == hole.milliliters(now.program.sections, now.depth, section.bottom_m)
+    and demand.cuttings_liters.units
+      == reckoning.on_cuttings(now.program, now.depth, section.bottom_m)
+    and demand.spare_liters == section.spare_liters
+}
+
 fn demand_until(now: Ledger, section: Section) -> Demand {
+  claim is_demand_of(result, now, section)
+
   sections = now.program.sections[..]
   Demand {
     new_hole_liters: hole.volume(sections, now.depth, section.bottom_m),
@@ -77,28 +104,99 @@ spec fn starts_from(batch: Batch, tanks: [Tank]) -> Bool {
       or before.capacity == tank.capacity and before.liters == 0 and before.in_hole == 0)
 }
 
+spec fn needs_treating(tank: Tank, range: DensityRange) -> Bool {
+  tank.liters.units + tank.in_hole.units > 0 and not is_usable(tank, range)
+}
+
+// How many of the batches take in the mud that a tank has now.
+spec fn uses_of(batches: [Batch], tank: Int) -> Int {
+  batches.sum(batch => if batch.tank == tank and batch.mix.before.liters > 0 {
+    batch.times
+  } else {
+    0
+  })
+}
+
+spec fn ready_in(tanks: [Tank], at: Int, batches: [Batch], range: DensityRange) -> Int {
+  if tanks.get(at) is some(tank) and is_usable(tank, range) and uses_of(batches, at) == 0 {
+    tank.liters.units
+  } else {
+    0
+  }
+}
+
+// Whether each tank's mud goes into at most one batch, and otherwise is ready just if it's in
+// range.
+spec fn counts_mud_once(supply: Supply, tanks: [Tank], range: DensityRange) -> Bool {
+  supply.ready.units
+      == range_list(0, tanks.size).sum(at => ready_in(tanks, at, supply.batches, range))
+    and (every batch in supply.batches { batch.times > 0 })
+    and every at in 0..tanks.size { uses_of(supply.batches, at) <= 1 }
+}
+
+// The mud that's in range in the first `count` tanks, but for the active and mixing tanks.
+spec fn ready_elsewhere(tanks: [Tank], count: Int, mixing_tank: Int, range: DensityRange) -> Int {
+  range_list(0, count)
+    .sum(at => if at == active or at == mixing_tank { 0 } else { ready_in(tanks, at, [], range) })
+}
+
+proof fn ready_by_tank(
+  tanks: [Tank],
+  count: Int,
+  mixing_tank: Int,
+  batches: [Batch],
+  range: DensityRange,
+) {
+  require active < mixing_tank, count >= 0
+  require every at in 0..count {
+    at == active or at == mixing_tank or uses_of(batches, at) == 0
+  }
+
+  claim range_list(0, count).sum(at => ready_in(tanks, at, batches, range))
+    == ready_elsewhere(tanks, count, mixing_tank, range)
+      + (if active < count { ready_in(tanks, active, batches, range) } else { 0 })
+      + (if mixing_tank < count { ready_in(tanks, mixing_tank, batches, range) } else { 0 })
+
+  if count > 0 { ready_by_tank(tanks, count - 1, mixing_tank, batches, range) }
+}
+
+// Whether each batch is in range, and is for the active tank or the mixing tank as it will be.
+spec fn are_for(batches: [Batch], tanks: [Tank], mixing_tank: Int, range: DensityRange) -> Bool {
+  every batch in batches {
+    batch.mix.range == range
+      and batch.times > 0
+      and (batch.tank == active or batch.tank == mixing_tank)
+      and starts_from(batch, tanks)
+  }
+}
+
+spec fn treats_first(supply: Supply, tank: Tank) -> Bool {
+  supply.batches.first() is some(batch) and batch.tank == active and batch.mix.before == tank
+}
+
+// Whether the mud would fall short without the last batch of new mud.
+spec fn has_none_too_many(supply: Supply, wanted: Int) -> Bool {
+  last = supply.batches.last() else return true
+  last.tank == active or milliliters(supply) - last.mix.after.liters.units < wanted
+}
+
 fn supply_for(tanks: [Tank], mixing_tank: Size, formula: Formula, wanted: Liters) -> Supply
     fails NoMix {
-  claim if succeeds { milliliters(result) >= wanted.units }
+  proved require active < mixing_tank < tanks.size
   claim if succeeds {
-    every batch in result.batches {
-      batch.mix.range == formula.range and starts_from(batch, tanks)
-    }
+    milliliters(result) >= wanted.units and has_none_too_many(result, wanted.units)
   }
 
-  var ready: Liters = 0
-  for at, tank in tanks {
-    if at != active and at != mixing_tank and is_ready(tank, formula) { ready += tank.liters }
+  claim if succeeds { are_for(result.batches, tanks, mixing_tank, formula.range) }
+  claim if succeeds { counts_mud_once(result, tanks, formula.range) }
+  claim if succeeds and needs_treating(tanks[active], formula.range) {
+    treats_first(result, tanks[active])
   }
 
-  var supply = Supply { ready, batches: [] }
-  if tanks[active].held() > 0 {
-    supply.add(active, mix.propose(tanks[active], formula, 0) else fail NoMix.for_active_tank)
-  }
+  claim if fails NoMix.for_active_tank { needs_treating(tanks[active], formula.range) }
 
-  if supply.total() < wanted or is_ready(tanks[mixing_tank], formula) {
-    supply.add(mixing_tank, new_mud(tanks[mixing_tank], formula, wanted - supply.total()))
-  }
+  var supply = supply_in_tanks(tanks, mixing_tank, formula, wanted)
+  spec in_tanks = supply
 
   // The rest is made in as few batches as will do, all alike.
   rest = wanted - supply.total()
@@ -109,7 +207,61 @@ fn supply_for(tanks: [Tank], mixing_tank: Size, formula: Formula, wanted: Liters
     supply.repeat(mixing_tank, each, rest)
   }
 
+  prove uses_of(supply.batches, active) == uses_of(in_tanks.batches, active)
+  prove uses_of(supply.batches, mixing_tank) == uses_of(in_tanks.batches, mixing_tank)
+  prove are_for(supply.batches, tanks, mixing_tank, formula.range)
+  prove every at in 0..tanks.size {
+    at == active or at == mixing_tank or uses_of(supply.batches, at) == 0
+  }
+
+  proof ready_by_tank(tanks, tanks.size, mixing_tank, supply.batches, formula.range)
   supply
+}
+
+// What the tanks supply as they are now, with at most one mix each in the active and mixing tanks.
+fn supply_in_tanks(tanks: [Tank], mixing_tank: Size, formula: Formula, wanted: Liters) -> Supply
+    fails NoMix {
+  proved require active < mixing_tank < tanks.size
+  spec range = formula.range
+  claim if succeeds { are_for(result.batches, tanks, mixing_tank, range) }
+  claim if succeeds { has_none_too_many(result, wanted.units) }
+  claim if succeeds {
+    uses_of(result.batches, active) <= 1 and uses_of(result.batches, mixing_tank) <= 1
+  }
+
+  claim if succeeds {
+    result.ready.units
+      == ready_elsewhere(tanks, tanks.size, mixing_tank, range)
+        + ready_in(tanks, active, result.batches, range)
+        + ready_in(tanks, mixing_tank, result.batches, range)
+  }
+
+  claim if succeeds and needs_treating(tanks[active], range) { treats_first(result, tanks[active]) }
+  claim if fails NoMix.for_active_tank { needs_treating(tanks[active], range) }
+
+  var supply = Supply { ready: ready_mud(tanks, mixing_tank, formula), batches: [] }
+  if tanks[active].held() > 0 {
+    supply.add(active, mix.propose(tanks[active], formula, 0) else fail NoMix.for_active_tank)
+  }
+
+  if supply.total() < wanted or is_ready(tanks[mixing_tank], formula) {
+    supply.add(mixing_tank, new_mud(tanks[mixing_tank], formula, wanted - supply.total()))
+  }
+
+  supply
+}
+
+fn ready_mud(tanks: [Tank], mixing_tank: Size, formula: Formula) -> Liters {
+  claim result.units == ready_elsewhere(tanks, tanks.size, mixing_tank, formula.range)
+
+  var ready: Liters = 0
+  for at, tank in tanks {
+    invariant ready.units == ready_elsewhere(tanks, at, mixing_tank, formula.range)
+
+    if at != active and at != mixing_tank and is_ready(tank, formula) { ready += tank.liters }
+  }
+
+  ready
 }
 
 fn is_ready(tank: Tank, formula: Formula) -> Bool {
@@ -132,18 +284,31 @@ fn Supply.add(edit self, tank: Size, take proposed: Mix) {
 
 // Makes a mix as many times as it takes to yield `liters`.
 fn Supply.repeat(edit self, tank: Size, take proposed: Mix, liters: Liters) {
-  claim milliliters(self) >= milliliters(old self) + liters.units
+  proved require liters > 0
+  claim 0 <= milliliters(self) - milliliters(old self) - liters.units < proposed.after.liters.units
 
   times = liters.units.ceil_div(proposed.after.liters.units)
   @batches.push(Batch { tank, times, mix: proposed })
 }
 
 fn sacks_used(batches: [Batch], product: Str) -> Int {
+  claim result == sacks_in(batches, product)
+
   batches.sum(batch => {
     batch.times * batch.mix.charge.sacks
       .filter(sacks => sacks.product.name == product)
       .sum(sacks => sacks.count)
   })
+}
+
+spec fn sacks_in(batches: [Batch], product: Str) -> Int {
+  batches.sum(
+    batch => batch.times * batch.mix.charge.sacks.sum(sacks => if sacks.product.name == product {
+      sacks.count
+    } else {
+      0
+    })
+  )
 }
 
 // Whether the order makes up each product's stock to what the batches use, and to no more.
@@ -152,7 +317,8 @@ spec fn covers(order: [OrderLine], now: Ledger, batches: [Batch]) -> Bool {
     and order.size <= now.stock.size
     and every at, line in order {
       line.product == now.program.products[at].name
-        and line.needed == sacks_used(batches, line.product)
+        and line.in_stock == now.stock[at]
+        and line.needed == sacks_in(batches, line.product)
         and line.to_order >= 0
         and now.stock[at] + line.to_order >= line.needed
         and (line.to_order == 0 or now.stock[at] + line.to_order == line.needed)

@@ -1,6 +1,8 @@
 // Finds what to pour into one tank to bring its mud into a density range.
-import ./program { Dose, Mud, Product, Program }
-import ./tank { Amount, Charge, Sacks, Tank, sack_liters, sack_micrograms }
+import ./program { Capacity, Dose, Mud, Product, Program }
+import ./tank {
+  Amount, Charge, Sacks, Tank, micrograms_of, milliliters_of, sack_liters, sack_micrograms,
+}
 import ./units { Density, Liters, MaterialDensity }
 
 pub data DensityRange { low: MaterialDensity, high: MaterialDensity }
@@ -58,6 +60,13 @@ pub spec fn is_usable(tank: Tank, range: DensityRange) -> Bool {
   tank.liters.units + tank.in_hole.units > 0 and range.low <= tank.density <= range.high
 }
 
+// Whether a charge would be a mix by itself, in an empty tank.
+spec fn is_tankful(charge: Charge, capacity: Capacity, range: DensityRange) -> Bool {
+  volume = milliliters_of(charge)
+  0 < volume <= capacity.units
+    and volume * range.low.units <= micrograms_of(charge) <= volume * range.high.units
+}
+
 // The only way to make a Mix. It does to the tank just what the ledger will when the mix is
 // recorded.
 fn try_out(before: Tank, range: DensityRange, draw_off: Amount, charge: Charge) -> Mix? {
@@ -73,12 +82,53 @@ fn try_out(before: Tank, range: DensityRange, draw_off: Amount, charge: Charge) 
   }
 
   claim if result is not none and charge.liters() == 0 { is_usable(before, range) }
+  claim if draw_off == before.held()
+      and before.in_hole == 0
+      and is_tankful(charge, before.capacity, range) {
+    result is not none
+  }
 
   var after = before
   after.draw(draw_off) catch _ { return none }
   after.pour(charge) catch _ { return none }
   if after.held() == 0 or not range.has(after.density) { return none }
   Mix { range, before, draw_off, charge, after }
+}
+
+spec fn sacks_for(additive: (Product, Dose), milliliters: Int) -> Int {
+  (additive.1.units * milliliters).ceil_div(sack_micrograms(additive.0))
+}
+
+spec fn additive_milliliters(additives: [(Product, Dose)], milliliters: Int) -> Int {
+  additives.sum(each => sacks_for(each, milliliters) * sack_liters(each.0).units)
+}
+
+spec fn additive_micrograms(additives: [(Product, Dose)], milliliters: Int) -> Int {
+  additives.sum(each => sacks_for(each, milliliters) * sack_micrograms(each.0))
+}
+
+// Whether a fresh tankful can plainly be mixed. With its additives, it's no heavier than the range
+// if the rest is all fluid, and no lighter if that's all weighting. And the range is wide enough
+// that one sack and two liters of mud, more or less, don't cross it.
+pub spec fn can_be_mixed(formula: Formula, capacity: Capacity) -> Bool {
+  (full, low, high) = (capacity.units, formula.range.low.units, formula.range.high.units)
+  (sack, sack_mass) = (sack_liters(formula.weighting).units, sack_micrograms(formula.weighting))
+  fluid = formula.fluid_density.units
+  rest = full - additive_milliliters(formula.additives, full)
+  lightest = additive_micrograms(formula.additives, full) + rest * fluid
+  heaviest = lightest + (rest / sack) * (sack_mass - sack * fluid)
+  rest >= 0
+    and lightest <= full * low
+    and heaviest >= full * high
+    and sack_mass + 2_000 * max(high, fluid) <= full * (high - low)
+}
+
+// That asks little of ordinary mud, such as water and barite in a tank of 2,000 liters or more.
+pub proof fn water_and_barite_can_be_mixed(formula: Formula, capacity: Capacity) {
+  require formula.fluid_density == 1_000, formula.additives.is_empty(), capacity >= 2_000
+  require formula.weighting.sack_kg == 25, formula.weighting.density == 4_200
+  require 1_000 <= formula.range.low, formula.range.low + 20 <= formula.range.high <= 2_500
+  claim can_be_mixed(formula, capacity)
 }
 
 // The search tries each multiple of this fraction of the tank.
@@ -95,6 +145,7 @@ pub fn propose(tank: Tank, formula: Formula, wanted: Liters) -> Mix? {
   }
 
   claim if result is some(mix) and mix.charge.liters() == 0 { is_usable(tank, formula.range) }
+  claim if tank.in_hole == 0 and can_be_mixed(formula, tank.capacity) { result is not none }
 
   var best: Mix? = none
   for step in 0..steps + 1 {
@@ -102,6 +153,10 @@ pub fn propose(tank: Tank, formula: Formula, wanted: Liters) -> Mix? {
       mix.before == tank
         and mix.range == formula.range
         and (mix.charge.liters() > 0 or is_usable(tank, formula.range))
+    }
+
+    invariant if step > steps and tank.in_hole == 0 and can_be_mixed(formula, tank.capacity) {
+      best is not none
     }
 
     invariant if step > 0 and is_usable(tank, formula.range) {
@@ -129,12 +184,12 @@ fn by_adding(tank: Tank, formula: Formula, added: Amount) -> Mix? {
     result is some(mix) and mix.draw_off == 0 and mix.charge.liters() == 0
   }
 
-  var charge = Charge { fluid_liters: 0, fluid_density: formula.fluid_density }
-  for (product, dose) in formula.additives {
-    count = (dose.units * added.units).ceil_div(sack_micrograms(product))
-    if count > 0 { charge.sacks.push(Sacks { product, count }) }
-  }
+  spec is_fresh =
+    added == tank.capacity and tank.in_hole == 0 and can_be_mixed(formula, tank.capacity)
+  claim if is_fresh { result is not none }
 
+  var charge = additives_for(formula, added)
+  spec dosed = charge
   rest = added - charge.liters()
   if rest < 0 { return none }
 
@@ -150,11 +205,81 @@ fn by_adding(tank: Tank, formula: Formula, added: Amount) -> Mix? {
 
   // Nobody at a rig measures less than a liter.
   charge.fluid_liters = Liters((added - charge.liters()).to_int(:floor))
+  spec short = added.units - milliliters_of(charge)
+  spec (sack, fluid) = (sack_liters(formula.weighting).units, formula.fluid_density.units)
+  spec gain = sack_micrograms(formula.weighting) - sack * fluid
+  prove if is_fresh { kept == 0 and gain > 0 and aim >= unweighted }
+  prove if is_fresh { aim - unweighted <= (rest.units / sack) * gain }
+  prove if is_fresh { 2 * (unweighted + count * gain - aim).abs() <= gain }
+  prove if is_fresh { 0 <= short < 1_000 }
+  prove charge.fluid_liters.units == rest.units - count * sack - short
+  prove micrograms_of(charge)
+    == micrograms_of(dosed)
+      + count * sack_micrograms(formula.weighting)
+      + charge.fluid_liters.units * fluid
+  prove if is_fresh {
+    micrograms_of(charge) == unweighted + count * gain - short * fluid
+  }
+
+  prove if is_fresh { is_tankful(charge, tank.capacity, formula.range) } by {
+    stays_in_range(
+      added.units,
+      short,
+      unweighted + count * gain,
+      gain,
+      fluid,
+      formula.range.low.units,
+      formula.range.high.units,
+    )
+  }
+
   try_out(tank, formula.range, draw_off, charge)
+}
+
+// A tankful whose `mass` is within half a sack's `gain` of the range's middle is still in range
+// when it's `short` of under a liter of fluid.
+proof fn stays_in_range(
+  full: Int,
+  short: Int,
+  mass: Int,
+  gain: Int,
+  fluid: Int,
+  low: Int,
+  high: Int,
+) {
+  require 0 <= short < 1_000, 0 < fluid, 0 < low, 0 < high
+  require 2 * (mass - full * (low + high) / 2).abs() <= gain
+  require gain + 2_000 * max(high, fluid) <= full * (high - low)
+  claim (full - short) * low <= mass - short * fluid <= (full - short) * high
+}
+
+fn additives_for(formula: Formula, added: Amount) -> Charge {
+  claim result.fluid_liters == 0 and result.fluid_density == formula.fluid_density
+  claim milliliters_of(result) == additive_milliliters(formula.additives, added.units)
+  claim micrograms_of(result) == additive_micrograms(formula.additives, added.units)
+  claim if added == 0 { result.sacks.is_empty() }
+
+  var charge = Charge { fluid_liters: 0, fluid_density: formula.fluid_density }
+  for at, (product, dose) in formula.additives {
+    invariant milliliters_of(charge) == additive_milliliters(formula.additives[..at], added.units)
+    invariant micrograms_of(charge) == additive_micrograms(formula.additives[..at], added.units)
+
+    count = (dose.units * added.units).ceil_div(sack_micrograms(product))
+    if count > 0 { charge.sacks.push(Sacks { product, count }) }
+  }
+
+  charge
 }
 
 // How many sacks, each in place of its own volume of fluid, come nearest to adding `micrograms`.
 fn weighting_sacks(formula: Formula, micrograms: Int, room: Liters) -> Int {
+  spec sack = sack_liters(formula.weighting).units
+  spec extra = sack_micrograms(formula.weighting) - sack * formula.fluid_density.units
+  claim if room >= 0 { 0 <= result and result * sack <= room.units }
+  claim if room >= 0 and extra > 0 and 0 <= micrograms <= (room.units / sack) * extra {
+    2 * (result * extra - micrograms).abs() <= extra
+  }
+
   each = sack_liters(formula.weighting).units
   gain = sack_micrograms(formula.weighting) - each * formula.fluid_density.units
   if gain <= 0 or micrograms <= 0 { return 0 }

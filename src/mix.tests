@@ -1,4 +1,4 @@
-import ./program { Capacity, SackWeight }
+import ./program { SackWeight }
 import ./samples { heron }
 
 // Water and barite, with no additives.

@@ -1,7 +1,7 @@
 // The mixes that take a well from where it is to the bottom of a section, and the sacks to order.
 import ./hole
 import ./ledger { Ledger, active }
-import ./mix { DensityRange, Formula, Mix, is_usable }
+import ./mix { DensityRange, Formula, Mix, can_be_mixed, is_usable }
 import ./program { Program, Section }
 import ./reckoning
 import ./tank { Tank }
@@ -53,6 +53,11 @@ pub fn plan(now: Ledger, section: Section, mixing_tank: Size) -> Plan fails NoMi
   }
 
   claim if fails NoMix.for_active_tank { needs_treating(now.tanks[active], range) }
+
+  // Nor is new mud refused, if a fresh tankful of it can be mixed.
+  claim if fails NoMix.for_mixing_tank {
+    not can_be_mixed(Formula.of(now.program, section.mud), now.tanks[mixing_tank].capacity)
+  }
 
   claim if succeeds { milliliters(result.supply) >= result.demand.total().units }
   claim if succeeds {
@@ -182,7 +187,7 @@ spec fn has_none_too_many(supply: Supply, wanted: Int) -> Bool {
 
 fn supply_for(tanks: [Tank], mixing_tank: Size, formula: Formula, wanted: Liters) -> Supply
     fails NoMix {
-  proved require active < mixing_tank < tanks.size
+  proved require active < mixing_tank < tanks.size, tanks[mixing_tank].in_hole == 0
   claim if succeeds {
     milliliters(result) >= wanted.units and has_none_too_many(result, wanted.units)
   }
@@ -194,6 +199,7 @@ fn supply_for(tanks: [Tank], mixing_tank: Size, formula: Formula, wanted: Liters
   }
 
   claim if fails NoMix.for_active_tank { needs_treating(tanks[active], formula.range) }
+  claim if fails NoMix.for_mixing_tank { not can_be_mixed(formula, tanks[mixing_tank].capacity) }
 
   var supply = supply_in_tanks(tanks, mixing_tank, formula, wanted)
   spec in_tanks = supply
@@ -221,7 +227,7 @@ fn supply_for(tanks: [Tank], mixing_tank: Size, formula: Formula, wanted: Liters
 // What the tanks supply as they are now, with at most one mix each in the active and mixing tanks.
 fn supply_in_tanks(tanks: [Tank], mixing_tank: Size, formula: Formula, wanted: Liters) -> Supply
     fails NoMix {
-  proved require active < mixing_tank < tanks.size
+  proved require active < mixing_tank < tanks.size, tanks[mixing_tank].in_hole == 0
   spec range = formula.range
   claim if succeeds { are_for(result.batches, tanks, mixing_tank, range) }
   claim if succeeds { has_none_too_many(result, wanted.units) }
@@ -238,6 +244,7 @@ fn supply_in_tanks(tanks: [Tank], mixing_tank: Size, formula: Formula, wanted: L
 
   claim if succeeds and needs_treating(tanks[active], range) { treats_first(result, tanks[active]) }
   claim if fails NoMix.for_active_tank { needs_treating(tanks[active], range) }
+  claim if fails NoMix.for_mixing_tank { not can_be_mixed(formula, tanks[mixing_tank].capacity) }
 
   var supply = Supply { ready: ready_mud(tanks, mixing_tank, formula), batches: [] }
   if tanks[active].held() > 0 {

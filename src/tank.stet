@@ -23,13 +23,26 @@ pub type Amount = Liters where it >= 0
 // What's poured into a tank at one time.
 pub data Charge { fluid_liters: Amount, fluid_density: Density, sacks: List<Sacks> = [] }
 
+// A charge's volume and mass, for claims.
+pub spec fn milliliters_of(charge: Charge) -> Int {
+  charge.fluid_liters.units
+    + charge.sacks.sum(sacks => sacks.count * sack_liters(sacks.product).units)
+}
+
+pub spec fn micrograms_of(charge: Charge) -> Int {
+  charge.fluid_liters.units * charge.fluid_density.units
+    + charge.sacks.sum(sacks => sacks.count * sacks.product.sack_kg.units * 1_000_000)
+}
+
 pub fn Charge.liters(self) -> Liters {
-  claim result >= @fluid_liters
+  claim result >= @fluid_liters and result.units == milliliters_of(self)
 
   @fluid_liters + @sacks.sum(sacks => sack_liters(sacks.product) * sacks.count)
 }
 
 pub fn Charge.micrograms(self) -> Int {
+  claim result == micrograms_of(self)
+
   solids = @sacks.sum(sacks => sack_micrograms(sacks.product) * sacks.count)
   @fluid_liters.units * @fluid_density.units + solids
 }

@@ -1,5 +1,6 @@
 // The tables.
 import server/db
+import server/db_rules
 import server/idempotency_sql
 
 pub type Migrations {}
@@ -50,6 +51,33 @@ pub Migrations is db.Schema {
           add column withdrawn_by bigint references account,
           add column withdrawn_at timestamptz,
           add constraint withdrawn_by_someone check ((withdrawn_by is null) = (withdrawn_at is null))
+        """,
+    ),
+    db.step(
+      "count_each_entry_once",
+      """
+        create unique index one_standing_version on entry (coalesce(original_id, id))
+        where withdrawn_at is null
+        """,
+    ),
+    db_rules.on_delete("entry_is_never_erased", "entry", "false"),
+    db_rules.on_update(
+      "entry_is_only_withdrawn",
+      "entry",
+      """
+        old.withdrawn_at is null
+        and (new.id, new.well_id, new.at, new.event, new.recorded_by, new.recorded_at, new.original_id)
+          is not distinct from
+          (old.id, old.well_id, old.at, old.event, old.recorded_by, old.recorded_at, old.original_id)
+        """,
+    ),
+    db_rules.on_update(
+      "withdrawn_by_author_or_engineer",
+      "entry",
+      """
+        exists (
+          select 1 from account
+          where id = new.withdrawn_by and (id = new.recorded_by or role in ('engineer', 'admin')))
         """,
     ),
   ]

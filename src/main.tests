@@ -1,10 +1,11 @@
 // These tests run the real server beside an empty database, on a simulated network and clock.
 import json
 import keys { FakeKeys }
+import sql
 import tasks
 import time { Date }
 import server/access_test { Customer }
-import server/db { Schema }
+import server/db { Db, Schema }
 import server/request_search
 import server/scenarios { Reply, TestClient, anonymous, as_user, kill, start }
 import server/test_db
@@ -226,6 +227,39 @@ test "when two people correct an entry at once, only one correction counts" {
     (crew, id) = ([ena, hal], record(hal, water("mix", 100)))
     statuses = tasks.map_index(2, i => correct(crew[i], id, water("mix", 70)).status())
     expect statuses.sorted() == [201, 409] and liters_in(hal, 1) == "70.000"
+  })
+}
+
+fn expect_refused(reason: Str, statement: sql.Statement) {
+  with Db = test_db.of_scene() {
+    expect db.execute(statement) fails e and "{e}".contains(reason)
+  }
+}
+
+// No route sends these, so they go straight to the database. Accounts 3 and 4 are hands.
+test "the database refuses to erase an entry, count it twice or let another hand withdraw it" {
+  at_the_rig((_, hal) => {
+    _ = hire("hugo", "hand")
+    _ = correct(hal, record(hal, water("mix", 100)), water("mix", 70)).int_at("id")
+    before = hal.get("/wells/1/entries").body
+    expect_refused("entry_is_never_erased", "delete from entry where id = 2")
+    expect_refused("entry_is_only_withdrawn", "update entry set withdrawn_by = 2 where id = 1")
+    expect_refused(
+      "entry_is_only_withdrawn",
+      "update entry set at = at - interval '1 day', withdrawn_by = 3, withdrawn_at = at where id = 2",
+    )
+    expect_refused(
+      "withdrawn_by_author_or_engineer",
+      "update entry set withdrawn_by = 4, withdrawn_at = at where id = 2",
+    )
+    expect_refused(
+      "it already exists",
+      """
+        insert into entry (well_id, at, event, recorded_by, recorded_at, original_id)
+        select well_id, at, event, recorded_by, recorded_at, id from entry where id = 1
+        """,
+    )
+    expect hal.get("/wells/1/entries").body == before
   })
 }
 

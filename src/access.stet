@@ -59,10 +59,15 @@ Wells is tables.Shared { name = "well" }
 
 pub fn wells(_: SignedIn<Text>) -> sql.Rows<Wells> { Wells.rows().read_only() }
 
-pub fn wells_for_engineer(_: Engineer) -> sql.Writable<Wells, sql.Everyone> { Wells.rows() }
+// This reaches no stored well, so it's only good for adding one.
+pub fn new_wells(_: Engineer) -> sql.Writable<Wells, sql.Everyone> { Wells.rows().where("false") }
+
+pub fn well_to_revise(_: Engineer, locked: Locked) -> sql.Writable<Wells, sql.Everyone> {
+  Wells.rows().where("id = {locked.well}")
+}
 
 // Shows that this transaction holds a well's lock. Only `journal.change` may ask for one, so no
-// entry is written without the check that it makes.
+// entry is written, and no program revised, without the check that it makes.
 pub check Locked { pub readonly well: Int }
 
 // Fails with 404 if there's no such well.

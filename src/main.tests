@@ -170,6 +170,7 @@ test "an entry has to make sense by itself" {
     }
 
     expect send(hal, level("active", 0)).text_at("code") == "depth_needed"
+    expect send(hal, water("m\u{0}x", 1)).status() == 400
   })
 }
 
@@ -279,6 +280,15 @@ test "a revised program applies to what's been recorded, and has to fit it" {
     expect revise(ena, 1, `percent": 50`, `percent": 80`).int_at("revision") == 2
     expect liters_in(hal, 0) == "32000.000"
     expect revise(ena, 1, "Heron", "Egret").text_at("code") == "stale_revision"
+  })
+}
+
+test "a revision changes only its own well" {
+  at_the_rig((ena, hal) => {
+    _ = ena.post("/wells", heron_json).int_at("id")
+    expect revise(ena, 1, "Heron", "Egret").int_at("revision") == 2
+    expect hal.get("/wells").json_at("items")
+      == `[{"id":1,"name":"Egret 1"},{"id":2,"name":"Heron 1"}]`
   })
 }
 

@@ -38,7 +38,7 @@ data Saved is Json, Row { id: Int, revision: Int }
 
 fn add_well(engineer: Engineer, edit tx: Tx, new: Program) -> Created<Saved> {
   Created(row.required(tx.execute_one<Saved>("""
-    insert into {access.wells_for_engineer(engineer)} (program) values ({json.AsText(new)})
+    insert into {access.new_wells(engineer)} (program) values ({json.AsText(new)})
     returning id, revision
     """)))
 }
@@ -48,11 +48,11 @@ data Revised is Json { revision: Int, program: Program }
 
 // The new program applies to the whole history, as when a layer began higher than was forecast.
 fn revise_well(engineer: Engineer, edit tx: Tx, id: Int, revised: Revised) -> Saved {
-  journal.change(edit tx, engineer.caller, id, (same, _) => {
+  journal.change(edit tx, engineer.caller, id, (same, locked) => {
     same.execute_one<Saved>("""
-      update {access.wells_for_engineer(engineer)}
+      update {access.well_to_revise(engineer, locked)}
       set program = {json.AsText(copy revised.program)}, revision = revision + 1
-      where id = {id} and revision = {revised.revision} returning id, revision
+      where revision = {revised.revision} returning id, revision
       """)
       else fail error.conflict(
         "The program has changed since that revision.",

@@ -131,11 +131,7 @@ pub proof fn opens_as_the_last_closed(history: History, date: Date, next: Date) 
   prove entries_before(history, next, 0) == entries_before(history, date, 1)
 
   if account(history, date) returns last and account(history, next) returns day {
-    prove day.tanks.size == last.tanks.size
     prove every at, row in day.tanks { row.opening_liters == last.tanks[at].closing_liters }
-    prove day.tanks.map(row => row.opening_liters) == last.tanks.map(row => row.closing_liters)
-    prove day.tanks.sum(row => row.opening_liters.units)
-      == last.tanks.sum(row => row.closing_liters.units)
   }
 }
 

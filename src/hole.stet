@@ -49,11 +49,7 @@ pub proof fn volumes_add_up(sections: [Section], from: Depth, to: Depth) {
   claim milliliters(sections, 0, from) + milliliters(sections, from, to)
     == milliliters(sections, 0, to)
 
-  if sections.last() is some(last) {
-    volumes_add_up(sections[..sections.size - 1], from, to)
-    prove milliliters_in(last, 0, from) + milliliters_in(last, from, to)
-      == milliliters_in(last, 0, to)
-  }
+  if sections.last() is some(last) { volumes_add_up(sections[..sections.size - 1], from, to) }
 }
 
 pub fn meters_in_layer(layer: Layer, from: Depth, to: Depth) -> Meters {

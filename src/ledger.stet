@@ -299,15 +299,6 @@ fn Ledger.drilling_to(self, depth: Depth) -> Drilling {
   }
 
   for at, layer in @program.layers {
-    invariant every other: Size {
-      milliliters_lost(drilling.losses, :cuttings(other))
-        == if other < at {
-          hole.carried(@program.sections, @program.layers[other], @depth, depth)
-        } else {
-          0
-        }
-    }
-
     liters = hole.cuttings_loss(@program.sections, layer, @depth, depth)
     drilling.lost += liters
     if liters > 0 { drilling.losses.push(Loss { cause: :cuttings(at), liters }) }

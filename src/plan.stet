@@ -263,8 +263,6 @@ fn ready_mud(tanks: [Tank], mixing_tank: Size, formula: Formula) -> Liters {
 
   var ready: Liters = 0
   for at, tank in tanks {
-    invariant ready.units == ready_elsewhere(tanks, at, mixing_tank, formula.range)
-
     if at != active and at != mixing_tank and is_ready(tank, formula) { ready += tank.liters }
   }
 

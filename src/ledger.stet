@@ -58,7 +58,12 @@ pub type Ledger {
       + @losses.sum(loss => loss.liters)
       + @differences.sum(difference => difference.liters)
 
+  // The tanks are the program's, so the capacity that none goes past is the engineer's.
   claim @tanks.size == 1 + @program.reserve_tanks.size
+    and @tanks[active].capacity == @program.active_tank.capacity_liters
+    and every at in 1..@tanks.size {
+      @tanks[at].capacity == @program.reserve_tanks[at - 1].capacity_liters
+    }
 
   // Each loss and difference belongs to a layer or a tank that the program has.
   claim every loss in @losses { (loss.cause.layer() else 0) < @program.layers.size }

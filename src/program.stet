@@ -86,11 +86,23 @@ pub fn Program.tanks(self) -> List<TankSetup> { [copy @active_tank] + @reserve_t
 
 // Returns the tank's place in `tanks()`.
 pub fn Program.find_tank(self, name: Str) -> Size? {
+  claim if result is some(at) {
+    @tanks()[at].name == name
+  } else {
+    @tanks().all(tank => tank.name != name)
+  }
+
   if name == @active_tank.name { return 0 }
   1 + try @reserve_tanks.find_where(tank => tank.name == name)
 }
 
 pub fn Program.find_product(self, name: Str) -> Size? {
+  claim if result is some(at) {
+    @products[at].name == name
+  } else {
+    @products.all(product => product.name != name)
+  }
+
   @products.find_where(product => product.name == name)
 }
 
@@ -98,6 +110,12 @@ pub fn Program.total_depth(self) -> Depth { @sections[@sections.size - 1].bottom
 
 // The layer that was last drilled when the hole is this deep. There's none before drilling begins.
 pub fn Program.layer_at(self, depth: Depth) -> Size? {
+  claim if result is some(at) {
+    @layers[at].top_m < depth <= @layers[at].bottom_m
+  } else {
+    @layers.all(layer => depth <= layer.top_m or depth > layer.bottom_m)
+  }
+
   @layers.find_where(layer => layer.top_m < depth <= layer.bottom_m)
 }
 

@@ -40,6 +40,7 @@
   If one tankful can't, there's no recipe or order until the engineer sets a nearer range.
 - Reserve mud that's in range counts as ready. What's in the mixing tank goes into the first batch.
   Mud is drawn off only if no mix fits otherwise, and isn't counted on again.
+- A recipe doesn't say where to keep finished batches, or check that there's room for all at once.
 - Additives are dosed on the added volume alone, and rounded up to whole sacks.
 - Mixes are searched in steps of a thousandth of the tank, so a very narrow range may find none.
 - A well has at most 50,000 standing entries, 31 tanks, 50 products, 100 layers and 20 sections.

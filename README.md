@@ -89,23 +89,52 @@ at `starting_liters`, so if that's 0, first move its mud to other tanks. Then ta
 out of it, do what `event` says, and record that event as it is.
 
 ## What's proved, and what isn't
-**Proved,** for all inputs:
-- Each day's opening liters plus additions equal its closing liters plus named losses and the
-  unexplained difference. That difference comes from the readings, and is never a balancing figure.
-- When a depth or a reading of the active tank is booked, the new hole's volume is neither a named
-  loss nor unexplained, and the hole holds just what its depth calls for. The formulas for that
-  volume and for the cuttings' share are only tested.
-- No tank is booked below empty or above its capacity. Pouring into one gives it the total mass over
-  the total volume.
-- A recipe's batches and ready mud together meet its demand, and the order makes the stock up to
-  what the batches need. Working out the demand, which mud is ready and the batches' sack totals is
-  only tested.
+The proofs run from a well's program and its standing entries to the figures of a day or a plan.
+They cover the calls that return an answer or a refusal, and stop short of SQL, routes and JSON.
 
-**Checked on every call:** each proposed mix is tried on a copy of its tank, and is dropped unless it
-fits and reaches the section's density range. It's proved that no mix in a plan skips that check.
-That the search finds a mix when there is one is only tested, on a small tank.
+**Proved, of a day's account:**
+- Its opening liters plus additions equal its closing liters plus named losses and the unexplained
+  difference. That difference comes from the readings, and is never a balancing figure.
+- It opens with the liters, the depth and the tank levels that the day before closed with.
+- Its depths, levels, additions and the liters in each row are what the entries give, from midnight
+  to midnight at the rig. src/reckoning.stet says how, apart from the code. A named loss is one that
+  a hand recorded, or the cuttings' share of the rock that was drilled.
+- Its new hole is the volume between its opening and closing depths. Neither a depth nor a reading
+  of any tank books that as a named loss or as unexplained, and the hole is always just full.
+- Its rows by layer and for the surface add up to its named losses and its unexplained difference.
+  Its rows by tank add up to that difference too.
 
-**Only tested:** how losses are divided among days, layers and tanks, and that a day opens as the last
-one closed, all against a plain model of a rig. So are storage and replies, roles, late entries,
-corrections, retries and callers who act at once. test/run.py races two copies of the built server,
-and takes a well with the most entries through its routes.
+**Proved, of the ledger:**
+- No tank is booked below empty or above the capacity that the program gives it. Pouring into one
+  gives it the total mass over the total volume.
+- Each tenth of a meter of hole is within 0.51 ml of a true cylinder. The cuttings' share is rounded
+  to the nearest milliliter, for each entry and layer.
+
+**Proved, of the plan behind a recipe:**
+- Its demand is the new hole and the cuttings down to the section's bottom, plus the spare mud.
+- Its ready mud is just the mud that's in range and goes into no batch, and no tank's mud goes into
+  two. If the active tank is out of range, the first batch is for that.
+- Ready mud and batches meet the demand, and would fall short without the last batch of new mud.
+- The order makes the booked stock up to the sacks that the batches use, and to no more.
+- It's never refused over an active tank that's in range. It's never refused over the mixing tank if
+  a fresh tankful can plainly be mixed, as `can_be_mixed` in src/mix.stet defines. Water and 25 kg
+  sacks of 4,200 kg/m³ barite always can, in a tank of 2,000 liters or more, for any range between
+  1,000 and 2,500 kg/m³ that's at least 20 wide.
+
+**Checked on every call:**
+- Each proposed mix is tried on a copy of its tank, and is dropped unless it fits and reaches the
+  section's density range. It's proved that no mix in a plan skips that check.
+- A change to a well's entries or program is rolled back unless the whole well still replays.
+- Postgres refuses to delete an entry, to change one except by withdrawing it, to let two versions of
+  one stand, or to record a withdrawal by a hand who isn't its author.
+
+**Only tested:**
+- Against a plain model of one rig: which entries are accepted, each tank's density over time, a
+  layer's `drilled_m`, and which layers get a row. The same model checks late entries, corrections,
+  withdrawals and time zones through the server and its database.
+- By following recipes to the bottom of a section, with drawn tanks, mud, stock and depths: the
+  recipe as a caller gets it, the count of sacks in stock, and that a mix is found for an active tank
+  that one tankful can bring well into range.
+- By examples and generated requests: the choice of section and tank, the additives' doses, storage
+  and replies, roles, retries and callers who act at once. test/run.py races two copies of the built
+  server, and takes a well with the most entries through its routes.

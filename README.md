@@ -114,7 +114,8 @@ They cover the calls that return an answer or a refusal, and stop short of SQL, 
 - Its demand is the new hole and the cuttings down to the section's bottom, plus the spare mud.
 - Its ready mud is just the mud that's in range and goes into no batch, and no tank's mud goes into
   two. If the active tank is out of range, the first batch is for that.
-- Ready mud and batches meet the demand, and would fall short without the last batch of new mud.
+- Ready mud and batches meet the demand. If the last batch is for a reserve tank, they'd fall short
+  without it.
 - The order makes the booked stock up to the sacks that the batches use, and to no more.
 - It's never refused over an active tank that's in range. It's never refused over the mixing tank if
   a fresh tankful can plainly be mixed, as `can_be_mixed` in src/mix.stet defines. Water and 25 kg

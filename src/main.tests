@@ -7,7 +7,7 @@ import time { Date }
 import server/access_test { Customer }
 import server/db { Db, Schema }
 import server/request_search
-import server/scenarios { Reply, TestClient, anonymous, as_user, kill, start }
+import server/scenarios { Reply, TestClient, anonymous, as_user, kill, move_clock, start }
 import server/test_db
 import ./compare { as_event, expect_same_day }
 import ./daily { Account }
@@ -187,6 +187,15 @@ test "an entry that's sent again under its key counts once, even if a reply was 
     retrying = hal.with_header("idempotency-key", "k")
     _ = simulate(only: [:lost_reply], () => send(retrying, water("mix", 100)))
     expect send(retrying, water("mix", 100)).status() == 201 and liters_in(hal, 1) == "100.000"
+  })
+}
+
+test "an entry that's sent again after a weekend with no link counts once" {
+  at_the_rig((_, hal) => {
+    retrying = hal.with_header("idempotency-key", "k")
+    first = record(retrying, water("mix", 100))
+    move_clock(48h)
+    expect record(retrying, water("mix", 100)) == first and liters_in(hal, 1) == "100.000"
   })
 }
 

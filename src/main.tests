@@ -199,6 +199,67 @@ test "an entry that's sent again after a weekend with no link counts once" {
   })
 }
 
+type Days = Int where 0 <= it <= 4_000
+
+// Makes each write but that of a new token, under a key of its own, and returns the replies.
+fn write_with_keys(ena: TestClient) -> List<(Int, Text)> {
+  entry = entry_json(water("mix", 100), none)
+  replies = [
+    admin().with_header("idempotency-key", "a").post("/accounts", `{"name":"ida","role":"hand"}`),
+    admin().with_header("idempotency-key", "b").delete("/accounts/4/token"),
+    ena.with_header("idempotency-key", "a").post("/wells", heron_json),
+    revise(ena.with_header("idempotency-key", "b"), 1, "Heron", "Egret"),
+    ena.with_header("idempotency-key", "c").post("/wells/1/entries", entry),
+    correct(ena.with_header("idempotency-key", "d"), 1, water("mix", 70)),
+    ena.with_header("idempotency-key", "e").delete("/wells/1/entries/2"),
+  ]
+
+  replies.map(reply => (reply.status(), copy reply.body))
+}
+
+fn stored_rows() -> List<List<Text?>> {
+  test_db.rows("select id, token_hash::text from account order by id")
+    + test_db.rows("select * from well order by id")
+    + test_db.rows("select * from entry order by id")
+}
+
+test "however late a write is repeated, it gets its first reply and changes nothing" (days: Days) {
+  set_time_limit(2m)
+  at_the_rig((ena, _) => {
+    first = write_with_keys(ena)
+    expect first.map(reply => reply.0) == [201, 204, 201, 200, 201, 201, 204]
+    expect admin().post("/accounts/4/token", "").status() == 201
+
+    move_clock(24h * days)
+    before = stored_rows()
+    expect write_with_keys(ena) == first and stored_rows() == before
+  })
+}
+
+test "a key is its caller's, is for one request, and isn't used up by a refusal" {
+  at_the_rig((ena, hal) => {
+    _ = ena.post("/wells", heron_json).int_at("id")
+    retrying = hal.with_header("idempotency-key", "k")
+    expect send(retrying, spill("mix", 1)).text_at("code") == "runs_dry"
+    _ = record(ena.with_header("idempotency-key", "k"), water("mix", 100))
+    _ = record(retrying, spill("mix", 1))
+
+    expect send(retrying, spill("mix", 2)).text_at("code") == "key_reused"
+    expect retrying.post("/wells/2/entries", entry_json(spill("mix", 1), none)).text_at("code")
+      == "key_reused"
+    expect send(hal.with_header("idempotency-key", " "), spill("mix", 1)).status() == 400
+    expect liters_in(hal, 1) == "99.000"
+  })
+}
+
+test "a write that's sent several times at once under one key is done once" {
+  at_the_rig((_, hal) => {
+    retrying = hal.with_header("idempotency-key", "k")
+    ids = tasks.map_index(3, _ => record(retrying, water("mix", 100)))
+    expect ids == [1, 1, 1] and liters_in(hal, 1) == "100.000"
+  })
+}
+
 fn correct(hand: TestClient, id: Int, event: Event) -> Reply {
   hand.post("/wells/1/entries/{id}/correction", entry_json(event, none))
 }

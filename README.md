@@ -54,8 +54,11 @@ left on cuttings, so only 880 are unexplained.
 
 ## Routes
 Each takes a bearer token. The roles are `hand`, `engineer` and `admin`, and each may do all that
-the one before may. A write that's repeated with the same `Idempotency-Key` header is done once. A
-list takes `limit`, and `after` with the last page's `next`.
+the one before may. A list takes `limit`, and `after` with the last page's `next`.
+
+A write that's repeated with the same `Idempotency-Key` header is done once, however late the repeat
+comes. So give each new write a key that you've never used, such as a UUID. The exception is a
+request for a token, which always issues a new one.
 
 | Route | Who | What it does |
 |-|-|-|

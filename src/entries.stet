@@ -10,53 +10,60 @@ import server/verbs { Verbs }
 import ./access { Locked }
 import ./events { Event }
 import ./journal
+import ./retries
 
 pub fn add_routes(edit router: http.Router<Text>) {
   router.query("GET /wells/:well/entries", list_entries)
-  router.change("POST /wells/:well/entries", add_entry)
-  router.change("POST /wells/:well/entries/:id/correction", correct_entry)
-  router.change("DELETE /wells/:well/entries/:id", withdraw_entry)
+  router.change("POST /wells/:well/entries", add_entry, key: :ignored)
+  router.change("POST /wells/:well/entries/:id/correction", correct_entry, key: :ignored)
+  router.change("DELETE /wells/:well/entries/:id", withdraw_entry, key: :ignored)
 }
 
 // 2000-01-01. Anything earlier is a slip, or a clock that was never set.
 const earliest = Moment.from_seconds(946_684_800)
 
 data NewEntry is Json { at: Moment? = none, event: Event }
-data Recorded is Json, Row { id: Int, at: Moment }
+data Recorded is Row { id: Int, at: Moment }
+Recorded is Json { is_saved = true }
 
-fn add_entry(caller: SignedIn<Text>, edit tx: Tx, well: Int, new: NewEntry) -> Created<Recorded> {
-  Created(
-    journal.change(
-      edit tx,
-      caller,
-      well,
-      (same, locked) => insert(edit same, caller, locked, new, none),
-    )
-  )
+fn add_entry(
+  caller: SignedIn<Text>,
+  edit tx: Tx,
+  request: http.Request,
+  well: Int,
+  new: NewEntry,
+) -> Created<Recorded> {
+  Created(retries.once(edit tx, caller, request, new, first => {
+    journal.change(edit first, caller, well, (same, locked) => {
+      insert(edit same, caller, locked, new, none)
+    })
+  }))
 }
 
 // Both halves are one change, since later entries may be impossible with neither or with both.
 fn correct_entry(
   caller: SignedIn<Text>,
   edit tx: Tx,
+  request: http.Request,
   well: Int,
   id: Int,
   new: NewEntry,
 ) -> Created<Recorded> {
-  Created(journal.change(edit tx, caller, well, (same, locked) => {
-    wrong = withdraw(edit same, caller, locked, id)
-    right = NewEntry { at: new.at else wrong.at, event: new.event }
-    insert(edit same, caller, locked, right, wrong.original_id else wrong.id)
+  Created(retries.once(edit tx, caller, request, new, first => {
+    journal.change(edit first, caller, well, (same, locked) => {
+      wrong = withdraw(edit same, caller, locked, id)
+      right = NewEntry { at: new.at else wrong.at, event: new.event }
+      insert(edit same, caller, locked, right, wrong.original_id else wrong.id)
+    })
   }))
 }
 
-fn withdraw_entry(caller: SignedIn<Text>, edit tx: Tx, well: Int, id: Int) {
-  _ = journal.change(
-    edit tx,
-    caller,
-    well,
-    (same, locked) => withdraw(edit same, caller, locked, id),
-  )
+fn withdraw_entry(caller: SignedIn<Text>, edit tx: Tx, request: http.Request, well: Int, id: Int) {
+  _ = retries.once(edit tx, caller, request, id, first => {
+    journal.change(edit first, caller, well, (same, locked) => {
+      withdraw(edit same, caller, locked, id).id
+    })
+  })
 }
 
 fn insert(

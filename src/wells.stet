@@ -10,6 +10,7 @@ import server/verbs { Verbs }
 import ./access { Engineer }
 import ./journal
 import ./program { Program }
+import ./retries
 
 pub fn add_routes(edit router: http.Router<Text>) {
   router.read("GET /wells", list_wells)
@@ -17,8 +18,8 @@ pub fn add_routes(edit router: http.Router<Text>) {
 
   // There's room for the largest program, even with every character of its names escaped.
   router.with(http.Options { max_body: 512 << 10 }, group => {
-    group.change("POST /wells", add_well)
-    group.change("PUT /wells/:id", revise_well)
+    group.change("POST /wells", add_well, key: :ignored)
+    group.change("PUT /wells/:id", revise_well, key: :ignored)
   })
 }
 
@@ -34,29 +35,45 @@ fn show_well(caller: SignedIn<Text>, edit tx: Tx, id: Int) -> Well {
   error.found(tx.find<Well>(access.wells(caller), id))
 }
 
-data Saved is Json, Row { id: Int, revision: Int }
+data Saved is Row { id: Int, revision: Int }
+Saved is Json { is_saved = true }
 
-fn add_well(engineer: Engineer, edit tx: Tx, new: Program) -> Created<Saved> {
-  Created(row.required(tx.execute_one<Saved>("""
-    insert into {access.new_wells(engineer)} (program) values ({json.AsText(new)})
-    returning id, revision
-    """)))
+fn add_well(
+  engineer: Engineer,
+  edit tx: Tx,
+  request: http.Request,
+  new: Program,
+) -> Created<Saved> {
+  Created(retries.once(edit tx, engineer.caller, request, new, first => {
+    row.required(first.execute_one<Saved>("""
+      insert into {access.new_wells(engineer)} (program) values ({json.AsText(copy new)})
+      returning id, revision
+      """))
+  }))
 }
 
 // `revision` is the one that the engineer read, so that nobody undoes a change they haven't seen.
 data Revised is Json { revision: Int, program: Program }
 
 // The new program applies to the whole history, as when a layer began higher than was forecast.
-fn revise_well(engineer: Engineer, edit tx: Tx, id: Int, revised: Revised) -> Saved {
-  journal.change(edit tx, engineer.caller, id, (same, locked) => {
-    same.execute_one<Saved>("""
-      update {access.well_to_revise(engineer, locked)}
-      set program = {json.AsText(copy revised.program)}, revision = revision + 1
-      where revision = {revised.revision} returning id, revision
-      """)
-      else fail error.conflict(
-        "The program has changed since that revision.",
-        code: "stale_revision",
-      )
+fn revise_well(
+  engineer: Engineer,
+  edit tx: Tx,
+  request: http.Request,
+  id: Int,
+  revised: Revised,
+) -> Saved {
+  retries.once(edit tx, engineer.caller, request, revised, first => {
+    journal.change(edit first, engineer.caller, id, (same, locked) => {
+      same.execute_one<Saved>("""
+        update {access.well_to_revise(engineer, locked)}
+        set program = {json.AsText(copy revised.program)}, revision = revision + 1
+        where revision = {revised.revision} returning id, revision
+        """)
+        else fail error.conflict(
+          "The program has changed since that revision.",
+          code: "stale_revision",
+        )
+    })
   })
 }

@@ -532,6 +532,21 @@ test "a recipe makes room in a tank that's too full to weight up" {
   })
 }
 
+test "a mixing tank that's full of water gets a recipe, even if barite comes in big bags" {
+  at_the_rig((ena, hal) => {
+    program = heron_json
+      .replace(`"barite", "sack_kg": 25`, `"barite", "sack_kg": 1500`)
+      .replace(`1050, "max_density": 1100`, `1240, "max_density": 1280`)
+    expect ena.put("/wells/1", "\{\"revision\":1,\"program\":{program}}").status() == 200
+    _ = record(hal, water("mix", 20_000))
+
+    // In a full tank, four bags give 1,225 kg/m3 and five 1,281. Four do with 1,250 liters less.
+    recipe = ena.get("/wells/1/recipe")
+    expect recipe.status() == 200 and recipe.int_at("mixes.0.event.sacks.0.count") == 4
+    expect 2_750 <= liters_at(recipe, "mixes.0.draw_off_liters") <= 2_950
+  })
+}
+
 test "the engineer may choose the section and the mixing tank" {
   at_the_rig((ena, hal) => {
     recipe = ena.get("/wells/1/recipe?section=lower&tank=spare")

@@ -119,3 +119,42 @@ test "if some sacks and water would do without discarding mud, so does the propo
     expect found(tank, plain(Density(low), Density(low + 40))).draw_off == 0
   }
 }
+
+type Thousands = Int where 2 <= it <= 120
+type Margin = Int where 10 <= it <= 40
+type Packing = Int where 0 <= it <= 3
+const sack_weights = [25, 500, 1_000, 1_500]
+
+// The range is put around a mix that's known to fit: some mud is drawn off, and then part of the
+// room is filled with sacks, and part of what's left with water.
+test "if a mix can be made, one is proposed that discards hardly more, whatever the sacks" (
+  thousands: Thousands,
+  empty: Percent,
+  hole: Percent,
+  density: Weight,
+  packing: Packing,
+  drawn: Percent,
+  solid: Percent,
+  wet: Percent,
+  below: Margin,
+  above: Margin,
+) {
+  (capacity, sack_kg) = (thousands * 1_000, sack_weights[packing])
+  level = capacity * (100 - empty) / 100
+  draw_off = level * drawn / 100
+  room = capacity - level + draw_off
+  sacks = 4 * room * solid / 100 / sack_kg
+  water = (4 * room - sacks * sack_kg) * wet / 400
+
+  kept = level - draw_off + hole * 100
+  liters = F64(kept + water) + F64(sacks * sack_kg) / 4.0
+  if liters < F64(capacity) / 4.0 { return }
+  reached = F64(kept * density + water * 1_000 + sacks * sack_kg * 1_000) / liters
+  middle = reached.round().to_int() else panic("a density is finite")
+
+  var formula = plain(Density(middle - below), Density(middle + above))
+  formula.weighting.sack_kg = units.Kilograms(sack_kg)
+  tank = holding(Liters(capacity), Liters(level), Density(density), Liters(hole * 100))
+  expect propose(tank, formula, 0) is some(mix)
+    and mix.draw_off <= Liters(draw_off + capacity * 11 / 1_000)
+}

@@ -42,5 +42,7 @@
   Mud is drawn off only if no mix fits otherwise, and isn't counted on again.
 - A recipe doesn't say where to keep finished batches, or check that there's room for all at once.
 - Additives are dosed on the added volume alone, and rounded up to whole sacks.
-- Mixes are searched in steps of a thousandth of the tank, so a very narrow range may find none.
+- Mixes are searched in steps: a thousandth of the tank for what's added, and a hundredth of its mud
+  for what's drawn off. So a mix may use a step more than it needs, and a very narrow range may find
+  none.
 - A well has at most 50,000 standing entries, 31 tanks, 50 products, 100 layers and 20 sections.

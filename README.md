@@ -139,6 +139,8 @@ They cover the calls that return an answer or a refusal, and stop short of SQL, 
 - By following recipes to the bottom of a section, with drawn tanks, mud, stock and depths: the
   recipe as a caller gets it, the count of sacks in stock, and that a mix is found for an active tank
   that one tankful can bring well into range.
+- From mixes that are known to fit, in sacks of 25 to 1,500 kg: that a mix is found, and discards
+  hardly more than the known one.
 - By examples and generated requests: the choice of section and tank, the additives' doses, storage
   and replies, roles, retries and callers who act at once. test/run.py races two copies of the built
   server, and takes a well with the most entries through its routes.

@@ -131,39 +131,67 @@ pub proof fn water_and_barite_can_be_mixed(formula: Formula, capacity: Capacity)
   claim can_be_mixed(formula, capacity)
 }
 
-// The search tries each multiple of this fraction of the tank.
+// The search adds each multiple of this fraction of the tank.
 const steps = 1_000
+
+// It draws off each multiple of this fraction of the tank's mud, or what it takes to make room.
+const draw_off_steps = 100
 
 // Of the mixes that it finds, this returns the one that discards least, then the one that comes
 // closest to leaving `wanted` liters in the tank, and then the one that adds least.
 pub fn propose(tank: Tank, formula: Formula, wanted: Liters) -> Mix? {
-  claim if result is some(mix) { mix.before == tank and mix.range == formula.range }
+  claim if result is some(mix) { is_mix_for(mix, tank, formula.range) }
 
   // Mud that's in range is never refused or discarded, and is left alone if there's enough of it.
   claim if is_usable(tank, formula.range) {
     result is some(mix) and mix.draw_off == 0 and (wanted > tank.liters or mix.charge.liters() == 0)
   }
 
-  claim if result is some(mix) and mix.charge.liters() == 0 { is_usable(tank, formula.range) }
   claim if tank.in_hole == 0 and can_be_mixed(formula, tank.capacity) { result is not none }
+
+  var best = best_after(tank, formula, wanted, 0)
+  if tank.liters == 0 { return best }
+
+  // A mix that only makes room for itself ends with a full tank, and big sacks may step right over
+  // the range in that.
+  for step in 1..=draw_off_steps {
+    least = (tank.liters * step).div(draw_off_steps, :down)
+    if best is some(other) and other.draw_off <= least { break }
+    mix = best_after(tank, formula, wanted, least) else continue
+    if best is some(other) and other.cost(wanted) <= mix.cost(wanted) { continue }
+    best = mix
+  }
+
+  best
+}
+
+// Whether a mix is for this tank and range, and adds something unless the mud is in range already.
+spec fn is_mix_for(mix: Mix, tank: Tank, range: DensityRange) -> Bool {
+  mix.before == tank and mix.range == range and (mix.charge.liters() > 0 or is_usable(tank, range))
+}
+
+// The best mix that draws off at least this much.
+fn best_after(tank: Tank, formula: Formula, wanted: Liters, least: Amount) -> Mix? {
+  spec is_left_alone = least == 0 and is_usable(tank, formula.range)
+  spec is_mixable = tank.in_hole == 0 and can_be_mixed(formula, tank.capacity)
+  claim if result is some(mix) { is_mix_for(mix, tank, formula.range) }
+  claim if is_left_alone {
+    result is some(mix) and mix.draw_off == 0 and (wanted > tank.liters or mix.charge.liters() == 0)
+  }
+
+  claim if least == 0 and is_mixable { result is not none }
 
   var best: Mix? = none
   for step in 0..steps + 1 {
-    invariant if best is some(mix) {
-      mix.before == tank
-        and mix.range == formula.range
-        and (mix.charge.liters() > 0 or is_usable(tank, formula.range))
-    }
-
-    invariant if step > steps and tank.in_hole == 0 and can_be_mixed(formula, tank.capacity) {
-      best is not none
-    }
-
-    invariant if step > 0 and is_usable(tank, formula.range) {
+    invariant if best is some(mix) { is_mix_for(mix, tank, formula.range) }
+    invariant if step > steps and least == 0 and is_mixable { best is not none }
+    invariant if step > 0 and is_left_alone {
       best is some(mix) and mix.draw_off == 0 and (wanted > tank.liters or mix.charge.liters() == 0)
     }
 
-    mix = by_adding(tank, formula, (tank.capacity * step).div(steps, :down)) else continue
+    added = (tank.capacity * step).div(steps, :down)
+    draw_off = max(tank.liters + added - tank.capacity, least)
+    mix = by_adding(tank, formula, draw_off, added) else continue
     if best is some(other) and other.cost(wanted) <= mix.cost(wanted) { continue }
     best = mix
   }
@@ -177,15 +205,16 @@ fn Mix.cost(self, wanted: Liters) -> (Liters, Liters, Liters) {
 
 // Tries to reach the range by adding this much in all. The additives get their dose of it, and the
 // rest is shared between the fluid and the weighting so as to come nearest the middle of the range.
-fn by_adding(tank: Tank, formula: Formula, added: Amount) -> Mix? {
-  claim if result is some(mix) { mix.before == tank and mix.range == formula.range }
-  claim if result is some(mix) and mix.charge.liters() == 0 { is_usable(tank, formula.range) }
-  claim if added == 0 and is_usable(tank, formula.range) {
+fn by_adding(tank: Tank, formula: Formula, draw_off: Amount, added: Amount) -> Mix? {
+  claim if result is some(mix) { is_mix_for(mix, tank, formula.range) }
+  claim if draw_off == 0 and added == 0 and is_usable(tank, formula.range) {
     result is some(mix) and mix.draw_off == 0 and mix.charge.liters() == 0
   }
 
-  spec is_fresh =
-    added == tank.capacity and tank.in_hole == 0 and can_be_mixed(formula, tank.capacity)
+  spec is_fresh = draw_off == tank.liters
+    and added == tank.capacity
+    and tank.in_hole == 0
+    and can_be_mixed(formula, tank.capacity)
   claim if is_fresh { result is not none }
 
   var charge = additives_for(formula, added)
@@ -193,7 +222,6 @@ fn by_adding(tank: Tank, formula: Formula, added: Amount) -> Mix? {
   rest = added - charge.liters()
   if rest < 0 { return none }
 
-  draw_off = max(tank.liters + added - tank.capacity, 0)
   kept = tank.held() - draw_off
   unweighted =
     kept.units * tank.density.units + charge.micrograms() + rest.units * formula.fluid_density.units

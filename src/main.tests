@@ -154,6 +154,15 @@ test "a late entry takes its place in time, unless it makes a later one impossib
   })
 }
 
+test "a reading counts after the addition before it, even if the clock was set back between them" {
+  at_the_rig((_, hal) => {
+    _ = record(hal, water("mix", 1_000))
+    move_clock(-5s)
+    _ = record(hal, level("mix", 1_000))
+    expect liters_in(hal, 1) == "1000.000"
+  })
+}
+
 test "an entry has to make sense by itself" {
   at_the_rig((_, hal) => {
     for at in ["2027-03-01T10:00:00Z", "1970-01-01T00:00:00Z"] {

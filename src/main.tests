@@ -480,6 +480,35 @@ test "with late entries, corrections and withdrawals, the server agrees with a p
   })
 }
 
+// How many seconds a server's clock is out by.
+type Skew = Int where -1_500 <= it <= 1_500
+type Undated = List<(Skew, Step)> where it.size <= 12
+
+test "entries with no time count in the order they're saved, whatever the clock says" (
+  steps: Undated,
+) {
+  set_time_limit(2m)
+  at_the_rig((_, hal) => {
+    _ = record(hal, delivery("barite", 10_000_000))
+    var book = Logbook { lines: model.first_lines(0) }, last_skew = 0, id = 0
+    for line in book.lines { id = record(hal, as_event(line.report)) }
+    for (skew, step) in steps {
+      move_clock(1s * (skew - last_skew))
+      last_skew = skew
+
+      // Correcting the last entry to what it was has to work too, and to change nothing.
+      id = correct(hal, id, as_event(book.lines[book.lines.size - 1].report)).int_at("id")
+      line = model.line_for(book.lines, 0, step)
+      reply = send(hal, as_event(line.report))
+      if book.adopt(book.lines + [line], reply, 201) { id = reply.int_at("id") }
+    }
+
+    wanted = model.day_from(book.lines, 0) else panic("those lines are possible")
+    reply = hal.get("/wells/1/days/2027-03-01")
+    expect_same_day(json.decode<Account>(reply.body), wanted, book.lines.size + 1)
+  })
+}
+
 fn liters_at(reply: Reply, path: Str) -> Liters { json.decode<Liters>(reply.json_at(path)) }
 
 // Makes each of a recipe's mixes, and expects it to end as promised. New mud goes to the spare tank

@@ -25,7 +25,9 @@
   on the day of the entry that reports it.
 - No day is ever closed. A late entry, a correction or a revised program changes past accounts.
 - Entries count in the order of their times, and then in the order they were first recorded. A
-  correction keeps its original's time unless it gives another. No time may be in the future.
+  correction keeps its original's time unless it gives another. A given time can't be in the future.
+- An entry with no time gets the server's, or the well's last entry's if the clock is behind that.
+  If it's over an hour behind, the entry is refused until the clock or that entry is put right.
 - The active tank and the hole are one well-mixed body of mud, and the hole is always full. Drilled
   rock adds nothing to the mud's density.
 - A level reading replaces the booked level. A gain is a negative unexplained difference, and has

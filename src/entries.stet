@@ -22,6 +22,9 @@ pub fn add_routes(edit router: http.Router<Text>) {
 // 2000-01-01. Anything earlier is a slip, or a clock that was never set.
 const earliest = Moment.from_seconds(946_684_800)
 
+// An entry that's further ahead of the clock than this would put new ones on the wrong day.
+const max_skew = 1h
+
 data NewEntry is Json { at: Moment? = none, event: Event }
 data Recorded is Row { id: Int, at: Moment }
 Recorded is Json { is_saved = true }
@@ -35,7 +38,13 @@ fn add_entry(
 ) -> Created<Recorded> {
   Created(retries.once(edit tx, caller, request, new, first => {
     journal.change(edit first, caller, well, (same, locked) => {
-      insert(edit same, caller, locked, new, none)
+      at = if new.at is some(given) {
+        checked_time(given)
+      } else {
+        time_for_next(edit same, caller, locked)
+      }
+
+      insert(edit same, caller, locked, at, new.event, none)
     })
   }))
 }
@@ -52,8 +61,8 @@ fn correct_entry(
   Created(retries.once(edit tx, caller, request, new, first => {
     journal.change(edit first, caller, well, (same, locked) => {
       wrong = withdraw(edit same, caller, locked, id)
-      right = NewEntry { at: new.at else wrong.at, event: new.event }
-      insert(edit same, caller, locked, right, wrong.original_id else wrong.id)
+      at = if new.at is some(given) { checked_time(given) } else { wrong.at }
+      insert(edit same, caller, locked, at, new.event, wrong.original_id else wrong.id)
     })
   }))
 }
@@ -66,26 +75,48 @@ fn withdraw_entry(caller: SignedIn<Text>, edit tx: Tx, request: http.Request, we
   })
 }
 
+fn checked_time(at: Moment) -> Moment {
+  error.check(
+    earliest <= at <= Clock.now(),
+    "`at` can't be in the future or before 2000.",
+    code: "bad_time",
+  )
+  at
+}
+
+// The time for an entry that gives none. The clock may have been set back, or be behind another
+// copy's, so this looks at the well's last entry too. The lock keeps that the last.
+fn time_for_next(edit tx: Tx, caller: SignedIn<Text>, locked: Locked) -> Moment {
+  now = Clock.now()
+  error.check(now >= earliest, "The server's clock isn't set.", code: "bad_time")
+  last = tx.one<Recorded>("""
+    select id, at from {access.entries(caller, locked.well)}
+    where withdrawn_at is null order by at desc limit 1
+    """)
+    else return now
+  if last.at > now + max_skew {
+    fail error.conflict(
+      "Entry {last.id}, at {last.at}, is ahead of the server's clock. Correct its time, or set the clock.",
+      code: "clock_behind",
+    )
+  }
+
+  max(now, last.at)
+}
+
 fn insert(
   edit tx: Tx,
   caller: SignedIn<Text>,
   locked: Locked,
-  new: NewEntry,
+  at: Moment,
+  event: Event,
   original_id: Int?,
 ) -> Recorded {
-  // The clock is read under the lock, so entries with no time keep the order they were saved in.
-  now = Clock.now()
-  at = new.at else now
-  error.check(
-    earliest <= at <= now,
-    "`at` can't be in the future or before 2000.",
-    code: "bad_time",
-  )
   row.required(tx.execute_one<Recorded>("""
     insert into {access.entries_to_write(locked)}
       (well_id, at, event, original_id, recorded_by, recorded_at)
-    values ({locked.well}, {at}, {json.AsText(copy new.event)}, {original_id},
-      {access.account_id(caller)}, {now})
+    values ({locked.well}, {at}, {json.AsText(copy event)}, {original_id},
+      {access.account_id(caller)}, {Clock.now()})
     returning id, at
     """))
 }

@@ -163,6 +163,20 @@ test "a reading counts after the addition before it, even if the clock was set b
   })
 }
 
+test "an entry from a clock that was far ahead has to be corrected, and drags no other after it" {
+  at_the_rig((_, hal) => {
+    move_clock(48h)
+    id = record(hal, water("mix", 1_000))
+    move_clock(-48h)
+    expect send(hal, spill("mix", 1)).text_at("code") == "clock_behind"
+
+    dated = entry_json(water("mix", 1_000), "2027-03-01T08:00:00Z")
+    expect hal.post("/wells/1/entries/{id}/correction", dated).status() == 201
+    _ = record(hal, spill("mix", 1))
+    expect hal.get("/wells/1/days/2027-03-01").json_at("closing_liters") == "999.000"
+  })
+}
+
 test "an entry has to make sense by itself" {
   at_the_rig((_, hal) => {
     for at in ["2027-03-01T10:00:00Z", "1970-01-01T00:00:00Z"] {

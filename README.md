@@ -63,7 +63,7 @@ request for a token, which always issues a new one.
 | Route | Who | What it does |
 |-|-|-|
 | `POST /accounts` | admin | Adds an account, from its `name` and `role` |
-| `POST`, `DELETE /accounts/:id/token` | admin | Issues a new token, or revokes it |
+| `POST`, `DELETE /accounts/:id/token` | admin | Issues a new token, or revokes it. `ADMIN_TOKEN` isn't affected |
 | `GET /accounts`, `/wells`, `/wells/:id` | hand | Lists the crew or the wells, or shows a well's program |
 | `POST /wells` | engineer | Adds a well, from its program |
 | `PUT /wells/:id` | engineer | Takes a new `program`, and the `revision` that it replaces |
@@ -89,7 +89,9 @@ A change that makes any entry impossible gets 409, with a `code` such as `overfl
 
 To follow a recipe, make each of its `mixes` in order, `times` times. Each time, the tank has to be
 at `starting_liters`, so if that's 0, first move its mud to other tanks. Then take `draw_off_liters`
-out of it, do what `event` says, and record that event as it is.
+out of it, and do what `event` says. Record each step: a `transfer` for mud that's moved, a `loss` for
+mud that's dumped, and then that event as it is. A recipe's first mix may change the circulating mud,
+so to top up the section that's being drilled, name it as `section`.
 
 ## What's proved, and what isn't
 The proofs run from a well's program and its standing entries to the figures of a day or a plan.
@@ -141,6 +143,7 @@ They cover the calls that return an answer or a refusal, and stop short of SQL, 
   that one tankful can bring well into range.
 - From mixes that are known to fit, in sacks of 25 to 1,500 kg: that a mix is found, and discards
   hardly more than the known one.
-- By examples and generated requests: the choice of section and tank, the additives' doses, storage
-  and replies, roles, retries and callers who act at once. test/run.py races two copies of the built
-  server, and takes a well with the most entries through its routes.
+- By examples and generated requests: the choice of section and tank, that a mix uses the section's
+  fluid, products and doses, storage and replies, roles, retries, a clock that's set back and callers
+  who act at once. test/run.py races two copies of the built server, and takes a well with the most
+  entries through its routes.

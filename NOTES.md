@@ -1,6 +1,24 @@
 # Notes
 
 ## Open questions
+- **Should mud that's already in a tank get additives?** Only what a mix adds is dosed, since the
+  books don't track what's in the mud. So a 20,000-liter batch made on 18,000 liters of plain water
+  gets 4 sacks of bentonite where a fresh one gets 40, and the order is short by the rest. Dosing the
+  whole batch would instead overdose one that's made on old mud.
+- **Which section should a recipe be for, while one is being drilled?** It's for the next, from the
+  present depth. So 10 m into a section that allows 1,100 kg/m³, it says to weight the circulating mud
+  up to the next one's 1,200. It could instead leave that until the section's bottom.
+- **Should a recipe check that its mud can be stored?** Each mix fits its tank, but nothing says where
+  finished batches go. A program that asks for 200,000 spare liters on a rig whose tanks hold 80,000
+  gets a recipe and an order for all of it. That could be refused, or warned of.
+- **Should a recipe change the mud in stages, or swap it?** If one tankful can't bring the active tank
+  and the hole into range, there's no recipe or order, even with enough ready mud in reserve to
+  replace it all. That's so for 150,000 liters of hole that go from 1,400 to 1,240 kg/m³ through a
+  60,000-liter tank.
+- **Should hands record a measured density, or a count of sacks?** Both are only derived. Drilled rock
+  that makes the mud heavier and sacks that are torn never show, so a recipe or an order can be off.
+- **Should a day be closed?** Any hand's late entry changes an account that may have been reported,
+  however old it is. An engineer could instead have to approve it.
 - **Should casing and drill pipe count?** The spec speaks only of the growing hole, so the hole is a
   full, empty cylinder of each section's diameter. Steel and cement that push mud out of it show up
   as an unexplained gain.
@@ -40,9 +58,9 @@
   tanks as they are now, and covers all drilling from the present depth, at that section's density.
 - A recipe first brings the active tank and the hole into range, with as little added as will do.
   If one tankful can't, there's no recipe or order until the engineer sets a nearer range.
+- New mud is made in the first reserve tank, unless the engineer names another.
 - Reserve mud that's in range counts as ready. What's in the mixing tank goes into the first batch.
-  Mud is drawn off only if no mix fits otherwise, and isn't counted on again.
-- A recipe doesn't say where to keep finished batches, or check that there's room for all at once.
+  Mud is drawn off only if no mix fits that tank otherwise, and isn't counted on again.
 - Additives are dosed on the added volume alone, and rounded up to whole sacks.
 - Mixes are searched in steps: a thousandth of the tank for what's added, and a hundredth of its mud
   for what's drawn off. So a mix may use a step more than it needs, and a very narrow range may find

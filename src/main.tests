@@ -14,8 +14,10 @@ import ./daily { Account }
 import ./events { DownholeLoss, Event }
 import ./model { Line, Step }
 import ./program { Program }
-import ./samples { delivery, depth, heron_json, level, sacks, spill, transfer, water }
-import ./units { Liters, Meters }
+import ./samples {
+  delivery, depth, heron_json, level, mud, readme_json, sacks, spill, transfer, water,
+}
+import ./units { Liters, Meters, TankLiters }
 
 with scenarios
 
@@ -611,6 +613,44 @@ test "the engineer may choose the section and the mixing tank" {
     expect ena.get("/wells/1/recipe?section=upper").text_at("code") == "drilled"
     _ = revise(ena, 1, "60000", "100").int_at("revision")
     expect ena.get("/wells/1/recipe").text_at("code") == "no_mix_for_active_tank"
+  })
+}
+
+// Adds a well, records its events, and returns its path.
+fn well_after(engineer: TestClient, events: [Event], program: Str = readme_json) -> Text {
+  well = "/wells/{engineer.post("/wells", program).int_at("id")}"
+  for event in events {
+    expect engineer.post("{well}/entries", entry_json(event, none)).status() == 201
+  }
+
+  well
+}
+
+fn ten_meters_down(liters: TankLiters) -> List<Event> {
+  [delivery("barite", 300), mud("active", liters, 1_070), depth(10)]
+}
+
+fn sacks_in_first_mix(recipe: Reply) -> List<(Text, Int)> {
+  :add(addition) =
+    json.decode<Event>(recipe.json_at("mixes.0.event")) else panic("a mix is an addition")
+  addition.sacks.map(each => (copy each.product, Int(each.count)))
+}
+
+test "the next section's recipe is a forecast, and leaves the circulating mud alone" {
+  at_the_rig((ena, _) => {
+    well = well_after(ena, ten_meters_down(45_000))
+    lower = ena.get("{well}/recipe")
+    expect lower.text_at("section") == "lower" and lower.text_at("mixes.0.event.tank") == "active"
+    expect sacks_in_first_mix(lower) == [("bentonite", 4), ("barite", 255)]
+    expect liters_at(lower, "mixes.0.starting_liters") == 20_000
+    expect lower.json_at("forecast") == "true" and lower.json_at("from_depth_m") == "200.0"
+    expect liters_at(lower, "demand.new_hole_liters") == 25_627
+    expect liters_at(lower, "demand.cuttings_liters") == 7_688.1
+    expect liters_at(lower, "demand.spare_liters") == 30_000
+
+    upper = ena.get("{well}/recipe?section=upper")
+    expect upper.json_at("forecast") == "false" and upper.json_at("from_depth_m") == "10.0"
+    expect upper.int_at("mixes.size") == 0
   })
 }
 

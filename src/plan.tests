@@ -1,11 +1,6 @@
-import ./events { Addition, Event }
-import ./program { Name }
-import ./samples { delivery, depth, heron, heron_after, water }
-import ./units { MaterialDensity, Meters, TankLiters }
-
-fn mud(tank: Name, fluid_liters: TankLiters, fluid_density: MaterialDensity) -> Event {
-  :add(Addition { tank, fluid_liters, fluid_density })
-}
+import ./events { Event }
+import ./samples { delivery, depth, heron, heron_after, mud, water }
+import ./units { Meters }
 
 fn lower_plan(events: [Event]) -> Plan { plan(heron_after(events), heron().sections[1], 1) }
 

@@ -6,7 +6,7 @@ import ./history { Entry, History }
 import ./ledger { Ledger }
 import ./program { Name, Program }
 import ./tank { SackCount }
-import ./units { Depth, TankLiters }
+import ./units { Depth, MaterialDensity, TankLiters }
 
 // A diameter of 356.825 mm would hold 100 liters a meter, and one of 252.313 mm would hold 50.
 pub const heron_json: Str = """
@@ -42,6 +42,36 @@ pub const heron_json: Str = """
   }
   """
 
+// The well in README.md, whose figures are less round.
+pub const readme_json: Str = """
+  \{
+    "name": "Heron 1",
+    "active_tank": \{"name": "active", "capacity_liters": 60000},
+    "reserve_tanks": [\{"name": "mix", "capacity_liters": 20000}],
+    "products": [
+      \{"name": "barite", "sack_kg": 25, "density": 4200},
+      \{"name": "bentonite", "sack_kg": 25, "density": 2600}
+    ],
+    "layers": [
+      \{"name": "clay", "top_m": 0, "bottom_m": 100, "cuttings_loss_percent": 80},
+      \{"name": "sand", "top_m": 100, "bottom_m": 900, "cuttings_loss_percent": 30}
+    ],
+    "sections": [
+      \{
+        "name": "upper", "top_m": 0, "bottom_m": 200, "diameter_mm": 311.15, "spare_liters": 20000,
+        "mud": \{"min_density": 1040, "max_density": 1100, "weighting": "barite"}
+      },
+      \{
+        "name": "lower", "top_m": 200, "bottom_m": 900, "diameter_mm": 215.9, "spare_liters": 30000,
+        "mud": \{
+          "min_density": 1200, "max_density": 1240, "weighting": "barite",
+          "additives": [\{"product": "bentonite", "kg_per_m3": 50}]
+        }
+      }
+    ]
+  }
+  """
+
 pub fn heron() -> Program {
   json.try_decode<Program>(heron_json) else panic("the sample is valid")
 }
@@ -64,6 +94,10 @@ pub fn heron_history(timed: [(Str, Event)]) -> History {
 }
 
 pub fn water(tank: Name, liters: Moved) -> Event { :add(Addition { tank, fluid_liters: liters }) }
+
+pub fn mud(tank: Name, fluid_liters: TankLiters, fluid_density: MaterialDensity) -> Event {
+  :add(Addition { tank, fluid_liters, fluid_density })
+}
 
 pub fn delivery(product: Name, count: SackCount) -> Event {
   :delivery(NamedSacks { product, count })

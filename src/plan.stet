@@ -43,6 +43,9 @@ pub fn next_section(program: Program, depth: Depth) -> Section? {
 pub fn plan(now: Ledger, section: Section, mixing_tank: Size) -> Plan fails NoMix {
   require now.depth < section.bottom_m, active < mixing_tank < now.tanks.size
 
+  // A section's mud is only for its own stretch of hole.
+  proved require section.top_m <= now.depth
+
   spec range = DensityRange { low: section.mud.min_density, high: section.mud.max_density }
   claim if succeeds { is_demand_of(result.demand, now, section) }
   claim if succeeds { counts_mud_once(result.supply, now.tanks, range) }

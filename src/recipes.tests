@@ -201,3 +201,20 @@ test "a mixing tank that's full of ready mud has to be emptied before its first 
   expect recipe.mixes.map(mix => (mix.starting_liters, mix.draw_off_liters)) == [(0, 0)]
   follow_the_recipe(site)
 }
+
+type Asked = by_default | upper | lower
+
+test "unless it's a forecast, a recipe only has mixes that suit the rock at the bit" (
+  site: Site,
+  asked: Asked,
+) {
+  now = site.ledger()
+  wanted = Wanted { section: if asked is :by_default { none } else { asked.name } }
+  recipe = recipe_for(now, wanted) catch _ { return }
+  if json.encode(recipe).contains(`"forecast":true`) { return }
+
+  allowed = now.program.sections[if site.depth_m < 200 { 0 } else { 1 }].mud
+  for mix in recipe.mixes {
+    expect allowed.min_density <= mix.final_density <= allowed.max_density
+  }
+}

@@ -5,9 +5,6 @@
   books don't track what's in the mud. So a 20,000-liter batch made on 18,000 liters of plain water
   gets 4 sacks of bentonite where a fresh one gets 40, and the order is short by the rest. Dosing the
   whole batch would instead overdose one that's made on old mud.
-- **Which section should a recipe be for, while one is being drilled?** It's for the next, from the
-  present depth. So 10 m into a section that allows 1,100 kg/m³, it says to weight the circulating mud
-  up to the next one's 1,200. It could instead leave that until the section's bottom.
 - **Should a recipe check that its mud can be stored?** Each mix fits its tank, but nothing says where
   finished batches go. A program that asks for 200,000 spare liters on a rig whose tanks hold 80,000
   gets a recipe and an order for all of it. That could be refused, or warned of.
@@ -36,6 +33,8 @@
 5. The sacks in stock and the sacks to order together cover every mix that's proposed.
 6. An entry that was accepted counts exactly once, and a correction never erases what it corrected.
 7. Only an engineer changes a well's program or someone else's entry.
+8. A recipe that isn't a forecast proposes only mixes in the range of the section that's being
+   drilled, or that starts at the present depth.
 
 ## Other rules
 - A well starts at 0 m, with empty tanks and no sacks. Its first mud is an addition.
@@ -54,8 +53,7 @@
   reading, addition or delivery first, or a long run of drilling in parts. A reading of the active
   tank stands even if the books had too little mud for its drilling.
 - Tanks, products and layers go by name, so one that an entry names can't be renamed or removed.
-- The next section is the first that hasn't been begun, or else the last. Its recipe starts from the
-  tanks as they are now, and covers all drilling from the present depth, at that section's density.
+- The next section is the first that hasn't been begun, or else the last.
 - A recipe first brings the active tank and the hole into range, with as little added as will do.
   If one tankful can't, there's no recipe or order until the engineer sets a nearer range.
 - New mud is made in the first reserve tank, unless the engineer names another.

@@ -90,8 +90,19 @@ A change that makes any entry impossible gets 409, with a `code` such as `overfl
 To follow a recipe, make each of its `mixes` in order, `times` times. Each time, the tank has to be
 at `starting_liters`, so if that's 0, first move its mud to other tanks. Then take `draw_off_liters`
 out of it, and do what `event` says. Record each step: a `transfer` for mud that's moved, a `loss` for
-mud that's dumped, and then that event as it is. A recipe's first mix may change the circulating mud,
-so to top up the section that's being drilled, name it as `section`.
+mud that's dumped, and then that event as it is. A recipe's demand runs from its `from_depth_m`. To
+top up the section that's being drilled, name it as `section`.
+
+## Forecasts
+A recipe for a section whose top is below the present depth has `forecast` true. It's for planning
+and ordering. **Ask again at the section's top before you change the circulating mud.** It assumes:
+- The hole stands at the section's top.
+- The active tank holds the `spare_liters` of the section just above, or is full if that's less. It
+  and the hole have the density at the middle of that upper section's range.
+- Each reserve tank is as it is now, but is empty if its mud is in the range of any unfinished
+  section above, since those will use it.
+
+Any other recipe starts from the present depth and the tanks as they are.
 
 ## What's proved, and what isn't
 The proofs run from a well's program and its standing entries to the figures of a day or a plan.

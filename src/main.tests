@@ -17,7 +17,7 @@ import ./program { Program }
 import ./samples {
   delivery, depth, heron_json, level, mud, readme_json, sacks, spill, transfer, water,
 }
-import ./units { Liters, Meters, TankLiters }
+import ./units { Liters, MaterialDensity, Meters, TankLiters }
 
 with scenarios
 
@@ -604,8 +604,8 @@ test "a mixing tank that's full of water gets a recipe, even if barite comes in 
 test "the engineer may choose the section and the mixing tank" {
   at_the_rig((ena, hal) => {
     recipe = ena.get("/wells/1/recipe?section=lower&tank=spare")
-    expect recipe.json_at("demand.new_hole_liters") == "60000.000"
-    expect recipe.text_at("mixes.0.event.tank") == "spare"
+    expect recipe.json_at("demand.new_hole_liters") == "40000.000"
+    expect recipe.text_at("mixes.1.event.tank") == "spare"
     expect ena.get("/wells/1/recipe?tank=active").text_at("code") == "unknown_tank"
     expect ena.get("/wells/1/recipe?section=middle").text_at("code") == "unknown_section"
 
@@ -651,6 +651,37 @@ test "the next section's recipe is a forecast, and leaves the circulating mud al
     upper = ena.get("{well}/recipe?section=upper")
     expect upper.json_at("forecast") == "false" and upper.json_at("from_depth_m") == "10.0"
     expect upper.int_at("mixes.size") == 0
+  })
+}
+
+fn mixes_of(engineer: TestClient, events: [Event]) -> Text {
+  engineer.get("{well_after(engineer, events)}/recipe?section=lower").json_at("mixes")
+}
+
+fn at_the_lower_top(density: MaterialDensity) -> List<Event> {
+  [mud("active", 50_000, density), level("active", 20_000, 200)]
+}
+
+test "a forecast's mixes don't hang on the mud that the section above will use" {
+  at_the_rig((ena, _) => {
+    at_top = ena.get("{well_after(ena, at_the_lower_top(1_070))}/recipe")
+    expect at_top.json_at("forecast") == "false" and at_top.json_at("from_depth_m") == "200.0"
+    expect at_top.int_at("order.0.to_order") == 670
+
+    mixes = at_top.json_at("mixes")
+    expect mixes_of(ena, ten_meters_down(45_000)) == mixes
+    expect mixes_of(ena, ten_meters_down(10_000)) == mixes
+    expect mixes_of(ena, ten_meters_down(45_000) + [mud("mix", 20_000, 1_070)]) == mixes
+    expect mixes_of(ena, []) == mixes
+  })
+}
+
+test "a forecast counts on reserve mud that only its own section can use" {
+  at_the_rig((ena, _) => {
+    well = well_after(ena, ten_meters_down(45_000) + [mud("mix", 20_000, 1_220)])
+    recipe = ena.get("{well}/recipe")
+    expect liters_at(recipe, "ready_liters") == 20_000
+    expect recipe.int_at("order.0.needed") == 471 and recipe.int_at("order.1.needed") == 48
   })
 }
 

@@ -1,9 +1,10 @@
-// The mixes that take a well from where it is to the bottom of a section, and the sacks to order.
+// The mixes that take a well to the bottom of a section, and the sacks to order.
 import ./hole
 import ./ledger { Ledger, active }
 import ./mix { DensityRange, Formula, Mix, can_be_mixed, is_usable }
 import ./program { Program, Section }
 import ./reckoning
+import ./start { Start, is_start_of }
 import ./tank { Tank }
 import ./units { Depth, Liters }
 
@@ -18,7 +19,10 @@ pub data Demand { new_hole_liters: Liters, cuttings_liters: Liters, spare_liters
 // `ready` is the mud in the tanks that's in range and isn't part of a batch.
 pub data Supply { ready: Liters, batches: List<Batch> }
 
-pub data Plan { demand: Demand, supply: Supply, order: List<OrderLine> }
+// The mud for one section, from its `start` to its bottom.
+pub data Stage { start: Start, demand: Demand, supply: Supply }
+
+pub data Plan { stage: Stage, order: List<OrderLine> }
 
 pub type NoMix = for_active_tank | for_mixing_tank
 
@@ -42,24 +46,35 @@ pub fn next_section(program: Program, depth: Depth) -> Section? {
 
 pub fn plan(now: Ledger, section: Section, mixing_tank: Size) -> Plan fails NoMix {
   require now.depth < section.bottom_m, active < mixing_tank < now.tanks.size
+  claim if succeeds { is_start_of(result.stage.start, now, section) }
+  claim if succeeds { covers(result.order, now, result.stage.supply.batches) }
+
+  stage = stage_from(Start.of(now, section), now.program, section, mixing_tank)
+  Plan { stage, order: order_for(now, stage.supply.batches) }
+}
+
+fn stage_from(start: Start, program: Program, section: Section, mixing_tank: Size) -> Stage
+    fails NoMix {
+  proved require active < mixing_tank < start.tanks.size, start.tanks[mixing_tank].in_hole == 0
 
   // A section's mud is only for its own stretch of hole.
-  proved require section.top_m <= now.depth
+  proved require section.top_m <= start.depth < section.bottom_m
 
   spec range = DensityRange { low: section.mud.min_density, high: section.mud.max_density }
-  claim if succeeds { is_demand_of(result.demand, now, section) }
-  claim if succeeds { counts_mud_once(result.supply, now.tanks, range) }
+  claim if succeeds { result.start == start }
+  claim if succeeds { is_demand_of(result.demand, program, start.depth, section) }
+  claim if succeeds { counts_mud_once(result.supply, start.tanks, range) }
 
   // Mud that's out of range is never left to circulate, and mud that's in range is never refused.
-  claim if succeeds and needs_treating(now.tanks[active], range) {
-    treats_first(result.supply, now.tanks[active])
+  claim if succeeds and needs_treating(start.tanks[active], range) {
+    treats_first(result.supply, start.tanks[active])
   }
 
-  claim if fails NoMix.for_active_tank { needs_treating(now.tanks[active], range) }
+  claim if fails NoMix.for_active_tank { needs_treating(start.tanks[active], range) }
 
   // Nor is new mud refused, if a fresh tankful of it can be mixed.
   claim if fails NoMix.for_mixing_tank {
-    not can_be_mixed(Formula.of(now.program, section.mud), now.tanks[mixing_tank].capacity)
+    not can_be_mixed(Formula.of(program, section.mud), start.tanks[mixing_tank].capacity)
   }
 
   claim if succeeds { milliliters(result.supply) >= result.demand.total().units }
@@ -71,34 +86,30 @@ pub fn plan(now: Ledger, section: Section, mixing_tank: Size) -> Plan fails NoMi
     every batch in result.supply.batches {
       batch.mix.range.low == section.mud.min_density
         and batch.mix.range.high == section.mud.max_density
-        and starts_from(batch, now.tanks)
+        and starts_from(batch, start.tanks)
     }
   }
 
-  claim if succeeds { covers(result.order, now, result.supply.batches) }
-
-  demand = demand_until(now, section)
-  supply = supply_for(now.tanks, mixing_tank, Formula.of(now.program, section.mud), demand.total())
-  Plan { demand, supply, order: order_for(now, supply.batches) }
+  demand = demand_from(program, start.depth, section)
+  supply = supply_for(start.tanks, mixing_tank, Formula.of(program, section.mud), demand.total())
+  Stage { start, demand, supply }
 }
 
 // Whether that's what the ledger will book for drilling to the section's bottom, and the spare mud.
-spec fn is_demand_of(demand: Demand, now: Ledger, section: Section) -> Bool {
-  demand.new_hole_liters.units
-      == hole.milliliters(now.program.sections, now.depth, section.bottom_m)
-    and demand.cuttings_liters.units
-      == reckoning.on_cuttings(now.program, now.depth, section.bottom_m)
+spec fn is_demand_of(demand: Demand, program: Program, from: Depth, section: Section) -> Bool {
+  demand.new_hole_liters.units == hole.milliliters(program.sections, from, section.bottom_m)
+    and demand.cuttings_liters.units == reckoning.on_cuttings(program, from, section.bottom_m)
     and demand.spare_liters == section.spare_liters
 }
 
-fn demand_until(now: Ledger, section: Section) -> Demand {
-  claim is_demand_of(result, now, section)
+fn demand_from(program: Program, from: Depth, section: Section) -> Demand {
+  claim is_demand_of(result, program, from, section)
 
-  sections = now.program.sections[..]
+  sections = program.sections[..]
   Demand {
-    new_hole_liters: hole.volume(sections, now.depth, section.bottom_m),
-    cuttings_liters: now.program.layers.sum(
-      layer => hole.cuttings_loss(sections, layer, now.depth, section.bottom_m)
+    new_hole_liters: hole.volume(sections, from, section.bottom_m),
+    cuttings_liters: program.layers.sum(
+      layer => hole.cuttings_loss(sections, layer, from, section.bottom_m)
     ),
     spare_liters: section.spare_liters,
   }

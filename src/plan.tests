@@ -6,7 +6,7 @@ fn lower_plan(events: [Event]) -> Plan { plan(heron_after(events), heron().secti
 
 // Each batch's tank, how often it's made, and the liters that it leaves there.
 fn outline(made: Plan) -> List<(Int, Int, Liters)> {
-  made.supply.batches.map(batch => (batch.tank, batch.times, batch.mix.after.liters))
+  made.stage.supply.batches.map(batch => (batch.tank, batch.times, batch.mix.after.liters))
 }
 
 test "the next section is the first that hasn't been begun" {
@@ -17,7 +17,7 @@ test "the next section is the first that hasn't been begun" {
 test "a new well's mud is made in batches, and the order allows for the stock" {
   made =
     plan(heron_after([delivery("barite", 40), delivery("bentonite", 9)]), heron().sections[0], 1)
-  expect made.demand
+  expect made.stage.demand
     == Demand { new_hole_liters: 20_000, cuttings_liters: 6_000, spare_liters: 24_000 }
   expect outline(made) == [(1, 1, 20_000), (1, 2, 15_000)]
 
@@ -31,19 +31,19 @@ test "a new well's mud is made in batches, and the order allows for the stock" {
 test "mud that's in range is used, and other mud in a reserve tank isn't" {
   drilled = [mud("active", 60_000, 1_300), depth(200)]
   enough = lower_plan(drilled + [mud("spare", 30_000, 1_290), mud("mix", 10, 1_290)])
-  expect enough.demand.total() == 58_000 and enough.supply.ready == 64_010
-  expect enough.supply.batches.is_empty() and enough.order.all(line => line.to_order == 0)
+  expect enough.stage.demand.total() == 58_000 and enough.stage.supply.ready == 64_010
+  expect enough.stage.supply.batches.is_empty() and enough.order.all(line => line.to_order == 0)
 
   // A batch of 4,000 liters would fall just short once its water was rounded, so it's one step
   // more.
   short = lower_plan(drilled + [mud("spare", 30_000, 1_270)])
-  expect short.supply.ready == 34_000 and outline(short) == [(1, 1, 20_000), (1, 1, 4_019.25)]
+  expect short.stage.supply.ready == 34_000 and outline(short) == [(1, 1, 20_000), (1, 1, 4_019.25)]
 }
 
 test "the circulating mud is brought into range first" {
   made = lower_plan([water("active", 50_000), depth(200)])
-  expect made.supply.batches[0].tank == active
-    and made.supply.batches[0].mix.after.in_hole == 20_000
+  expect made.stage.supply.batches[0].tank == active
+    and made.stage.supply.batches[0].mix.after.in_hole == 20_000
 }
 
 test "a plan says which tank has no mix" {

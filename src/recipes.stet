@@ -9,7 +9,7 @@ import ./journal
 import ./ledger { Ledger, active }
 import ./plan { Batch, Demand, NoMix, OrderLine }
 import ./program { Program, Section }
-import ./units { Density, Liters }
+import ./units { Density, Depth, Liters }
 
 pub fn add_routes(edit router: http.Router<Text>) {
   router.query("GET /wells/:well/recipe", show_recipe)
@@ -29,8 +29,11 @@ data MixView {
   final_density: Density,
 }
 
+// A `forecast` is for a section that the hole hasn't reached, so its mixes aren't to be made yet.
 data Recipe is Json {
   section: Text,
+  forecast: Bool,
+  from_depth_m: Depth,
   demand: Demand,
   ready_liters: Liters,
   mixes: List<MixView>,
@@ -42,6 +45,11 @@ fn show_recipe(caller: SignedIn<Text>, edit tx: Tx, well: Int, wanted: Wanted) -
 }
 
 fn recipe_for(now: Ledger, wanted: Wanted) -> Recipe {
+  // What the crew is told to mix now suits the rock at the bit.
+  claim if succeeds and not result.forecast {
+    result.from_depth_m == now.depth and suits_depth(result.mixes, now.program, now.depth)
+  }
+
   section = choose_section(now, wanted.section)
   made = plan.plan(now, section, choose_tank(now.program, wanted.tank)) catch NoMix(why) {
     fail no_mix(why)
@@ -49,10 +57,21 @@ fn recipe_for(now: Ledger, wanted: Wanted) -> Recipe {
 
   Recipe {
     section: section.name,
-    demand: made.demand,
-    ready_liters: made.supply.ready,
-    mixes: made.supply.batches.map(batch => view(now.program, batch)),
+    forecast: made.stage.start.is_forecast,
+    from_depth_m: made.stage.start.depth,
+    demand: made.stage.demand,
+    ready_liters: made.stage.supply.ready,
+    mixes: made.stage.supply.batches.map(batch => view(now.program, batch)),
     order: made.order,
+  }
+}
+
+// Whether the mixes are all in the range of the section that drilling goes on in from this depth.
+spec fn suits_depth(mixes: [MixView], program: Program, depth: Depth) -> Bool {
+  any section in program.sections {
+    section.top_m <= depth < section.bottom_m and every mix in mixes {
+      section.mud.min_density <= mix.final_density <= section.mud.max_density
+    }
   }
 }
 

@@ -15,7 +15,7 @@ type Dose = Int where 0 <= it <= 60
 type Contents = in_range(Percent) | just_light | just_heavy | other(Weight)
 data Heel { thousands: Thousands, full: Percent, contents: Contents }
 
-// The sample well, partly drilled, with other tanks and another mud for its lower section.
+// The sample well, partly drilled, with other tanks and another mud for the section that it's in.
 data Site {
   heels: [Heel; 3],
   barite: Stock,
@@ -33,6 +33,11 @@ const tank_names: List<Text> = ["active", "mix", "spare"]
 // The crew keeps finished batches in this tank, which starts empty.
 const store: Str = "store"
 
+// The place of the section that's being drilled.
+fn Site.section(self) -> Size {
+  if @depth_m < 200 { 0 } else { 1 }
+}
+
 fn Site.program(self) -> Program {
   setups = [0, 1, 2].map(at => TankSetup {
     name: tank_names[at],
@@ -40,8 +45,8 @@ fn Site.program(self) -> Program {
   })
 
   var sections = heron().sections
-  sections[1].spare_liters = Liters(@spare_thousands * 1_000)
-  sections[1].mud = Mud {
+  sections[@section()].spare_liters = Liters(@spare_thousands * 1_000)
+  sections[@section()].mud = Mud {
     min_density: Density(@low),
     max_density: Density(@low + @width),
     weighting: "barite",
@@ -136,17 +141,19 @@ fn fill_active_tank(edit ledger: Ledger, site: Site) {
 
 // Drills with only mud that's in range. A tenth of a meter takes at most 15 liters.
 fn drill_to_the_bottom(edit ledger: Ledger, site: Site) {
-  while ledger.depth < 1_000 {
+  bottom = ledger.program.sections[site.section()].bottom_m
+  while ledger.depth < bottom {
     fill_active_tank(edit ledger, site)
     expect site.allows(ledger.tanks[active].density)
     tenths = max(ledger.tanks[active].liters.to_int(:floor) / 15, 1)
-    ledger.record(depth(min(ledger.depth + Meters.units(tenths), 1_000)))
+    ledger.record(depth(min(ledger.depth + Meters.units(tenths), bottom)))
   }
 }
 
 fn follow_the_recipe(site: Site) {
   var ledger = site.ledger()
-  wanted = Wanted { section: "lower", tank: if site.mixes_in_spare { "spare" } else { none } }
+  section = copy ledger.program.sections[site.section()].name
+  wanted = Wanted { section, tank: if site.mixes_in_spare { "spare" } else { none } }
   made = recipe_for(ledger, wanted) catch refusal {
     expect refusal.code == "no_mix_for_active_tank" and not site.can_be_treated(ledger)
     return
@@ -211,10 +218,102 @@ test "unless it's a forecast, a recipe only has mixes that suit the rock at the 
   now = site.ledger()
   wanted = Wanted { section: if asked is :by_default { none } else { asked.name } }
   recipe = recipe_for(now, wanted) catch _ { return }
-  if json.encode(recipe).contains(`"forecast":true`) { return }
+  expect recipe.forecast or recipe.mixes.all(mix => site.allows(mix.final_density))
+}
 
-  allowed = now.program.sections[if site.depth_m < 200 { 0 } else { 1 }].mud
-  for mix in recipe.mixes {
-    expect allowed.min_density <= mix.final_density <= allowed.max_density
+// One of four density ranges, which are 40 wide and don't overlap.
+type Shade = Int where 0 <= it <= 3
+type Fifties = Int where 0 <= it <= 5
+type Filling = middle(Shade) | top(Shade) | bottom(Shade) | water
+data Leg { shade: Shade, spare_thousands: Percent, has_bentonite: Bool }
+
+// The sample well in four sections of 100 m, whose ranges may repeat, rise or fall. It's drilled to
+// `fifties` times 50 m.
+data Prospect {
+  legs: [Leg; 4],
+  tanks: [(Percent, Filling); 3],
+  barite: Stock,
+  fifties: Fifties,
+  mixes_in_spare: Bool,
+}
+
+fn middle_of(shade: Shade) -> Density { Density(1_100 + 100 * shade) }
+
+fn Prospect.program(self) -> Program {
+  var sections = List<Section>()
+  for at, leg in @legs {
+    var section = copy heron().sections[if leg.has_bentonite { 1 } else { 0 }]
+    section.mud = Mud {
+      ..section.mud,
+      min_density: middle_of(leg.shade) - 20,
+      max_density: middle_of(leg.shade) + 20,
+    }
+
+    sections.push(Section {
+      ..section,
+      name: "leg{at}",
+      top_m: Meters(100 * at),
+      bottom_m: Meters(100 * at + 100),
+      spare_liters: Liters(leg.spare_thousands * 1_000),
+    })
+  }
+
+  Program { ..heron(), sections }
+}
+
+// Each tank's level and density.
+fn Prospect.contents(self) -> List<(Liters, Density)> {
+  [0, 1, 2].map(at => {
+    (full, filling) = @tanks[at]
+    density: Density = match filling {
+      :middle(shade) => middle_of(shade)
+      :top(shade) => middle_of(shade) + 20
+      :bottom(shade) => middle_of(shade) - 20
+      :water => 1_000
+    }
+
+    ((heron().tanks()[at].capacity_liters * full).div(100, :down), density)
+  })
+}
+
+fn Prospect.ledger_at(self, depth_m: Depth, contents: [(Liters, Density)]) -> Ledger {
+  var ledger = Ledger(@program())
+  for at, (liters, density) in contents {
+    ledger.record(samples.mud(tank_names[at], 1, density))
+    ledger.record(level(tank_names[at], liters, depth_m))
+  }
+
+  if @barite > 0 { ledger.record(delivery("barite", @barite)) }
+  ledger
+}
+
+fn Prospect.ledger(self) -> Ledger { @ledger_at(Meters(50 * @fifties), @contents()) }
+
+// A well whose entries really have left it as a forecast for this leg assumes.
+fn Prospect.ledger_at_top(self, leg: Size) -> Ledger {
+  var contents = @contents()
+  upper = @legs[leg - 1]
+  contents[0] = (Liters(min(upper.spare_thousands, 60) * 1_000), middle_of(upper.shade))
+  for earlier in @legs[@fifties / 2..leg] {
+    for edit reserve in contents[1..] {
+      if (reserve.1 - middle_of(earlier.shade)).abs() <= 20 { reserve.0 = 0 }
+    }
+  }
+
+  @ledger_at(Meters(100 * leg), contents)
+}
+
+fn Prospect.ask(self, now: Ledger, leg: Size) -> Recipe {
+  recipe_for(now, Wanted {
+    section: "leg{leg}",
+    tank: if @mixes_in_spare { "spare" } else { none },
+  })
+}
+
+test "a forecast is the recipe of a well that stands as it assumes" (prospect: Prospect) {
+  for leg in prospect.fifties / 2 + 1..4 {
+    forecast = prospect.ask(prospect.ledger(), leg)
+    at_top = prospect.ask(prospect.ledger_at_top(leg), leg)
+    expect not at_top.forecast and forecast == Recipe { ..at_top, forecast: true }
   }
 }

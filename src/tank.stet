@@ -62,6 +62,12 @@ pub type Tank {
 
 pub fn Tank.empty(capacity: Capacity) -> Tank { Tank { capacity } }
 
+pub fn Tank.holding(capacity: Capacity, liters: Amount, in_hole: Amount, density: Density) -> Tank {
+  require liters <= capacity
+
+  Tank { capacity, liters, in_hole, density }
+}
+
 pub fn Tank.held(self) -> Liters { @liters + @in_hole }
 
 pub fn Tank.pour(edit self, charge: Charge) {

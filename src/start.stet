@@ -1,0 +1,83 @@
+// What a section's recipe is worked out from: the well as it is, or for a forecast, as it's assumed
+// to be at the section's top.
+import ./hole
+import ./ledger { Ledger, active }
+import ./program { Section }
+import ./tank { Tank }
+import ./units { Depth }
+
+pub data Start { is_forecast: Bool, depth: Depth, tanks: List<Tank> }
+
+pub fn Start.of(now: Ledger, section: Section) -> Start {
+  claim is_start_of(result, now, section)
+
+  if section.top_m <= now.depth {
+    return Start { is_forecast: false, depth: now.depth, tanks: now.tanks }
+  }
+
+  above = unfinished_above(now, section)
+  var tanks: List<Tank> = [active_at_top(now, section)]
+  for tank in now.tanks[active + 1..] {
+    is_used = above.any(each => each.mud.min_density <= tank.density <= each.mud.max_density)
+    tanks.push(if is_used { Tank.empty(tank.capacity) } else { tank })
+  }
+
+  Start { is_forecast: true, depth: section.top_m, tanks }
+}
+
+// The sections that still have to be drilled before this one, from the top down.
+pub fn unfinished_above(now: Ledger, section: Section) -> List<Section> {
+  now.program.sections.filter(each => now.depth < each.bottom_m <= section.top_m)
+}
+
+fn active_at_top(now: Ledger, section: Section) -> Tank {
+  upper = now.program.sections.first_where(each => each.bottom_m == section.top_m)
+    else panic("sections have no gaps")
+  capacity = now.tanks[active].capacity
+  Tank.holding(
+    capacity,
+    min(upper.spare_liters, capacity),
+    in_hole: hole.volume(now.program.sections, 0, section.top_m),
+    density: (upper.mud.min_density + upper.mud.max_density).div(2, :half_even),
+  )
+}
+
+// Whether that's the well as it is if the hole has reached the section, and otherwise is just what
+// a forecast assumes.
+pub spec fn is_start_of(start: Start, now: Ledger, section: Section) -> Bool {
+  if section.top_m <= now.depth {
+    return not start.is_forecast and start.depth == now.depth and start.tanks == now.tanks
+  }
+
+  start.is_forecast
+    and start.depth == section.top_m
+    and start.tanks.size == now.tanks.size
+    and is_left_at_top(start.tanks[active], now, section)
+    and every at in 1..now.tanks.size {
+      if is_spoken_for(now.tanks[at], now, section) {
+        start.tanks[at] == Tank.empty(now.tanks[at].capacity)
+      } else {
+        start.tanks[at] == now.tanks[at]
+      }
+    }
+}
+
+// Whether that's the active tank, with a full hole, as the section just above should leave them.
+spec fn is_left_at_top(tank: Tank, now: Ledger, section: Section) -> Bool {
+  tank.capacity == now.program.active_tank.capacity_liters
+    and tank.in_hole.units == hole.milliliters(now.program.sections, 0, section.top_m)
+    and any upper in now.program.sections {
+      ends = upper.mud.min_density.units + upper.mud.max_density.units
+      upper.bottom_m == section.top_m
+        and tank.liters == min(upper.spare_liters, tank.capacity)
+        and (2 * tank.density.units - ends).abs() <= 1
+    }
+}
+
+// Whether a tank's mud suits a section that has to be finished before this one.
+spec fn is_spoken_for(tank: Tank, now: Ledger, section: Section) -> Bool {
+  any earlier in now.program.sections {
+    now.depth < earlier.bottom_m <= section.top_m
+      and earlier.mud.min_density <= tank.density <= earlier.mud.max_density
+  }
+}

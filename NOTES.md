@@ -35,6 +35,8 @@
 7. Only an engineer changes a well's program or someone else's entry.
 8. A recipe that isn't a forecast proposes only mixes in the range of the section that's being
    drilled, or that starts at the present depth.
+9. The stock and a forecast's order together cover its mixes and those of every unfinished section
+   above it.
 
 ## Other rules
 - A well starts at 0 m, with empty tanks and no sacks. Its first mud is an addition.

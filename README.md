@@ -102,7 +102,13 @@ and ordering. **Ask again at the section's top before you change the circulating
 - Each reserve tank is as it is now, but is empty if its mud is in the range of any unfinished
   section above, since those will use it.
 
-Any other recipe starts from the present depth and the tanks as they are.
+Each line of its order has `needed_before`, the sacks that the unfinished sections above need in
+their own recipes, with the same mixing tank. `to_order` is that plus `needed`, less `in_stock`, and
+never below 0. If one of those sections has no recipe, the forecast gets the first such refusal,
+which names the section.
+
+Any other recipe starts from the present depth and the tanks as they are, and its `needed_before`
+is 0.
 
 ## What's proved, and what isn't
 The proofs run from a well's program and its standing entries to the figures of a day or a plan.

@@ -1,4 +1,5 @@
 // These tests run the real server beside an empty database, on a simulated network and clock.
+import arrays
 import json
 import keys { FakeKeys }
 import sql
@@ -682,6 +683,35 @@ test "a forecast counts on reserve mud that only its own section can use" {
     recipe = ena.get("{well}/recipe")
     expect liters_at(recipe, "ready_liters") == 20_000
     expect recipe.int_at("order.0.needed") == 471 and recipe.int_at("order.1.needed") == 48
+  })
+}
+
+// Each product's `needed_before`, `needed` and `to_order`.
+fn order_after(engineer: TestClient, events: [Event], section: Str) -> List<[Int; 3]> {
+  recipe = engineer.get("{well_after(engineer, events)}/recipe?section={section}")
+  [0, 1].map(
+    at => arrays.map(
+      ["needed_before", "needed", "to_order"],
+      figure => recipe.int_at("order.{at}.{figure}"),
+    )
+  )
+}
+
+test "a forecast's order allows for the sacks that the section above will use" {
+  at_the_rig((ena, _) => {
+    expect order_after(ena, ten_meters_down(45_000), "lower") == [[0, 670, 370], [0, 88, 88]]
+    expect order_after(ena, ten_meters_down(10_000), "upper") == [[0, 124, 0], [0, 0, 0]]
+    expect order_after(ena, ten_meters_down(10_000), "lower") == [[124, 670, 494], [0, 88, 88]]
+    expect order_after(ena, [], "lower") == [[160, 670, 830], [0, 88, 88]]
+  })
+}
+
+test "there's no forecast if the section above has no recipe" {
+  at_the_rig((ena, _) => {
+    program = readme_json.replace(`1040, "max_density": 1100`, `900, "max_density": 950`)
+    refusal = ena.get("{well_after(ena, [], program)}/recipe?section=lower")
+    expect refusal.status() == 409 and refusal.text_at("code") == "no_mix_for_mixing_tank"
+    expect refusal.contains("Section upper has to be drilled first")
   })
 }
 

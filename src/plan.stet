@@ -4,14 +4,15 @@ import ./ledger { Ledger, active }
 import ./mix { DensityRange, Formula, Mix, can_be_mixed, is_usable }
 import ./program { Program, Section }
 import ./reckoning
-import ./start { Start, is_start_of }
+import ./start { Start, is_start_of, unfinished_above }
 import ./tank { Tank }
 import ./units { Depth, Liters }
 
 // A mix that's made more than once starts from an empty tank each time.
 pub data Batch { tank: Size, times: Int, mix: Mix }
 
-pub data OrderLine { product: Text, needed: Int, in_stock: Int, to_order: Int }
+// `needed_before` is for the unfinished sections above.
+pub data OrderLine { product: Text, needed_before: Int, needed: Int, in_stock: Int, to_order: Int }
 
 // The mud that has to be there, and what for.
 pub data Demand { new_hole_liters: Liters, cuttings_liters: Liters, spare_liters: Liters }
@@ -22,9 +23,13 @@ pub data Supply { ready: Liters, batches: List<Batch> }
 // The mud for one section, from its `start` to its bottom.
 pub data Stage { start: Start, demand: Demand, supply: Supply }
 
-pub data Plan { stage: Stage, order: List<OrderLine> }
+// `earlier` has a stage for each unfinished section above.
+pub data Plan { earlier: List<Stage>, stage: Stage, order: List<OrderLine> }
 
 pub type NoMix = for_active_tank | for_mixing_tank
+
+// The first section that has no mix, of those that a plan has to cover.
+pub data NoPlan { section: Text, why: NoMix }
 
 pub fn Demand.total(self) -> Liters { @new_hole_liters + @cuttings_liters + @spare_liters }
 
@@ -44,13 +49,32 @@ pub fn next_section(program: Program, depth: Depth) -> Section? {
   program.sections.first_where(section => section.top_m >= depth) else program.sections.last()
 }
 
-pub fn plan(now: Ledger, section: Section, mixing_tank: Size) -> Plan fails NoMix {
+pub fn plan(now: Ledger, section: Section, mixing_tank: Size) -> Plan fails NoPlan {
   require now.depth < section.bottom_m, active < mixing_tank < now.tanks.size
   claim if succeeds { is_start_of(result.stage.start, now, section) }
-  claim if succeeds { covers(result.order, now, result.stage.supply.batches) }
+  claim if succeeds {
+    covers(result.order, now, result.earlier, result.stage.supply.batches)
+  }
 
-  stage = stage_from(Start.of(now, section), now.program, section, mixing_tank)
-  Plan { stage, order: order_for(now, stage.supply.batches) }
+  // No unfinished section above is left out, and each has the stage that its own plan would.
+  spec above = now.program.sections.filter(each => now.depth < each.bottom_m <= section.top_m)
+  claim if succeeds { result.stage == stage_for(now, section, mixing_tank) }
+  claim if succeeds {
+    result.earlier.size == above.size
+      and every at, each in above { result.earlier[at] == stage_for(now, each, mixing_tank) }
+  }
+
+  earlier = unfinished_above(now, section).map(each => stage_for(now, each, mixing_tank))
+  stage = stage_for(now, section, mixing_tank)
+  Plan { earlier, stage, order: order_for(now, earlier, stage.supply.batches) }
+}
+
+fn stage_for(now: Ledger, section: Section, mixing_tank: Size) -> Stage fails NoPlan {
+  proved require now.depth < section.bottom_m, active < mixing_tank < now.tanks.size
+
+  stage_from(Start.of(now, section), now.program, section, mixing_tank) catch why {
+    fail NoPlan { section: section.name, why }
+  }
 }
 
 fn stage_from(start: Start, program: Program, section: Section, mixing_tank: Size) -> Stage
@@ -330,31 +354,36 @@ spec fn sacks_in(batches: [Batch], product: Str) -> Int {
   )
 }
 
-// Whether the order makes up each product's stock to what the batches use, and to no more.
-spec fn covers(order: [OrderLine], now: Ledger, batches: [Batch]) -> Bool {
+// Whether the order makes up each product's stock to what the earlier stages and these batches use,
+// and to no more.
+spec fn covers(order: [OrderLine], now: Ledger, earlier: [Stage], batches: [Batch]) -> Bool {
   order.size == now.program.products.size
     and order.size <= now.stock.size
     and every at, line in order {
       line.product == now.program.products[at].name
         and line.in_stock == now.stock[at]
+        and line.needed_before == earlier.sum(stage => sacks_in(stage.supply.batches, line.product))
         and line.needed == sacks_in(batches, line.product)
         and line.to_order >= 0
-        and now.stock[at] + line.to_order >= line.needed
-        and (line.to_order == 0 or now.stock[at] + line.to_order == line.needed)
+        and now.stock[at] + line.to_order >= line.needed_before + line.needed
+        and (line.to_order == 0
+          or now.stock[at] + line.to_order == line.needed_before + line.needed)
     }
 }
 
-fn order_for(now: Ledger, batches: [Batch]) -> List<OrderLine> {
-  claim covers(result, now, batches)
+fn order_for(now: Ledger, earlier: [Stage], batches: [Batch]) -> List<OrderLine> {
+  claim covers(result, now, earlier, batches)
 
   var order = List<OrderLine>()
   for at, product in now.program.products {
+    needed_before = earlier.sum(stage => sacks_used(stage.supply.batches, product.name))
     (needed, in_stock) = (sacks_used(batches, product.name), now.stock[at])
     order.push(OrderLine {
       product: product.name,
+      needed_before,
       needed,
       in_stock,
-      to_order: max(needed - in_stock, 0),
+      to_order: max(needed_before + needed - in_stock, 0),
     })
   }
 

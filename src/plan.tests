@@ -23,8 +23,8 @@ test "a new well's mud is made in batches, and the order allows for the stock" {
 
   // At 1,075 kg/m3, there's a sack of barite in each 250 liters.
   expect made.order == [
-    OrderLine { product: "barite", needed: 200, in_stock: 40, to_order: 160 },
-    OrderLine { product: "bentonite", needed: 0, in_stock: 9, to_order: 0 },
+    OrderLine { product: "barite", needed_before: 0, needed: 200, in_stock: 40, to_order: 160 },
+    OrderLine { product: "bentonite", needed_before: 0, needed: 0, in_stock: 9, to_order: 0 },
   ]
 }
 
@@ -51,9 +51,9 @@ test "a plan says which tank has no mix" {
     mud("active", 60_000, 3_000),
     depth(200),
     mud("active", 20_000, 3_000),
-  ]) fails NoMix.for_active_tank
+  ]) fails NoPlan { section: "lower", why: :for_active_tank }
 
   var section = copy heron().sections[0]
   section.mud.fluid_density = 1_200
-  expect plan(heron_after([]), section, 1) fails NoMix.for_mixing_tank
+  expect plan(heron_after([]), section, 1) fails NoPlan { section: "upper", why: :for_mixing_tank }
 }

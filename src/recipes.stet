@@ -7,7 +7,7 @@ import server/verbs { Verbs }
 import ./events { Addition, Event, NamedSacks }
 import ./journal
 import ./ledger { Ledger, active }
-import ./plan { Batch, Demand, NoMix, OrderLine }
+import ./plan { Batch, Demand, NoMix, NoPlan, OrderLine }
 import ./program { Program, Section }
 import ./units { Density, Depth, Liters }
 
@@ -51,8 +51,8 @@ fn recipe_for(now: Ledger, wanted: Wanted) -> Recipe {
   }
 
   section = choose_section(now, wanted.section)
-  made = plan.plan(now, section, choose_tank(now.program, wanted.tank)) catch NoMix(why) {
-    fail no_mix(why)
+  made = plan.plan(now, section, choose_tank(now.program, wanted.tank)) catch NoPlan(refusal) {
+    fail no_recipe(refusal, section)
   }
 
   Recipe {
@@ -96,15 +96,24 @@ fn choose_tank(program: Program, name: Text?) -> Size {
   fail error.bad_request("That isn't one of the reserve tanks.", code: "unknown_tank")
 }
 
-fn no_mix(why: NoMix) -> error.Error {
+fn no_recipe(refusal: NoPlan, wanted: Section) -> error.Error {
+  (code, reason) = explain(refusal.why)
+  if refusal.section == wanted.name { return error.conflict(reason, code: code) }
+
+  // The name is the engineer's own text, which is quoted unless it's a plain word.
+  section = error.any_text("Section {refusal.section}")
+  error.conflict("{section} has to be drilled first, and has no recipe. {reason}", code: code)
+}
+
+fn explain(why: NoMix) -> (error.Sentence, error.Sentence) {
   match why {
-    :for_active_tank => error.conflict(
+    :for_active_tank => (
+      "no_mix_for_active_tank",
       "No mix was found that fits in the active tank and brings it and the hole into that range. Try changing the density in stages.",
-      code: "no_mix_for_active_tank",
     )
-    :for_mixing_tank => error.conflict(
+    :for_mixing_tank => (
+      "no_mix_for_mixing_tank",
       "No mix of that fluid and whole sacks was found that reaches that range in the mixing tank.",
-      code: "no_mix_for_mixing_tank",
     )
   }
 }

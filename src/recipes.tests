@@ -314,6 +314,52 @@ test "a forecast is the recipe of a well that stands as it assumes" (prospect: P
   for leg in prospect.fifties / 2 + 1..4 {
     forecast = prospect.ask(prospect.ledger(), leg)
     at_top = prospect.ask(prospect.ledger_at_top(leg), leg)
-    expect not at_top.forecast and forecast == Recipe { ..at_top, forecast: true }
+    expect not at_top.forecast
+      and forecast == Recipe { ..at_top, forecast: true, order: forecast.order }
+    expect forecast.order.map(line => line.needed) == at_top.order.map(line => line.needed)
   }
+}
+
+fn sacks_named(recipe: Recipe, product: Str) -> Int {
+  recipe.mixes.sum(mix => {
+    :add(addition) = mix.event else panic("a mix is an addition")
+    mix.times * addition.sacks.filter(each => each.product == product).sum(each => each.count)
+  })
+}
+
+test "the stock and an order cover its mixes and those of each unfinished section above" (
+  prospect: Prospect,
+) {
+  now = prospect.ledger()
+  var before = [0, 0]
+  for leg in prospect.fifties / 2..4 {
+    recipe = prospect.ask(now, leg)
+    for at, line in recipe.order {
+      expect line.needed_before == before[at] and line.needed == sacks_named(recipe, line.product)
+      before[at] += line.needed
+      expect line.to_order == max(before[at] - [prospect.barite, 0][at], 0)
+    }
+  }
+}
+
+test "a forecast gets the first refusal from the sections above, which is named" {
+  var program = Prospect {
+    legs: [Leg { shade: 0, spare_thousands: 20, has_bentonite: false }; 4],
+    tanks: [(0, :water); 3],
+    barite: 0,
+    fifties: 0,
+    mixes_in_spare: false,
+  }.program()
+
+  // No tankful takes the hole from 1,100 to 3,900, and no water is as light as 950.
+  program.sections[1].mud = Mud { min_density: 3_900, max_density: 3_950, weighting: "barite" }
+  program.sections[2].mud = Mud { min_density: 900, max_density: 950, weighting: "barite" }
+  leg = each(1, 2, 3)
+  _ = recipe_for(Ledger(program), Wanted { section: "leg{leg}" }) catch refusal {
+    expect refusal.code == "no_mix_for_active_tank"
+    expect refusal.public_message().starts_with(if leg == 1 { "No mix" } else { "Section leg1 " })
+    return
+  }
+
+  panic("there's no recipe")
 }

@@ -715,6 +715,28 @@ test "there's no forecast if the section above has no recipe" {
   })
 }
 
+test "a batch that's made on water gets its whole dose, and one on mud only what's added" {
+  at_the_rig((ena, _) => {
+    for (heel, bentonite) in [(mud("mix", 18_000, 1_070), 4), (water("mix", 18_000), 40)] {
+      recipe = ena.get("{well_after(ena, at_the_lower_top(1_220) + [copy heel])}/recipe")
+      expect liters_at(recipe, "mixes.0.starting_liters") == 18_000
+      expect liters_at(recipe, "mixes.0.draw_off_liters") == 0
+      expect sacks_in_first_mix(recipe)[0] == ("bentonite", bentonite)
+    }
+  })
+}
+
+test "water in the active tank is dosed along with the hole's" {
+  at_the_rig((ena, _) => {
+    recipe = ena.get("{well_after(ena, at_the_lower_top(1_000))}/recipe")
+    expect recipe.text_at("mixes.0.event.tank") == "active"
+
+    // At 50 kg/m3, there's a sack in each 500 liters.
+    bentonite = (liters_at(recipe, "mixes.0.final_liters") + 15_208).units.ceil_div(500_000)
+    expect bentonite > 70 and sacks_in_first_mix(recipe)[0] == ("bentonite", bentonite)
+  })
+}
+
 fn set_up_crew(name: Str) -> Customer {
   (engineer, hand) = (hire("{name} engineer", "engineer"), hire("{name} hand", "hand"))
   program = json.encode(Program { ..samples.heron(), name, utc_offset_minutes: 60 })

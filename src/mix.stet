@@ -140,7 +140,7 @@ const draw_off_steps = 100
 // Of the mixes that it finds, this returns the one that discards least, then the one that comes
 // closest to leaving `wanted` liters in the tank, and then the one that adds least.
 pub fn propose(tank: Tank, formula: Formula, wanted: Liters) -> Mix? {
-  claim if result is some(mix) { is_mix_for(mix, tank, formula.range) }
+  claim if result is some(mix) { is_mix_for(mix, tank, formula) }
 
   // Mud that's in range is never refused or discarded, and is left alone if there's enough of it.
   claim if is_usable(tank, formula.range) {
@@ -165,16 +165,42 @@ pub fn propose(tank: Tank, formula: Formula, wanted: Liters) -> Mix? {
   best
 }
 
-// Whether a mix is for this tank and range, and adds something unless the mud is in range already.
-spec fn is_mix_for(mix: Mix, tank: Tank, range: DensityRange) -> Bool {
-  mix.before == tank and mix.range == range and (mix.charge.liters() > 0 or is_usable(tank, range))
+// Whether a mix is for this tank and formula, and adds something unless the mud is in range
+// already.
+spec fn is_mix_for(mix: Mix, tank: Tank, formula: Formula) -> Bool {
+  mix.before == tank
+    and mix.range == formula.range
+    and if mix.charge.liters() > 0 {
+      is_dosed(mix, formula)
+    } else {
+      is_usable(tank, formula.range)
+    }
+}
+
+// Whether a mix has the full dose of each additive: for all that it ends with if it's made on plain
+// fluid, and otherwise for what it adds.
+pub spec fn is_dosed(mix: Mix, formula: Formula) -> Bool {
+  milliliters = if mix.before.density <= formula.fluid_density {
+    mix.after.liters.units + mix.after.in_hole.units
+  } else {
+    milliliters_of(mix.charge)
+  }
+
+  every additive in formula.additives { has_dose(mix.charge, additive, milliliters) }
+}
+
+spec fn has_dose(charge: Charge, additive: (Product, Dose), milliliters: Int) -> Bool {
+  any sacks in charge.sacks {
+    sacks.product == additive.0
+      and sacks.count * sack_micrograms(sacks.product) >= additive.1.units * milliliters
+  }
 }
 
 // The best mix that draws off at least this much.
 fn best_after(tank: Tank, formula: Formula, wanted: Liters, least: Amount) -> Mix? {
   spec is_left_alone = least == 0 and is_usable(tank, formula.range)
   spec is_mixable = tank.in_hole == 0 and can_be_mixed(formula, tank.capacity)
-  claim if result is some(mix) { is_mix_for(mix, tank, formula.range) }
+  claim if result is some(mix) { is_mix_for(mix, tank, formula) }
   claim if is_left_alone {
     result is some(mix) and mix.draw_off == 0 and (wanted > tank.liters or mix.charge.liters() == 0)
   }
@@ -183,7 +209,7 @@ fn best_after(tank: Tank, formula: Formula, wanted: Liters, least: Amount) -> Mi
 
   var best: Mix? = none
   for step in 0..steps + 1 {
-    invariant if best is some(mix) { is_mix_for(mix, tank, formula.range) }
+    invariant if best is some(mix) { is_mix_for(mix, tank, formula) }
     invariant if step > steps and least == 0 and is_mixable { best is not none }
     invariant if step > 0 and is_left_alone {
       best is some(mix) and mix.draw_off == 0 and (wanted > tank.liters or mix.charge.liters() == 0)
@@ -206,7 +232,7 @@ fn Mix.cost(self, wanted: Liters) -> (Liters, Liters, Liters) {
 // Tries to reach the range by adding this much in all. The additives get their dose of it, and the
 // rest is shared between the fluid and the weighting so as to come nearest the middle of the range.
 fn by_adding(tank: Tank, formula: Formula, draw_off: Amount, added: Amount) -> Mix? {
-  claim if result is some(mix) { is_mix_for(mix, tank, formula.range) }
+  claim if result is some(mix) { is_mix_for(mix, tank, formula) }
   claim if draw_off == 0 and added == 0 and is_usable(tank, formula.range) {
     result is some(mix) and mix.draw_off == 0 and mix.charge.liters() == 0
   }

@@ -158,3 +158,32 @@ test "if a mix can be made, one is proposed that discards hardly more, whatever 
   expect propose(tank, formula, 0) is some(mix)
     and mix.draw_off <= Liters(draw_off + capacity * 11 / 1_000)
 }
+
+type Fluid = Int where 800 <= it <= 1_300
+type Lighter = Int where -2 <= it <= 2
+type Kilos = Int where 1 <= it <= 60
+
+// The tank holds something just heavier than the formula's fluid, just lighter, or the same.
+test "a mix has its dose in whole sacks, for all that it ends with only if it's on plain fluid" (
+  thousands: Thousands,
+  full: Percent,
+  hole: Percent,
+  fluid: Fluid,
+  lighter: Lighter,
+  gain: Percent,
+  dose: Kilos,
+) {
+  density = Density(fluid) - Density.units(lighter)
+  tank =
+    holding(Liters(thousands * 1_000), Liters(thousands * full * 10), density, Liters(hole * 100))
+  var formula = plain(Density(fluid + 5 * gain), Density(fluid + 5 * gain + 60))
+  formula.fluid_density = Density(fluid)
+  formula.additives.push((heron().products[1], Density(dose)))
+  mix = propose(tank, formula, tank.capacity) else return
+  if mix.charge.liters() == 0 { return }
+
+  // The fluid is rounded down to a liter once the sacks have been counted.
+  liters = F64(if lighter >= 0 { mix.after.held() } else { mix.charge.liters() })
+  grams = F64(counts(mix)[0] * 25_000)
+  expect liters * F64(dose) <= grams < (liters + 1.0) * F64(dose) + 25_000.0
+}

@@ -1,7 +1,7 @@
 // The mixes that take a well to the bottom of a section, and the sacks to order.
 import ./hole
 import ./ledger { Ledger, active }
-import ./mix { DensityRange, Formula, Mix, can_be_mixed, is_usable }
+import ./mix { DensityRange, Formula, Mix, can_be_mixed, is_dosed, is_usable }
 import ./program { Program, Section }
 import ./reckoning
 import ./start { Start, is_start_of, unfinished_above }
@@ -114,6 +114,10 @@ fn stage_from(start: Start, program: Program, section: Section, mixing_tank: Siz
     }
   }
 
+  claim if succeeds {
+    every batch in result.supply.batches { is_dosed(batch.mix, Formula.of(program, section.mud)) }
+  }
+
   demand = demand_from(program, start.depth, section)
   supply = supply_for(start.tanks, mixing_tank, Formula.of(program, section.mud), demand.total())
   Stage { start, demand, supply }
@@ -203,10 +207,12 @@ proof fn ready_by_tank(
   if count > 0 { ready_by_tank(tanks, count - 1, mixing_tank, batches, range) }
 }
 
-// Whether each batch is in range, and is for the active tank or the mixing tank as it will be.
-spec fn are_for(batches: [Batch], tanks: [Tank], mixing_tank: Int, range: DensityRange) -> Bool {
+// Whether each batch follows the formula, and is for the active tank or the mixing tank as it will
+// be.
+spec fn are_for(batches: [Batch], tanks: [Tank], mixing_tank: Int, formula: Formula) -> Bool {
   every batch in batches {
-    batch.mix.range == range
+    batch.mix.range == formula.range
+      and is_dosed(batch.mix, formula)
       and batch.times > 0
       and (batch.tank == active or batch.tank == mixing_tank)
       and starts_from(batch, tanks)
@@ -230,7 +236,7 @@ fn supply_for(tanks: [Tank], mixing_tank: Size, formula: Formula, wanted: Liters
     milliliters(result) >= wanted.units and has_none_too_many(result, wanted.units)
   }
 
-  claim if succeeds { are_for(result.batches, tanks, mixing_tank, formula.range) }
+  claim if succeeds { are_for(result.batches, tanks, mixing_tank, formula) }
   claim if succeeds { counts_mud_once(result, tanks, formula.range) }
   claim if succeeds and needs_treating(tanks[active], formula.range) {
     treats_first(result, tanks[active])
@@ -253,7 +259,7 @@ fn supply_for(tanks: [Tank], mixing_tank: Size, formula: Formula, wanted: Liters
 
   prove uses_of(supply.batches, active) == uses_of(in_tanks.batches, active)
   prove uses_of(supply.batches, mixing_tank) == uses_of(in_tanks.batches, mixing_tank)
-  prove are_for(supply.batches, tanks, mixing_tank, formula.range)
+  prove are_for(supply.batches, tanks, mixing_tank, formula)
   prove every at in 0..tanks.size {
     at == active or at == mixing_tank or uses_of(supply.batches, at) == 0
   }
@@ -267,7 +273,7 @@ fn supply_in_tanks(tanks: [Tank], mixing_tank: Size, formula: Formula, wanted: L
     fails NoMix {
   proved require active < mixing_tank < tanks.size, tanks[mixing_tank].in_hole == 0
   spec range = formula.range
-  claim if succeeds { are_for(result.batches, tanks, mixing_tank, range) }
+  claim if succeeds { are_for(result.batches, tanks, mixing_tank, formula) }
   claim if succeeds { has_none_too_many(result, wanted.units) }
   claim if succeeds {
     uses_of(result.batches, active) <= 1 and uses_of(result.batches, mixing_tank) <= 1

@@ -1,10 +1,6 @@
 # Notes
 
 ## Open questions
-- **Should mud that's already in a tank get additives?** Only what a mix adds is dosed, since the
-  books don't track what's in the mud. So a 20,000-liter batch made on 18,000 liters of plain water
-  gets 4 sacks of bentonite where a fresh one gets 40, and the order is short by the rest. Dosing the
-  whole batch would instead overdose one that's made on old mud.
 - **Should a recipe check that its mud can be stored?** Each mix fits its tank, but nothing says where
   finished batches go. A program that asks for 200,000 spare liters on a rig whose tanks hold 80,000
   gets a recipe and an order for all of it. That could be refused, or warned of.
@@ -37,6 +33,7 @@
    drilled, or that starts at the present depth.
 9. The stock and a forecast's order together cover its mixes and those of every unfinished section
    above it.
+10. A mix on plain fluid has at least the full dose of each additive.
 
 ## Other rules
 - A well starts at 0 m, with empty tanks and no sacks. Its first mud is an addition.
@@ -61,7 +58,8 @@
 - New mud is made in the first reserve tank, unless the engineer names another.
 - Reserve mud that's in range counts as ready. What's in the mixing tank goes into the first batch.
   Mud is drawn off only if no mix fits that tank otherwise, and isn't counted on again.
-- Additives are dosed on the added volume alone, and rounded up to whole sacks.
+- A mix's sacks are counted before its fluid is rounded down to a liter, so it may have the dose for
+  up to a liter more than it ends with.
 - Mixes are searched in steps: a thousandth of the tank for what's added, and a hundredth of its mud
   for what's drawn off. So a mix may use a step more than it needs, and a very narrow range may find
   none.

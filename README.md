@@ -93,6 +93,15 @@ out of it, and do what `event` says. Record each step: a `transfer` for mud that
 mud that's dumped, and then that event as it is. A recipe's demand runs from its `from_depth_m`. To
 top up the section that's being drilled, name it as `section`.
 
+## Additives
+The books don't know what's in a mud. What a tank holds is **plain fluid** if it's no denser than the
+section's `fluid_density`. A mix on plain fluid doses each additive on all that it ends with: what's
+kept, the hole's share too for the active tank, and what's added. A mix on anything denser doses only
+what's added. Both round up to whole sacks. Fluid that's already in range counts as ready, and gets
+nothing unless it's topped up.
+
+So **water with some old mud in it counts as mud**, and only what's added to it is dosed.
+
 ## Forecasts
 A recipe for a section whose top is below the present depth has `forecast` true. It's for planning
 and ordering. **Ask again at the section's top before you change the circulating mud.** It assumes:

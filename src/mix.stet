@@ -229,7 +229,7 @@ fn Mix.cost(self, wanted: Liters) -> (Liters, Liters, Liters) {
   (@draw_off, max(wanted - @after.liters, 0), @charge.liters())
 }
 
-// Tries to reach the range by adding this much in all. The additives get their dose of it, and the
+// Tries to reach the range by adding this much in all. The additives get their dose, and the
 // rest is shared between the fluid and the weighting so as to come nearest the middle of the range.
 fn by_adding(tank: Tank, formula: Formula, draw_off: Amount, added: Amount) -> Mix? {
   claim if result is some(mix) { is_mix_for(mix, tank, formula) }
@@ -243,12 +243,14 @@ fn by_adding(tank: Tank, formula: Formula, draw_off: Amount, added: Amount) -> M
     and can_be_mixed(formula, tank.capacity)
   claim if is_fresh { result is not none }
 
-  var charge = additives_for(formula, added)
+  // Plain fluid has no additives yet, but it's only dosed if something is mixed into it.
+  kept = tank.held() - draw_off
+  is_on_plain_fluid = added > 0 and tank.density <= formula.fluid_density
+  var charge =
+    try additives_for(formula, if is_on_plain_fluid { kept + added } else { added }, added)
   spec dosed = charge
   rest = added - charge.liters()
-  if rest < 0 { return none }
 
-  kept = tank.held() - draw_off
   unweighted =
     kept.units * tank.density.units + charge.micrograms() + rest.units * formula.fluid_density.units
   aim = (kept + added).units * (formula.range.low + formula.range.high).units / 2
@@ -307,18 +309,30 @@ proof fn stays_in_range(
   claim (full - short) * low <= mass - short * fluid <= (full - short) * high
 }
 
-fn additives_for(formula: Formula, added: Amount) -> Charge {
-  claim result.fluid_liters == 0 and result.fluid_density == formula.fluid_density
-  claim milliliters_of(result) == additive_milliliters(formula.additives, added.units)
-  claim micrograms_of(result) == additive_micrograms(formula.additives, added.units)
-  claim if added == 0 { result.sacks.is_empty() }
+// The additives for this many liters of mud, unless they'd take up more than `room`.
+fn additives_for(formula: Formula, liters: Amount, room: Amount) -> Charge? {
+  claim (result is none) == (additive_milliliters(formula.additives, liters.units) > room.units)
+  claim if result is some(charge) {
+    charge.fluid_liters == 0
+      and charge.fluid_density == formula.fluid_density
+      and milliliters_of(charge) == additive_milliliters(formula.additives, liters.units)
+      and micrograms_of(charge) == additive_micrograms(formula.additives, liters.units)
+      and if liters == 0 {
+        charge.sacks.is_empty()
+      } else {
+        every additive in formula.additives { has_dose(charge, additive, liters.units) }
+      }
+  }
 
   var charge = Charge { fluid_liters: 0, fluid_density: formula.fluid_density }
+  var left: Liters = room
   for at, (product, dose) in formula.additives {
-    invariant milliliters_of(charge) == additive_milliliters(formula.additives[..at], added.units)
-    invariant micrograms_of(charge) == additive_micrograms(formula.additives[..at], added.units)
+    invariant milliliters_of(charge) == additive_milliliters(formula.additives[..at], liters.units)
+    invariant micrograms_of(charge) == additive_micrograms(formula.additives[..at], liters.units)
 
-    count = (dose.units * added.units).ceil_div(sack_micrograms(product))
+    count = (dose.units * liters.units).ceil_div(sack_micrograms(product))
+    left -= sack_liters(product) * count
+    if left < 0 { return none }
     if count > 0 { charge.sacks.push(Sacks { product, count }) }
   }
 

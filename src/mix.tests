@@ -62,6 +62,20 @@ test "the largest tank can be filled from the smallest sacks" {
   expect mix.after.liters > 999_999
 }
 
+test "plain fluid that's in range is left alone, and is dosed if it's topped up" {
+  var formula = plain(1_000, 1_100)
+  formula.additives.push((heron().products[1], 50))
+  expect found(holding(20_000, 10_000, 1_000, in_hole: 5_000), formula).charge.liters() == 0
+  expect found(holding(20_000, 19_900, 1_000), formula, 50_000).charge.liters() == 0
+  expect counts(found(holding(20_000, 10_000, 1_000), formula, 50_000))[0] == 40
+}
+
+test "the largest hole's water has no mix if its dose is more than any tank holds" {
+  var formula = plain(1_200, 1_240)
+  formula.additives.push((Product { name: "gel", sack_kg: 1, density: 2_500 }, 500))
+  expect propose(holding(1_000_000, 0, 1_000, in_hole: 62_000_000), formula, 0) is none
+}
+
 type Percent = Int where 0 <= it <= 100
 type Weight = Int where 1_000 <= it <= 2_400
 

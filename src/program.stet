@@ -20,7 +20,8 @@ pub data Product { name: Name, sack_kg: SackWeight, density: MaterialDensity }
 pub data Layer { name: Name, top_m: Depth, bottom_m: Depth, cuttings_loss_percent: LossPercent }
   where top_m < bottom_m, "its bottom_m must be deeper than its top_m"
 
-// Each cubic meter of new mud gets at least this much of the product.
+// Each cubic meter of new mud, and of plain fluid that it's made on, gets at least this much of the
+// product.
 pub data Additive { product: Name, kg_per_m3: Dose }
 pub type Additives = List<Additive> where it.size <= 10, "must list at most 10 additives"
 

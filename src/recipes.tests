@@ -1,3 +1,4 @@
+import arrays
 import ./program { Additive, Mud, TankSetup }
 import ./samples { delivery, depth, heron, level, spill, transfer }
 import ./units { Meters }
@@ -93,13 +94,20 @@ fn Site.allows(self, density: Density) -> Bool {
 
 // Whether a tankful of the lightest or the heaviest mix takes the active tank and the hole well
 // into the range. Neither has more than 60 kg/m3 of bentonite, so they're under 1,040 and over
-// 3,800.
+// 3,800. If the hole has plain fluid, its share of bentonite takes part of the tank first.
 fn Site.can_be_treated(self, now: Ledger) -> Bool {
   tank = now.tanks[active]
   (hole, capacity) = (F64(tank.in_hole), F64(tank.capacity))
-  lightest = (hole * F64(tank.density) + capacity * 1_040.0) / (hole + capacity)
-  heaviest = (hole * F64(tank.density) + capacity * 3_800.0) / (hole + capacity)
-  @allows(tank.density) or lightest <= F64(@low + @width - 10) and heaviest >= F64(@low + 10)
+  for_hole = if tank.density <= 1_000 { hole * F64(@dose) / 2_500.0 } else { 0.0 }
+  (grams, room) = (hole * F64(tank.density) + for_hole * 2_500.0, capacity - for_hole)
+  lightest = (grams + room * 1_040.0) / (hole + capacity)
+  heaviest = (grams + room * 3_800.0) / (hole + capacity)
+
+  // The tank's own bentonite takes under 3% of it.
+  @allows(tank.density)
+    or room >= capacity * 0.03
+      and lightest <= F64(@low + @width - 10)
+      and heaviest >= F64(@low + 10)
 }
 
 // Does what README.md says, and expects each mix to end as promised.
@@ -209,6 +217,25 @@ test "a mixing tank that's full of ready mud has to be emptied before its first 
   follow_the_recipe(site)
 }
 
+test "a small active tank may have no room for the dose of a hole that's full of water" {
+  small = Heel { thousands: 2, full: 50, contents: :other(1_000) }
+  (low, is_possible) = each((1_050, true), (1_070, false))
+  site = Site {
+    heels: [small; 3],
+    barite: 0,
+    bentonite: 0,
+    depth_m: 999,
+    low,
+    width: 40,
+    dose: 60,
+    spare_thousands: 0,
+    mixes_in_spare: false,
+  }
+
+  expect site.can_be_treated(site.ledger()) == is_possible
+  follow_the_recipe(site)
+}
+
 type Asked = by_default | upper | lower
 
 test "unless it's a forecast, a recipe only has mixes that suit the rock at the bit" (
@@ -303,21 +330,56 @@ fn Prospect.ledger_at_top(self, leg: Size) -> Ledger {
   @ledger_at(Meters(100 * leg), contents)
 }
 
-fn Prospect.ask(self, now: Ledger, leg: Size) -> Recipe {
-  recipe_for(now, Wanted {
-    section: "leg{leg}",
-    tank: if @mixes_in_spare { "spare" } else { none },
-  })
+type Answer = given(Recipe) | refused(Text)
+
+fn Prospect.ask(self, now: Ledger, leg: Size) -> Answer {
+  wanted = Wanted { section: "leg{leg}", tank: if @mixes_in_spare { "spare" } else { none } }
+  recipe = recipe_for(now, wanted) catch refusal { return :refused(refusal.public_message()) }
+  :given(recipe)
+}
+
+fn expect_forecasts(prospect: Prospect) {
+  (now, first) = (prospect.ledger(), prospect.fifties / 2)
+  for leg in first..4 {
+    answer = prospect.ask(now, leg)
+    match prospect.ask(if leg == first { now } else { prospect.ledger_at_top(leg) }, leg) {
+      :given(there) => {
+        :given(recipe) = answer else panic("it has a recipe once the hole is there")
+        expect not there.forecast
+        expect recipe == Recipe { ..there, forecast: leg > first, order: recipe.order }
+        expect recipe.order.map(line => line.needed) == there.order.map(line => line.needed)
+      }
+      :refused(reason) => {
+        expect answer == :refused(reason)
+        for below in leg + 1..4 {
+          expect prospect.ask(now, below)
+            == :refused("Section leg{leg} has to be drilled first, and has no recipe. {reason}")
+        }
+
+        return
+      }
+    }
+  }
 }
 
 test "a forecast is the recipe of a well that stands as it assumes" (prospect: Prospect) {
-  for leg in prospect.fifties / 2 + 1..4 {
-    forecast = prospect.ask(prospect.ledger(), leg)
-    at_top = prospect.ask(prospect.ledger_at_top(leg), leg)
-    expect not at_top.forecast
-      and forecast == Recipe { ..at_top, forecast: true, order: forecast.order }
-    expect forecast.order.map(line => line.needed) == at_top.order.map(line => line.needed)
+  expect_forecasts(prospect)
+}
+
+fn new_prospect(shades: [Shade; 4]) -> Prospect {
+  Prospect {
+    legs: arrays.map(shades, shade => Leg { shade, spare_thousands: 0, has_bentonite: false }),
+    tanks: [(0, :water); 3],
+    barite: 0,
+    fifties: 0,
+    mixes_in_spare: false,
   }
+}
+
+test "a forecast is refused if one tankful can't thin the hole's mud as it will be" {
+  prospect = new_prospect([0, 0, 3, 0])
+  expect prospect.ask(prospect.ledger(), 3) is :refused(_)
+  expect_forecasts(prospect)
 }
 
 fn sacks_named(recipe: Recipe, product: Str) -> Int {
@@ -333,7 +395,7 @@ test "the stock and an order cover its mixes and those of each unfinished sectio
   now = prospect.ledger()
   var before = [0, 0]
   for leg in prospect.fifties / 2..4 {
-    recipe = prospect.ask(now, leg)
+    :given(recipe) = prospect.ask(now, leg) else return
     for at, line in recipe.order {
       expect line.needed_before == before[at] and line.needed == sacks_named(recipe, line.product)
       before[at] += line.needed
@@ -343,13 +405,7 @@ test "the stock and an order cover its mixes and those of each unfinished sectio
 }
 
 test "a forecast gets the first refusal from the sections above, which is named" {
-  var program = Prospect {
-    legs: [Leg { shade: 0, spare_thousands: 20, has_bentonite: false }; 4],
-    tanks: [(0, :water); 3],
-    barite: 0,
-    fifties: 0,
-    mixes_in_spare: false,
-  }.program()
+  var program = new_prospect([0, 0, 0, 0]).program()
 
   // No tankful takes the hole from 1,100 to 3,900, and no water is as light as 950.
   program.sections[1].mud = Mud { min_density: 3_900, max_density: 3_950, weighting: "barite" }

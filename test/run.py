@@ -5,6 +5,7 @@ import os
 import subprocess
 import time
 import urllib.error
+import urllib.parse
 import urllib.request
 from concurrent.futures import ThreadPoolExecutor
 from decimal import Decimal
@@ -132,6 +133,25 @@ def most_drilling():
     ]
 
 
+def the_longest_forecast_is_answered():
+    """Each of the 20 sections has to draw off nearly all of both tanks, so every search runs to its end."""
+    program = largest_program()
+    for n, section in enumerate(program["sections"]):
+        low = [1040, 3950][n % 2]
+        section.update(top_m=n, bottom_m=n + 1, diameter_mm=50)
+        section["mud"] = {**section["mud"], "min_density": low, "max_density": low + 10}
+    well = expect(201, "POST", "/wells", program)["id"]
+    full = [
+        {"type": "add", "tank": tank, "fluid_liters": 1_000_000, "fluid_density": 2500}
+        for tank in [name("active", 0), name("tank", 0)]
+    ]
+    load(well, full + largest_entries()[:-1])
+
+    recipe = expect(200, "GET", f"/wells/{well}/recipe?section={urllib.parse.quote(name('section', 19))}")
+    assert recipe["forecast"] and recipe["order"][49]["needed_before"] > 0
+    assert [mix["draw_off_liters"] > 950_000 for mix in recipe["mixes"]] == [True, True]
+
+
 def main():
     servers = [
         subprocess.Popen(
@@ -147,6 +167,7 @@ def main():
         two_copies_never_overflow_a_tank()
         every_route_takes_a_full_well(largest_entries())
         assert len(every_route_takes_a_full_well(most_drilling())["layers"]) == 100
+        the_longest_forecast_is_answered()
     except AssertionError:
         print(open(f"server-{PORTS[0]}.log").read()[-2000:])
         raise

@@ -198,6 +198,7 @@ spec fn has_dose(charge: Charge, additive: (Product, Dose), milliliters: Int) ->
 
 // The best mix that draws off at least this much.
 fn best_after(tank: Tank, formula: Formula, wanted: Liters, least: Amount) -> Mix? {
+  proved require least <= tank.liters
   spec is_left_alone = least == 0 and is_usable(tank, formula.range)
   spec is_mixable = tank.in_hole == 0 and can_be_mixed(formula, tank.capacity)
   claim if result is some(mix) { is_mix_for(mix, tank, formula) }
@@ -232,6 +233,7 @@ fn Mix.cost(self, wanted: Liters) -> (Liters, Liters, Liters) {
 // Tries to reach the range by adding this much in all. The additives get their dose, and the
 // rest is shared between the fluid and the weighting so as to come nearest the middle of the range.
 fn by_adding(tank: Tank, formula: Formula, draw_off: Amount, added: Amount) -> Mix? {
+  proved require draw_off <= tank.liters
   claim if result is some(mix) { is_mix_for(mix, tank, formula) }
   claim if draw_off == 0 and added == 0 and is_usable(tank, formula.range) {
     result is some(mix) and mix.draw_off == 0 and mix.charge.liters() == 0
@@ -289,6 +291,15 @@ fn by_adding(tank: Tank, formula: Formula, draw_off: Amount, added: Amount) -> M
     )
   }
 
+  spec ends_with = milliliters_of(charge) + if is_on_plain_fluid { kept.units } else { 0 }
+  prove if added > 0 {
+    every additive in formula.additives { has_dose(dosed, additive, ends_with) }
+  }
+
+  prove if added > 0 {
+    every additive in formula.additives { has_dose(charge, additive, ends_with) }
+  }
+
   try_out(tank, formula.range, draw_off, charge)
 }
 
@@ -329,14 +340,28 @@ fn additives_for(formula: Formula, liters: Amount, room: Amount) -> Charge? {
   for at, (product, dose) in formula.additives {
     invariant milliliters_of(charge) == additive_milliliters(formula.additives[..at], liters.units)
     invariant micrograms_of(charge) == additive_micrograms(formula.additives[..at], liters.units)
+    invariant left.units == room.units - milliliters_of(charge) and left >= 0
 
     count = (dose.units * liters.units).ceil_div(sack_micrograms(product))
     left -= sack_liters(product) * count
+    prove left.units == room.units - additive_milliliters(formula.additives[..at + 1], liters.units)
+    proof additives_take_room(formula.additives, at + 1, liters.units)
     if left < 0 { return none }
     if count > 0 { charge.sacks.push(Sacks { product, count }) }
   }
 
   charge
+}
+
+// All of the additives take at least as much room as the first `count`.
+proof fn additives_take_room(additives: [(Product, Dose)], count: Int, milliliters: Int) {
+  require 0 <= count <= additives.size, milliliters >= 0
+  claim additive_milliliters(additives[..count], milliliters)
+    <= additive_milliliters(additives, milliliters)
+
+  if count < additives.size {
+    additives_take_room(additives[..additives.size - 1], count, milliliters)
+  }
 }
 
 // How many sacks, each in place of its own volume of fluid, come nearest to adding `micrograms`.

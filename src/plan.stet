@@ -58,15 +58,47 @@ pub fn plan(now: Ledger, section: Section, mixing_tank: Size) -> Plan fails NoPl
 
   // No unfinished section above is left out, and each has the stage that its own plan would.
   spec above = now.program.sections.filter(each => now.depth < each.bottom_m <= section.top_m)
-  claim if succeeds { result.stage == stage_for(now, section, mixing_tank) }
   claim if succeeds {
-    result.earlier.size == above.size
-      and every at, each in above { result.earlier[at] == stage_for(now, each, mixing_tank) }
+    result.stage == stage_from(Start.of(now, section), now.program, section, mixing_tank)
+  }
+
+  claim if succeeds { result.earlier.size == above.size }
+  claim if succeeds {
+    every at, each in above {
+      if stage_from(Start.of(now, each), now.program, each, mixing_tank) returns own {
+        result.earlier[at] == own
+      }
+    }
+  }
+
+  // It's only refused for cause, in this section or one of those.
+  claim if fails NoPlan(refusal) {
+    has_cause(refusal, Start.of(now, section), now.program, section, mixing_tank)
+      or any each in above {
+        has_cause(refusal, Start.of(now, each), now.program, each, mixing_tank)
+      }
   }
 
   earlier = unfinished_above(now, section).map(each => stage_for(now, each, mixing_tank))
   stage = stage_for(now, section, mixing_tank)
   Plan { earlier, stage, order: order_for(now, earlier, stage.supply.batches) }
+}
+
+// Whether a refusal names this section, whose active tank is out of range or whose fresh mud can't
+// plainly be mixed.
+spec fn has_cause(
+  refusal: NoPlan,
+  start: Start,
+  program: Program,
+  section: Section,
+  mixing_tank: Int,
+) -> Bool {
+  range = DensityRange { low: section.mud.min_density, high: section.mud.max_density }
+  refusal.section == section.name and match refusal.why {
+    :for_active_tank => start.tanks.get(active) is some(tank) and needs_treating(tank, range)
+    :for_mixing_tank => start.tanks.get(mixing_tank) is some(tank)
+      and not can_be_mixed(Formula.of(program, section.mud), tank.capacity)
+  }
 }
 
 fn stage_for(now: Ledger, section: Section, mixing_tank: Size) -> Stage fails NoPlan {

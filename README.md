@@ -114,7 +114,7 @@ and ordering. **Ask again at the section's top before you change the circulating
 Each line of its order has `needed_before`, the sacks that the unfinished sections above need in
 their own recipes, with the same mixing tank. `to_order` is that plus `needed`, less `in_stock`, and
 never below 0. If one of those sections has no recipe, the forecast gets the first such refusal,
-which names the section.
+with that section's name in its message and as its `field`.
 
 Any other recipe starts from the present depth and the tanks as they are, and its `needed_before`
 is 0.

@@ -708,10 +708,15 @@ test "a forecast's order allows for the sacks that the section above will use" {
 
 test "there's no forecast if the section above has no recipe" {
   at_the_rig((ena, _) => {
-    program = readme_json.replace(`1040, "max_density": 1100`, `900, "max_density": 950`)
-    refusal = ena.get("{well_after(ena, [], program)}/recipe?section=lower")
-    expect refusal.status() == 409 and refusal.text_at("code") == "no_mix_for_mixing_tank"
-    expect refusal.contains("Section upper has to be drilled first")
+    for name in ["upper", `12¼" hole`] {
+      program = readme_json
+        .replace(`1040, "max_density": 1100`, `900, "max_density": 950`)
+        .replace(`"upper"`, json.quote(name))
+      refusal = ena.get("{well_after(ena, [], program)}/recipe?section=lower")
+      expect refusal.status() == 409 and refusal.text_at("code") == "no_mix_for_mixing_tank"
+      expect refusal.text_at("error").starts_with("{name}: this section comes first")
+      expect refusal.text_at("field") == name
+    }
   })
 }
 

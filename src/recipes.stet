@@ -100,9 +100,11 @@ fn no_recipe(refusal: NoPlan, wanted: Section) -> error.Error {
   (code, reason) = explain(refusal.why)
   if refusal.section == wanted.name { return error.conflict(reason, code: code) }
 
-  // The name is the engineer's own text, which is quoted unless it's a plain word.
-  section = error.any_text("Section {refusal.section}")
-  error.conflict("{section} has to be drilled first, and has no recipe. {reason}", code: code)
+  // A reason can't hold a name as it was written, but a field does, and begins the message.
+  error.with_field(
+    error.conflict("this section comes first, and has no recipe. {reason}", code: code),
+    refusal.section,
+  )
 }
 
 fn explain(why: NoMix) -> (error.Sentence, error.Sentence) {

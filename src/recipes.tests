@@ -353,7 +353,7 @@ fn expect_forecasts(prospect: Prospect) {
         expect answer == :refused(reason)
         for below in leg + 1..4 {
           expect prospect.ask(now, below)
-            == :refused("Section leg{leg} has to be drilled first, and has no recipe. {reason}")
+            == :refused("leg{leg}: this section comes first, and has no recipe. {reason}")
         }
 
         return
@@ -413,7 +413,7 @@ test "a forecast gets the first refusal from the sections above, which is named"
   leg = each(1, 2, 3)
   _ = recipe_for(Ledger(program), Wanted { section: "leg{leg}" }) catch refusal {
     expect refusal.code == "no_mix_for_active_tank"
-    expect refusal.public_message().starts_with(if leg == 1 { "No mix" } else { "Section leg1 " })
+    expect refusal.public_message().starts_with(if leg == 1 { "No mix" } else { "leg1: " })
     return
   }
 

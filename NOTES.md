@@ -1,24 +1,12 @@
 # Notes
 
 ## Open questions
-- **Should a recipe check that its mud can be stored?** Each mix fits its tank, but nothing says where
-  finished batches go. A program that asks for 200,000 spare liters on a rig whose tanks hold 80,000
-  gets a recipe and an order for all of it. That could be refused, or warned of.
-- **Should a recipe change the mud in stages, or swap it?** If one tankful can't bring the active tank
-  and the hole into range, there's no recipe or order, even with enough ready mud in reserve to
-  replace it all. That's so for 150,000 liters of hole that go from 1,400 to 1,240 kg/m³ through a
-  60,000-liter tank.
-- **Should hands record a measured density, or a count of sacks?** Both are only derived. Drilled rock
-  that makes the mud heavier and sacks that are torn never show, so a recipe or an order can be off.
-- **Should a day be closed?** Any hand's late entry changes an account that may have been reported,
-  however old it is. An engineer could instead have to approve it.
-- **Should casing and drill pipe count?** The spec speaks only of the growing hole, so the hole is a
-  full, empty cylinder of each section's diameter. Steel and cement that push mud out of it show up
-  as an unexplained gain.
-- **Which rock layer gets an unexplained difference?** Nobody can know where it went. One in the
-  active tank goes to the layer that the bit is in at the reading, and one in a reserve tank goes to
-  the surface.
-- **Who may see a well?** One company runs the service, so every account sees every well.
+- **Should a forecast count on mud in the mixing tank that a section above will mix into its own?** As
+  the ticket says, a tank only counts as empty if its mud is in such a section's range. But that
+  section's first batch takes in whatever the mixing tank holds. On README's well at 10 m, with 10,000
+  liters put in the active tank and 20,000 at 1,220 kg/m³ in the mixing tank, `upper`'s recipe thins
+  that mud, while the forecast counts it as ready. So the order is 199 barite and 40 bentonite short
+  until it's asked for again. The tank could instead count as empty whenever a recipe above mixes in it.
 
 ## Rules that must always hold
 1. Mud that fills newly drilled hole is never reported as lost.
@@ -36,6 +24,10 @@
 10. A mix on plain fluid has at least the full dose of each additive.
 
 ## Other rules
+- Every account sees every well.
+- The hole is a full, empty cylinder of each section's diameter. Casing and drill pipe aren't in the
+  books, so steel and cement that push mud out of it show up as an unexplained gain.
+- Densities and the stock are only derived. A hand can't record a measured density or a count of sacks.
 - A well starts at 0 m, with empty tanks and no sacks. Its first mud is an addition.
 - A day runs from midnight to midnight at the program's fixed `utc_offset_minutes`. Drilling counts
   on the day of the entry that reports it.
@@ -48,13 +40,17 @@
   rock adds nothing to the mud's density.
 - A level reading replaces the booked level. A gain is a negative unexplained difference, and has
   the tank's last density, or water's if it never had mud.
+- An unexplained difference in the active tank goes to the layer at the bit, and one in a reserve
+  tank goes to the surface.
 - An entry that needs more mud, room or sacks than the books show is refused. Record the missing
   reading, addition or delivery first, or a long run of drilling in parts. A reading of the active
   tank stands even if the books had too little mud for its drilling.
 - Tanks, products and layers go by name, so one that an entry names can't be renamed or removed.
 - The next section is the first that hasn't been begun, or else the last.
 - A recipe first brings the active tank and the hole into range, with as little added as will do.
-  If one tankful can't, there's no recipe or order until the engineer sets a nearer range.
+  If one tankful can't, there's no recipe or order until the engineer sets a nearer range, even if
+  there's enough ready mud to swap it all.
+- A recipe doesn't check that its mud can be stored, since batches are made as drilling uses them.
 - New mud is made in the first reserve tank, unless the engineer names another.
 - Reserve mud that's in range counts as ready. What's in the mixing tank goes into the first batch.
   Mud is drawn off only if no mix fits that tank otherwise, and isn't counted on again.

@@ -87,7 +87,7 @@ request for a token, which always issues a new one.
 
 A change that makes any entry impossible gets 409, with a `code` such as `overflows` or `runs_dry`.
 
-To follow a recipe, make each of its `mixes` in order, `times` times. Each time, the tank has to be
+To follow a recipe that isn't a forecast, make each of its `mixes` in order, `times` times. Each time, the tank has to be
 at `starting_liters`, so if that's 0, first move its mud to other tanks. Then take `draw_off_liters`
 out of it, and do what `event` says. Record each step: a `transfer` for mud that's moved, a `loss` for
 mud that's dumped, and then that event as it is. A recipe's demand runs from its `from_depth_m`. To
@@ -142,16 +142,24 @@ They cover the calls that return an answer or a refusal, and stop short of SQL, 
   to the nearest milliliter, for each entry and layer.
 
 **Proved, of the plan behind a recipe:**
+- It starts from the well as it is once the hole has reached its section, and until then from just
+  what a forecast assumes. The tanks below are those that it starts from.
+- Unless it's a forecast, each mix is in the range of the section that's being drilled, or that
+  starts at the present depth.
 - Its demand is the new hole and the cuttings down to the section's bottom, plus the spare mud.
 - Its ready mud is just the mud that's in range and goes into no batch, and no tank's mud goes into
   two. If the active tank is out of range, the first batch is for that.
 - Ready mud and batches meet the demand. If the last batch is for a reserve tank, they'd fall short
   without it.
-- The order makes the booked stock up to the sacks that the batches use, and to no more.
+- Each batch has at least the full dose of each additive: for all that it ends with if it's made on
+  plain fluid, and otherwise for what it adds. Looking up the section's additives is only tested.
+- The order makes the booked stock up to the sacks that its batches use, along with those in the plan
+  of each unfinished section above, and to no more.
 - It's never refused over an active tank that's in range. It's never refused over the mixing tank if
   a fresh tankful can plainly be mixed, as `can_be_mixed` in src/mix.stet defines. Water and 25 kg
   sacks of 4,200 kg/m³ barite always can, in a tank of 2,000 liters or more, for any range between
-  1,000 and 2,500 kg/m³ that's at least 20 wide.
+  1,000 and 2,500 kg/m³ that's at least 20 wide. A forecast may also be refused for such a cause in an
+  unfinished section above.
 
 **Checked on every call:**
 - Each proposed mix is tried on a copy of its tank, and is dropped unless it fits and reaches the
@@ -167,9 +175,12 @@ They cover the calls that return an answer or a refusal, and stop short of SQL, 
 - By following recipes to the bottom of a section, with drawn tanks, mud, stock and depths: the
   recipe as a caller gets it, the count of sacks in stock, and that a mix is found for an active tank
   that one tankful can bring well into range.
+- On drawn wells of four sections: a forecast as a caller gets it, against the recipe of a well that
+  really stands as it assumes, and which section's refusal it gets.
+- On drawn tanks: that an additive's dose is only rounded up to whole sacks, and is no larger.
 - From mixes that are known to fit, in sacks of 25 to 1,500 kg: that a mix is found, and discards
   hardly more than the known one.
 - By examples and generated requests: the choice of section and tank, that a mix uses the section's
   fluid, products and doses, storage and replies, roles, retries, a clock that's set back and callers
   who act at once. test/run.py races two copies of the built server, and takes a well with the most
-  entries through its routes.
+  entries through its routes and the longest forecast.

@@ -211,6 +211,8 @@ fn best_after(tank: Tank, formula: Formula, wanted: Liters, least: Amount) -> Mi
   var best: Mix? = none
   for step in 0..steps + 1 {
     invariant if best is some(mix) { is_mix_for(mix, tank, formula) }
+
+    // The last step draws off everything, and mixes a fresh tankful.
     invariant if step > steps and least == 0 and is_mixable { best is not none }
     invariant if step > 0 and is_left_alone {
       best is some(mix) and mix.draw_off == 0 and (wanted > tank.liters or mix.charge.liters() == 0)

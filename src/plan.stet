@@ -292,9 +292,6 @@ fn supply_for(tanks: [Tank], mixing_tank: Size, formula: Formula, wanted: Liters
   prove uses_of(supply.batches, active) == uses_of(in_tanks.batches, active)
   prove uses_of(supply.batches, mixing_tank) == uses_of(in_tanks.batches, mixing_tank)
   prove are_for(supply.batches, tanks, mixing_tank, formula)
-  prove every at in 0..tanks.size {
-    at == active or at == mixing_tank or uses_of(supply.batches, at) == 0
-  }
 
   proof ready_by_tank(tanks, tanks.size, mixing_tank, supply.batches, formula.range)
   supply

@@ -87,11 +87,11 @@ request for a token, which always issues a new one.
 
 A change that makes any entry impossible gets 409, with a `code` such as `overflows` or `runs_dry`.
 
-To follow a recipe that isn't a forecast, make each of its `mixes` in order, `times` times. Each time, the tank has to be
-at `starting_liters`, so if that's 0, first move its mud to other tanks. Then take `draw_off_liters`
-out of it, and do what `event` says. Record each step: a `transfer` for mud that's moved, a `loss` for
-mud that's dumped, and then that event as it is. A recipe's demand runs from its `from_depth_m`. To
-top up the section that's being drilled, name it as `section`.
+To follow a recipe that isn't a forecast, make each of its `mixes` in order, `times` times. Each time,
+the tank has to be at `starting_liters`, so if that's 0, first move its mud to other tanks. Then take
+`draw_off_liters` out of it, and do what `event` says. Record each step: a `transfer` for mud that's
+moved, a `loss` for mud that's dumped, and then that event as it is. A recipe's demand runs from its
+`from_depth_m`. To top up the section that's being drilled, name it as `section`.
 
 ## Additives
 The books don't know what's in a mud. What a tank holds is **plain fluid** if it's no denser than the

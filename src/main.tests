@@ -1,5 +1,4 @@
 // These tests run the real server beside an empty database, on a simulated network and clock.
-import arrays
 import json
 import keys { FakeKeys }
 import sql
@@ -687,22 +686,23 @@ test "a forecast counts on reserve mud that only its own section can use" {
 }
 
 // Each product's `needed_before`, `needed` and `to_order`.
-fn order_after(engineer: TestClient, events: [Event], section: Str) -> List<[Int; 3]> {
+fn order_after(engineer: TestClient, events: [Event], section: Str) -> List<(Int, Int, Int)> {
   recipe = engineer.get("{well_after(engineer, events)}/recipe?section={section}")
-  [0, 1].map(
-    at => arrays.map(
-      ["needed_before", "needed", "to_order"],
-      figure => recipe.int_at("order.{at}.{figure}"),
+  ["order.0", "order.1"].map(
+    line => (
+      recipe.int_at("{line}.needed_before"),
+      recipe.int_at("{line}.needed"),
+      recipe.int_at("{line}.to_order"),
     )
   )
 }
 
 test "a forecast's order allows for the sacks that the section above will use" {
   at_the_rig((ena, _) => {
-    expect order_after(ena, ten_meters_down(45_000), "lower") == [[0, 670, 370], [0, 88, 88]]
-    expect order_after(ena, ten_meters_down(10_000), "upper") == [[0, 124, 0], [0, 0, 0]]
-    expect order_after(ena, ten_meters_down(10_000), "lower") == [[124, 670, 494], [0, 88, 88]]
-    expect order_after(ena, [], "lower") == [[160, 670, 830], [0, 88, 88]]
+    expect order_after(ena, ten_meters_down(45_000), "lower") == [(0, 670, 370), (0, 88, 88)]
+    expect order_after(ena, ten_meters_down(10_000), "upper") == [(0, 124, 0), (0, 0, 0)]
+    expect order_after(ena, ten_meters_down(10_000), "lower") == [(124, 670, 494), (0, 88, 88)]
+    expect order_after(ena, [], "lower") == [(160, 670, 830), (0, 88, 88)]
   })
 }
 

@@ -1,4 +1,3 @@
-import arrays
 import ./program { Additive, Mud, TankSetup }
 import ./samples { delivery, depth, heron, level, spill, transfer }
 import ./units { Meters }
@@ -366,9 +365,9 @@ test "a forecast is the recipe of a well that stands as it assumes" (prospect: P
   expect_forecasts(prospect)
 }
 
-fn new_prospect(shades: [Shade; 4]) -> Prospect {
+fn new_prospect() -> Prospect {
   Prospect {
-    legs: arrays.map(shades, shade => Leg { shade, spare_thousands: 0, has_bentonite: false }),
+    legs: [Leg { shade: 0, spare_thousands: 0, has_bentonite: false }; 4],
     tanks: [(0, :water); 3],
     barite: 0,
     fifties: 0,
@@ -377,7 +376,8 @@ fn new_prospect(shades: [Shade; 4]) -> Prospect {
 }
 
 test "a forecast is refused if one tankful can't thin the hole's mud as it will be" {
-  prospect = new_prospect([0, 0, 3, 0])
+  var prospect = new_prospect()
+  prospect.legs[2].shade = 3
   expect prospect.ask(prospect.ledger(), 3) is :refused(_)
   expect_forecasts(prospect)
 }
@@ -405,7 +405,7 @@ test "the stock and an order cover its mixes and those of each unfinished sectio
 }
 
 test "a forecast gets the first refusal from the sections above, which is named" {
-  var program = new_prospect([0, 0, 0, 0]).program()
+  var program = new_prospect().program()
 
   // No tankful takes the hole from 1,100 to 3,900, and no water is as light as 950.
   program.sections[1].mud = Mud { min_density: 3_900, max_density: 3_950, weighting: "barite" }

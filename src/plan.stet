@@ -74,7 +74,7 @@ pub fn plan(now: Ledger, section: Section, mixing_tank: Size) -> Plan fails NoPl
   // It's only refused for cause, in this section or one of those.
   claim if fails NoPlan(refusal) {
     has_cause(refusal, Start.of(now, section), now.program, section, mixing_tank)
-      or any each in above {
+      or any each in unfinished_above(now, section) {
         has_cause(refusal, Start.of(now, each), now.program, each, mixing_tank)
       }
   }
@@ -103,6 +103,9 @@ spec fn has_cause(
 
 fn stage_for(now: Ledger, section: Section, mixing_tank: Size) -> Stage fails NoPlan {
   proved require now.depth < section.bottom_m, active < mixing_tank < now.tanks.size
+  claim if fails NoPlan(refusal) {
+    has_cause(refusal, Start.of(now, section), now.program, section, mixing_tank)
+  }
 
   stage_from(Start.of(now, section), now.program, section, mixing_tank) catch why {
     fail NoPlan { section: section.name, why }

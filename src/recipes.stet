@@ -51,6 +51,7 @@ fn recipe_for(now: Ledger, wanted: Wanted) -> Recipe {
   }
 
   section = choose_section(now, wanted.section)
+  prove now.program.sections.has(section)
   made = plan.plan(now, section, choose_tank(now.program, wanted.tank)) catch NoPlan(refusal) {
     fail no_recipe(refusal, section)
   }

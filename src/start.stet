@@ -27,6 +27,9 @@ pub fn Start.of(now: Ledger, section: Section) -> Start {
 
 // The sections that still have to be drilled before this one, from the top down.
 pub fn unfinished_above(now: Ledger, section: Section) -> List<Section> {
+  // This only shortens the proof of `plan`, whose own claims say which sections it must cover.
+  claim result == now.program.sections.filter(each => now.depth < each.bottom_m <= section.top_m)
+
   now.program.sections.filter(each => now.depth < each.bottom_m <= section.top_m)
 }
 

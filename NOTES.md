@@ -1,15 +1,11 @@
 # Notes
 
 ## Open questions
-- **Should a forecast count on mud in the mixing tank that a section above will mix into its own?** As
-  the ticket says, a tank only counts as empty if its mud is in such a section's range. But that
-  section's first batch takes in whatever the mixing tank holds. On README's well at 10 m, with 10,000
-  liters put in the active tank and 20,000 at 1,220 kg/m³ in the mixing tank, `upper`'s recipe thins
-  that mud, while the forecast counts it as ready. So the order is 199 barite and 40 bentonite short
-  until it's asked for again. The tank could instead count as empty whenever a recipe above mixes in it.
+None.
 
 ## Rules that must always hold
-1. Mud that fills newly drilled hole is never reported as lost.
+1. Mud that fills newly drilled hole is never reported as lost, even on a day with both drilling and
+   casing.
 2. Each day's opening liters plus additions equal its closing liters plus named losses and the
    unexplained difference, and the next day opens with what this one closed with.
 3. A proposed mix reaches the engineer's density range without overflowing its tank.
@@ -22,11 +18,24 @@
 9. The stock and a forecast's order together cover its mixes and those of every unfinished section
    above it.
 10. A mix on plain fluid has at least the full dose of each additive.
+11. Setting casing neither makes nor hides mud. What leaves the hole equals what the tanks gain, plus
+    what's dumped and left behind, and none of it is unexplained.
+12. While the hole stands at a section's top, and the casing just above is planned but not set, that
+    section's recipe is a forecast.
+13. A well that was saved before casing was booked keeps its figures, but for rule 14.
+14. A forecast never counts on mud in the mixing tank if the recipe of an unfinished section above has
+    a mix in it.
 
 ## Other rules
 - Every account sees every well.
-- The hole is a full, empty cylinder of each section's diameter. Casing and drill pipe aren't in the
-  books, so steel and cement that push mud out of it show up as an unexplained gain.
+- The hole is a full, empty cylinder of each section's diameter, or of the innermost casing that's set
+  there. Drill pipe isn't in the books, so mud that it pushes out shows up as an unexplained gain.
+- Cement fills all the space outside a casing, from its top down, and none stays inside. Mud that's
+  left behind never comes back, and counts in the layer at its depth even inside an older casing.
+- A casing's diameters only have to be above 0 and to fit, so one that's given in inches isn't caught.
+- A casing entry that would both overflow a reserve tank and run the active tank dry gets `overflows`.
+  A tank that's in `stored` twice gets both amounts.
+- A layer that's behind casing can still be named in a `downhole_loss`.
 - Densities and the stock are only derived. A hand can't record a measured density or a count of sacks.
 - A well starts at 0 m, with empty tanks and no sacks. Its first mud is an addition.
 - A day runs from midnight to midnight at the program's fixed `utc_offset_minutes`. Drilling counts
@@ -45,7 +54,8 @@
 - An entry that needs more mud, room or sacks than the books show is refused. Record the missing
   reading, addition or delivery first, or a long run of drilling in parts. A reading of the active
   tank stands even if the books had too little mud for its drilling.
-- Tanks, products and layers go by name, so one that an entry names can't be renamed or removed.
+- Tanks, products, layers and sections go by name, so one that an entry names can't be renamed or
+  removed.
 - The next section is the first that hasn't been begun, or else the last.
 - A recipe first brings the active tank and the hole into range, with as little added as will do.
   If one tankful can't, there's no recipe or order until the engineer sets a nearer range, even if

@@ -109,7 +109,8 @@ and ordering. **Ask again at the section's top before you change the circulating
 - The active tank holds the `spare_liters` of the section just above, or is full if that's less. It
   and the hole have the density at the middle of that upper section's range.
 - Each reserve tank is as it is now, but is empty if its mud is in the range of any unfinished
-  section above, since those will use it.
+  section above, since those will use it. The mixing tank is also empty if the recipe of any such
+  section has a mix in it.
 
 Each line of its order has `needed_before`, the sacks that the unfinished sections above need in
 their own recipes, with the same mixing tank. `to_order` is that plus `needed`, less `in_stock`, and

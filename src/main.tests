@@ -706,6 +706,14 @@ test "a forecast's order allows for the sacks that the section above will use" {
   })
 }
 
+test "a forecast doesn't count on mud that the section above will mix into its own" {
+  at_the_rig((ena, _) => {
+    events = ten_meters_down(10_000) + [mud("mix", 20_000, 1_220)]
+    expect liters_at(ena.get("{well_after(ena, events)}/recipe"), "ready_liters") == 0
+    expect order_after(ena, events, "lower")[0] == (50, 670, 420)
+  })
+}
+
 test "there's no forecast if the section above has no recipe" {
   at_the_rig((ena, _) => {
     for name in ["upper", `12¼" hole`] {

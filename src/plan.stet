@@ -51,21 +51,24 @@ pub fn next_section(program: Program, depth: Depth) -> Section? {
 
 pub fn plan(now: Ledger, section: Section, mixing_tank: Size) -> Plan fails NoPlan {
   require now.depth < section.bottom_m, active < mixing_tank < now.tanks.size
-  claim if succeeds { is_start_of(result.stage.start, now, section) }
+  claim if succeeds {
+    is_start_of(result.stage.start, now, section, taken_by(result.earlier, mixing_tank))
+  }
+
   claim if succeeds {
     covers(result.order, now, result.earlier, result.stage.supply.batches)
   }
 
-  // No unfinished section above is left out, and each has the stage that its own plan would.
+  // No unfinished section above is left out, and each has the stage that follows those before it.
   spec above = now.program.sections.filter(each => now.depth < each.bottom_m <= section.top_m)
   claim if succeeds {
-    result.stage == stage_from(Start.of(now, section), now.program, section, mixing_tank)
+    result.stage == stage_after(result.earlier, now, section, mixing_tank)
   }
 
   claim if succeeds { result.earlier.size == above.size }
   claim if succeeds {
     every at, each in above {
-      if stage_from(Start.of(now, each), now.program, each, mixing_tank) returns own {
+      if stage_after(result.earlier[..at], now, each, mixing_tank) returns own {
         result.earlier[at] == own
       }
     }
@@ -73,14 +76,18 @@ pub fn plan(now: Ledger, section: Section, mixing_tank: Size) -> Plan fails NoPl
 
   // It's only refused for cause, in this section or one of those.
   claim if fails NoPlan(refusal) {
-    has_cause(refusal, Start.of(now, section), now.program, section, mixing_tank)
+    has_cause(refusal, Start.of(now, section, none), now.program, section, mixing_tank)
       or any each in unfinished_above(now, section) {
-        has_cause(refusal, Start.of(now, each), now.program, each, mixing_tank)
+        has_cause(refusal, Start.of(now, each, none), now.program, each, mixing_tank)
       }
   }
 
-  earlier = unfinished_above(now, section).map(each => stage_for(now, each, mixing_tank))
-  stage = stage_for(now, section, mixing_tank)
+  var earlier = List<Stage>()
+  for each in unfinished_above(now, section) {
+    earlier.push(stage_after(earlier, now, each, mixing_tank))
+  }
+
+  stage = stage_after(earlier, now, section, mixing_tank)
   Plan { earlier, stage, order: order_for(now, earlier, stage.supply.batches) }
 }
 
@@ -101,13 +108,21 @@ spec fn has_cause(
   }
 }
 
-fn stage_for(now: Ledger, section: Section, mixing_tank: Size) -> Stage fails NoPlan {
+// A mix takes in whatever its tank holds, so that mud is gone for the sections below.
+fn taken_by(earlier: [Stage], mixing_tank: Size) -> Size? {
+  has_mix = earlier.any(stage => stage.supply.batches.any(batch => batch.tank == mixing_tank))
+  if has_mix { mixing_tank } else { none }
+}
+
+fn stage_after(earlier: [Stage], now: Ledger, section: Section, mixing_tank: Size) -> Stage
+    fails NoPlan {
   proved require now.depth < section.bottom_m, active < mixing_tank < now.tanks.size
   claim if fails NoPlan(refusal) {
-    has_cause(refusal, Start.of(now, section), now.program, section, mixing_tank)
+    has_cause(refusal, Start.of(now, section, none), now.program, section, mixing_tank)
   }
 
-  stage_from(Start.of(now, section), now.program, section, mixing_tank) catch why {
+  start = Start.of(now, section, taken_by(earlier, mixing_tank))
+  stage_from(start, now.program, section, mixing_tank) catch why {
     fail NoPlan { section: section.name, why }
   }
 }

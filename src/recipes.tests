@@ -315,9 +315,14 @@ fn Prospect.ledger_at(self, depth_m: Depth, contents: [(Liters, Density)]) -> Le
 
 fn Prospect.ledger(self) -> Ledger { @ledger_at(Meters(50 * @fifties), @contents()) }
 
-// A well whose entries really have left it as a forecast for this leg assumes.
-fn Prospect.ledger_at_top(self, leg: Size) -> Ledger {
+// A well whose entries really have left it as a forecast for this leg assumes. `mixed_in` has the
+// tank of each mix in the recipes of the legs above.
+fn Prospect.ledger_at_top(self, leg: Size, mixed_in: [Text]) -> Ledger {
   var contents = @contents()
+  for at in 1..3 {
+    if mixed_in.has(tank_names[at]) { contents[at].0 = 0 }
+  }
+
   upper = @legs[leg - 1]
   contents[0] = (Liters(min(upper.spare_thousands, 60) * 1_000), middle_of(upper.shade))
   for earlier in @legs[@fifties / 2..leg] {
@@ -339,14 +344,21 @@ fn Prospect.ask(self, now: Ledger, leg: Size) -> Answer {
 
 fn expect_forecasts(prospect: Prospect) {
   (now, first) = (prospect.ledger(), prospect.fifties / 2)
+  var mixed_in = List<Text>()
   for leg in first..4 {
     answer = prospect.ask(now, leg)
-    match prospect.ask(if leg == first { now } else { prospect.ledger_at_top(leg) }, leg) {
+    match prospect.ask(
+      if leg == first { now } else { prospect.ledger_at_top(leg, mixed_in) },
+      leg,
+    ) {
       :given(there) => {
         :given(recipe) = answer else panic("it has a recipe once the hole is there")
         expect not there.forecast
         expect recipe == Recipe { ..there, forecast: leg > first, order: recipe.order }
         expect recipe.order.map(line => line.needed) == there.order.map(line => line.needed)
+        for mix in there.mixes {
+          if mix.event is :add(addition) { mixed_in.push(addition.tank) }
+        }
       }
       :refused(reason) => {
         expect answer == :refused(reason)
@@ -379,6 +391,17 @@ test "a forecast is refused if one tankful can't thin the hole's mud as it will 
   var prospect = new_prospect()
   prospect.legs[2].shade = 3
   expect prospect.ask(prospect.ledger(), 3) is :refused(_)
+  expect_forecasts(prospect)
+}
+
+test "the mixing tank counts as empty below a leg that mixes in it, even past one that doesn't" {
+  var prospect = new_prospect()
+  prospect.tanks = [(100, :middle(0)), (100, :middle(1)), (0, :water)]
+  prospect.legs[1].spare_thousands = 100
+  prospect.legs[3].shade = 1
+  :given(between) = prospect.ask(prospect.ledger(), 2) else panic("it has a recipe")
+  :given(last) = prospect.ask(prospect.ledger(), 3) else panic("it has a recipe")
+  expect between.mixes.is_empty() and last.ready_liters == 0
   expect_forecasts(prospect)
 }
 

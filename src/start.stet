@@ -8,8 +8,9 @@ import ./units { Depth }
 
 pub data Start { is_forecast: Bool, depth: Depth, tanks: List<Tank> }
 
-pub fn Start.of(now: Ledger, section: Section) -> Start {
-  claim is_start_of(result, now, section)
+// `taken` is the mixing tank, if the recipe of an unfinished section above has a mix in it.
+pub fn Start.of(now: Ledger, section: Section, taken: Size?) -> Start {
+  claim is_start_of(result, now, section, taken)
 
   if section.top_m <= now.depth {
     return Start { is_forecast: false, depth: now.depth, tanks: now.tanks }
@@ -17,8 +18,10 @@ pub fn Start.of(now: Ledger, section: Section) -> Start {
 
   above = unfinished_above(now, section)
   var tanks: List<Tank> = [active_at_top(now, section)]
-  for tank in now.tanks[active + 1..] {
-    is_used = above.any(each => each.mud.min_density <= tank.density <= each.mud.max_density)
+  for at in active + 1..now.tanks.size {
+    tank = now.tanks[at]
+    is_used =
+      taken == at or above.any(each => each.mud.min_density <= tank.density <= each.mud.max_density)
     tanks.push(if is_used { Tank.empty(tank.capacity) } else { tank })
   }
 
@@ -47,7 +50,7 @@ fn active_at_top(now: Ledger, section: Section) -> Tank {
 
 // Whether that's the well as it is if the hole has reached the section, and otherwise is just what
 // a forecast assumes.
-pub spec fn is_start_of(start: Start, now: Ledger, section: Section) -> Bool {
+pub spec fn is_start_of(start: Start, now: Ledger, section: Section, taken: Size?) -> Bool {
   if section.top_m <= now.depth {
     return not start.is_forecast and start.depth == now.depth and start.tanks == now.tanks
   }
@@ -57,7 +60,7 @@ pub spec fn is_start_of(start: Start, now: Ledger, section: Section) -> Bool {
     and start.tanks.size == now.tanks.size
     and is_left_at_top(start.tanks[active], now, section)
     and every at in 1..now.tanks.size {
-      if is_spoken_for(now.tanks[at], now, section) {
+      if taken == at or is_spoken_for(now.tanks[at], now, section) {
         start.tanks[at] == Tank.empty(now.tanks[at].capacity)
       } else {
         start.tanks[at] == now.tanks[at]

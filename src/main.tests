@@ -752,7 +752,7 @@ test "water in the active tank is dosed along with the hole's" {
 
 fn set_up_crew(name: Str) -> Customer {
   (engineer, hand) = (hire("{name} engineer", "engineer"), hire("{name} hand", "hand"))
-  program = json.encode(Program { ..samples.heron(), name, utc_offset_minutes: 60 })
+  program = json.encode(Program { ..samples.cased_heron(), name, utc_offset_minutes: 60 })
   well = "/wells/{engineer.post("/wells", program).int_at("id")}"
   _ = engineer.put(well, "\{\"revision\":1,\"program\":{program}}").int_at("id")
 

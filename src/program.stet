@@ -7,6 +7,7 @@ pub type Name = Text where 1 <= it.char_count() <= 40
 pub type Capacity = Liters where 100 <= it <= 1_000_000
 pub type SackWeight = Kilograms where 1 <= it <= 2_000
 pub type Diameter = Millimeters where 50 <= it <= 2_000
+pub type CasingDiameter = Millimeters where 0 < it <= 2_000
 pub type Dose = Density where 0 < it <= 500
 pub type LossPercent = Int where 0 <= it <= 500
 pub type UtcOffset = Int where -12 * 60 <= it <= 14 * 60
@@ -34,6 +35,13 @@ pub data Mud {
   additives: Additives = [],
 } where min_density < max_density, "its max_density must be above its min_density"
 
+// The steel pipe that's to line the hole, from `top_m` to its section's bottom.
+pub data Casing {
+  outer_diameter_mm: CasingDiameter,
+  inner_diameter_mm: CasingDiameter,
+  top_m: Depth = 0,
+} where inner_diameter_mm < outer_diameter_mm, "its inner diameter must be less than its outer"
+
 // `spare_liters` should be left in the tanks at the section's bottom, if nothing unexpected is
 // lost.
 pub data Section {
@@ -43,7 +51,10 @@ pub data Section {
   diameter_mm: Diameter,
   mud: Mud,
   spare_liters: TankLiters,
-} where top_m < bottom_m, "its bottom_m must be deeper than its top_m"
+  casing: Casing? = none,
+}
+  where top_m < bottom_m, "its bottom_m must be deeper than its top_m",
+    (casing?.top_m else 0) <= top_m, "its casing's top_m can't be deeper than its own"
 
 pub type ReserveTanks = List<TankSetup> where 1 <= it.size <= 30, "must list 1 to 30 tanks"
 
@@ -61,7 +72,9 @@ pub type Sections = List<Section>
   where 1 <= it.size <= 20
       and are_unique(it.map(section => copy section.name))
       and are_stacked(it.map(section => (section.top_m, section.bottom_m))),
-    "must list 1 to 20 sections, each with its own name, from 0 m down with no gap or overlap"
+    "must list 1 to 20 sections, each with its own name, from 0 m down with no gap or overlap",
+    every at, section in it { casing_fits(section, it[..at]) },
+    "each casing must be narrower than its section, and than each section and casing above"
 
 // The hole circulates through the active tank, and mud is mixed and stored in the reserve tanks.
 pub data Program {
@@ -123,6 +136,16 @@ pub fn Program.layer_at(self, depth: Depth) -> Size? {
 fn has_products_for(products: [Product], mud: Mud) -> Bool {
   products.any(product => product.name == mud.weighting)
     and mud.additives.all(additive => products.any(product => product.name == additive.product))
+}
+
+// Whether a section's casing, if it has one, can be lowered past all that's above it.
+fn casing_fits(section: Section, above: [Section]) -> Bool {
+  outer = section.casing?.outer_diameter_mm else return true
+  outer < section.diameter_mm
+    and above.all(
+      upper => outer < upper.diameter_mm
+        and outer < (upper.casing?.inner_diameter_mm else upper.diameter_mm)
+    )
 }
 
 fn are_unique(names: [Name]) -> Bool { Set.of(names).size == names.size }

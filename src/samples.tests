@@ -72,6 +72,33 @@ pub const readme_json: Str = """
   }
   """
 
+fn with_casings(program: Str, upper: Str, lower: Str) -> Text {
+  program
+    .replace(`"name": "upper",`, "\"name\": \"upper\", \"casing\": {upper},")
+    .replace(`"name": "lower",`, "\"name\": \"lower\", \"casing\": {lower},")
+}
+
+// A meter of the upper casing takes up 80 liters and holds 70. For the lower, it's 40 and 30.
+pub fn cased_heron_json() -> Text {
+  with_casings(
+    heron_json,
+    `{"outer_diameter_mm": 319.15, "inner_diameter_mm": 298.54}`,
+    `{"outer_diameter_mm": 225.68, "inner_diameter_mm": 195.44, "top_m": 120}`,
+  )
+}
+
+pub fn cased_readme_json() -> Text {
+  with_casings(
+    readme_json,
+    `{"outer_diameter_mm": 244.48, "inner_diameter_mm": 220.5}`,
+    `{"outer_diameter_mm": 177.8, "inner_diameter_mm": 157.1, "top_m": 150}`,
+  )
+}
+
+pub fn cased_heron() -> Program {
+  json.try_decode<Program>(cased_heron_json()) else panic("the sample is valid")
+}
+
 pub fn heron() -> Program {
   json.try_decode<Program>(heron_json) else panic("the sample is valid")
 }

@@ -1,5 +1,6 @@
 import math { pi }
-import ./samples { heron }
+import ./program { Diameter }
+import ./samples { cased_heron, heron }
 
 test "a hole holds what its sections' cylinders do" {
   sections = heron().sections
@@ -23,4 +24,30 @@ test "each layer loses mud only on its own rock" {
   // That's 1,000 liters of clay, 5,000 of salt, and 5,000 and 1,000 of sand in the two sections.
   expect losses == [500, 0, 1_200]
   expect cuttings_loss(well.sections, well.layers[0], 100, 220) == 0
+}
+
+test "a cased hole holds what its innermost casing does" {
+  sections = cased_heron().sections
+  both = sections.filter_map(section => Lining.of(section))
+  expect volume_inside(sections, [], 0, 1_000) == 60_000
+  expect volume_inside(sections, both[..1], 0, 210) == 200 * 70 + 10 * 50
+  expect volume_inside(sections, both, 0, 1_000) == 120 * 70 + 880 * 30
+  expect volume_inside(sections, both, 119.9, 120.1) == 7 + 3
+
+  // The upper casing was never set, so the hole is open above the lower.
+  expect volume_inside(sections, both[1..], 0, 1_000) == 120 * 100 + 880 * 30
+}
+
+test "mud is left behind a casing from its top to the cement's, in open hole or an older casing" {
+  well = cased_heron()
+  [upper, lower] = well.sections.filter_map(section => Lining.of(section)) else panic("it has two")
+  (is_upper_set, cement_top, wanted) = each(
+    (true, 120, [0, 0, 0]),
+    (true, 300, [0, 30 * 30, 50 * 30 + 100 * 10]),
+    (false, 300, [0, 30 * 60, 50 * 60 + 100 * 10]),
+  )
+  older: List<Lining> = if is_upper_set { [upper] } else { [] }
+  expect well.layers.map(
+    layer => left_behind(well.sections, older, lower.casing, Meters(cement_top), layer)
+  ) == wanted.map(liters => Liters(liters))
 }

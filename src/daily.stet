@@ -3,8 +3,8 @@ import json { Json }
 import time { Date }
 import ./history { Entry, History }
 import ./hole
-import ./ledger { Cause, Ledger, active }
-import ./program { Program, Section }
+import ./ledger { Cause, Ledger }
+import ./program { Program }
 import ./reckoning { Figure, between }
 import ./units { Density, Depth, Liters, Meters }
 
@@ -13,6 +13,7 @@ pub data LayerAccount {
   drilled_m: Meters,
   cuttings_liters: Liters,
   downhole_liters: Liters,
+  behind_casing_liters: Liters,
   unexplained_liters: Liters,
 }
 
@@ -34,6 +35,7 @@ pub data TankAccount {
 
 // The opening and closing liters are those of the tanks and the hole together. `layers` and
 // `surface` divide up the losses, and `layers` has only those that were drilled or took mud.
+// `displaced_liters` is what casing pushed out of the hole, before any was stored or dumped.
 pub data Account {
   date: Date,
   opening_depth_m: Depth,
@@ -44,6 +46,7 @@ pub data Account {
   named_loss_liters: Liters,
   unexplained_liters: Liters,
   new_hole_liters: Liters,
+  displaced_liters: Liters,
   layers: List<LayerAccount>,
   surface: SurfaceAccount,
   tanks: List<TankAccount>,
@@ -71,19 +74,26 @@ spec fn has_levels(day: Account, program: Program, opening: [Entry], closing: [E
 }
 
 // Whether the day's totals are its tanks and a full hole, and its new hole is what it drilled.
-spec fn counts_the_hole(day: Account, sections: [Section]) -> Bool {
+spec fn counts_the_hole(
+  day: Account,
+  program: Program,
+  opening: [Entry],
+  closing: [Entry],
+) -> Bool {
   (from, to) = (day.opening_depth_m, day.closing_depth_m)
   day.opening_liters.units
-      == day.tanks.sum(row => row.opening_liters.units) + hole.milliliters(sections, 0, from)
+      == day.tanks.sum(row => row.opening_liters.units) + reckoning.in_hole(program, opening)
     and day.closing_liters.units
-      == day.tanks.sum(row => row.closing_liters.units) + hole.milliliters(sections, 0, to)
-    and day.new_hole_liters.units == hole.milliliters(sections, from, to)
+      == day.tanks.sum(row => row.closing_liters.units) + reckoning.in_hole(program, closing)
+    and day.new_hole_liters.units == hole.milliliters(program.sections, from, to)
 }
 
-// Whether the additions, and the rows for the surface and the tanks, are what the entries give.
+// Whether the additions, the displaced mud, and the rows for the surface and the tanks, are what
+// the entries give.
 spec fn has_figures(day: Account, program: Program, opening: [Entry], closing: [Entry]) -> Bool {
   surface = day.surface
   day.added_liters.units == between(program, opening, closing, :added)
+    and day.displaced_liters.units == between(program, opening, closing, :displaced)
     and surface.spilled_liters.units
       == between(program, opening, closing, :lost(:surface(:spilled)))
     and surface.dumped_liters.units == between(program, opening, closing, :lost(:surface(:dumped)))
@@ -103,15 +113,21 @@ spec fn has_layers(day: Account, program: Program, opening: [Entry], closing: [E
       row.name == layer.name
         and row.cuttings_liters.units == between(program, opening, closing, :lost(:cuttings(at)))
         and row.downhole_liters.units == between(program, opening, closing, :lost(:downhole(at)))
+        and row.behind_casing_liters.units
+          == between(program, opening, closing, :lost(:behind_casing(at)))
         and row.unexplained_liters.units == between(program, opening, closing, :unexplained_in(at))
     }
   }
 }
 
+spec fn named_in(row: LayerAccount) -> Int {
+  row.cuttings_liters.units + row.downhole_liters.units + row.behind_casing_liters.units
+}
+
 // Whether the rows leave out none of the day's losses, and count none twice.
 spec fn adds_up(day: Account) -> Bool {
   surface = day.surface
-  in_layers = day.layers.sum(row => row.cuttings_liters.units + row.downhole_liters.units)
+  in_layers = day.layers.sum(row => named_in(row))
   on_top =
     surface.spilled_liters.units + surface.dumped_liters.units + surface.equipment_liters.units
   day.named_loss_liters.units == in_layers + on_top
@@ -148,11 +164,10 @@ pub fn account(history: History, date: Date) -> Account {
   claim if succeeds { has_levels(result, history.program, opening, closing) }
   claim if succeeds { has_figures(result, history.program, opening, closing) }
   claim if succeeds { has_layers(result, history.program, opening, closing) }
-  claim if succeeds { counts_the_hole(result, history.program.sections) }
+  claim if succeeds { counts_the_hole(result, history.program, opening, closing) }
 
   midnight = date.start_of_day() - 1m * history.program.utc_offset_minutes
   (start, end) = history.replay_period(midnight, midnight + 24h)
-  proof hole.volumes_add_up(history.program.sections, start.depth, end.depth)
   Account {
     date,
     opening_depth_m: start.depth,
@@ -162,7 +177,8 @@ pub fn account(history: History, date: Date) -> Account {
     closing_liters: end.held(),
     named_loss_liters: end.named_losses(),
     unexplained_liters: end.unexplained(),
-    new_hole_liters: end.tanks[active].in_hole - start.tanks[active].in_hole,
+    new_hole_liters: hole.volume(history.program.sections, start.depth, end.depth),
+    displaced_liters: end.displaced,
     layers: by_layer(start, end),
     surface: at_surface(end),
     tanks: by_tank(start, end),
@@ -203,6 +219,7 @@ spec fn is_row_of(row: LayerAccount, ledger: Ledger, at: Size) -> Bool {
     and row.name == layer.name
     and row.cuttings_liters.units == ledger.total(:lost(:cuttings(at)))
     and row.downhole_liters.units == ledger.total(:lost(:downhole(at)))
+    and row.behind_casing_liters.units == ledger.total(:lost(:behind_casing(at)))
     and row.unexplained_liters.units == ledger.total(:unexplained_in(at))
 }
 
@@ -211,8 +228,7 @@ fn by_layer(start: Ledger, end: Ledger) -> List<LayerAccount> {
     any at in 0..end.program.layers.size { is_row_of(row, end, at) }
   }
 
-  claim result.sum(row => row.cuttings_liters.units + row.downhole_liters.units)
-    == lost_in_layers(end, end.program.layers.size)
+  claim result.sum(row => named_in(row)) == lost_in_layers(end, end.program.layers.size)
   claim result.sum(row => row.unexplained_liters.units)
     == unexplained_in_layers(end, end.program.layers.size)
 
@@ -222,8 +238,7 @@ fn by_layer(start: Ledger, end: Ledger) -> List<LayerAccount> {
       any above in 0..at { is_row_of(row, end, above) }
     }
 
-    invariant rows.sum(row => row.cuttings_liters.units + row.downhole_liters.units)
-      == lost_in_layers(end, at)
+    invariant rows.sum(row => named_in(row)) == lost_in_layers(end, at)
     invariant rows.sum(row => row.unexplained_liters.units) == unexplained_in_layers(end, at)
 
     row = LayerAccount {
@@ -231,15 +246,18 @@ fn by_layer(start: Ledger, end: Ledger) -> List<LayerAccount> {
       drilled_m: hole.meters_in_layer(layer, start.depth, end.depth),
       cuttings_liters: lost_to(end, :cuttings(at)),
       downhole_liters: lost_to(end, :downhole(at)),
+      behind_casing_liters: lost_to(end, :behind_casing(at)),
       unexplained_liters: unexplained_in(end, at),
     }
 
-    prove lost_in_layers(end, at + 1)
-      == lost_in_layers(end, at) + row.cuttings_liters.units + row.downhole_liters.units
+    prove lost_in_layers(end, at + 1) == lost_in_layers(end, at) + named_in(row)
     prove unexplained_in_layers(end, at + 1)
       == unexplained_in_layers(end, at) + row.unexplained_liters.units
     prove is_row_of(row, end, at)
-    took_mud = row.cuttings_liters != 0 or row.downhole_liters != 0 or row.unexplained_liters != 0
+    took_mud = row.cuttings_liters != 0
+      or row.downhole_liters != 0
+      or row.behind_casing_liters != 0
+      or row.unexplained_liters != 0
     if row.drilled_m > 0 or took_mud { rows.push(row) }
   }
 

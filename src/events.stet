@@ -1,4 +1,5 @@
-// What a hand can record. Tanks, products and layers go by their names in the well's program.
+// What a hand can record. Tanks, products, layers and sections go by their names in the well's
+// program.
 import json { Json }
 import ./program { Name }
 import ./tank { SackCount }
@@ -12,6 +13,7 @@ pub type Event =
   | downhole_loss(DownholeLoss)
   | depth(Progress)
   | level(Reading)
+  | casing(CasingJob)
 
 pub Event is Json {
   tag = :member("type")
@@ -47,3 +49,18 @@ pub data Progress { depth_m: Depth }
 // A reading of the active tank has to have the hole's depth at that time. Without it, mud that has
 // filled new hole since the last recorded depth would look lost.
 pub data Reading { tank: Name, liters: TankLiters, depth_m: Depth? = none }
+
+// Mud that goes from the hole to a reserve tank.
+pub data StoredMud { tank: Name, liters: Moved }
+
+// That's more than the largest hole and its active tank hold.
+pub type Dumped = Liters where 0 <= it <= 100_000_000
+
+// A section's casing is set and cemented, up to its own top unless there's a `cement_top_m`. The
+// active tank takes all of the displaced mud that isn't dumped or stored.
+pub data CasingJob {
+  section: Name,
+  cement_top_m: Depth? = none,
+  dumped_liters: Dumped = 0,
+  stored: List<StoredMud> = [],
+}

@@ -19,10 +19,11 @@ pub spec fn History.before(self, moment: Moment) -> [Entry] {
   @entries.filter(entry => entry.at < moment)
 }
 
-// Whether a ledger has the depth and the levels that these entries give.
+// Whether a ledger has the depth, the casings and the levels that these entries give.
 pub spec fn stands_after(ledger: Ledger, program: Program, entries: [Entry]) -> Bool {
   ledger.program == program
     and ledger.depth == reckoning.depth(entries)
+    and ledger.linings == reckoning.linings(program, entries)
     and every at, tank in ledger.tanks {
       tank.liters.units == reckoning.level(program, entries, at)
     }

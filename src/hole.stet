@@ -45,18 +45,15 @@ pub fn volume(sections: [Section], from: Depth, to: Depth) -> Liters {
   Liters.units(sections.sum(section => volume_in_section(section, from, to).units))
 }
 
-pub proof fn volumes_add_up(sections: [Section], from: Depth, to: Depth) {
-  require from <= to
-  claim milliliters(sections, 0, from) + milliliters(sections, from, to)
-    == milliliters(sections, 0, to)
-
-  if sections.last() is some(last) { volumes_add_up(sections[..sections.size - 1], from, to) }
-}
-
 // A section's casing, once it's in the hole. A list of these is in the order that they were set.
 pub data Lining { section: Name, bottom_m: Depth, casing: Casing } where casing.top_m < bottom_m
 
 pub fn Lining.of(section: Section) -> Lining? {
+  claim result?.casing == section.casing
+  claim if result is some(lining) {
+    lining.section == section.name and lining.bottom_m == section.bottom_m
+  }
+
   Lining { section: section.name, bottom_m: section.bottom_m, casing: try section.casing }
 }
 
@@ -90,6 +87,7 @@ pub spec fn inside(sections: [Section], linings: [Lining], from: Int, to: Int) -
 }
 
 // What the hole holds between two depths, with these casings in it.
+// allow(deep-input): a well has at most 20 sections, and each is cased once
 pub fn volume_inside(sections: [Section], linings: [Lining], from: Depth, to: Depth) -> Liters {
   claim result >= 0 and result.units == inside(sections, linings, from.units, to.units)
   decreases linings.size
@@ -105,6 +103,15 @@ pub fn volume_inside(sections: [Section], linings: [Lining], from: Depth, to: De
   volume_inside(sections, older, from, min(to, top))
     + volume_of_a_tenth(newest.casing.inner_diameter_mm) * overlap(top, bottom, from, to).units
     + volume_inside(sections, older, max(from, bottom), to)
+}
+
+pub proof fn insides_add_up(sections: [Section], linings: [Lining], from: Int, to: Int) {
+  require 0 <= from <= to
+  claim inside(sections, linings, 0, from) + inside(sections, linings, from, to)
+    == inside(sections, linings, 0, to)
+  decreases to
+
+  if from < to { insides_add_up(sections, linings, from, to - 1) }
 }
 
 // Below every casing, the hole holds what was drilled.

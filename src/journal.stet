@@ -79,5 +79,11 @@ fn explain(refusal: Refusal) -> (error.Sentence, error.Sentence) {
     :shallower_than(depth) => ("shallower", "is shallower than the {depth} m drilled by then")
     :deeper_than(depth) => ("too_deep", "is below the last section, which ends at {depth} m")
     :layer_not_reached => ("layer_not_reached", "names a layer that the hole hasn't reached")
+    :unknown_section => ("unknown_section", "names a section that isn't in the program")
+    :no_casing => ("no_casing", "names a section that has no casing planned")
+    :already_cased => ("already_cased", "sets a casing that's already set")
+    :not_at_bottom(depth) => ("not_at_bottom", "sets a casing, so the hole has to be at {depth} m")
+    :bad_cement_top => ("bad_cement_top", "has a cement top that's above or below its casing")
+    :not_a_reserve_tank => ("unknown_tank", "stores mud in a tank that isn't a reserve tank")
   }
 }

@@ -1,9 +1,10 @@
 // The state of a well's mud, and how each event changes it.
 import ./events {
-  Addition, DownholeLoss, Event, NamedSacks, Progress, Reading, SurfaceCause, SurfaceLoss, Transfer,
+  Addition, CasingJob, DownholeLoss, Event, NamedSacks, Progress, Reading, StoredMud, SurfaceCause,
+  SurfaceLoss, Transfer,
 }
-import ./hole
-import ./program { Program }
+import ./hole { Lining }
+import ./program { Casing, Program }
 import ./reckoning { Figure, on_cuttings }
 import ./tank { Amount, Charge, Overflow, Sacks, Shortfall, Tank, sack_liters }
 import ./units { Depth, Liters }
@@ -20,14 +21,20 @@ pub type Refusal =
   | shallower_than(Depth)
   | deeper_than(Depth)
   | layer_not_reached
+  | unknown_section
+  | no_casing
+  | already_cased
+  | not_at_bottom(Depth)
+  | bad_cement_top
+  | not_a_reserve_tank
 
 // A layer is given by its place in the program.
-pub type Cause = surface(SurfaceCause) | cuttings(Size) | downhole(Size)
+pub type Cause = surface(SurfaceCause) | cuttings(Size) | downhole(Size) | behind_casing(Size)
 
 pub spec fn Cause.layer(self) -> Size? {
   match self {
     :surface(_) => none
-    :cuttings(at) | :downhole(at) => at
+    :cuttings(at) | :downhole(at) | :behind_casing(at) => at
   }
 }
 
@@ -40,15 +47,17 @@ pub data Difference { tank: Size, layer: Size?, liters: Liters }
 // The active tank's place in a ledger's `tanks`. The reserve tanks follow it.
 pub const active = 0
 
-// `stock` has the sacks of each of the program's products. The fields from `opening` on are the
-// account of the current period.
+// `stock` has the sacks of each of the program's products, and `linings` has the casings that are
+// set, from the top down. The fields from `opening` on are the account of the current period.
 pub type Ledger {
   pub readonly program: Program,
   pub readonly tanks: List<Tank>,
   pub readonly stock: List<Size>,
   pub readonly depth: Depth = 0,
+  pub readonly linings: List<Lining> = [],
   pub readonly opening: Liters = 0,
   pub readonly added: Liters = 0,
+  pub readonly displaced: Liters = 0,
   pub readonly losses: List<Loss> = [],
   pub readonly differences: List<Difference> = [],
 }
@@ -73,8 +82,11 @@ pub type Ledger {
 
   // The hole is always full, and no more than full.
   claim @tanks.size > 0
-    and @tanks[active].in_hole.units == hole.milliliters(@program.sections, 0, @depth)
+    and @tanks[active].in_hole.units == hole.inside(@program.sections, @linings, 0, @depth.units)
   claim every at in 1..@tanks.size { @tanks[at].in_hole == 0 }
+
+  // No casing reaches below the bit, so new hole is always open.
+  claim every lining in @linings { lining.bottom_m <= @depth }
 
 pub fn Ledger.new(program: Program) -> Ledger {
   tanks = program.tanks().map(setup => Tank.empty(setup.capacity_liters))
@@ -84,9 +96,14 @@ pub fn Ledger.new(program: Program) -> Ledger {
 // All of the mud, in the tanks and in the hole.
 pub fn Ledger.held(self) -> Liters {
   claim result.units
-    == @tanks.sum(tank => tank.liters.units) + hole.milliliters(@program.sections, 0, @depth)
+    == @tanks.sum(tank => tank.liters.units)
+      + hole.inside(@program.sections, @linings, 0, @depth.units)
 
   @tanks.sum(tank => tank.liters + tank.in_hole)
+}
+
+pub fn Ledger.is_cased(self, section: Str) -> Bool {
+  @linings.any(lining => lining.section == section)
 }
 
 pub fn Ledger.named_losses(self) -> Liters { @losses.sum(loss => loss.liters) }
@@ -101,6 +118,7 @@ pub spec fn milliliters_lost(losses: [Loss], cause: Cause) -> Int {
 pub spec fn Ledger.total(self, figure: Figure) -> Int {
   match figure {
     :added => @added.units
+    :displaced => @displaced.units
     :lost(cause) => milliliters_lost(@losses, cause)
     :unexplained_in(layer) =>
       @differences.sum(each => if each.layer == layer { each.liters.units } else { 0 })
@@ -113,6 +131,7 @@ pub spec fn Ledger.total(self, figure: Figure) -> Int {
 pub fn Ledger.begin_period(edit self) {
   @opening = @held()
   @added = 0
+  @displaced = 0
   @losses = []
   @differences = []
 }
@@ -129,14 +148,31 @@ spec fn spares_new_hole(before: Ledger, after: Ledger) -> Bool {
   named == cuttings and unexplained == fall - new_hole - cuttings
 }
 
-// Whether one ledger has the depth and the levels that an event gives the other.
+// Whether all that left the hole between two ledgers is in the tanks, or is a named loss for having
+// been dumped or left behind.
+spec fn keeps_the_mud(before: Ledger, after: Ledger, job: CasingJob) -> Bool {
+  left_hole = before.tanks[active].in_hole.units - after.tanks[active].in_hole.units
+  rise = after.tanks.sum(tank => tank.liters.units) - before.tanks.sum(tank => tank.liters.units)
+  named = after.losses.sum(loss => loss.liters.units) - before.losses.sum(loss => loss.liters.units)
+  behind = before.program.layers.sum(
+    layer => reckoning.left_behind(before.program, before.linings, job, layer)
+  )
+  left_hole == rise + named
+    and named == job.dumped_liters.units + behind
+    and after.added == before.added
+    and after.tanks[active].density == before.tanks[active].density
+}
+
+// Whether one ledger has the depth, the casings and the levels that an event gives the other.
 spec fn follows(before: Ledger, after: Ledger, event: Event) -> Bool {
   after.program == before.program
     and after.depth == reckoning.depth_after(before.depth, event)
+    and after.linings == reckoning.linings_after(before.program, before.linings, event)
     and after.tanks.size == before.tanks.size
     and every at, tank in before.tanks {
-      after.tanks[at].liters.units
-        == reckoning.level_after(before.program, before.depth, tank.liters.units, event, at)
+      after.tanks[at].liters.units == reckoning.level_after(
+        before.program, before.depth, before.linings, tank.liters.units, event, at,
+      )
     }
 }
 
@@ -145,7 +181,8 @@ spec fn accounts_for(before: Ledger, after: Ledger, event: Event) -> Bool {
   level = before.tanks[reckoning.tank_read(before.program, event)].liters.units
   every figure: Figure {
     after.total(figure)
-      == before.total(figure) + reckoning.share(before.program, before.depth, level, event, figure)
+      == before.total(figure)
+        + reckoning.share(before.program, before.depth, before.linings, level, event, figure)
   }
 }
 
@@ -176,6 +213,9 @@ pub fn Ledger.record(edit self, event: Event) fails Refusal {
       and @tanks[1..] == (old @tanks)[1..]
   }
 
+  // Setting casing neither makes nor hides mud.
+  claim if succeeds and event is :casing(job) { keeps_the_mud(old self, self, job) }
+
   // Nothing else makes the hole deeper, or leaves anything unexplained.
   claim if event is not (:depth(_) | :level(_)) {
     @depth == old @depth and @differences == old @differences
@@ -190,6 +230,7 @@ pub fn Ledger.record(edit self, event: Event) fails Refusal {
       :downhole_loss(loss) => @lose_downhole(loss)
       :depth(progress) => @drill(progress.depth_m)
       :level(reading) => @read_level(reading)
+      :casing(job) => @set_casing(job)
     }
   } catch e {
     match e {
@@ -275,7 +316,7 @@ data Drilling { filled: Amount, lost: Amount, losses: List<Loss> }
 fn Ledger.drilling_to(self, depth: Depth) -> Drilling {
   claim if succeeds {
     @tanks[active].in_hole.units + result.filled.units
-        == hole.milliliters(@program.sections, 0, depth)
+        == hole.inside(@program.sections, @linings, 0, depth.units)
       and result.filled.units == hole.milliliters(@program.sections, @depth, depth)
       and result.lost.units == on_cuttings(@program, @depth, depth)
       and result.lost == result.losses.sum(loss => loss.liters)
@@ -295,7 +336,8 @@ fn Ledger.drilling_to(self, depth: Depth) -> Drilling {
 
   if depth < @depth { fail Refusal.shallower_than(@depth) }
   if depth > @program.total_depth() { fail Refusal.deeper_than(@program.total_depth()) }
-  proof hole.volumes_add_up(@program.sections, @depth, depth)
+  proof hole.insides_add_up(@program.sections, @linings, @depth.units, depth.units)
+  proof hole.is_open_below(@program.sections, @linings, @depth, depth)
 
   var drilling = Drilling {
     filled: hole.volume(@program.sections, @depth, depth),
@@ -357,11 +399,73 @@ fn Ledger.read_active(edit self, reading: Reading) {
   prove reckoning.tank_read(@program, :level(reading)) == active
   prove every cause: Cause {
     milliliters_lost(drilling.losses, cause)
-      == reckoning.lost_to(@program, old @depth, :level(reading), cause)
+      == reckoning.lost_to(@program, old @depth, @linings, :level(reading), cause)
   }
 
   prove every cause: Cause {
     milliliters_lost(@losses, cause)
       == milliliters_lost(old @losses, cause) + milliliters_lost(drilling.losses, cause)
   }
+}
+
+fn Ledger.set_casing(edit self, job: CasingJob) {
+  claim if succeeds { keeps_the_mud(old self, self, job) }
+  claim if succeeds { follows(old self, self, :casing(job)) }
+  claim if succeeds { accounts_for(old self, self, :casing(job)) }
+
+  lining = @lining_to_set(job)
+  behind = @losses_behind(lining.casing, job.cement_top_m else lining.casing.top_m)
+  linings = @linings + [lining]
+  in_hole = hole.volume_inside(@program.sections, linings, 0, @depth)
+  displaced = @tanks[active].in_hole - in_hole - behind.sum(loss => loss.liters)
+
+  // The active tank only takes the balance, since just its final level has to fit.
+  var tanks = @tanks_after_storing(job.stored)
+  stored = job.stored.sum(each => each.liters)
+  tanks[active].shrink_hole(in_hole, balance: displaced - stored - job.dumped_liters)
+
+  @tanks = tanks
+  @linings = linings
+  @displaced += displaced
+  @losses.extend(behind)
+  @losses.push(Loss { cause: :surface(:dumped), liters: job.dumped_liters })
+}
+
+fn Ledger.lining_to_set(self, job: CasingJob) -> Lining {
+  section = @program.sections.first_where(each => each.name == job.section)
+    else fail Refusal.unknown_section
+  lining = Lining.of(section) else fail Refusal.no_casing
+  if @is_cased(section.name) { fail Refusal.already_cased }
+  if @depth != section.bottom_m { fail Refusal.not_at_bottom(section.bottom_m) }
+  if job.cement_top_m is some(top) and not (lining.casing.top_m <= top <= section.bottom_m) {
+    fail Refusal.bad_cement_top
+  }
+
+  lining
+}
+
+// What a new casing leaves behind at each layer's depths.
+fn Ledger.losses_behind(self, casing: Casing, cement_top: Depth) -> List<Loss> {
+  var losses = List<Loss>()
+  for at, layer in @program.layers {
+    liters = hole.left_behind(@program.sections, @linings, casing, cement_top, layer)
+    if liters != 0 { losses.push(Loss { cause: :behind_casing(at), liters }) }
+  }
+
+  losses
+}
+
+// The tanks once this mud from the hole has been poured in.
+fn Ledger.tanks_after_storing(self, stored: [StoredMud]) -> List<Tank> {
+  if stored.any(each => (@program.find_tank(each.tank) else active) == active) {
+    fail Refusal.not_a_reserve_tank
+  }
+
+  var tanks = copy @tanks
+  for each in stored {
+    charge = Charge { fluid_liters: each.liters, fluid_density: @tanks[active].density }
+    tanks[@tank_named(each.tank)].pour(charge)
+  }
+
+  tanks
 }

@@ -1,4 +1,9 @@
-import ./samples { delivery, depth, heron_after, level, sacks, spill, transfer, water }
+import ./events { Moved }
+import ./program { Name }
+import ./units { Meters }
+import ./samples {
+  cased_heron, casing, delivery, depth, heron_after, level, mud, sacks, spill, transfer, water,
+}
 
 test "mud that's mixed in one tank takes its density to the next" {
   ledger = heron_after([
@@ -88,4 +93,53 @@ test "the hole never gets shallower, and only a layer that it has reached can ta
     (Event.downhole_loss(DownholeLoss { layer: "coal", liters: 1 }), Refusal.unknown_layer),
   )
   expect ledger.record(event) fails e and e == refusal
+}
+
+// The active tank has 24,000 liters, and `upper`'s casing would displace up to 6,000.
+fn at_the_shoe() -> Ledger {
+  heron_after([mud("active", 50_000, 1_200), depth(200)], cased_heron())
+}
+
+test "the active tank makes up what's stored beyond the displaced mud, and keeps its density" {
+  var ledger = at_the_shoe()
+  ledger.record(water("mix", 10_000))
+  stored: List<(Name, Moved)> = [("mix", 4_000), ("spare", 19_000), ("mix", 6_000)]
+  ledger.record(casing("upper", dumped_liters: 1_000, stored: stored))
+  expect ledger.tanks.map(tank => (tank.liters, tank.density))
+    == [(0, 1_200), (20_000, 1_100), (19_000, 1_200)]
+  expect ledger.displaced == 6_000 and ledger.added == 60_000
+}
+
+test "a casing gets the first refusal that applies" {
+  var ledger = at_the_shoe()
+  (event, refusal) = each(
+    (casing("lower", cement_top_m: 0, stored: [("pit", 1)]), Refusal.not_at_bottom(1_000)),
+    (casing("upper", cement_top_m: 201, stored: [("pit", 1)]), Refusal.bad_cement_top),
+    (casing("upper", stored: [("mix", 20_001), ("pit", 1)]), Refusal.not_a_reserve_tank),
+    (casing("upper", dumped_liters: 30_001, stored: [("mix", 20_001)]), Refusal.overflows(1)),
+    (casing("upper", stored: [("mix", 20_000), ("mix", 1)]), Refusal.overflows(1)),
+    (casing("upper", dumped_liters: 30_000.001), Refusal.runs_dry(0.001)),
+    (casing("upper", dumped_liters: 100_000_000), Refusal.runs_dry(99_970_000)),
+  )
+  expect ledger.record(event) fails e and e == refusal
+}
+
+test "a casing that drilling has passed can't be set, and one that's set stays so" {
+  var ledger = at_the_shoe()
+  (is_set, refusal) = each((true, Refusal.already_cased), (false, Refusal.not_at_bottom(200)))
+  if is_set { ledger.record(casing("upper")) }
+  ledger.record(depth(200.1))
+  expect ledger.record(casing("upper")) fails e and e == refusal
+}
+
+test "a liner's cement may end anywhere along it, but not above it" {
+  at_bottom = heron_after([level("active", 0, 1_000)], cased_heron())
+  var ledger = copy at_bottom
+  expect ledger.record(casing("lower", cement_top_m: 119.9)) fails Refusal.bad_cement_top
+
+  // With no cement, only the steel displaces mud. `upper` was never cased, so it stays open.
+  (cement_top, displaced) = each((120, 21_600), (1_000, 8_800))
+  ledger = at_bottom
+  ledger.record(casing("lower", cement_top_m: Meters(cement_top)))
+  expect ledger.displaced == Liters(displaced) and ledger.tanks[active].in_hole == 38_400
 }

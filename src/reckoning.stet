@@ -1,10 +1,10 @@
 // What a well's entries say about its mud, worked out in the plainest way, one figure at a time.
 // Only claims use it. Volumes are in milliliters, and a tank is given by its place in the program.
-import ./events { Event }
+import ./events { CasingJob, Event }
 import ./history { Entry }
-import ./hole
+import ./hole { Lining }
 import ./ledger { Cause, active }
-import ./program { Program }
+import ./program { Layer, Program }
 import ./tank { sack_liters }
 import ./units { Depth }
 
@@ -21,6 +21,30 @@ pub spec fn depth_after(depth: Depth, event: Event) -> Depth {
   }
 }
 
+pub spec fn lining_for(program: Program, job: CasingJob) -> Lining? {
+  Lining.of(try program.sections.first_where(section => section.name == job.section))
+}
+
+pub spec fn linings_after(program: Program, linings: [Lining], event: Event) -> [Lining] {
+  :casing(job) = event else return linings
+  lining = lining_for(program, job) else return linings
+  linings + [lining]
+}
+
+// The mud that a casing leaves behind at a layer's depths, in a hole that had these linings.
+pub spec fn left_behind(program: Program, linings: [Lining], job: CasingJob, layer: Layer) -> Int {
+  casing = lining_for(program, job)?.casing else return 0
+  hole.behind(program.sections, linings, casing, job.cement_top_m else casing.top_m, layer)
+}
+
+// The mud that no longer fits in the hole, and isn't left behind.
+pub spec fn displaced_by(program: Program, depth: Depth, linings: [Lining], event: Event) -> Int {
+  :casing(job) = event else return 0
+  hole.inside(program.sections, linings, 0, depth.units)
+    - hole.inside(program.sections, linings_after(program, linings, event), 0, depth.units)
+    - program.layers.sum(layer => left_behind(program, linings, job, layer))
+}
+
 pub spec fn in_a_sack(program: Program, product: Str) -> Int {
   at = program.find_product(product) else return 0
   sack_liters(program.products[at]).units
@@ -32,12 +56,18 @@ pub spec fn added_by(program: Program, event: Event) -> Int {
     + addition.sacks.sum(sacks => sacks.count * in_a_sack(program, sacks.product))
 }
 
-spec fn if_named(program: Program, name: Str, tank: Int, amount: Int) -> Int {
+pub spec fn if_named(program: Program, name: Str, tank: Int, amount: Int) -> Int {
   if program.find_tank(name) is some(named) and named == tank { amount } else { 0 }
 }
 
-// What a tank should gain from an event that begins at this depth, if nothing goes missing.
-pub spec fn gain(program: Program, depth: Depth, event: Event, tank: Int) -> Int {
+// What a tank should gain from an event that begins with this hole, if nothing goes missing.
+pub spec fn gain(
+  program: Program,
+  depth: Depth,
+  linings: [Lining],
+  event: Event,
+  tank: Int,
+) -> Int {
   match event {
     :delivery(_) => 0
     :add(addition) => if_named(program, addition.tank, tank, added_by(program, event))
@@ -50,6 +80,13 @@ pub spec fn gain(program: Program, depth: Depth, event: Event, tank: Int) -> Int
       deeper = depth_after(depth, event)
       -hole.milliliters(program.sections, depth, deeper) - on_cuttings(program, depth, deeper)
     }
+    :casing(job) => if tank == active {
+      displaced_by(program, depth, linings, event)
+        - job.dumped_liters.units
+        - job.stored.sum(stored => stored.liters.units)
+    } else {
+      job.stored.sum(stored => if_named(program, stored.tank, tank, stored.liters.units))
+    }
   }
 }
 
@@ -57,6 +94,7 @@ pub spec fn gain(program: Program, depth: Depth, event: Event, tank: Int) -> Int
 pub spec fn level_after(
   program: Program,
   depth: Depth,
+  linings: [Lining],
   level: Int,
   event: Event,
   tank: Int,
@@ -65,7 +103,7 @@ pub spec fn level_after(
     return reading.liters.units
   }
 
-  level + gain(program, depth, event, tank)
+  level + gain(program, depth, linings, event, tank)
 }
 
 // The hole's depth after all of these entries.
@@ -74,15 +112,27 @@ pub spec fn depth(entries: [Entry]) -> Depth {
   depth_after(depth(entries[..entries.size - 1]), last.event.value)
 }
 
+// The casings that all of these entries have set.
+pub spec fn linings(program: Program, entries: [Entry]) -> [Lining] {
+  last = entries.last() else return []
+  linings_after(program, linings(program, entries[..entries.size - 1]), last.event.value)
+}
+
+// What the hole holds after all of these entries.
+pub spec fn in_hole(program: Program, entries: [Entry]) -> Int {
+  hole.inside(program.sections, linings(program, entries), 0, depth(entries).units)
+}
+
 // A tank's level after all of these entries.
 pub spec fn level(program: Program, entries: [Entry], tank: Int) -> Int {
   last = entries.last() else return 0
   earlier = entries[..entries.size - 1]
-  level_after(program, depth(earlier), level(program, earlier, tank), last.event.value, tank)
+  booked = level(program, earlier, tank)
+  level_after(program, depth(earlier), linings(program, earlier), booked, last.event.value, tank)
 }
 
 // A line of an account. What's `unexplained_in` no layer is the surface's.
-pub type Figure = added | lost(Cause) | unexplained_in(Size?) | missing_from(Size)
+pub type Figure = added | displaced | lost(Cause) | unexplained_in(Size?) | missing_from(Size)
 
 // The tank that an event reads. Any other event counts as the active tank's.
 pub spec fn tank_read(program: Program, event: Event) -> Size {
@@ -91,10 +141,17 @@ pub spec fn tank_read(program: Program, event: Event) -> Size {
 }
 
 // What an event adds to a figure. `level` is that of the tank that it reads, just before it.
-pub spec fn share(program: Program, depth: Depth, level: Int, event: Event, figure: Figure) -> Int {
+pub spec fn share(
+  program: Program,
+  depth: Depth,
+  linings: [Lining],
+  level: Int,
+  event: Event,
+  figure: Figure,
+) -> Int {
   tank = tank_read(program, event)
   missing = if event is :level(reading) {
-    level + gain(program, depth, event, tank) - reading.liters.units
+    level + gain(program, depth, linings, event, tank) - reading.liters.units
   } else {
     0
   }
@@ -102,19 +159,27 @@ pub spec fn share(program: Program, depth: Depth, level: Int, event: Event, figu
   layer = if tank == active { program.layer_at(depth_after(depth, event)) } else { none }
   match figure {
     :added => added_by(program, event)
-    :lost(cause) => lost_to(program, depth, event, cause)
+    :displaced => displaced_by(program, depth, linings, event)
+    :lost(cause) => lost_to(program, depth, linings, event, cause)
     :unexplained_in(place) => if place == layer { missing } else { 0 }
     :missing_from(place) => if place == tank { missing } else { 0 }
   }
 }
 
-// A named loss is one that a hand recorded, or else the cuttings' share of what was drilled.
-pub spec fn lost_to(program: Program, depth: Depth, event: Event, cause: Cause) -> Int {
+// A named loss is one that a hand recorded, the cuttings' share of what was drilled, or the mud
+// that a casing left behind.
+pub spec fn lost_to(
+  program: Program,
+  depth: Depth,
+  linings: [Lining],
+  event: Event,
+  cause: Cause,
+) -> Int {
   match cause {
-    :surface(kind) => if event is :loss(loss) and loss.cause == kind {
-      loss.liters.units
-    } else {
-      0
+    :surface(kind) => match event {
+      :loss(loss) if loss.cause == kind => loss.liters.units
+      :casing(job) if kind == :dumped => job.dumped_liters.units
+      else => 0
     }
     :downhole(at) => {
       :downhole_loss(loss) = event else return 0
@@ -128,6 +193,11 @@ pub spec fn lost_to(program: Program, depth: Depth, event: Event, cause: Cause) 
       layer = program.layers.get(at) else return 0
       hole.carried(program.sections, layer, depth, depth_after(depth, event))
     }
+    :behind_casing(at) => {
+      :casing(job) = event else return 0
+      layer = program.layers.get(at) else return 0
+      left_behind(program, linings, job, layer)
+    }
   }
 }
 
@@ -136,7 +206,8 @@ pub spec fn total(program: Program, entries: [Entry], figure: Figure) -> Int {
   last = entries.last() else return 0
   (earlier, event) = (entries[..entries.size - 1], last.event.value)
   booked = level(program, earlier, tank_read(program, event))
-  total(program, earlier, figure) + share(program, depth(earlier), booked, event, figure)
+  total(program, earlier, figure)
+    + share(program, depth(earlier), linings(program, earlier), booked, event, figure)
 }
 
 // A figure's total for a period, given the entries from before it opens and before it closes.

@@ -20,6 +20,7 @@ data Stocked { product: Text, sacks: Int }
 data State is Json {
   depth_m: Depth,
   hole_liters: Liters,
+  cased: List<Text>,
   tanks: List<TankState>,
   stock: List<Stocked>,
 }
@@ -29,6 +30,7 @@ fn show_state(caller: SignedIn<Text>, edit tx: Tx, well: Int) -> State {
   var state = State {
     depth_m: now.depth,
     hole_liters: now.tanks[active].in_hole,
+    cased: now.linings.map(lining => copy lining.section),
     tanks: [],
     stock: [],
   }

@@ -1,7 +1,10 @@
 // The well that most tests use, and short ways to write its events.
 import json
 import time
-import ./events { Addition, Event, Moved, NamedSacks, Progress, Reading, SurfaceLoss, Transfer }
+import ./events {
+  Addition, CasingJob, Dumped, Event, Moved, NamedSacks, Progress, Reading, StoredMud, SurfaceLoss,
+  Transfer,
+}
 import ./history { Entry, History }
 import ./ledger { Ledger }
 import ./program { Name, Program }
@@ -103,8 +106,8 @@ pub fn heron() -> Program {
   json.try_decode<Program>(heron_json) else panic("the sample is valid")
 }
 
-pub fn heron_after(events: [Event]) -> Ledger {
-  var ledger = Ledger(heron())
+pub fn heron_after(events: [Event], program: Program = heron()) -> Ledger {
+  var ledger = Ledger(program)
   for event in events { ledger.record(event) }
   ledger
 }
@@ -146,4 +149,18 @@ pub fn depth(depth_m: Depth) -> Event { :depth(Progress { depth_m }) }
 
 pub fn level(tank: Name, liters: TankLiters, depth_m: Depth? = none) -> Event {
   :level(Reading { tank, liters, depth_m })
+}
+
+pub fn casing(
+  section: Name,
+  cement_top_m: Depth? = none,
+  dumped_liters: Dumped = 0,
+  stored: [(Name, Moved)] = [],
+) -> Event {
+  :casing(CasingJob {
+    section,
+    cement_top_m,
+    dumped_liters,
+    stored: stored.map(((tank, liters)) => StoredMud { tank, liters }),
+  })
 }

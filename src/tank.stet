@@ -107,6 +107,15 @@ pub fn Tank.supply_hole(edit self, filled: Amount, lost: Amount) {
   @in_hole += filled
 }
 
+// Casing has left the hole with `in_hole`, and the tank's level changes by `balance`.
+pub fn Tank.shrink_hole(edit self, in_hole: Amount, balance: Liters) {
+  level = @liters + balance
+  if level > @capacity { fail Overflow { by: level - @capacity } }
+  if level < 0 { fail Shortfall { by: -level } }
+  @liters = level
+  @in_hole = in_hole
+}
+
 // Takes a hand's reading as the truth. The hole has grown by `filled` in the meantime.
 pub fn Tank.gauge(edit self, reading: Amount, filled: Amount = 0) {
   if reading > @capacity { fail Overflow { by: reading - @capacity } }

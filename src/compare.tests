@@ -1,6 +1,6 @@
 // Puts the model's reports in the program's terms, and compares their accounts of a day.
 import ./daily { Account }
-import ./events { Addition, DownholeLoss, Event, SurfaceCause, SurfaceLoss }
+import ./events { Addition, CasingJob, DownholeLoss, Event, StoredMud, SurfaceCause, SurfaceLoss }
 import ./model { Day, Report, pit_names, stratum_names }
 import ./samples { depth, level, sacks, transfer }
 import ./units { Liters, Meters }
@@ -22,6 +22,15 @@ pub fn as_event(report: Report) -> Event {
     })
     :chore(:seep(stratum, tons)) =>
       :downhole_loss(DownholeLoss { layer: stratum_names[stratum], liters: Liters(tons * 30) })
+    :chore(:case(job)) => :casing(CasingJob {
+      section: if job.leg == 0 { "upper" } else { "lower" },
+      cement_top_m: job.cement.map(twentieths => Meters(twentieths * model.bottoms[job.leg] / 20)),
+      dumped_liters: Liters((job.dumped else 0) * 1_000),
+      stored: job.stored.map(((pit, tons)) => StoredMud {
+        tank: pit_names[pit],
+        liters: Liters(tons * 500),
+      }),
+    })
     :depth(meters) => depth(Meters(meters))
     :level(pit, liters, some(meters)) => level(pit_names[pit], Liters(liters), Meters(meters))
     :level(pit, liters, none) => level(pit_names[pit], Liters(liters))
@@ -35,10 +44,11 @@ pub fn expect_same_day(day: Account, wanted: Day, entries: Int) {
     and day.closing_depth_m == Meters(closing.depth)
   expect day.opening_liters == Liters(opening.liters.sum() + opening.hole)
   expect day.closing_liters == Liters(closing.liters.sum() + closing.hole)
-  expect day.new_hole_liters == Liters(closing.hole - opening.hole)
+  expect day.new_hole_liters == Liters(tally.new_hole)
+  expect day.displaced_liters == Liters(tally.displaced)
   expect day.added_liters == Liters(tally.added)
   expect day.named_loss_liters
-    == Liters(tally.wasted.sum() + tally.cuttings.sum() + tally.seeped.sum())
+    == Liters(tally.wasted.sum() + tally.cuttings.sum() + tally.seeped.sum() + tally.behind.sum())
   expect day.unexplained_liters == Liters(tally.unexplained.sum())
 
   expect day.surface.spilled_liters == Liters(tally.wasted[0])
@@ -47,7 +57,10 @@ pub fn expect_same_day(day: Account, wanted: Day, entries: Int) {
   expect day.surface.unexplained_liters == Liters(tally.unexplained[3])
 
   shown = [0, 1, 2].filter(
-    at => tally.meters[at] > 0 or tally.seeped[at] > 0 or tally.unexplained[at] != 0
+    at => tally.meters[at] > 0
+      or tally.seeped[at] > 0
+      or tally.behind[at] > 0
+      or tally.unexplained[at] != 0
   )
   expect day.layers.map(row => copy row.name) == shown.map(at => copy stratum_names[at])
   for index, at in shown {
@@ -55,6 +68,7 @@ pub fn expect_same_day(day: Account, wanted: Day, entries: Int) {
     expect row.drilled_m == Meters(tally.meters[at])
     expect row.cuttings_liters == Liters(tally.cuttings[at])
     expect row.downhole_liters == Liters(tally.seeped[at])
+    expect row.behind_casing_liters == Liters(tally.behind[at])
     expect row.unexplained_liters == Liters(tally.unexplained[at])
   }
 

@@ -1,8 +1,8 @@
 import ./compare { as_event, expect_same_day }
 import ./events { DownholeLoss }
-import ./model { Line, Step }
+import ./model { Job, Line, Step, Tons }
 import ./program { UtcOffset }
-import ./samples { delivery, depth, heron_history, level, spill, water }
+import ./samples { cased_heron, delivery, depth, heron_history, level, spill, water }
 
 fn march(day: Int) -> Date { Date.of(2027, 3, day) else panic("March has that day") }
 
@@ -61,7 +61,7 @@ fn after(minute: Int, pause: Pause) -> Int {
 // The lines' minutes are on the rig's clock, from the start of March there.
 fn history_of(lines: [Line], offset: UtcOffset) -> History {
   var history = heron_history([("2027-02-01T00:00:00Z", delivery("barite", 10_000_000))])
-  history.program.utc_offset_minutes = offset
+  history.program = Program { ..cased_heron(), utc_offset_minutes: offset }
   for line in lines {
     history.entries.push(Entry {
       id: history.entries.size + 1,
@@ -73,10 +73,7 @@ fn history_of(lines: [Line], offset: UtcOffset) -> History {
   history
 }
 
-test "the accounts and the refusals agree with a plain model, in any time zone" (
-  steps: List<(Pause, Step)>,
-  offset: UtcOffset,
-) {
+fn compare_with_model(steps: [(Pause, Step)], offset: UtcOffset) {
   var lines = model.first_lines(0), minute = 0
   for (pause, step) in steps {
     minute = after(minute, pause)
@@ -100,4 +97,27 @@ test "the accounts and the refusals agree with a plain model, in any time zone" 
     expect tank.liters == Liters(rig.liters[pit])
     expect (F64(tank.density) - rig.densities[pit]).abs() < 0.0005 * F64(history.entries.size)
   }
+}
+
+test "the accounts and the refusals agree with a plain model, in any time zone" (
+  steps: List<(Pause, Step)>,
+  offset: UtcOffset,
+) {
+  compare_with_model(steps, offset)
+}
+
+// A section is drilled to its bottom, a few tries are made at casing it, and other steps follow.
+data Stint { level: Tons, tries: [(Pause, Job); 3], then: [(Pause, Step); 3] }
+
+test "they also agree on wells that are mostly cased, on days with or without drilling" (
+  stints: [Stint; 2],
+) {
+  var steps = List<(Pause, Step)>()
+  for leg in 0..2 {
+    steps.push((:hours, :finish(stints[leg].level)))
+    for (pause, job) in stints[leg].tries { steps.push((pause, :chore(:case(Job { ..job, leg })))) }
+    steps.extend(stints[leg].then)
+  }
+
+  compare_with_model(steps, 0)
 }

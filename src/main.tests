@@ -15,8 +15,8 @@ import ./events { DownholeLoss, Event }
 import ./model { Line, Step }
 import ./program { Program }
 import ./samples {
-  cased_readme_json, casing, delivery, depth, heron_json, level, mud, readme_json, sacks, spill,
-  transfer, water,
+  cased_heron_json, cased_readme_json, casing, delivery, depth, heron_json, level, mud, readme_json,
+  sacks, spill, transfer, water,
 }
 import ./units { Liters, MaterialDensity, Meters, TankLiters }
 
@@ -77,14 +77,16 @@ test "a well's program is read back as it was sent" {
   })
 }
 
-// Runs a scene with an engineer, a hand and the sample well, whose id is 1. It's 2027-03-01 09:00.
-fn at_the_rig(scene: fn(TestClient, TestClient)) {
+// Runs a scene with an engineer, a hand and a well whose id is 1. It's 2027-03-01 09:00.
+fn at_the_well(program: Str, scene: fn(TestClient, TestClient)) {
   with_server(() => {
     (ena, hal) = (hire("ena", "engineer"), hire("hal", "hand"))
-    expect ena.post("/wells", heron_json).status() == 201
+    expect ena.post("/wells", program).status() == 201
     scene(ena, hal)
   })
 }
+
+fn at_the_rig(scene: fn(TestClient, TestClient)) { at_the_well(heron_json, scene) }
 
 fn entry_json(event: Event, at: Str?) -> Text {
   time = if at is some(given) { ",\"at\":\"{given}\"" } else { "" }
@@ -360,8 +362,14 @@ test "the database refuses to erase an entry, count it twice or let another hand
   })
 }
 
-fn revise(engineer: TestClient, revision: Int, from: Str, to: Str) -> Reply {
-  engineer.put("/wells/1", "\{\"revision\":{revision},\"program\":{heron_json.replace(from, to)}}")
+fn revise(
+  engineer: TestClient,
+  revision: Int,
+  from: Str,
+  to: Str,
+  program: Str = heron_json,
+) -> Reply {
+  engineer.put("/wells/1", "\{\"revision\":{revision},\"program\":{program.replace(from, to)}}")
 }
 
 test "a revised program applies to what's been recorded, and has to fit it" {
@@ -473,7 +481,8 @@ fn Logbook.act(edit self, engineer: TestClient, action: Action) {
     :move_to(zone) => {
       @offset = offsets[zone]
       moved = "\"utc_offset_minutes\": {@offset}, \"active_tank\""
-      @revision = revise(engineer, @revision, `"active_tank"`, moved).int_at("revision")
+      @revision =
+        revise(engineer, @revision, `"active_tank"`, moved, cased_heron_json()).int_at("revision")
     }
   }
 }
@@ -482,7 +491,7 @@ test "with late entries, corrections and withdrawals, the server agrees with a p
   actions: Actions,
 ) {
   set_time_limit(2m)
-  at_the_rig((ena, hal) => {
+  at_the_well(cased_heron_json(), (ena, hal) => {
     _ = record(hal, delivery("barite", 10_000_000), "2027-02-01T00:00:00Z")
     var book = Logbook {}
     for line in model.first_lines(0) { book.enter(hal, line) }
@@ -505,7 +514,7 @@ test "entries with no time count in the order they're saved, whatever the clock 
   steps: Undated,
 ) {
   set_time_limit(2m)
-  at_the_rig((_, hal) => {
+  at_the_well(cased_heron_json(), (_, hal) => {
     _ = record(hal, delivery("barite", 10_000_000))
     var book = Logbook { lines: model.first_lines(0) }, last_skew = 0, id = 0
     for line in book.lines { id = record(hal, as_event(line.report)) }
@@ -753,11 +762,10 @@ test "water in the active tank is dosed along with the hole's" {
 
 fn at_200_m() -> List<Event> { [mud("active", 50_000, 1_070), depth(200)] }
 
-// Runs a scene with a hand, in which well 1 is README's with casings planned, after these events.
+// Runs a scene at README's well with its casings planned, after the engineer records these events.
 fn at_the_cased_well(events: [Event], scene: fn(TestClient, TestClient)) {
-  with_server(() => {
-    (ena, hal) = (hire("ena", "engineer"), hire("hal", "hand"))
-    expect well_after(ena, events, cased_readme_json()) == "/wells/1"
+  at_the_well(cased_readme_json(), (ena, hal) => {
+    for event in events { _ = record(ena, event) }
     scene(ena, hal)
   })
 }
@@ -941,7 +949,7 @@ test "no route lets a hand change a program or an engineer's entry" {
 }
 
 test "a hand may record and correct each kind of event, and only an engineer may change another's" {
-  at_the_rig((ena, hal) => {
+  at_the_well(cased_heron_json(), (ena, hal) => {
     hugo = hire("hugo", "hand")
     for event in [
       delivery("barite", 9),
@@ -952,6 +960,8 @@ test "a hand may record and correct each kind of event, and only an engineer may
       :downhole_loss(DownholeLoss { layer: "clay", liters: 7 }),
       transfer("active", "mix", 50),
       spill("mix", 5),
+      level("active", 8_000, 200),
+      casing("upper", 120, 10, [("mix", 10)]),
     ] {
       own = correct(hal, record(hal, event), event).int_at("id")
       expect correct(hugo, own, event).status() == 403

@@ -1,5 +1,5 @@
-// A plain model of the sample rig, which tracks whole liters and float densities, and drills a
-// meter at a time. It calls none of the program's code.
+// A plain model of the sample rig with its casings planned, which tracks whole liters and float
+// densities, and drills a meter at a time. It calls none of the program's code.
 
 pub type Pit = Int where 0 <= it <= 2
 pub type Stratum = Int where 0 <= it <= 2
@@ -10,16 +10,26 @@ pub type Leak = Int where -130 <= it <= 130
 // Spilled, dumped or lost to equipment.
 pub type Waste = Int where 0 <= it <= 2
 
+// The upper section or the lower.
+pub type Leg = Int where 0 <= it <= 1
+
+// The cement's top, in twentieths of the depth of its section's bottom.
+pub type Cement = Int where 0 <= it <= 21
+pub type Stores = List<(Pit, Tons)> where it.size <= 2
+pub data Job { leg: Leg, cement: Cement?, dumped: Tons?, stored: Stores }
+
 pub type Chore =
   | brine(Pit, Tons)
   | barite(Pit, Tons)
   | pump(Pit, Tons)
   | waste(Pit, Waste, Tons)
   | seep(Stratum, Tons)
+  | case(Job)
 
 // What tests draw. Before a `gauge` or a `glance`, the rig has leaked without telling anyone. A
-// `gauge` also has the first news of some drilling, and a `glance` has no depth.
-pub type Step = chore(Chore) | drill(Run) | gauge(Pit, Run, Leak) | glance(Pit, Leak)
+// `gauge` also has the first news of some drilling, and a `glance` has no depth. A `finish` reads
+// the active tank at the bottom of the section that's being drilled.
+pub type Step = chore(Chore) | drill(Run) | gauge(Pit, Run, Leak) | glance(Pit, Leak) | finish(Tons)
 
 // What a hand writes down, which stays as it is when an earlier line changes.
 pub type Report = chore(Chore) | depth(Int) | level(Pit, Int, Int?)
@@ -29,6 +39,10 @@ pub const pit_names: List<Text> = ["active", "mix", "spare"]
 pub const stratum_names: List<Text> = ["clay", "salt", "sand"]
 const capacities = [60_000, 20_000, 30_000]
 const tops = [0, 100, 150]
+pub const bottoms = [200, 1_000]
+
+// Each casing's top, and the liters that a meter of it takes up and holds.
+const casings = [(0, 80, 70), (120, 40, 30)]
 
 // The last item of `unexplained` is the surface's, and `missing` has the same liters by pit.
 pub data Tally {
@@ -37,6 +51,9 @@ pub data Tally {
   meters: [Int; 3] = [0; 3],
   cuttings: [Int; 3] = [0; 3],
   seeped: [Int; 3] = [0; 3],
+  behind: [Int; 3] = [0; 3],
+  new_hole: Int = 0,
+  displaced: Int = 0,
   unexplained: [Int; 4] = [0; 4],
   missing: [Int; 3] = [0; 3],
 }
@@ -47,6 +64,7 @@ pub data Rig {
   densities: [F64; 3] = [1_000.0; 3],
   hole: Int = 0,
   depth: Int = 0,
+  is_cased: [Bool; 2] = [false; 2],
   today: Tally = Tally {},
 }
 
@@ -89,6 +107,7 @@ pub fn line_for(lines: [Line], minute: Int, step: Step) -> Line {
       :level(pit, max(rig.liters[pit] - leaked, 0), rig.depth)
     }
     :glance(pit, leaked) => :level(pit, max(rig.liters[pit] - leaked, 0), none)
+    :finish(tons) => :level(0, tons * 2_000, bottoms[if rig.depth < 200 { 0 } else { 1 }])
   }
 
   Line { minute, report }
@@ -100,8 +119,43 @@ fn Rig.put(edit self, pit: Pit, liters: Int, density: F64) {
   @liters[pit] += liters
 }
 
-fn Rig.layer(self) -> Int {
-  if @depth == 0 { 3 } else if @depth <= 100 { 0 } else if @depth <= 150 { 1 } else { 2 }
+fn layer_at(depth: Int) -> Int {
+  if depth == 0 { 3 } else if depth <= 100 { 0 } else if depth <= 150 { 1 } else { 2 }
+}
+
+fn Rig.layer(self) -> Int { layer_at(@depth) }
+
+// The liters in the meter of hole that ends at this depth.
+fn Rig.in_meter(self, depth: Int) -> Int {
+  if @is_cased[1] and depth > 120 { return 30 }
+  if depth > 200 { 50 } else if @is_cased[0] { 70 } else { 100 }
+}
+
+// Returns false if that can't have happened.
+fn Rig.case(edit self, job: Job) -> Bool {
+  ((top, outer, inner), bottom) = (casings[job.leg], bottoms[job.leg])
+  cement_top = job.cement.map(twentieths => twentieths * bottom / 20) else top
+  if @is_cased[job.leg] or @depth != bottom or not (top <= cement_top <= bottom) { return false }
+
+  for depth in top + 1..=bottom {
+    behind = if depth <= cement_top { @in_meter(depth) - outer } else { 0 }
+    displaced = @in_meter(depth) - inner - behind
+    @hole -= behind + displaced
+    @liters[0] += displaced
+    @today.behind[layer_at(depth)] += behind
+    @today.displaced += displaced
+  }
+
+  @is_cased[job.leg] = true
+  @liters[0] -= (job.dumped else 0) * 1_000
+  @today.wasted[1] += (job.dumped else 0) * 1_000
+  for (pit, tons) in job.stored {
+    if pit == 0 { return false }
+    @liters[0] -= tons * 500
+    @put(pit, tons * 500, @densities[0])
+  }
+
+  true
 }
 
 fn Rig.drill_to(edit self, depth: Int) {
@@ -113,10 +167,12 @@ fn Rig.drill_to(edit self, depth: Int) {
     @today.cuttings[@layer()] += carried
     @liters[0] -= rock + carried
     @hole += rock
+    @today.new_hole += rock
   }
 }
 
-fn Rig.do(edit self, chore: Chore) {
+// Returns false if that can't have happened.
+fn Rig.do(edit self, chore: Chore) -> Bool {
   match chore {
     :brine(pit, tons) => {
       @put(pit, tons * 800, 1_250.0)
@@ -135,19 +191,20 @@ fn Rig.do(edit self, chore: Chore) {
       @today.wasted[waste] += tons * 10
     }
     :seep(stratum, tons) => {
+      if @depth <= tops[stratum] { return false }
       @liters[0] -= tons * 30
       @today.seeped[stratum] += tons * 30
     }
+    :case(job) => return @case(job)
   }
+
+  true
 }
 
 // Returns false if that can't have happened.
 fn Rig.note(edit self, report: Report) -> Bool {
   match report {
-    :chore(chore) => {
-      if chore is :seep(stratum, _) and @depth <= tops[stratum] { return false }
-      @do(chore)
-    }
+    :chore(chore) => if not @do(chore) { return false }
     :depth(depth) => {
       if depth < @depth { return false }
       @drill_to(depth)

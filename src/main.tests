@@ -894,6 +894,36 @@ test "a casing that's recorded late explains a gain" {
   })
 }
 
+test "once the casing is set, a mix treats only what the cased hole holds" {
+  at_the_cased_well(at_200_m() + [casing("upper")], (ena, _) => {
+    recipe = ena.get("/wells/1/recipe")
+    expect recipe.json_at("forecast") == "false" and recipe.int_at("order.0.needed") == 578
+    expect liters_at(recipe, "mixes.0.starting_liters") == 33_997.6
+    expect sacks_in_first_mix(recipe).has(("barite", 305))
+  })
+}
+
+test "a recipe is a forecast until the casing above is set, or drilling goes on without it" {
+  at_the_cased_well(at_200_m(), (ena, hal) => {
+    recipe = ena.get("/wells/1/recipe")
+    expect recipe.json_at("forecast") == "true" and recipe.json_at("from_depth_m") == "200.0"
+    expect liters_at(recipe, "mixes.0.starting_liters") == 20_000
+    expect sacks_in_first_mix(recipe) == [("bentonite", 3), ("barite", 206)]
+    expect recipe.int_at("order.0.needed") == 623 and recipe.int_at("order.1.needed") == 89
+    expect recipe.int_at("order.0.needed_before") == 0
+      and recipe.int_at("order.1.needed_before") == 0
+
+    unbegun = ena.get("{well_after(ena, [], cased_readme_json())}/recipe?section=lower")
+    expect unbegun.json_at("mixes") == recipe.json_at("mixes")
+    expect unbegun.int_at("order.0.needed_before") == 160
+
+    _ = record(hal, depth(210))
+    expect circulating(hal).0 == 15_574.1
+    expect ena.get("/wells/1/recipe").json_at("forecast") == "false"
+    expect refusal_of(hal, casing("upper")) == "not_at_bottom"
+  })
+}
+
 fn set_up_crew(name: Str) -> Customer {
   (engineer, hand) = (hire("{name} engineer", "engineer"), hire("{name} hand", "hand"))
   program = json.encode(Program { ..samples.cased_heron(), name, utc_offset_minutes: 60 })

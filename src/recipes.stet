@@ -9,6 +9,7 @@ import ./journal
 import ./ledger { Ledger, active }
 import ./plan { Batch, Demand, NoMix, NoPlan, OrderLine }
 import ./program { Program, Section }
+import ./start { is_ready_to_drill }
 import ./units { Density, Depth, Liters }
 
 pub fn add_routes(edit router: http.Router<Text>) {
@@ -29,7 +30,8 @@ data MixView {
   final_density: Density,
 }
 
-// A `forecast` is for a section that the hole hasn't reached, so its mixes aren't to be made yet.
+// A `forecast` is for a section that the hole hasn't reached, or that's waiting for the casing
+// above, so its mixes aren't to be made yet.
 data Recipe is Json {
   section: Text,
   forecast: Bool,
@@ -49,6 +51,9 @@ fn recipe_for(now: Ledger, wanted: Wanted) -> Recipe {
   claim if succeeds and not result.forecast {
     result.from_depth_m == now.depth and suits_depth(result.mixes, now.program, now.depth)
   }
+
+  // Nor is it told to change the mud in an open hole that's about to be cased.
+  claim if succeeds and not result.forecast { is_ready_to_drill(now) }
 
   section = choose_section(now, wanted.section)
   prove now.program.sections.has(section)

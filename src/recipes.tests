@@ -1,6 +1,6 @@
-import ./program { Additive, Mud, TankSetup }
-import ./samples { delivery, depth, heron, level, spill, transfer }
-import ./units { Meters }
+import ./program { Additive, Casing, Mud, TankSetup }
+import ./samples { casing, delivery, depth, heron, level, spill, transfer }
+import ./units { Meters, Millimeters }
 
 type Percent = Int where 0 <= it <= 100
 type Thousands = Int where 2 <= it <= 90
@@ -251,7 +251,10 @@ test "unless it's a forecast, a recipe only has mixes that suit the rock at the 
 type Shade = Int where 0 <= it <= 3
 type Fifties = Int where 0 <= it <= 5
 type Filling = middle(Shade) | top(Shade) | bottom(Shade) | water
-data Leg { shade: Shade, spare_thousands: Percent, has_bentonite: Bool }
+
+// A casing's top is a share of its leg's. It `is_set` if the hole has reached its bottom.
+data Pipe { top: Percent, is_set: Bool }
+data Leg { shade: Shade, spare_thousands: Percent, has_bentonite: Bool, pipe: Pipe? = none }
 
 // The sample well in four sections of 100 m, whose ranges may repeat, rise or fall. It's drilled to
 // `fifties` times 50 m.
@@ -281,6 +284,11 @@ fn Prospect.program(self) -> Program {
       top_m: Meters(100 * at),
       bottom_m: Meters(100 * at + 100),
       spare_liters: Liters(leg.spare_thousands * 1_000),
+      casing: leg.pipe.map(pipe => Casing {
+        outer_diameter_mm: Millimeters(240 - 30 * at),
+        inner_diameter_mm: Millimeters(220 - 30 * at),
+        top_m: Meters(pipe.top * at),
+      }),
     })
   }
 
@@ -302,18 +310,33 @@ fn Prospect.contents(self) -> List<(Liters, Density)> {
   })
 }
 
-fn Prospect.ledger_at(self, depth_m: Depth, contents: [(Liters, Density)]) -> Ledger {
+fn Prospect.ledger_at(self, depth_m: Depth, contents: [(Liters, Density)], cased: [Int]) -> Ledger {
   var ledger = Ledger(@program())
-  for at, (liters, density) in contents {
-    ledger.record(samples.mud(tank_names[at], 1, density))
-    ledger.record(level(tank_names[at], liters, depth_m))
+  for at, (_, density) in contents { ledger.record(samples.mud(tank_names[at], 1, density)) }
+  for at in cased {
+    ledger.record(level("active", 0, Meters(100 * at + 100)))
+    ledger.record(casing("leg{at}"))
   }
+
+  for at, (liters, _) in contents { ledger.record(level(tank_names[at], liters, depth_m)) }
 
   if @barite > 0 { ledger.record(delivery("barite", @barite)) }
   ledger
 }
 
-fn Prospect.ledger(self) -> Ledger { @ledger_at(Meters(50 * @fifties), @contents()) }
+// The legs whose casing has been set.
+fn Prospect.cased(self) -> List<Int> {
+  [0, 1, 2, 3].filter(at => at < @fifties / 2 and (@legs[at].pipe?.is_set else false))
+}
+
+// The legs whose casing is planned, and can still be set.
+fn Prospect.yet_to_case(self) -> List<Int> {
+  [0, 1, 2, 3].filter(
+    at => 2 * (at + 1) >= @fifties and @legs[at].pipe is not none and not @cased().has(at)
+  )
+}
+
+fn Prospect.ledger(self) -> Ledger { @ledger_at(Meters(50 * @fifties), @contents(), @cased()) }
 
 // A well whose entries really have left it as a forecast for this leg assumes. `mixed_in` has the
 // tank of each mix in the recipes of the legs above.
@@ -331,7 +354,7 @@ fn Prospect.ledger_at_top(self, leg: Size, mixed_in: [Text]) -> Ledger {
     }
   }
 
-  @ledger_at(Meters(100 * leg), contents)
+  @ledger_at(Meters(100 * leg), contents, @cased() + @yet_to_case().filter(at => at < leg))
 }
 
 type Answer = given(Recipe) | refused(Text)
@@ -347,14 +370,12 @@ fn expect_forecasts(prospect: Prospect) {
   var mixed_in = List<Text>()
   for leg in first..4 {
     answer = prospect.ask(now, leg)
-    match prospect.ask(
-      if leg == first { now } else { prospect.ledger_at_top(leg, mixed_in) },
-      leg,
-    ) {
+    is_forecast = leg > first or prospect.yet_to_case().has(leg - 1)
+    match prospect.ask(if is_forecast { prospect.ledger_at_top(leg, mixed_in) } else { now }, leg) {
       :given(there) => {
         :given(recipe) = answer else panic("it has a recipe once the hole is there")
         expect not there.forecast
-        expect recipe == Recipe { ..there, forecast: leg > first, order: recipe.order }
+        expect recipe == Recipe { ..there, forecast: is_forecast, order: recipe.order }
         expect recipe.order.map(line => line.needed) == there.order.map(line => line.needed)
         for mix in there.mixes {
           if mix.event is :add(addition) { mixed_in.push(addition.tank) }
@@ -391,6 +412,17 @@ test "a forecast is refused if one tankful can't thin the hole's mud as it will 
   var prospect = new_prospect()
   prospect.legs[2].shade = 3
   expect prospect.ask(prospect.ledger(), 3) is :refused(_)
+  expect_forecasts(prospect)
+}
+
+test "a forecast assumes the casings that are set or still can be, and no others" {
+  var prospect = new_prospect()
+  prospect.fifties = each(0..=5)
+  for at, edit leg in prospect.legs {
+    leg.shade = Shade.of(at) else panic("there are four")
+    leg.pipe = Pipe { top: 70, is_set: each(true, false) }
+  }
+
   expect_forecasts(prospect)
 }
 

@@ -1,6 +1,6 @@
 // What a section's recipe is worked out from: the well as it is, or for a forecast, as it's assumed
 // to be at the section's top.
-import ./hole
+import ./hole { Lining }
 import ./ledger { Ledger, active }
 import ./program { Section }
 import ./tank { Tank }
@@ -12,7 +12,7 @@ pub data Start { is_forecast: Bool, depth: Depth, tanks: List<Tank> }
 pub fn Start.of(now: Ledger, section: Section, taken: Size?) -> Start {
   claim is_start_of(result, now, section, taken)
 
-  if section.top_m <= now.depth {
+  if section.top_m <= now.depth and not awaits_casing(now) {
     return Start { is_forecast: false, depth: now.depth, tanks: now.tanks }
   }
 
@@ -28,6 +28,13 @@ pub fn Start.of(now: Ledger, section: Section, taken: Size?) -> Start {
   Start { is_forecast: true, depth: section.top_m, tanks }
 }
 
+// Until the casing is in, the next section's heavier mud could crack the open hole.
+fn awaits_casing(now: Ledger) -> Bool {
+  now.program.sections.any(
+    each => each.bottom_m == now.depth and each.casing is not none and not now.is_cased(each.name)
+  )
+}
+
 // The sections that still have to be drilled before this one, from the top down.
 pub fn unfinished_above(now: Ledger, section: Section) -> List<Section> {
   // This only shortens the proof of `plan`, whose own claims say which sections it must cover.
@@ -39,19 +46,34 @@ pub fn unfinished_above(now: Ledger, section: Section) -> List<Section> {
 fn active_at_top(now: Ledger, section: Section) -> Tank {
   upper = now.program.sections.first_where(each => each.bottom_m == section.top_m)
     else panic("sections have no gaps")
+  linings = now.program.sections
+    .filter(
+      each => each.bottom_m <= section.top_m
+        and (each.bottom_m >= now.depth or now.is_cased(each.name))
+    )
+    .filter_map(each => Lining.of(each))
   capacity = now.tanks[active].capacity
   Tank.holding(
     capacity,
     min(upper.spare_liters, capacity),
-    in_hole: hole.volume(now.program.sections, 0, section.top_m),
+    in_hole: hole.volume_inside(now.program.sections, linings, 0, section.top_m),
     density: (upper.mud.min_density + upper.mud.max_density).div(2, :half_even),
   )
 }
 
-// Whether that's the well as it is if the hole has reached the section, and otherwise is just what
-// a forecast assumes.
+// Whether any casing that's planned to end where the hole does has been set.
+pub spec fn is_ready_to_drill(now: Ledger) -> Bool {
+  every upper in now.program.sections {
+    if upper.bottom_m == now.depth and upper.casing is not none {
+      any lining in now.linings { lining.section == upper.name }
+    }
+  }
+}
+
+// Whether that's the well as it is if it's ready to drill the section, and otherwise is just what a
+// forecast assumes.
 pub spec fn is_start_of(start: Start, now: Ledger, section: Section, taken: Size?) -> Bool {
-  if section.top_m <= now.depth {
+  if section.top_m <= now.depth and is_ready_to_drill(now) {
     return not start.is_forecast and start.depth == now.depth and start.tanks == now.tanks
   }
 
@@ -68,10 +90,22 @@ pub spec fn is_start_of(start: Start, now: Ledger, section: Section, taken: Size
     }
 }
 
+// Each planned casing above a section, except those that drilling has passed without setting.
+spec fn linings_above(now: Ledger, section: Section) -> [Lining] {
+  now.program.sections
+    .filter(each => each.bottom_m <= section.top_m and not is_passed(each, now))
+    .filter_map(each => Lining.of(each))
+}
+
+spec fn is_passed(section: Section, now: Ledger) -> Bool {
+  section.bottom_m < now.depth and every lining in now.linings { lining.section != section.name }
+}
+
 // Whether that's the active tank, with a full hole, as the section just above should leave them.
 spec fn is_left_at_top(tank: Tank, now: Ledger, section: Section) -> Bool {
   tank.capacity == now.program.active_tank.capacity_liters
-    and tank.in_hole.units == hole.milliliters(now.program.sections, 0, section.top_m)
+    and tank.in_hole.units
+      == hole.inside(now.program.sections, linings_above(now, section), 0, section.top_m.units)
     and any upper in now.program.sections {
       ends = upper.mud.min_density.units + upper.mud.max_density.units
       upper.bottom_m == section.top_m

@@ -94,8 +94,33 @@ fn History.book(self, edit ledger: Ledger, first: Size, past_last: Size) fails I
     }
 
     entry = @entries[at]
+    spec before = ledger
     ledger.record(entry.event.value) catch refusal {
       fail Impossible { entry: entry.id, at: entry.at, refusal }
+    }
+
+    spec (done, event) = (@entries[..at], entry.event.value)
+    spec level = reckoning.level(@program, done, reckoning.tank_read(@program, event))
+    prove before.tanks[reckoning.tank_read(@program, event)].liters.units == level
+    prove every figure: Figure {
+      ledger.total(figure) - before.total(figure)
+        == reckoning.share(@program, before.depth, before.linings, level, event, figure)
+    }
+
+    prove every figure: Figure {
+      reckoning.between(@program, done, @entries[..at + 1], figure) == reckoning.share(
+        @program,
+        reckoning.depth(done),
+        reckoning.linings(@program, done),
+        level,
+        event,
+        figure,
+      )
+    }
+
+    prove every figure: Figure {
+      ledger.total(figure) - before.total(figure)
+        == reckoning.between(@program, done, @entries[..at + 1], figure)
     }
   }
 }

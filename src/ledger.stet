@@ -422,6 +422,10 @@ fn Ledger.set_casing(edit self, job: CasingJob) {
   // The active tank only takes the balance, since just its final level has to fit.
   var tanks = @tanks_after_storing(job.stored)
   stored = job.stored.sum(each => each.liters)
+  prove tanks.sum(tank => tank.in_hole.units) == @tanks.sum(tank => tank.in_hole.units)
+  prove tanks.sum(tank => tank.liters + tank.in_hole)
+    == @tanks.sum(tank => tank.liters + tank.in_hole) + stored
+  prove displaced.units == reckoning.displaced_by(@program, @depth, @linings, :casing(job))
   tanks[active].shrink_hole(in_hole, balance: displaced - stored - job.dumped_liters)
 
   @tanks = tanks
@@ -429,9 +433,24 @@ fn Ledger.set_casing(edit self, job: CasingJob) {
   @displaced += displaced
   @losses.extend(behind)
   @losses.push(Loss { cause: :surface(:dumped), liters: job.dumped_liters })
+  prove every cause: Cause {
+    milliliters_lost(behind, cause)
+        + (if cause == :surface(:dumped) { job.dumped_liters.units } else { 0 })
+      == reckoning.lost_to(@program, @depth, old @linings, :casing(job), cause)
+  }
+
+  prove every cause: Cause {
+    milliliters_lost(@losses, cause)
+      == milliliters_lost(old @losses, cause)
+        + reckoning.lost_to(@program, @depth, old @linings, :casing(job), cause)
+  }
 }
 
 fn Ledger.lining_to_set(self, job: CasingJob) -> Lining {
+  claim if succeeds {
+    reckoning.lining_for(@program, job) == result and result.bottom_m == @depth
+  }
+
   section = @program.sections.first_where(each => each.name == job.section)
     else fail Refusal.unknown_section
   lining = Lining.of(section) else fail Refusal.no_casing
@@ -446,6 +465,22 @@ fn Ledger.lining_to_set(self, job: CasingJob) -> Lining {
 
 // What a new casing leaves behind at each layer's depths.
 fn Ledger.losses_behind(self, casing: Casing, cement_top: Depth) -> List<Loss> {
+  claim every loss in result {
+    loss.cause is :behind_casing(at) and at < @program.layers.size
+  }
+
+  claim result.sum(loss => loss.liters.units) == @program.layers.sum(
+    layer => hole.behind(@program.sections, @linings, casing, cement_top, layer)
+  )
+  claim every at: Size {
+    milliliters_lost(result, :behind_casing(at))
+      == if @program.layers.get(at) is some(layer) {
+        hole.behind(@program.sections, @linings, casing, cement_top, layer)
+      } else {
+        0
+      }
+  }
+
   var losses = List<Loss>()
   for at, layer in @program.layers {
     liters = hole.left_behind(@program.sections, @linings, casing, cement_top, layer)
@@ -455,14 +490,32 @@ fn Ledger.losses_behind(self, casing: Casing, cement_top: Depth) -> List<Loss> {
   losses
 }
 
+// Whether these are the ledger's tanks, with this mud added to its reserve tanks.
+spec fn have_stored(tanks: [Tank], before: Ledger, stored: [StoredMud]) -> Bool {
+  tanks.size == before.tanks.size
+    and tanks[active] == before.tanks[active]
+    and tanks.sum(tank => tank.liters.units)
+      == before.tanks.sum(tank => tank.liters.units) + stored.sum(each => each.liters.units)
+    and every at in 1..tanks.size {
+      tanks[at].capacity == before.tanks[at].capacity
+        and tanks[at].in_hole == 0
+        and tanks[at].liters.units
+          == before.tanks[at].liters.units + reckoning.stored_in(before.program, stored, at)
+    }
+}
+
 // The tanks once this mud from the hole has been poured in.
 fn Ledger.tanks_after_storing(self, stored: [StoredMud]) -> List<Tank> {
+  claim if succeeds { have_stored(result, self, stored) }
+
   if stored.any(each => (@program.find_tank(each.tank) else active) == active) {
     fail Refusal.not_a_reserve_tank
   }
 
   var tanks = copy @tanks
-  for each in stored {
+  for at, each in stored {
+    invariant have_stored(tanks, self, stored[..at])
+
     charge = Charge { fluid_liters: each.liters, fluid_density: @tanks[active].density }
     tanks[@tank_named(each.tank)].pour(charge)
   }

@@ -76,10 +76,8 @@ pub fn plan(now: Ledger, section: Section, mixing_tank: Size) -> Plan fails NoPl
 
   // It's only refused for cause, in this section or one of those.
   claim if fails NoPlan(refusal) {
-    has_cause(refusal, Start.of(now, section, none), now.program, section, mixing_tank)
-      or any each in unfinished_above(now, section) {
-        has_cause(refusal, Start.of(now, each, none), now.program, each, mixing_tank)
-      }
+    is_refused(refusal, now, section, mixing_tank)
+      or any each in unfinished_above(now, section) { is_refused(refusal, now, each, mixing_tank) }
   }
 
   var earlier = List<Stage>()
@@ -89,6 +87,14 @@ pub fn plan(now: Ledger, section: Section, mixing_tank: Size) -> Plan fails NoPl
 
   stage = stage_after(earlier, now, section, mixing_tank)
   Plan { earlier, stage, order: order_for(now, earlier, stage.supply.batches) }
+}
+
+// What's `taken` makes no difference here, since it changes no capacity and never the active tank.
+spec fn is_refused(refusal: NoPlan, now: Ledger, section: Section, mixing_tank: Int) -> Bool {
+  any taken: Size? {
+    Start.of(now, section, taken) returns _
+      and has_cause(refusal, Start.of(now, section, taken), now.program, section, mixing_tank)
+  }
 }
 
 // Whether a refusal names this section, whose active tank is out of range or whose fresh mud can't
@@ -117,9 +123,7 @@ fn taken_by(earlier: [Stage], mixing_tank: Size) -> Size? {
 fn stage_after(earlier: [Stage], now: Ledger, section: Section, mixing_tank: Size) -> Stage
     fails NoPlan {
   proved require now.depth < section.bottom_m, active < mixing_tank < now.tanks.size
-  claim if fails NoPlan(refusal) {
-    has_cause(refusal, Start.of(now, section, none), now.program, section, mixing_tank)
-  }
+  claim if fails NoPlan(refusal) { is_refused(refusal, now, section, mixing_tank) }
 
   start = Start.of(now, section, taken_by(earlier, mixing_tank))
   stage_from(start, now.program, section, mixing_tank) catch why {

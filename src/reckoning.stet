@@ -1,6 +1,6 @@
 // What a well's entries say about its mud, worked out in the plainest way, one figure at a time.
 // Only claims use it. Volumes are in milliliters, and a tank is given by its place in the program.
-import ./events { CasingJob, Event }
+import ./events { CasingJob, Event, StoredMud }
 import ./history { Entry }
 import ./hole { Lining }
 import ./ledger { Cause, active }
@@ -56,8 +56,12 @@ pub spec fn added_by(program: Program, event: Event) -> Int {
     + addition.sacks.sum(sacks => sacks.count * in_a_sack(program, sacks.product))
 }
 
-pub spec fn if_named(program: Program, name: Str, tank: Int, amount: Int) -> Int {
+spec fn if_named(program: Program, name: Str, tank: Int, amount: Int) -> Int {
   if program.find_tank(name) is some(named) and named == tank { amount } else { 0 }
+}
+
+pub spec fn stored_in(program: Program, stored: [StoredMud], tank: Int) -> Int {
+  stored.sum(each => if_named(program, each.tank, tank, each.liters.units))
 }
 
 // What a tank should gain from an event that begins with this hole, if nothing goes missing.
@@ -85,7 +89,7 @@ pub spec fn gain(
         - job.dumped_liters.units
         - job.stored.sum(stored => stored.liters.units)
     } else {
-      job.stored.sum(stored => if_named(program, stored.tank, tank, stored.liters.units))
+      stored_in(program, job.stored, tank)
     }
   }
 }

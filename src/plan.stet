@@ -1,4 +1,6 @@
 // The mixes that take a well to the bottom of a section, and the sacks to order.
+part proofs/plan
+
 import ./hole
 import ./ledger { Ledger, active }
 import ./mix { DensityRange, Formula, Mix, can_be_mixed, is_dosed, is_usable }
@@ -68,8 +70,16 @@ pub fn plan(now: Ledger, section: Section, mixing_tank: Size) -> Plan fails NoPl
   claim if succeeds { result.earlier.size == above.size }
   claim if succeeds {
     every at, each in above {
-      if stage_after(result.earlier[..at], now, each, mixing_tank) returns own {
-        result.earlier[at] == own
+      stage_after(result.earlier[..at], now, each, mixing_tank) returns own
+        and result.earlier[at] == own
+    }
+  }
+
+  // Mud that a section above will mix into its own isn't counted on again.
+  claim if succeeds {
+    every stage in result.earlier {
+      every batch in stage.supply.batches {
+        if batch.tank == mixing_tank { result.stage.start.tanks[mixing_tank].liters == 0 }
       }
     }
   }

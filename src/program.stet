@@ -152,6 +152,10 @@ fn are_unique(names: [Name]) -> Bool { Set.of(names).size == names.size }
 
 // Whether these tops and bottoms follow each other from the surface down.
 fn are_stacked(intervals: [(Depth, Depth)]) -> Bool {
+  claim if result {
+    every at in 1..intervals.size { intervals[at - 1].1 == intervals[at].0 }
+  }
+
   var reached: Depth = 0
   for (top, bottom) in intervals {
     if top != reached { return false }

@@ -1,6 +1,7 @@
+import math { pi }
 import ./events { Moved }
-import ./program { Name }
-import ./units { Meters }
+import ./program { Layer, Name, Section }
+import ./units { Meters, Millimeters }
 import ./samples {
   cased_heron, casing, delivery, depth, heron_after, level, mud, sacks, spill, transfer, water,
 }
@@ -142,4 +143,93 @@ test "a liner's cement may end anywhere along it, but not above it" {
   ledger = at_bottom
   ledger.record(casing("lower", cement_top_m: Meters(cement_top)))
   expect ledger.displaced == Liters(displaced) and ledger.tanks[active].in_hole == 38_400
+}
+
+type Tenths = Int where 1 <= it <= 40
+type Gap = Int where 1 <= it <= 9_000
+type Share = Int where 0 <= it <= 100
+
+// A section and its casing. `gaps` are how much narrower, in hundredths of a millimeter, the hole
+// is than the widest, the casing is than all above it, and its inside is than its outside.
+data Run { length: Tenths, gaps: [Gap; 3], top: Share, cement: Share, is_set: Bool }
+
+fn program_for(runs: [Run], layer_ends: [Tenths; 2]) -> Program {
+  var sections = List<Section>(), top = 0, narrowest = 100_000
+  for at, run in runs {
+    diameter = 100_000 - 5 * run.gaps[0]
+    outer = min(narrowest, diameter) - run.gaps[1]
+    narrowest = outer - (run.gaps[2] + 1) / 3 - 1
+    sections.push(Section {
+      ..cased_heron().sections[0],
+      name: "run{at}",
+      top_m: Meters.units(top),
+      bottom_m: Meters.units(top + run.length),
+      diameter_mm: Millimeters.units(diameter),
+      casing: Casing {
+        outer_diameter_mm: Millimeters.units(outer),
+        inner_diameter_mm: Millimeters.units(narrowest),
+        top_m: Meters.units(top * run.top / 100),
+      },
+    })
+
+    top += run.length
+  }
+
+  ends = [0, layer_ends[0], layer_ends[0] + layer_ends[1], 160].map(tenths => Meters.units(tenths))
+  layers = [0, 1, 2].map(at => Layer {
+    name: "layer{at}",
+    top_m: ends[at],
+    bottom_m: ends[at + 1],
+    cuttings_loss_percent: 0,
+  })
+
+  Program { ..cased_heron(), sections, layers }
+}
+
+fn in_a_tenth(diameter: Millimeters) -> Liters {
+  milliliters = (pi / 40.0 * F64(diameter) * F64(diameter)).round()
+  Liters.units(milliliters.to_int() else panic("it's a whole number"))
+}
+
+test "in any well, casing moves the mud that each tenth of a meter loses, and makes none" (
+  runs: [Run; 4],
+  layer_ends: [Tenths; 2],
+) {
+  program = program_for(runs, layer_ends)
+  var ledger = heron_after([water("active", 40_000)], program), tenths = List<Liters>()
+  for at, section in program.sections {
+    ledger.record(depth(section.bottom_m))
+    tenths.grow_to(section.bottom_m.units, in_a_tenth(section.diameter_mm))
+    if not runs[at].is_set { continue }
+
+    pipe = section.casing else panic("each section has one")
+    (top, bottom) = (pipe.top_m.units, section.bottom_m.units)
+    cement_top = top + (bottom - top) * runs[at].cement / 100
+    var behind: [Liters; 3] = [0; 3], displaced: Liters = 0
+    for tenth in top..bottom {
+      trapped = if tenth < cement_top {
+        tenths[tenth] - in_a_tenth(pipe.outer_diameter_mm)
+      } else {
+        0
+      }
+
+      behind[program.layers.count(layer => layer.bottom_m.units <= tenth)] += trapped
+      displaced += tenths[tenth] - in_a_tenth(pipe.inner_diameter_mm) - trapped
+      tenths[tenth] = in_a_tenth(pipe.inner_diameter_mm)
+    }
+
+    ledger.begin_period()
+    had = ledger.tanks[active].liters
+    ledger.record(casing(section.name, Meters.units(cement_top)))
+    expect ledger.tanks[active].in_hole == tenths.sum(liters => liters)
+    expect ledger.displaced == displaced and ledger.tanks[active].liters == had + displaced
+    for layer, liters in behind {
+      expect ledger.losses
+          .filter(loss => loss.cause == :behind_casing(layer))
+          .sum(loss => loss.liters)
+        == liters
+    }
+
+    expect displaced >= 0 and ledger.losses.all(loss => loss.liters >= 0)
+  }
 }

@@ -94,8 +94,7 @@ def two_copies_never_overflow_a_tank():
     assert expect(200, "GET", f"/wells/{well}/state")["tanks"][1]["liters"] == 1_000_000
 
 
-def every_route_takes_a_full_well(events):
-    program = largest_program()
+def every_route_takes_a_full_well(program, events):
     well = expect(201, "POST", "/wells", program)["id"]
     assert len(events) == MAX_ENTRIES - 1
     load(well, events)
@@ -133,12 +132,32 @@ def most_drilling():
     ]
 
 
+def cased_program():
+    """Each casing runs from the surface, through every layer above it."""
+    program = largest_program()
+    for n, section in enumerate(program["sections"]):
+        section["casing"] = {"outer_diameter_mm": 1990 - 20 * n, "inner_diameter_mm": 1980 - 20 * n}
+    return program
+
+
+def most_casing():
+    """Every section but the last is cased with no cement, and with as long a `stored` as a body has room for."""
+    events = most_drilling()[:-19]
+    stored = [{"tank": name("tank", n % 30), "liters": 1} for n in range(350)]
+    for n in reversed(range(19)):
+        job = {"type": "casing", "section": name("section", n), "cement_top_m": 1000 * (n + 1), "stored": stored}
+        events.insert(2500 * (n + 1), job)
+    return events
+
+
 def the_longest_forecast_is_answered():
-    """Each of the 20 sections has to draw off nearly all of both tanks, so every search runs to its end."""
+    """Each of the 20 sections has to draw off nearly all of the active tank, so its search runs to its end.
+    So does the first one's in the mixing tank, which the others then count as empty."""
     program = largest_program()
     for n, section in enumerate(program["sections"]):
         low = [1040, 3950][n % 2]
         section.update(top_m=n, bottom_m=n + 1, diameter_mm=50)
+        section["casing"] = {"outer_diameter_mm": 49 - n, "inner_diameter_mm": 48.5 - n}
         section["mud"] = {**section["mud"], "min_density": low, "max_density": low + 10}
     well = expect(201, "POST", "/wells", program)["id"]
     full = [
@@ -149,7 +168,8 @@ def the_longest_forecast_is_answered():
 
     recipe = expect(200, "GET", f"/wells/{well}/recipe?section={urllib.parse.quote(name('section', 19))}")
     assert recipe["forecast"] and recipe["order"][49]["needed_before"] > 0
-    assert [mix["draw_off_liters"] > 950_000 for mix in recipe["mixes"]] == [True, True]
+    treated, fresh = recipe["mixes"]
+    assert treated["draw_off_liters"] > 950_000 and fresh["starting_liters"] == 0
 
 
 def main():
@@ -165,8 +185,10 @@ def main():
         for copy in range(2):
             wait_until_serving(copy)
         two_copies_never_overflow_a_tank()
-        every_route_takes_a_full_well(largest_entries())
-        assert len(every_route_takes_a_full_well(most_drilling())["layers"]) == 100
+        every_route_takes_a_full_well(largest_program(), largest_entries())
+        assert len(every_route_takes_a_full_well(largest_program(), most_drilling())["layers"]) == 100
+        layers = every_route_takes_a_full_well(cased_program(), most_casing())["layers"]
+        assert sum(layer["behind_casing_liters"] > 0 for layer in layers) == 95
         the_longest_forecast_is_answered()
     except AssertionError:
         print(open(f"server-{PORTS[0]}.log").read()[-2000:])

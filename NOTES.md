@@ -1,7 +1,9 @@
 # Notes
 
 ## Open questions
-None.
+- **Should a casing's diameters have the hole's lower limit of 50 mm?** The ticket gives none, so they
+  only have to be above 0 and to fit. A casing that's given in inches, such as 7 and 6.18, is accepted,
+  and books almost all of the hole's mud as displaced until the program is revised.
 
 ## Rules that must always hold
 1. Mud that fills newly drilled hole is never reported as lost, even on a day with both drilling and
@@ -32,7 +34,6 @@ None.
   there. Drill pipe isn't in the books, so mud that it pushes out shows up as an unexplained gain.
 - Cement fills all the space outside a casing, from its top down, and none stays inside. Mud that's
   left behind never comes back, and counts in the layer at its depth even inside an older casing.
-- A casing's diameters only have to be above 0 and to fit, so one that's given in inches isn't caught.
 - A casing entry that would both overflow a reserve tank and run the active tank dry gets `overflows`.
   A tank that's in `stored` twice gets both amounts.
 - A layer that's behind casing can still be named in a `downhole_loss`.

@@ -1,7 +1,7 @@
 # Drilling Mud Accounted For
 
 An HTTP service on Postgres that balances drilling mud between a rig's tanks and its deepening well.
-Hands record levels, transfers, sacks and depth. The service works out each tank's volume and
+Hands record levels, transfers, sacks, depth and casing. The service works out each tank's volume and
 density, and gives the mud engineer a daily account of losses by rock layer, a recipe for the next
 section and the sacks to order.
 
@@ -71,7 +71,7 @@ request for a token, which always issues a new one.
 | `POST /wells/:id/entries/:entry/correction` | its author, or an engineer | Replaces an entry, from the same fields |
 | `DELETE /wells/:id/entries/:entry` | its author, or an engineer | Withdraws an entry |
 | `GET /wells/:id/entries` | hand | Lists the entries as they were recorded, even withdrawn ones |
-| `GET /wells/:id/state` | hand | Shows the depth, the hole's volume, each tank and the stock |
+| `GET /wells/:id/state` | hand | Shows the depth, what the hole holds, the sections that are `cased`, each tank and the stock |
 | `GET /wells/:id/days/:date` | hand | Gives the day's account, by layer and by tank |
 | `GET /wells/:id/recipe` | hand | Gives the mixes and the order. It may name a `section` and a reserve `tank` |
 
@@ -84,6 +84,7 @@ request for a token, which always issues a new one.
 | `level` | `tank`, `liters` and `depth_m`, which only a reserve tank may leave out |
 | `loss` | `tank`, `liters`, and a `cause` of `spilled`, `dumped` or `equipment` |
 | `downhole_loss` | `layer`, `liters` |
+| `casing` | `section`, and any of `cement_top_m`, `dumped_liters` and `stored`, a list of `tank` and `liters` |
 
 A change that makes any entry impossible gets 409, with a `code` such as `overflows` or `runs_dry`.
 
@@ -92,6 +93,28 @@ the tank has to be at `starting_liters`, so if that's 0, first move its mud to o
 `draw_off_liters` out of it, and do what `event` says. Record each step: a `transfer` for mud that's
 moved, a `loss` for mud that's dumped, and then that event as it is. A recipe's demand runs from its
 `from_depth_m`. To top up the section that's being drilled, name it as `section`.
+
+## Casing
+A section may plan a `casing`, which runs from its `top_m` (0 if left out) to the section's bottom:
+
+    "casing": {"outer_diameter_mm": 177.8, "inner_diameter_mm": 157.1, "top_m": 150}
+
+Its inner diameter has to be less than its outer. That has to be less than the diameter of its section
+and each one above, and than the inner diameter of each casing above. Its `top_m` can't be deeper than
+its section's.
+
+Record a `casing` event while the hole stands at that section's bottom. From then on, the hole has the
+inner diameter along the casing's length. The mud that no longer fits goes two ways:
+- Above `cement_top_m`, which is the casing's top if it's left out, the mud outside the casing is left
+  behind. That's a named loss, in each layer's `behind_casing_liters`.
+- The rest is the day's `displaced_liters`, which is neither an addition nor a loss. `stored` goes to
+  those reserve tanks, and `dumped_liters` is a dumped loss. The active tank takes the balance, even a
+  negative one, and keeps its density. Only the final levels have to fit.
+
+It gets 409 with the first of these that applies: `unknown_section`, `no_casing`, `already_cased`,
+`not_at_bottom`, `bad_cement_top`, `unknown_tank` (for anything but a reserve tank), `overflows` or
+`runs_dry`. Drilling may go on without a planned casing, and that hole stays open. A day's
+`new_hole_liters` is only what was drilled.
 
 ## Additives
 The books don't know what's in a mud. What a tank holds is **plain fluid** if it's no denser than the
@@ -103,9 +126,13 @@ nothing unless it's topped up.
 So **water with some old mud in it counts as mud**, and only what's added to it is dosed.
 
 ## Forecasts
-A recipe for a section whose top is below the present depth has `forecast` true. It's for planning
-and ordering. **Ask again at the section's top before you change the circulating mud.** It assumes:
+A recipe for a section whose top is below the present depth has `forecast` true. So does one at the
+section's top, while the casing just above is planned but not set. It's for planning and ordering.
+**Ask again at the section's top, once that casing is set, before you change the circulating mud.**
+It assumes:
 - The hole stands at the section's top.
+- Each planned casing above is set, except those that drilling has passed without setting. The mud
+  that they'll displace isn't counted on.
 - The active tank holds the `spare_liters` of the section just above, or is full if that's less. It
   and the hole have the density at the middle of that upper section's range.
 - Each reserve tank is as it is now, but is empty if its mud is in the range of any unfinished
@@ -128,11 +155,13 @@ They cover the calls that return an answer or a refusal, and stop short of SQL, 
 - Its opening liters plus additions equal its closing liters plus named losses and the unexplained
   difference. That difference comes from the readings, and is never a balancing figure.
 - It opens with the liters, the depth and the tank levels that the day before closed with.
-- Its depths, levels, additions and the liters in each row are what the entries give, from midnight
-  to midnight at the rig. src/reckoning.stet says how, apart from the code. A named loss is one that
-  a hand recorded, or the cuttings' share of the rock that was drilled.
-- Its new hole is the volume between its opening and closing depths. Neither a depth nor a reading
-  of any tank books that as a named loss or as unexplained, and the hole is always just full.
+- Its depths, levels, additions, displaced mud and the liters in each row are what the entries give,
+  from midnight to midnight at the rig. src/reckoning.stet says how, apart from the code. A named loss
+  is one that a hand recorded, the cuttings' share of the rock that was drilled, or mud that was left
+  behind a casing.
+- Its new hole is the drilled volume between its opening and closing depths, even if casing was set.
+  Neither a depth nor a reading of any tank books that as a named loss or as unexplained, and the hole
+  is always just full, inside the casings that are set.
 - Its rows by layer and for the surface add up to its named losses and its unexplained difference.
   Its rows by tank add up to that difference too.
 
@@ -141,10 +170,14 @@ They cover the calls that return an answer or a refusal, and stop short of SQL, 
   gives it the total mass over the total volume.
 - Each tenth of a meter of hole is within 0.51 ml of a true cylinder. The cuttings' share is rounded
   to the nearest milliliter, for each entry and layer.
+- When casing is set, what leaves the hole equals what the tanks gain, plus what's dumped and left
+  behind. Nothing is added or unexplained, and the active tank keeps its density.
 
 **Proved, of the plan behind a recipe:**
-- It starts from the well as it is once the hole has reached its section, and until then from just
-  what a forecast assumes. The tanks below are those that it starts from.
+- It starts from the well as it is once the hole has reached its section, unless it's waiting for the
+  casing just above, and otherwise from just what a forecast assumes. The tanks below are those that
+  it starts from. Its mixing tank starts empty if a section above has a mix in it. That nothing else
+  empties it, beyond the range of a section above, is only tested.
 - Unless it's a forecast, each mix is in the range of the section that's being drilled, or that
   starts at the present depth.
 - Its demand is the new hole and the cuttings down to the section's bottom, plus the spare mud.
@@ -173,15 +206,18 @@ They cover the calls that return an answer or a refusal, and stop short of SQL, 
 - Against a plain model of one rig: which entries are accepted, each tank's density over time, a
   layer's `drilled_m`, and which layers get a row. The same model checks late entries, corrections,
   withdrawals and time zones through the server and its database.
+- On drawn wells of four casings, a tenth of a meter at a time: that the layers' rows have all of the
+  mud that's left behind, and that neither that nor the displaced mud is ever negative.
 - By following recipes to the bottom of a section, with drawn tanks, mud, stock and depths: the
   recipe as a caller gets it, the count of sacks in stock, and that a mix is found for an active tank
   that one tankful can bring well into range.
-- On drawn wells of four sections: a forecast as a caller gets it, against the recipe of a well that
-  really stands as it assumes, and which section's refusal it gets.
+- On drawn wells of four sections, cased or not: a forecast as a caller gets it, against the recipe of
+  a well that really stands as it assumes, and which section's refusal it gets.
 - On drawn tanks: that an additive's dose is only rounded up to whole sacks, and is no larger.
 - From mixes that are known to fit, in sacks of 25 to 1,500 kg: that a mix is found, and discards
   hardly more than the known one.
-- By examples and generated requests: the choice of section and tank, that a mix uses the section's
-  fluid, products and doses, storage and replies, roles, retries, a clock that's set back and callers
-  who act at once. test/run.py races two copies of the built server, and takes a well with the most
-  entries through its routes and the longest forecast.
+- By examples and generated requests: which casings a program may plan, which refusal a casing gets,
+  the choice of section and tank, that a mix uses the section's fluid, products and doses, storage and
+  replies, roles, retries, a clock that's set back and callers who act at once. test/run.py races two
+  copies of the built server, and takes wells with the most entries, open and cased, through its
+  routes and the longest forecast.

@@ -176,8 +176,8 @@ They cover the calls that return an answer or a refusal, and stop short of SQL, 
 **Proved, of the plan behind a recipe:**
 - It starts from the well as it is once the hole has reached its section, unless it's waiting for the
   casing just above, and otherwise from just what a forecast assumes. The tanks below are those that
-  it starts from. Its mixing tank starts empty if a section above has a mix in it. That nothing else
-  empties it, beyond the range of a section above, is only tested.
+  it starts from. Its mixing tank starts empty if a section above has a mix in it. That its mud is
+  kept if no such section mixes in it or can use it is only tested.
 - Unless it's a forecast, each mix is in the range of the section that's being drilled, or that
   starts at the present depth.
 - Its demand is the new hole and the cuttings down to the section's bottom, plus the spare mud.

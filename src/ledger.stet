@@ -355,6 +355,7 @@ fn Ledger.drilling_to(self, depth: Depth) -> Drilling {
 }
 
 fn Ledger.drill(edit self, depth: Depth) {
+  claim @depth >= old @depth
   claim if succeeds { @depth == depth and spares_new_hole(old self, self) }
   claim if succeeds { follows(old self, self, :depth(Progress { depth_m: depth })) }
   claim if succeeds {
@@ -368,6 +369,7 @@ fn Ledger.drill(edit self, depth: Depth) {
 }
 
 fn Ledger.read_level(edit self, reading: Reading) {
+  claim @depth >= old @depth
   claim if succeeds { spares_new_hole(old self, self) }
   claim if succeeds { follows(old self, self, :level(reading)) }
   claim if succeeds { accounts_for(old self, self, :level(reading)) }
@@ -409,6 +411,7 @@ fn Ledger.read_active(edit self, reading: Reading) {
 }
 
 fn Ledger.set_casing(edit self, job: CasingJob) {
+  claim @depth == old @depth
   claim if succeeds { keeps_the_mud(old self, self, job) }
   claim if succeeds { follows(old self, self, :casing(job)) }
   claim if succeeds { accounts_for(old self, self, :casing(job)) }

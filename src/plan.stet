@@ -61,6 +61,8 @@ pub fn plan(now: Ledger, section: Section, mixing_tank: Size) -> Plan fails NoPl
     covers(result.order, now, result.earlier, result.stage.supply.batches)
   }
 
+  claim if succeeds { are_in_range(result.stage.supply.batches, section) }
+
   // No unfinished section above is left out, and each has the stage that follows those before it.
   spec above = now.program.sections.filter(each => now.depth < each.bottom_m <= section.top_m)
   claim if succeeds {
@@ -99,6 +101,12 @@ pub fn plan(now: Ledger, section: Section, mixing_tank: Size) -> Plan fails NoPl
   Plan { earlier, stage, order: order_for(now, earlier, stage.supply.batches) }
 }
 
+spec fn are_in_range(batches: [Batch], section: Section) -> Bool {
+  every batch in batches {
+    section.mud.min_density <= batch.mix.after.density <= section.mud.max_density
+  }
+}
+
 // What's `taken` makes no difference here, since it changes no capacity and never the active tank.
 spec fn is_refused(refusal: NoPlan, now: Ledger, section: Section, mixing_tank: Int) -> Bool {
   any taken: Size? {
@@ -134,6 +142,7 @@ fn stage_after(earlier: [Stage], now: Ledger, section: Section, mixing_tank: Siz
     fails NoPlan {
   proved require now.depth < section.bottom_m, active < mixing_tank < now.tanks.size
   claim if fails NoPlan(refusal) { is_refused(refusal, now, section, mixing_tank) }
+  claim if succeeds { are_in_range(result.supply.batches, section) }
 
   start = Start.of(now, section, taken_by(earlier, mixing_tank))
   stage_from(start, now.program, section, mixing_tank) catch why {

@@ -61,13 +61,20 @@ fn recipe_for(now: Ledger, wanted: Wanted) -> Recipe {
     fail no_recipe(refusal, section)
   }
 
+  // The section that was chosen is the one whose range `suits_depth` finds.
+  mixes = made.stage.supply.batches.map(batch => view(now.program, batch))
+  prove if not made.stage.start.is_forecast { section.top_m <= now.depth < section.bottom_m }
+  prove every mix in mixes {
+    section.mud.min_density <= mix.final_density <= section.mud.max_density
+  }
+
   Recipe {
     section: section.name,
     forecast: made.stage.start.is_forecast,
     from_depth_m: made.stage.start.depth,
     demand: made.stage.demand,
     ready_liters: made.stage.supply.ready,
-    mixes: made.stage.supply.batches.map(batch => view(now.program, batch)),
+    mixes,
     order: made.order,
   }
 }
@@ -133,6 +140,7 @@ fn view(program: Program, batch: Batch) -> MixView {
   claim result.draw_off_liters <= result.starting_liters
     and result.final_liters <= batch.mix.before.capacity
   claim batch.mix.range.low <= result.final_density <= batch.mix.range.high
+  claim result.final_density == batch.mix.after.density
 
   charge = batch.mix.charge
   addition = Addition {

@@ -12,15 +12,10 @@ pub proof fn agrees_with_plans_above(now: Ledger, section: Section, mixing_tank:
     own.stage == whole.earlier[at]
   }
 
-  sections_are_in_order(now.program, now.program.sections.size)
   unfinished_ones_nest(now.program.sections, now.depth, section.top_m, at)
   if plan(now, section, mixing_tank) returns whole
       and plan(now, above[at], mixing_tank) returns own {
-    prove own.earlier.size == at
-    prove follow_each_other(whole.earlier, now, above, mixing_tank)
-    prove follow_each_other(own.earlier, now, above, mixing_tank)
     stages_agree(own.earlier, whole.earlier, now, above, mixing_tank, at)
-    prove own.earlier == whole.earlier[..at]
   }
 }
 
@@ -28,17 +23,6 @@ spec fn are_in_order(sections: [Section]) -> Bool {
   every at, lower in sections {
     every upper in sections[..at] { upper.bottom_m <= lower.top_m }
   }
-}
-
-proof fn sections_are_in_order(program: Program, count: Size) {
-  require count <= program.sections.size
-  claim are_in_order(program.sections[..count])
-
-  prove every at in 1..program.sections.size {
-    program.sections[at - 1].bottom_m == program.sections[at].top_m
-  }
-
-  if count > 0 { sections_are_in_order(program, count - 1) }
 }
 
 spec fn unfinished(sections: [Section], depth: Depth, until: Depth) -> [Section] {
@@ -62,7 +46,6 @@ proof fn unfinished_ones_nest(sections: [Section], depth: Depth, until: Depth, a
       and last.bottom_m <= until
     prove every each in rest { each.bottom_m <= last.top_m }
     prove unfinished(rest, depth, last.top_m) == unfinished(rest, depth, until)
-    prove unfinished(sections, depth, last.top_m) == unfinished(rest, depth, last.top_m)
   }
 }
 

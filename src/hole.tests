@@ -51,3 +51,6 @@ test "mud is left behind a casing from its top to the cement's, in open hole or 
     layer => left_behind(well.sections, older, lower.casing, Meters(cement_top), layer)
   ) == wanted.map(liters => Liters(liters))
 }
+
+// A true cylinder has 64,777.5002 ml, but saved wells have to keep their figures.
+expect volume_of_a_tenth(908.17) == 64.777

@@ -1,4 +1,3 @@
-import math { pi }
 import ./events { Moved }
 import ./program { Layer, Name, Section }
 import ./units { Meters, Millimeters }
@@ -186,9 +185,10 @@ fn program_for(runs: [Run], layer_ends: [Tenths; 2]) -> Program {
   Program { ..cased_heron(), sections, layers }
 }
 
+// The books take pi as 3.14159264, and round to the nearest milliliter.
 fn in_a_tenth(diameter: Millimeters) -> Liters {
-  milliliters = (pi / 40.0 * F64(diameter) * F64(diameter)).round()
-  Liters.units(milliliters.to_int() else panic("it's a whole number"))
+  (exact, milliliter) = (314_159_264 * diameter.units * diameter.units, 40_000_000_000_000)
+  Liters.units((exact + milliliter / 2) / milliliter)
 }
 
 test "in any well, casing moves the mud that each tenth of a meter loses, and makes none" (

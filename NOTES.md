@@ -1,15 +1,17 @@
 # Notes
 
 ## Open questions
-- **Should a casing's diameters have the hole's lower limit of 50 mm?** The ticket gives none, so they
-  only have to be above 0 and to fit. A casing that's given in inches, such as 7 and 6.18, is accepted,
-  and books almost all of the hole's mud as displaced until the program is revised.
+- **Does the office want a day's barrels to balance, even where the nearest barrels don't?** The ticket
+  doesn't say. It accepts any figure that's less than a barrel out, so rule 2 is kept in barrels too.
+  If 100.4 barrels are added and 99.8 are left, the 0.6 that were lost would round to a form that reads
+  100 = 100 + 1. One figure then goes to the barrel on its other side.
 
 ## Rules that must always hold
 1. Mud that fills newly drilled hole is never reported as lost, even on a day with both drilling and
    casing.
 2. Each day's opening liters plus additions equal its closing liters plus named losses and the
-   unexplained difference, and the next day opens with what this one closed with.
+   unexplained difference, and the next day opens with what this one closed with. Both hold in whole
+   barrels too.
 3. A proposed mix reaches the engineer's density range without overflowing its tank.
 4. No tank is ever booked below empty or above its capacity, even by a late entry or a correction.
 5. The sacks in stock and the sacks to order together cover every mix that's proposed.
@@ -27,6 +29,9 @@
 13. A well that was saved before casing was booked keeps its figures, but for rule 14.
 14. A forecast never counts on mud in the mixing tank if the recipe of an unfinished section above has
     a mix in it.
+15. No figure in a day's `barrels` is a whole barrel or more from the liters that it stands for.
+16. No new or revised program has a casing diameter under 50 mm. A well that was saved with one goes on
+    working, and can be revised to put it right.
 
 ## Other rules
 - Every account sees every well.
@@ -37,10 +42,15 @@
 - A casing entry that would both overflow a reserve tank and run the active tank dry gets `overflows`.
   A tank that's in `stored` twice gets both amounts.
 - A layer that's behind casing can still be named in a `downhole_loss`.
+- Any revision of a well with a casing under 50 mm has to put that right. A repeat of a write that was
+  accepted with one, under its key, still gets its first reply.
 - Densities and the stock are only derived. A hand can't record a measured density or a count of sacks.
 - A well starts at 0 m, with empty tanks and no sacks. Its first mud is an addition.
 - A day runs from midnight to midnight at the program's fixed `utc_offset_minutes`. Drilling counts
   on the day of the entry that reports it.
+- Each figure in `barrels` is the nearest, unless the day wouldn't balance. Then as few as will do of
+  `added`, `named_loss` and `unexplained` are rounded the other way, starting with the one that's
+  closest to a half, and in that order if they tie.
 - No day is ever closed. A late entry, a correction or a revised program changes past accounts.
 - Entries count in the order of their times, and then in the order they were first recorded. A
   correction keeps its original's time unless it gives another. A given time can't be in the future.

@@ -99,9 +99,10 @@ A section may plan a `casing`, which runs from its `top_m` (0 if left out) to th
 
     "casing": {"outer_diameter_mm": 177.8, "inner_diameter_mm": 157.1, "top_m": 150}
 
-Its inner diameter has to be less than its outer. That has to be less than the diameter of its section
-and each one above, and than the inner diameter of each casing above. Its `top_m` can't be deeper than
-its section's.
+Its inner diameter has to be at least 50 mm, and less than its outer. That has to be less than the
+diameter of its section and each one above, and than the inner diameter of each casing above. Its
+`top_m` can't be deeper than its section's. A well that was saved with a casing under 50 mm goes on
+working, but its next revision has to put that right.
 
 Record a `casing` event while the hole stands at that section's bottom. From then on, the hole has the
 inner diameter along the casing's length. The mud that no longer fits goes two ways:

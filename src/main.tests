@@ -865,6 +865,52 @@ test "a casing is set once, at its section's bottom, and nothing that it rests o
   })
 }
 
+// README's well, with these diameters for its lower casing.
+fn with_liner(outer: Str, inner: Str) -> Text {
+  cased_readme_json().replace("177.8", outer).replace("157.1", inner)
+}
+
+fn replace_program(engineer: TestClient, program: Str) -> Reply {
+  engineer.put("/wells/1", "\{\"revision\":1,\"program\":{program}}")
+}
+
+test "a new or revised program can't have a casing under 50 mm" {
+  at_the_well(with_liner("60", "50"), (ena, _) => {
+    before = stored_rows()
+    for (thin, field) in [
+      (with_liner("7", "6.18"), "sections[1].casing"),
+      (with_liner("60", "49.99"), "sections[1].casing"),
+      (with_liner("7", "6.18").replace("220.5", "8.68"), "sections[0].casing"),
+    ] {
+      for refusal in [ena.post("/wells", thin), replace_program(ena, thin)] {
+        expect refusal.status() == 400 and refusal.text_at("field") == field
+      }
+    }
+
+    expect stored_rows() == before
+  })
+}
+
+test "a well that was saved with a thinner casing goes on working, and can be put right" {
+  at_the_cased_well(at_200_m(), (ena, hal) => {
+    thin = json.decode<Program>(with_liner("7", "6.18"))
+    with Db = test_db.of_scene() {
+      _ = db.execute("update well set program = {json.AsText(copy thin)}")
+    }
+
+    expect json.decode<Program>(hal.get("/wells/1").json_at("program")) == thin
+    expect ena.get("/wells/1/recipe").status() == 200
+    for event in [casing("upper"), mud("active", 20_000, 1_070), depth(900), casing("lower")] {
+      _ = record(hal, event)
+    }
+
+    expect circulating(hal) == (5_751, 48_196.5) and day_of(hal).displaced_liters == 35_084
+    expect replace_program(ena, with_liner("7", "6.18")).status() == 400
+    expect replace_program(ena, cased_readme_json()).int_at("revision") == 2
+    expect circulating(hal) == (20_263.5, 33_684)
+  })
+}
+
 test "a section with no casing planned can't have one set" {
   at_the_rig((_, hal) => expect refusal_of(hal, casing("upper")) == "no_casing")
 }

@@ -7,10 +7,13 @@ pub type Name = Text where 1 <= it.char_count() <= 40
 pub type Capacity = Liters where 100 <= it <= 1_000_000
 pub type SackWeight = Kilograms where 1 <= it <= 2_000
 pub type Diameter = Millimeters where 50 <= it <= 2_000
-pub type CasingDiameter = Millimeters where 0 < it <= 2_000
 pub type Dose = Density where 0 < it <= 500
 pub type LossPercent = Int where 0 <= it <= 500
 pub type UtcOffset = Int where -12 * 60 <= it <= 14 * 60
+
+// Wells were once saved with casing this thin, and still have to load. In a new or revised program,
+// src/wells.stet requires a Diameter.
+pub type CasingDiameter = Millimeters where 0 < it <= 2_000
 
 pub data TankSetup { name: Name, capacity_liters: Capacity }
 

@@ -9,7 +9,7 @@ import server/row
 import server/verbs { Verbs }
 import ./access { Engineer }
 import ./journal
-import ./program { Program }
+import ./program { Diameter, Program }
 import ./retries
 
 pub fn add_routes(edit router: http.Router<Text>) {
@@ -35,6 +35,20 @@ fn show_well(caller: SignedIn<Text>, edit tx: Tx, id: Int) -> Well {
   error.found(tx.find<Well>(access.wells(caller), id))
 }
 
+// Call this inside `retries.once`, so that a write from before this limit can still be repeated.
+fn check_casings(program: Program) {
+  for at, section in program.sections {
+    casing = section.casing else continue
+
+    // The outer diameter is always the larger.
+    _ = error.check_field(
+      "sections[{at}].casing",
+      Diameter.of(casing.inner_diameter_mm),
+      "its diameters must be at least 50 mm",
+    )
+  }
+}
+
 data Saved is Row { id: Int, revision: Int }
 Saved is Json { is_saved = true }
 
@@ -45,6 +59,7 @@ fn add_well(
   new: Program,
 ) -> Created<Saved> {
   Created(retries.once(edit tx, engineer.caller, request, new, first => {
+    check_casings(new)
     row.required(first.execute_one<Saved>("""
       insert into {access.new_wells(engineer)} (program) values ({json.AsText(copy new)})
       returning id, revision
@@ -64,6 +79,7 @@ fn revise_well(
   revised: Revised,
 ) -> Saved {
   retries.once(edit tx, engineer.caller, request, revised, first => {
+    check_casings(revised.program)
     journal.change(edit first, engineer.caller, id, (same, locked) => {
       same.execute_one<Saved>("""
         update {access.well_to_revise(engineer, locked)}

@@ -156,8 +156,8 @@ def the_longest_forecast_is_answered():
     program = largest_program()
     for n, section in enumerate(program["sections"]):
         low = [1040, 3950][n % 2]
-        section.update(top_m=n, bottom_m=n + 1, diameter_mm=50)
-        section["casing"] = {"outer_diameter_mm": 49 - n, "inner_diameter_mm": 48.5 - n}
+        section.update(top_m=n, bottom_m=n + 1, diameter_mm=70)
+        section["casing"] = {"outer_diameter_mm": 69.5 - n, "inner_diameter_mm": 69 - n}
         section["mud"] = {**section["mud"], "min_density": low, "max_density": low + 10}
     well = expect(201, "POST", "/wells", program)["id"]
     full = [

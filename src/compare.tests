@@ -1,5 +1,5 @@
 // Puts the model's reports in the program's terms, and compares their accounts of a day.
-import ./daily { Account }
+import ./daily { Account, Totals }
 import ./events { Addition, CasingJob, DownholeLoss, Event, StoredMud, SurfaceCause, SurfaceLoss }
 import ./model { Day, Report, pit_names, stratum_names }
 import ./samples { depth, level, sacks, transfer }
@@ -37,6 +37,36 @@ pub fn as_event(report: Report) -> Event {
   }
 }
 
+// Each figure is less than a barrel out, they balance, and no more of them miss the nearest barrel
+// than that takes.
+fn expect_barrels(got: Totals<Int>, day: Account) {
+  exact = [
+    day.opening_liters,
+    day.closing_liters,
+    day.new_hole_liters,
+    day.displaced_liters,
+    day.added_liters,
+    day.named_loss_liters,
+    day.unexplained_liters,
+  ].map(liters => F64(liters) / 158.987)
+  figures = [
+    got.opening,
+    got.closing,
+    got.new_hole,
+    got.displaced,
+    got.added,
+    got.named_loss,
+    got.unexplained,
+  ]
+  for at, figure in figures { expect (F64(figure) - exact[at]).abs() < 1.0 }
+  expect got.opening + got.added == got.closing + got.named_loss + got.unexplained
+
+  best = exact.map(barrels => barrels.round().to_int() else panic("a well's barrels fit an Int"))
+  expect figures[..4] == best[..4]
+  out_by = best[0] + best[4] - best[1] - best[5] - best[6]
+  expect [4, 5, 6].count(at => figures[at] != best[at]) == out_by.abs()
+}
+
 // Each of the well's `entries` may round a density by half a gram per cubic meter.
 pub fn expect_same_day(day: Account, wanted: Day, entries: Int) {
   (opening, closing, tally) = (wanted.opening, wanted.closing, wanted.closing.today)
@@ -50,6 +80,7 @@ pub fn expect_same_day(day: Account, wanted: Day, entries: Int) {
   expect day.named_loss_liters
     == Liters(tally.wasted.sum() + tally.cuttings.sum() + tally.seeped.sum() + tally.behind.sum())
   expect day.unexplained_liters == Liters(tally.unexplained.sum())
+  expect_barrels(day.barrels, day)
 
   expect day.surface.spilled_liters == Liters(tally.wasted[0])
   expect day.surface.dumped_liters == Liters(tally.wasted[1])

@@ -1,6 +1,7 @@
 // The account of one day, from midnight to midnight at the rig.
 import json { Json }
 import time { Date }
+import ./barrels { is_close, is_nearest, nearest, round_to_total }
 import ./history { Entry, History }
 import ./hole
 import ./ledger { Cause, Ledger }
@@ -33,6 +34,17 @@ pub data TankAccount {
   unexplained_liters: Liters,
 }
 
+// A day's totals, in liters or in whole barrels.
+pub data Totals<T> {
+  opening: T,
+  added: T,
+  closing: T,
+  named_loss: T,
+  unexplained: T,
+  new_hole: T,
+  displaced: T,
+}
+
 // The opening and closing liters are those of the tanks and the hole together. `layers` and
 // `surface` divide up the losses, and `layers` has only those that were drilled or took mud.
 // `displaced_liters` is what casing pushed out of the hole, before any was stored or dumped.
@@ -47,6 +59,7 @@ pub data Account {
   unexplained_liters: Liters,
   new_hole_liters: Liters,
   displaced_liters: Liters,
+  barrels: Totals<Int>,
   layers: List<LayerAccount>,
   surface: SurfaceAccount,
   tanks: List<TankAccount>,
@@ -136,10 +149,23 @@ spec fn adds_up(day: Account) -> Bool {
     and day.unexplained_liters.units == day.tanks.sum(row => row.unexplained_liters.units)
 }
 
+// Whether each figure in barrels is less than one from the day's liters, and those that never have
+// to give way are the nearest.
+spec fn has_barrels(day: Account) -> Bool {
+  is_nearest(day.barrels.opening, day.opening_liters.units)
+    and is_close(day.barrels.added, day.added_liters.units)
+    and is_nearest(day.barrels.closing, day.closing_liters.units)
+    and is_close(day.barrels.named_loss, day.named_loss_liters.units)
+    and is_close(day.barrels.unexplained, day.unexplained_liters.units)
+    and is_nearest(day.barrels.new_hole, day.new_hole_liters.units)
+    and is_nearest(day.barrels.displaced, day.displaced_liters.units)
+}
+
 pub proof fn opens_as_the_last_closed(history: History, date: Date, next: Date) {
   require date.plus_days(1) == next
   claim if account(history, date) returns last and account(history, next) returns day {
     day.opening_liters == last.closing_liters
+      and day.barrels.opening == last.barrels.closing
       and day.opening_depth_m == last.closing_depth_m
       and day.tanks.map(row => row.opening_liters) == last.tanks.map(row => row.closing_liters)
   }
@@ -157,7 +183,13 @@ pub fn account(history: History, date: Date) -> Account {
       == result.closing_liters + result.named_loss_liters + result.unexplained_liters
   }
 
+  claim if succeeds {
+    result.barrels.opening + result.barrels.added
+      == result.barrels.closing + result.barrels.named_loss + result.barrels.unexplained
+  }
+
   claim if succeeds { adds_up(result) }
+  claim if succeeds { has_barrels(result) }
 
   spec opening = entries_before(history, date, 0)
   spec closing = entries_before(history, date, 1)
@@ -168,20 +200,51 @@ pub fn account(history: History, date: Date) -> Account {
 
   midnight = date.start_of_day() - 1m * history.program.utc_offset_minutes
   (start, end) = history.replay_period(midnight, midnight + 24h)
+  liters = Totals<Liters> {
+    opening: start.held(),
+    added: end.added,
+    closing: end.held(),
+    named_loss: end.named_losses(),
+    unexplained: end.unexplained(),
+    new_hole: hole.volume(history.program.sections, start.depth, end.depth),
+    displaced: end.displaced,
+  }
+
   Account {
     date,
     opening_depth_m: start.depth,
     closing_depth_m: end.depth,
-    opening_liters: start.held(),
-    added_liters: end.added,
-    closing_liters: end.held(),
-    named_loss_liters: end.named_losses(),
-    unexplained_liters: end.unexplained(),
-    new_hole_liters: hole.volume(history.program.sections, start.depth, end.depth),
-    displaced_liters: end.displaced,
+    opening_liters: liters.opening,
+    added_liters: liters.added,
+    closing_liters: liters.closing,
+    named_loss_liters: liters.named_loss,
+    unexplained_liters: liters.unexplained,
+    new_hole_liters: liters.new_hole,
+    displaced_liters: liters.displaced,
+    barrels: in_barrels(liters),
     layers: by_layer(start, end),
     surface: at_surface(end),
     tanks: by_tank(start, end),
+  }
+}
+
+// The nearest barrels needn't balance. The opening and the closing are shared with the days on
+// either side, so it's the additions and the losses that give way.
+fn in_barrels(liters: Totals<Liters>) -> Totals<Int> {
+  proved require liters.opening + liters.added
+    == liters.closing + liters.named_loss + liters.unexplained
+
+  (opening, closing) = (nearest(liters.opening), nearest(liters.closing))
+  changes =
+    round_to_total([liters.added, -liters.named_loss, -liters.unexplained], closing - opening)
+  Totals {
+    opening,
+    added: changes[0],
+    closing,
+    named_loss: -changes[1],
+    unexplained: -changes[2],
+    new_hole: nearest(liters.new_hole),
+    displaced: nearest(liters.displaced),
   }
 }
 

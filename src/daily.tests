@@ -38,6 +38,46 @@ test "a day with no entries closes as it opened" {
   expect account(two_days(), Date { year: 1, month: 1, day: 1 }).closing_liters == 0
 }
 
+// The figures that have to balance: opening, added, closing, named loss and unexplained.
+fn balance_in_barrels(history: History, day: Int) -> [Int; 5] {
+  got = account(history, march(day)).barrels
+  [got.opening, got.added, got.closing, got.named_loss, got.unexplained]
+}
+
+test "a day balances in barrels, even where the nearest barrels don't" {
+  // 100.44 barrels are added and 0.60 are spilled, which leaves 99.84.
+  history = heron_history([
+    ("2027-03-01T08:00:00Z", water("mix", 15_968)),
+    ("2027-03-01T09:00:00Z", spill("mix", 95)),
+  ])
+  expect balance_in_barrels(history, 1) == [0, 101, 100, 1, 0]
+  expect balance_in_barrels(history, 2) == [100, 0, 100, 0, 0]
+}
+
+test "a milliliter can turn the closing barrel, but never makes a loss where there's none" {
+  history = heron_history([
+    ("2027-03-01T08:00:00Z", water("mix", 79.493)),
+    ("2027-03-02T08:00:00Z", water("mix", 0.001)),
+    ("2027-03-03T08:00:00Z", spill("mix", 0.001)),
+    ("2027-03-04T08:00:00Z", level("mix", 79.494)),
+  ])
+  expect balance_in_barrels(history, 1) == [0, 0, 0, 0, 0]
+  expect balance_in_barrels(history, 2) == [0, 1, 1, 0, 0]
+  expect balance_in_barrels(history, 3) == [1, 0, 0, 1, 0]
+  expect balance_in_barrels(history, 4) == [0, 0, 1, 0, -1]
+}
+
+test "two figures give way if the nearest barrels are two out" {
+  // In barrels, 10.45 + 5.43 = 12.60 + 1.72 + 1.56.
+  history = heron_history([
+    ("2027-03-01T08:00:00Z", water("mix", 1_661)),
+    ("2027-03-02T08:00:00Z", water("mix", 863)),
+    ("2027-03-02T09:00:00Z", spill("mix", 273)),
+    ("2027-03-02T10:00:00Z", level("mix", 2_003)),
+  ])
+  expect balance_in_barrels(history, 2) == [10, 6, 13, 2, 1]
+}
+
 test "a day runs from midnight at the rig" {
   var history = two_days()
   history.program.utc_offset_minutes = -7 * 60

@@ -10,7 +10,7 @@ import server/request_search
 import server/scenarios { Reply, TestClient, anonymous, as_user, kill, move_clock, start }
 import server/test_db
 import ./compare { as_event, expect_same_day }
-import ./daily { Account }
+import ./daily { Account, Totals }
 import ./events { DownholeLoss, Event }
 import ./model { Line, Step }
 import ./program { Program }
@@ -967,6 +967,70 @@ test "a recipe is a forecast until the casing above is set, or drilling goes on 
     expect circulating(hal).0 == 15_574.1
     expect ena.get("/wells/1/recipe").json_at("forecast") == "false"
     expect refusal_of(hal, casing("upper")) == "not_at_bottom"
+  })
+}
+
+fn barrels_on(client: TestClient, date: Str) -> Totals<Int> { day_of(client, date).barrels }
+
+const no_barrels = Totals<Int> {
+  opening: 0,
+  added: 0,
+  closing: 0,
+  named_loss: 0,
+  unexplained: 0,
+  new_hole: 0,
+  displaced: 0,
+}
+
+test "every day has its totals in whole barrels, even with no entries" {
+  at_the_cased_well([], (_, hal) => {
+    expect barrels_on(hal, "2027-03-01") == no_barrels
+    _ = record(hal, water("active", 15_898.7))
+    expect hal.get("/wells/1/days/2027-03-01").json_at("barrels")
+      == `{"opening":0,"added":100,"closing":100,"named_loss":0,"unexplained":0,"new_hole":0,"displaced":0}`
+  })
+}
+
+// Runs a scene at README's cased well, whose upper section was drilled on 2027-02-28.
+fn after_a_day_of_drilling(scene: fn(TestClient)) {
+  at_the_cased_well([], (_, hal) => {
+    for event in [mud("active", 48_000, 1_070), depth(200)] {
+      _ = record(hal, event, "2027-02-28T12:00:00Z")
+    }
+
+    scene(hal)
+  })
+}
+
+test "a day of drilling is given in barrels, and the next opens with its closing" {
+  after_a_day_of_drilling(hal => {
+    expect barrels_on(hal, "2027-02-28")
+      == Totals { ..no_barrels, added: 302, closing: 249, named_loss: 53, new_hole: 96 }
+    expect day_of(hal, "2027-02-28").closing_liters == 39_635.6
+    expect barrels_on(hal, "2027-03-01") == Totals { ..no_barrels, opening: 249, closing: 249 }
+  })
+}
+
+test "the barrels follow a reading, its correction and its withdrawal, and a gain is negative" {
+  after_a_day_of_drilling(hal => {
+    first = record(hal, level("active", 23_000, 200))
+    expect barrels_on(hal, "2027-03-01")
+      == Totals { ..no_barrels, opening: 249, closing: 240, unexplained: 9 }
+
+    corrected = correct(hal, first, level("active", 26_000, 200)).int_at("id")
+    expect barrels_on(hal, "2027-03-01")
+      == Totals { ..no_barrels, opening: 249, closing: 259, unexplained: -10 }
+
+    expect hal.delete("/wells/1/entries/{corrected}").status() == 204
+    expect barrels_on(hal, "2027-03-01") == Totals { ..no_barrels, opening: 249, closing: 249 }
+  })
+}
+
+test "a day of casing is given in barrels" {
+  after_a_day_of_drilling(hal => {
+    _ = record(hal, casing("upper", cement_top_m: 120, dumped_liters: 1_000))
+    expect barrels_on(hal, "2027-03-01")
+      == Totals { ..no_barrels, opening: 249, closing: 221, named_loss: 28, displaced: 26 }
   })
 }
 

@@ -13,6 +13,7 @@ from decimal import Decimal
 TOKEN = "the-admin-token-for-this-script"
 PORTS = [int(os.environ["PORT"]), int(os.environ["PORT"]) + 1]
 MAX_ENTRIES = 50_000
+BARREL = Decimal("158.987")
 
 
 def call(method, path, body=None, copy=0):
@@ -113,6 +114,11 @@ def every_route_takes_a_full_well(program, events):
     day = expect(200, "GET", f"{path}/days/2020-01-01")
     spent = day["closing_liters"] + day["named_loss_liters"] + day["unexplained_liters"]
     assert day["opening_liters"] + day["added_liters"] == spent
+
+    barrels = day["barrels"]
+    for total, figure in barrels.items():
+        assert type(figure) is int and abs(figure * BARREL - day[f"{total}_liters"]) < BARREL, total
+    assert barrels["opening"] + barrels["added"] == barrels["closing"] + barrels["named_loss"] + barrels["unexplained"]
     return day
 
 

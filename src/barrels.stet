@@ -13,6 +13,12 @@ pub spec fn is_nearest(figure: Int, milliliters: Int) -> Bool {
   -158_987 < 2 * (figure * 158_987 - milliliters) < 158_987
 }
 
+pub spec fn rounded(milliliters: Int) -> Int {
+  claim is_nearest(result, milliliters)
+
+  (2 * milliliters + 158_987).floor_div(2 * 158_987)
+}
+
 pub fn nearest(liters: Liters) -> Int {
   claim is_nearest(result, liters.units)
 
@@ -25,6 +31,10 @@ pub fn round_to_total(parts: [Liters; 3], total: Int) -> [Int; 3] {
   proved require is_close(total, parts[0].units + parts[1].units + parts[2].units)
   claim result[0] + result[1] + result[2] == total
   claim every at in 0..3 { is_close(result[at], parts[at].units) }
+  claim if rounded(parts[0].units) + rounded(parts[1].units) + rounded(parts[2].units) == total {
+    every at in 0..3 { result[at] == rounded(parts[at].units) }
+  }
+
   claim terminates
 
   var figures = [nearest(parts[0]), nearest(parts[1]), nearest(parts[2])]

@@ -1,7 +1,7 @@
 // The account of one day, from midnight to midnight at the rig.
 import json { Json }
 import time { Date }
-import ./barrels { is_close, is_nearest, nearest, round_to_total }
+import ./barrels { is_close, is_nearest, nearest, round_to_total, rounded }
 import ./history { Entry, History }
 import ./hole
 import ./ledger { Cause, Ledger }
@@ -161,6 +161,17 @@ spec fn has_barrels(day: Account) -> Bool {
     and is_nearest(day.barrels.displaced, day.displaced_liters.units)
 }
 
+// Whether the other three are the nearest too, if those would balance.
+spec fn gives_way_only_to_balance(day: Account) -> Bool {
+  added = rounded(day.added_liters.units)
+  named_loss = rounded(day.named_loss_liters.units)
+  unexplained = rounded(day.unexplained_liters.units)
+  day.barrels.opening + added != day.barrels.closing + named_loss + unexplained
+    or (day.barrels.added == added
+      and day.barrels.named_loss == named_loss
+      and day.barrels.unexplained == unexplained)
+}
+
 pub proof fn opens_as_the_last_closed(history: History, date: Date, next: Date) {
   require date.plus_days(1) == next
   claim if account(history, date) returns last and account(history, next) returns day {
@@ -189,7 +200,7 @@ pub fn account(history: History, date: Date) -> Account {
   }
 
   claim if succeeds { adds_up(result) }
-  claim if succeeds { has_barrels(result) }
+  claim if succeeds { has_barrels(result) and gives_way_only_to_balance(result) }
 
   spec opening = entries_before(history, date, 0)
   spec closing = entries_before(history, date, 1)

@@ -72,7 +72,7 @@ request for a token, which always issues a new one.
 | `DELETE /wells/:id/entries/:entry` | its author, or an engineer | Withdraws an entry |
 | `GET /wells/:id/entries` | hand | Lists the entries as they were recorded, even withdrawn ones |
 | `GET /wells/:id/state` | hand | Shows the depth, what the hole holds, the sections that are `cased`, each tank and the stock |
-| `GET /wells/:id/days/:date` | hand | Gives the day's account, by layer and by tank |
+| `GET /wells/:id/days/:date` | hand | Gives the day's account, by layer and by tank, and its totals in `barrels` |
 | `GET /wells/:id/recipe` | hand | Gives the mixes and the order. It may name a `section` and a reserve `tank` |
 
 | An event's `type` | Its other fields |
@@ -93,6 +93,21 @@ the tank has to be at `starting_liters`, so if that's 0, first move its mud to o
 `draw_off_liters` out of it, and do what `event` says. Record each step: a `transfer` for mud that's
 moved, a `loss` for mud that's dumped, and then that event as it is. A recipe's demand runs from its
 `from_depth_m`. To top up the section that's being drilled, name it as `section`.
+
+## Barrels
+A day's account has its totals in whole barrels of 158.987 liters, ready for the morning report. For
+the first well above, they are:
+
+    "barrels": {"opening": 0, "added": 289, "closing": 231, "named_loss": 53, "unexplained": 5,
+                "new_hole": 96, "displaced": 0}
+
+Each stands for the total of that name in liters, and is less than a barrel from it. A gain is
+negative. The barrels balance as the liters do, and a day opens with what the last one closed with.
+
+Each figure is the nearest barrel, unless the day then wouldn't balance. In that case, one or two of
+`added`, `named_loss` and `unexplained` are rounded the other way, starting with the one that's closest
+to a half. **So a figure may differ by one from a calculator's.** Here the 880 unexplained liters are
+5.54 barrels, but 231 + 53 + 6 would be more than the 289 that were added.
 
 ## Casing
 A section may plan a `casing`, which runs from its `top_m` (0 if left out) to the section's bottom:
@@ -154,8 +169,11 @@ They cover the calls that return an answer or a refusal, and stop short of SQL, 
 
 **Proved, of a day's account:**
 - Its opening liters plus additions equal its closing liters plus named losses and the unexplained
-  difference. That difference comes from the readings, and is never a balancing figure.
-- It opens with the liters, the depth and the tank levels that the day before closed with.
+  difference. Those unexplained liters come from the readings, and are never a balancing figure.
+- It opens with the liters, the barrels, the depth and the tank levels that the day before closed with.
+- Its barrels balance too, and each is less than a barrel from its liters. The opening, the closing,
+  the new hole and the displaced mud are the nearest barrel, and so are the other three if those would
+  balance. Which of them give way otherwise is only tested.
 - Its depths, levels, additions, displaced mud and the liters in each row are what the entries give,
   from midnight to midnight at the rig. src/reckoning.stet says how, apart from the code. A named loss
   is one that a hand recorded, the cuttings' share of the rock that was drilled, or mud that was left
@@ -222,3 +240,4 @@ They cover the calls that return an answer or a refusal, and stop short of SQL, 
   replies, roles, retries, a clock that's set back and callers who act at once. test/run.py races two
   copies of the built server, and takes wells with the most entries, open and cased, through its
   routes and the longest forecast.
+- By examples: that a new or revised casing is at least 50 mm, and that a saved thinner one still works.

@@ -1034,6 +1034,28 @@ test "a day of casing is given in barrels" {
   })
 }
 
+test "README's first well has the barrels that it shows" {
+  at_the_well(readme_json, (_, hal) => {
+    for event in [
+      delivery("barite", 300),
+      water("active", 45_000),
+      sacks("active", "barite", 160),
+      level("active", 21_500, 200),
+    ] {
+      _ = record(hal, event)
+    }
+
+    expect barrels_on(hal, "2027-03-01") == Totals {
+      ..no_barrels,
+      added: 289,
+      closing: 231,
+      named_loss: 53,
+      unexplained: 5,
+      new_hole: 96,
+    }
+  })
+}
+
 fn set_up_crew(name: Str) -> Customer {
   (engineer, hand) = (hire("{name} engineer", "engineer"), hire("{name} hand", "hand"))
   program = json.encode(Program { ..samples.cased_heron(), name, utc_offset_minutes: 60 })

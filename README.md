@@ -164,23 +164,25 @@ Any other recipe starts from the present depth and the tanks as they are, and it
 is 0.
 
 ## What's proved, and what isn't
-The proofs run from a well's program and its standing entries to the figures of a day or a plan.
-They cover the calls that return an answer or a refusal, and stop short of SQL, routes and JSON.
+The proofs run from a well's program and its standing entries to the figures of a day or a recipe.
+They stop short of SQL, routes and JSON, and don't rule out a crash. They're also about the books, and
+not the rig: a mix is in range, and an order is enough, **if the booked densities and stock are right.**
+Working those two out from the entries is only tested.
 
 **Proved, of a day's account:**
 - Its opening liters plus additions equal its closing liters plus named losses and the unexplained
   difference. Those unexplained liters come from the readings, and are never a balancing figure.
 - It opens with the liters, the barrels, the depth and the tank levels that the day before closed with.
-- Its barrels balance too, and each is less than a barrel from its liters. The opening, the closing,
-  the new hole and the displaced mud are the nearest barrel, and so are the other three if those would
-  balance. Which of them give way otherwise is only tested.
+- Its barrels balance too, and each figure is less than a barrel from its liters. Each is the nearest,
+  except that `added`, `named_loss` and `unexplained` may give way if the day wouldn't balance. Which of
+  them gives way is only tested.
 - Its depths, levels, additions, displaced mud and the liters in each row are what the entries give,
   from midnight to midnight at the rig. src/reckoning.stet says how, apart from the code. A named loss
   is one that a hand recorded, the cuttings' share of the rock that was drilled, or mud that was left
   behind a casing.
 - Its new hole is the drilled volume between its opening and closing depths, even if casing was set.
-  Neither a depth nor a reading of any tank books that as a named loss or as unexplained, and the hole
-  is always just full, inside the casings that are set.
+  That mud is never a named loss or unexplained, as long as each reading of the active tank gives the
+  hole's true depth. The hole is always just full, inside the casings that are set.
 - Its rows by layer and for the surface add up to its named losses and its unexplained difference.
   Its rows by tank add up to that difference too.
 
@@ -193,26 +195,26 @@ They cover the calls that return an answer or a refusal, and stop short of SQL, 
   behind. Nothing is added or unexplained, and the active tank keeps its density.
 
 **Proved, of the plan behind a recipe:**
-- It starts from the well as it is once the hole has reached its section, unless it's waiting for the
-  casing just above, and otherwise from just what a forecast assumes. The tanks below are those that
-  it starts from. Its mixing tank starts empty if a section above has a mix in it. That its mud is
-  kept if no such section mixes in it or can use it is only tested.
+- It's a forecast just when "Forecasts" says so. A forecast starts from the assumptions there, and the
+  rules below then speak of the assumed tanks. Any other recipe starts from the well as it is. That a
+  forecast keeps the mixing tank's mud, when no section above needs the tank or the mud, is only tested.
 - Unless it's a forecast, each mix is in the range of the section that's being drilled, or that
   starts at the present depth.
-- Its demand is the new hole and the cuttings down to the section's bottom, plus the spare mud.
+- Its demand has three parts: the new hole and the cuttings' share down to the section's bottom, and
+  the spare mud. Adding them up is only tested.
 - Its ready mud is just the mud that's in range and goes into no batch, and no tank's mud goes into
   two. If the active tank is out of range, the first batch is for that.
-- Ready mud and batches meet the demand. If the last batch is for a reserve tank, they'd fall short
+- Ready mud and batches meet that total. If the last batch is for a reserve tank, they'd fall short
   without it.
 - Each batch has at least the full dose of each additive: for all that it ends with if it's made on
   plain fluid, and otherwise for what it adds. Looking up the section's additives is only tested.
-- The order makes the booked stock up to the sacks that its batches use, along with those in the plan
-  of each unfinished section above, and to no more.
-- It's never refused over an active tank that's in range. It's never refused over the mixing tank if
-  a fresh tankful can plainly be mixed, as `can_be_mixed` in src/mix.stet defines. Water and 25 kg
-  sacks of 4,200 kg/m³ barite always can, in a tank of 2,000 liters or more, for any range between
-  1,000 and 2,500 kg/m³ that's at least 20 wide. A forecast may also be refused for such a cause in an
-  unfinished section above.
+- Its order is just what the stock lacks for its batches and those of each unfinished section above.
+  The recipe at the section's top may need more than its forecast did, if the mud isn't as assumed.
+- It never gets `no_mix_for_active_tank` if that tank is in range, or `no_mix_for_mixing_tank` if a
+  fresh tankful can plainly be mixed, as `can_be_mixed` in src/mix.stet defines. For a forecast, the
+  same has to hold in each unfinished section above.
+- Water and 25 kg sacks of 4,200 kg/m³ barite, with no additives, can always be mixed in a tank of 2,000
+  liters or more, for any range between 1,000 and 2,500 kg/m³ that's at least 20 wide.
 
 **Checked on every call:**
 - Each proposed mix is tried on a copy of its tank, and is dropped unless it fits and reaches the

@@ -1,5 +1,57 @@
 # Reviews
 
+## 2027-01-09, second review, at 9833938
+**No bug was found.** This one looked where the first, below, didn't.
+
+### What was tried
+All of it went through the built server and Postgres.
+- 45,000 drawn changes to 300 wells of four tanks: late entries, corrections that move in time, withdrawals,
+  and revisions that change the active tank, layers, casings and time zone. Each was accepted or refused as
+  a separate model said. The densities, the stock and the rows of 5,400 days agreed too, with ties at midnight
+  and a leap day. Paging gave every entry once.
+- 3,000 recipes for the mixing tank, with oil, brine, big bags and leftover mud, against a separate search.
+  None was refused where that found a mix, and each of 3,925 mixes ended as promised.
+- The link to Postgres was cut about 260 times during 1,000 keyed entries, corrections and withdrawals by four
+  hands. Each counted once. Each got its first reply again after a dump and restore, a new `ADMIN_TOKEN`, and
+  another time zone, date style and isolation level in Postgres. The books read the same too.
+- Mistyped, doubled and misplaced fields are all refused. So are a key that's reused on another well, a
+  revoked token's repeat, and a hand who tries to undo an engineer's correction.
+- After 49,800 entries of small additions and losses, the density had drifted by 0.03 kg/m³. With 40 callers
+  at once on that well and another, none failed or waited over 6 s.
+
+### For the owner to decide
+These go on from the eight below, and also do what README.md or NOTES.md says. Unless it says otherwise, each
+starts from Heron 1 with 50,000 L at 1,070 in the active tank, and then a depth of 200 m. The worst is first.
+
+9. **A loss that's recorded after the reading that showed it counts twice.** Read 21,427.6 L at 06:00, which
+   is 5,000 short, and then record a `downhole_loss` of 5,000 L, with no time or at 06:00. The day has 5,000 L
+   named and 5,000 unexplained, and the tank is booked at 16,427.6. Only an earlier time, such as 05:59,
+   explains the reading. That's the order in which a hand would find a loss, and README doesn't warn of it.
+10. **Water mud counts as oil mud.** Give `lower` a `fluid_density` of 830 and a range of 1,050 to 1,090. The
+    26,427.6 L of water mud is called ready, and nothing is ordered to replace it or the hole's. With Heron 1's
+    own range, the recipe weights up the water mud and makes oil mud to go with it. Should a change of fluid be
+    flagged?
+11. **Mud can be dosed twice.** Give `upper` 50 kg/m³ of bentonite, and `lower` a brine of 1,070. The old mud
+    counts as plain fluid, and the active tank gets 88 sacks of bentonite. With a brine of 1,069, it gets 4.
+12. **Big bags can turn an additive into the weighting.** In a new well, make barite's sacks 1,500 kg, and give
+    `upper` 1,030 to 1,050 with 3 kg/m³ of bentonite. One bag is too much for `mix`, so the recipe is 88 batches
+    of 500 L, each with a whole sack of bentonite. That's 17 times the dose. Should it be refused?
+13. **Sacks can't be written off.** In a new well, deliver 300 sacks of barite. If 200 are ruined by rain, no
+    event can say so, and the recipe orders none although it needs 160. The only way is to correct the delivery
+    to a count that never came.
+14. **An unexplained loss can go to a layer that can't have taken it.** Drill 100 m of clay, and then read
+    31,300 L at 100.1 m. All 5,003 unexplained liters go to the sand, of which 0.1 m is open. And once `upper` is
+    cased at 200 m, a reading that's short still goes to the sand, which is then behind steel.
+15. **A slip in a date or a depth is booked without warning.** Read 18,000 L in `mix` at 2026-01-09, for 2027.
+    The gain goes to a day a year before the well began, and today just opens 18,000 L higher. Or, at 0 m, read
+    37,000 L at 900 m, for 90. That books a gain of 43,887.5 L, and the recipe says that all has been drilled.
+16. **A much lighter section has no recipe or order, even with its mud on site.** Use a 40,000 L active tank
+    that starts full at 1,450, give `lower` 1,050 to 1,090, and keep 150,000 L at 1,070 in another reserve tank.
+    At 200 m the recipe gets `no_mix_for_active_tank`, though the crew could just swap the mud.
+17. **A set casing's depth is hard to put right.** Set `upper`'s casing with 5,000 L stored in `mix`, move that
+    back, and then learn that it was set at 205 m. Revising the program and correcting the depth each get
+    `not_at_bottom`, and withdrawing the casing gets `runs_dry`. Later entries have to be undone first.
+
 ## 2027-01-09, at 4c846a0
 **No bug was found.**
 

@@ -1,10 +1,7 @@
 # Notes
 
 ## Open questions
-- **Does the office want a day's barrels to balance, even where the nearest barrels don't?** The ticket
-  doesn't say. It accepts any figure that's less than a barrel out, so rule 2 is kept in barrels too.
-  If 100.4 barrels are added and 99.8 are left, the 0.6 that were lost would round to a form that reads
-  100 = 100 + 1. One figure then goes to the barrel on its other side.
+None.
 
 ## Rules that must always hold
 1. Mud that fills newly drilled hole is never reported as lost, even on a day with both drilling and

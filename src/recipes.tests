@@ -78,7 +78,7 @@ fn Site.ledger(self) -> Ledger {
   var ledger = Ledger(@program())
   for at, heel in @heels {
     (tank, fluid_density) = (tank_names[at], @density(heel.contents))
-    ledger.record(:add(Addition { tank, fluid_liters: 1, fluid_density }))
+    ledger.record(samples.mud(tank, ledger.tanks[at].capacity, fluid_density))
     ledger.record(level(tank, Liters(heel.thousands * heel.full * 10), Meters(@depth_m)))
   }
 
@@ -312,7 +312,10 @@ fn Prospect.contents(self) -> List<(Liters, Density)> {
 
 fn Prospect.ledger_at(self, depth_m: Depth, contents: [(Liters, Density)], cased: [Int]) -> Ledger {
   var ledger = Ledger(@program())
-  for at, (_, density) in contents { ledger.record(samples.mud(tank_names[at], 1, density)) }
+  for at, (_, density) in contents {
+    ledger.record(samples.mud(tank_names[at], ledger.tanks[at].capacity, density))
+  }
+
   for at in cased {
     ledger.record(level("active", 0, Meters(100 * at + 100)))
     ledger.record(casing("leg{at}"))

@@ -11,14 +11,14 @@ import server/scenarios { Reply, TestClient, anonymous, as_user, kill, move_cloc
 import server/test_db
 import ./compare { as_event, expect_same_day }
 import ./daily { Account, Totals }
-import ./events { DownholeLoss, Event }
+import ./events { DownholeLoss, Event, SurfaceLoss }
 import ./model { Line, Step }
 import ./program { Program }
 import ./samples {
   cased_heron_json, cased_readme_json, casing, delivery, depth, heron_json, level, mud, readme_json,
   sacks, spill, transfer, water,
 }
-import ./units { Liters, MaterialDensity, Meters, TankLiters }
+import ./units { Density, Liters, MaterialDensity, Meters, TankLiters }
 
 with scenarios
 
@@ -762,12 +762,16 @@ test "water in the active tank is dosed along with the hole's" {
 
 fn at_200_m() -> List<Event> { [mud("active", 50_000, 1_070), depth(200)] }
 
-// Runs a scene at README's well with its casings planned, after the engineer records these events.
-fn at_the_cased_well(events: [Event], scene: fn(TestClient, TestClient)) {
-  at_the_well(cased_readme_json(), (ena, hal) => {
+// Runs a scene at a well after its engineer records these events.
+fn after_recording(events: [Event], program: Str, scene: fn(TestClient, TestClient)) {
+  at_the_well(program, (ena, hal) => {
     for event in events { _ = record(ena, event) }
     scene(ena, hal)
   })
+}
+
+fn at_the_cased_well(events: [Event], scene: fn(TestClient, TestClient)) {
+  after_recording(events, cased_readme_json(), scene)
 }
 
 // What the hole and the active tank hold.
@@ -1053,6 +1057,49 @@ test "README's first well has the barrels that it shows" {
       unexplained: 5,
       new_hole: 96,
     }
+  })
+}
+
+fn density_in(client: TestClient, tank: Int) -> Density {
+  json.decode<Density>(client.get("/wells/1/state").json_at("tanks.{tank}.density"))
+}
+
+test "water that's only read in an emptied tank isn't taken for its last mud" {
+  events = [
+    mud("active", 50_000, 1_220),
+    depth(200),
+    mud("mix", 20_000, 1_220),
+    :loss(SurfaceLoss { tank: "mix", cause: :dumped, liters: 20_000 }),
+    level("mix", 18_000),
+  ]
+  after_recording(events, readme_json, (ena, _) => {
+    expect density_in(ena, 1) == 1_000
+    day = day_of(ena)
+    expect day.added_liters == 70_000 and day.unexplained_liters == -18_000
+
+    recipe = ena.get("/wells/1/recipe")
+    expect liters_at(recipe, "mixes.0.starting_liters") == 18_000
+    expect sacks_in_first_mix(recipe) == [("bentonite", 40), ("barite", 199)]
+    expect recipe.int_at("order.0.needed") == 367
+  })
+}
+
+test "only a reserve tank's gain of over a twentieth is water, until a late entry explains it" {
+  after_recording([], readme_json, (_, hal) => {
+    _ = record(hal, mud("mix", 10_000, 1_220), "2027-03-01T06:00:00Z")
+    var reading = record(hal, level("mix", 11_000), "2027-03-01T08:00:00Z")
+    expect density_in(hal, 1) == 1_220
+    reading = correct(hal, reading, level("mix", 11_001)).int_at("id")
+    expect density_in(hal, 1) == 1_199.982
+    _ = correct(hal, reading, level("mix", 20_000)).int_at("id")
+    expect density_in(hal, 1) == 1_110
+
+    _ = record(hal, mud("mix", 10_000, 1_220), "2027-03-01T07:00:00Z")
+    expect density_in(hal, 1) == 1_220 and day_of(hal).unexplained_liters == 0
+
+    _ = record(hal, mud("active", 10_000, 1_220))
+    _ = record(hal, level("active", 20_000, 0))
+    expect density_in(hal, 0) == 1_220
   })
 }
 

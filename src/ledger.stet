@@ -163,6 +163,21 @@ spec fn keeps_the_mud(before: Ledger, after: Ledger, job: CasingJob) -> Bool {
     and after.tanks[active].density == before.tanks[active].density
 }
 
+// Whether a reserve tank that rose by over a twentieth between two ledgers weighs what it did plus
+// that much water, to the nearest gram per cubic meter, and every other tank kept its density.
+spec fn takes_large_gains_for_water(before: Ledger, after: Ledger) -> Bool {
+  after.tanks.size == before.tanks.size and every at, tank in before.tanks {
+    (liters, density) = (after.tanks[at].liters.units, after.tanks[at].density.units)
+    gain = liters - tank.liters.units
+    if at != active and 20 * gain > tank.capacity.units {
+      2 * (density * liters - tank.liters.units * tank.density.units - gain * 1_000_000).abs()
+        <= liters
+    } else {
+      density == tank.density.units
+    }
+  }
+}
+
 // Whether one ledger has the depth, the casings and the levels that an event gives the other.
 spec fn follows(before: Ledger, after: Ledger, event: Event) -> Bool {
   after.program == before.program
@@ -212,6 +227,9 @@ pub fn Ledger.record(edit self, event: Event) fails Refusal {
       and @tanks[active].liters == reading.liters
       and @tanks[1..] == (old @tanks)[1..]
   }
+
+  // Nobody knows what came in, so a large gain mustn't pass for the tank's own mud.
+  claim if succeeds and event is :level(_) { takes_large_gains_for_water(old self, self) }
 
   // Setting casing neither makes nor hides mud.
   claim if succeeds and event is :casing(job) { keeps_the_mud(old self, self, job) }

@@ -6,6 +6,8 @@ pub type Stratum = Int where 0 <= it <= 2
 pub type Tons = Int where 1 <= it <= 25
 pub type Run = Int where 0 <= it <= 130
 pub type Leak = Int where -130 <= it <= 130
+pub type Fortieths = Int where 1 <= it <= 8
+pub type Nudge = Int where -1 <= it <= 1
 
 // Spilled, dumped or lost to equipment.
 pub type Waste = Int where 0 <= it <= 2
@@ -28,8 +30,15 @@ pub type Chore =
 
 // What tests draw. Before a `gauge` or a `glance`, the rig has leaked without telling anyone. A
 // `gauge` also has the first news of some drilling, and a `glance` has no depth. A `finish` reads
-// the active tank at the bottom of the section that's being drilled.
-pub type Step = chore(Chore) | drill(Run) | gauge(Pit, Run, Leak) | glance(Pit, Leak) | finish(Tons)
+// the active tank at the bottom of the section that's being drilled. A `surprise` finds a pit
+// higher than it was booked, by some fortieths of its capacity and a liter more or less.
+pub type Step =
+  | chore(Chore)
+  | drill(Run)
+  | gauge(Pit, Run, Leak)
+  | glance(Pit, Leak)
+  | finish(Tons)
+  | surprise(Pit, Fortieths, Nudge)
 
 // What a hand writes down, which stays as it is when an earlier line changes.
 pub type Report = chore(Chore) | depth(Int) | level(Pit, Int, Int?)
@@ -108,6 +117,8 @@ pub fn line_for(lines: [Line], minute: Int, step: Step) -> Line {
     }
     :glance(pit, leaked) => :level(pit, max(rig.liters[pit] - leaked, 0), none)
     :finish(tons) => :level(0, tons * 2_000, bottoms[if rig.depth < 200 { 0 } else { 1 }])
+    :surprise(pit, fortieths, nudge) =>
+      :level(pit, rig.liters[pit] + capacities[pit] * fortieths / 40 + nudge, rig.depth)
   }
 
   Line { minute, report }
@@ -214,6 +225,8 @@ fn Rig.note(edit self, report: Report) -> Bool {
       @drill_to(depth else @depth)
       @today.unexplained[if pit == 0 { @layer() } else { 3 }] += @liters[pit] - liters
       @today.missing[pit] += @liters[pit] - liters
+      gain = liters - @liters[pit]
+      if pit != 0 and gain > capacities[pit] / 20 { @put(pit, gain, 1_000.0) }
       @liters[pit] = liters
     }
   }

@@ -192,6 +192,31 @@ test "a crew that follows the recipe reaches the bottom, whatever its tanks and 
   follow_the_recipe(site)
 }
 
+type OverATwentieth = Int where 6 <= it <= 100
+
+// The recipe comes from books that only have a reading, and is followed in a rig that has the
+// water.
+test "a recipe ends as promised in a mixing tank that got water with no record" (
+  site: Site,
+  poured: OverATwentieth,
+) {
+  at = if site.mixes_in_spare { 2 } else { 1 }
+  var before = copy site
+  before.heels[at].full = min(site.heels[at].full, 100 - poured)
+  var books = before.ledger(), rig = before.ledger()
+  rig.record(samples.water(tank_names[at], Liters(site.heels[at].thousands * poured * 10)))
+  books.record(level(tank_names[at], rig.tanks[at].liters))
+
+  section = copy books.program.sections[site.section()].name
+  recipe = recipe_for(books, Wanted { section, tank: tank_names[at] }) catch refusal {
+    expect refusal.code == "no_mix_for_active_tank" and not site.can_be_treated(rig)
+    return
+  }
+
+  make_mixes(edit rig, site, recipe)
+  drill_to_the_bottom(edit rig, site)
+}
+
 test "a mixing tank that's full of ready mud has to be emptied before its first mix" {
   empty = Heel { thousands: 20, full: 0, contents: :just_light }
   site = Site {

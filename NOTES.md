@@ -23,12 +23,15 @@ None.
     what's dumped and left behind, and none of it is unexplained.
 12. While the hole stands at a section's top, and the casing just above is planned but not set, that
     section's recipe is a forecast.
-13. A well that was saved before casing was booked keeps its figures, but for rule 14.
+13. A well that was saved before casing was booked keeps its figures, but for rule 14 and the rules
+    from 17 on, which apply to every saved well and its past entries.
 14. A forecast never counts on mud in the mixing tank if the recipe of an unfinished section above has
     a mix in it.
 15. No figure in a day's `barrels` is a whole barrel or more from the liters that it stands for.
 16. No new or revised program has a casing diameter under 50 mm. A well that was saved with one goes on
     working, and can be revised to put it right.
+17. If a reading finds a reserve tank over a twentieth of its capacity above its booked level, that whole
+    gain is water. That changes no tank's level, and none of a day's totals in liters or barrels.
 
 ## Other rules
 - Every account sees every well.
@@ -55,8 +58,10 @@ None.
   If it's over an hour behind, the entry is refused until the clock or that entry is put right.
 - The active tank and the hole are one well-mixed body of mud, and the hole is always full. Drilled
   rock adds nothing to the mud's density.
-- A level reading replaces the booked level. A gain is a negative unexplained difference, and has
-  the tank's last density, or water's if it never had mud.
+- A level reading replaces the booked level. A gain is a negative unexplained difference. Unless rule
+  17 makes it water, it has the tank's last density, or water's if it never had mud.
+- The twentieth in rule 17 is of the capacity in the present program, so revising a reserve tank's
+  capacity can change which of its past gains were water.
 - An unexplained difference in the active tank goes to the layer at the bit, and one in a reserve
   tank goes to the surface.
 - An entry that needs more mud, room or sacks than the books show is refused. Record the missing

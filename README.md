@@ -94,6 +94,15 @@ the tank has to be at `starting_liters`, so if that's 0, first move its mud to o
 moved, a `loss` for mud that's dumped, and then that event as it is. A recipe's demand runs from its
 `from_depth_m`. To top up the section that's being drilled, name it as `section`.
 
+## Readings
+A reading replaces the tank's booked level, and the difference is unexplained. If it finds a reserve
+tank above its booked level by more than a twentieth of its capacity, that whole gain counts as water,
+at 1,000, mixed with what was booked. It's still not an addition. So **a large gain that was really mud
+needs its transfer or addition recorded, at a time before the reading.**
+
+Any other gain keeps the tank's density. That includes every gain in the active tank, and a run of small
+ones in a reserve tank, however much they add up to. So record water that goes in those ways.
+
 ## Barrels
 A day's account has its totals in whole barrels of 158.987 liters, ready for the morning report. For
 the first well above, they are:
@@ -167,7 +176,7 @@ is 0.
 The proofs run from a well's program and its standing entries to the figures of a day or a recipe.
 They stop short of SQL, routes and JSON, and don't rule out a crash. They're also about the books, and
 not the rig: a mix is in range, and an order is enough, **if the booked densities and stock are right.**
-Working those two out from the entries is only tested.
+Apart from the steps under "the ledger" below, working those two out from the entries is only tested.
 
 **Proved, of a day's account:**
 - Its opening liters plus additions equal its closing liters plus named losses and the unexplained
@@ -189,6 +198,8 @@ Working those two out from the entries is only tested.
 **Proved, of the ledger:**
 - No tank is booked below empty or above the capacity that the program gives it. Pouring into one
   gives it the total mass over the total volume.
+- A reading mixes in a reserve tank's gain as water if it's over a twentieth of the tank, and changes no
+  other density.
 - Each tenth of a meter of hole is within 0.51 ml of a true cylinder. The cuttings' share is rounded
   to the nearest milliliter, for each entry and layer.
 - When casing is set, what leaves the hole equals what the tanks gain, plus what's dumped and left
@@ -232,6 +243,8 @@ Working those two out from the entries is only tested.
 - By following recipes to the bottom of a section, with drawn tanks, mud, stock and depths: the
   recipe as a caller gets it, the count of sacks in stock, and that a mix is found for an active tank
   that one tankful can bring well into range.
+- On drawn tanks that got over a twentieth of water with no record: that the recipe really ends as it
+  promises.
 - On drawn wells of four sections, cased or not: a forecast as a caller gets it, against the recipe of
   a well that really stands as it assumes, and which section's refusal it gets.
 - On drawn tanks: that an additive's dose is only rounded up to whole sacks, and is no larger.

@@ -7,7 +7,7 @@ import ./hole { Lining }
 import ./program { Casing, Program }
 import ./reckoning { Figure, on_cuttings }
 import ./tank { Amount, Charge, Overflow, Sacks, Shortfall, Tank, sack_liters }
-import ./units { Depth, Liters }
+import ./units { Depth, Liters, water_density }
 
 // Why an event can't have happened.
 pub type Refusal =
@@ -396,9 +396,15 @@ fn Ledger.read_level(edit self, reading: Reading) {
   if tank == active { return @read_active(reading) }
   if reading.depth_m is some(depth) { @drill(depth) }
 
-  booked = @tanks[tank].liters
-  @tanks[tank].gauge(reading.liters)
-  @differences.push(Difference { tank, layer: none, liters: booked - reading.liters })
+  // A small gain is the gauge's error, but a large one is something that came in.
+  gain = reading.liters - @tanks[tank].liters
+  if gain * 20 > @tanks[tank].capacity {
+    @tanks[tank].pour(Charge { fluid_liters: gain, fluid_density: water_density })
+  } else {
+    @tanks[tank].gauge(reading.liters)
+  }
+
+  @differences.push(Difference { tank, layer: none, liters: -gain })
 }
 
 // The reading stands even if the books had too little mud for the drilling. It's then a gain.

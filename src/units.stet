@@ -8,6 +8,8 @@ pub type Millimeters = Decimal(2)
 // In kilograms per cubic meter.
 pub type Density = Decimal(3)
 
+pub const water_density: Density = 1_000
+
 // These are well beyond the largest tank and the deepest well.
 pub type TankLiters = Liters where 0 <= it <= 1_000_000
 pub type Depth = Meters where 0 <= it <= 20_000

@@ -1103,6 +1103,70 @@ test "only a reserve tank's gain of over a twentieth is water, until a late entr
   })
 }
 
+fn rewrite_past(engineer: TestClient, revision: Int, program: Str, is_wanted: Bool) -> Reply {
+  engineer.put(
+    "/wells/1",
+    "\{\"revision\":{revision},\"rewrite_past\":{is_wanted},\"program\":{program}}",
+  )
+}
+
+fn with_50_kg_sacks(product: Str) -> Text {
+  readme_json.replace("\"{product}\", \"sack_kg\": 25", "\"{product}\", \"sack_kg\": 50")
+}
+
+fn weighted_water() -> List<Event> {
+  [delivery("barite", 300), water("active", 45_000), sacks("active", "barite", 160)]
+}
+
+test "a product that's been used keeps its sack and its density, and others may change" {
+  after_recording(weighted_water(), readme_json, (ena, _) => {
+    before = stored_rows()
+    for refusal in [
+      replace_program(ena, with_50_kg_sacks("barite")),
+      replace_program(ena, readme_json.replace("4200", "4100")),
+      rewrite_past(ena, 1, with_50_kg_sacks("barite"), false),
+
+      // These sacks would also overflow the tank.
+      replace_program(ena, with_50_kg_sacks("barite").replace(`kg": 50`, `kg": 1500`)),
+    ] {
+      expect refusal.status() == 409 and refusal.text_at("code") == "product_in_use"
+      expect refusal.text_at("error").starts_with("barite: ")
+      expect refusal.text_at("error").contains("Add a new product")
+    }
+
+    expect stored_rows() == before and density_in(ena, 0) == 1_066.319
+
+    expect replace_program(ena, with_50_kg_sacks("bentonite")).int_at("revision") == 2
+    third = `2600}, {"name": "barite 50", "sack_kg": 50, "density": 4200}`
+    program = readme_json.replace(`1240, "weighting": "barite"`, `1240, "weighting": "barite 50"`)
+    expect revise(ena, 2, "2600}", third, program).int_at("revision") == 3
+    expect density_in(ena, 0) == 1_066.319
+  })
+}
+
+test "an engineer who asks to rewrite the past may change a product, if the entries still fit" {
+  after_recording(weighted_water(), readme_json, (ena, hal) => {
+    program = with_50_kg_sacks("barite")
+    expect rewrite_past(hal, 1, program, true).status() == 403
+    expect rewrite_past(ena, 2, program, true).text_at("code") == "stale_revision"
+    expect rewrite_past(ena, 1, program.replace(`kg": 50`, `kg": 1500`), true).text_at("code")
+      == "overflows"
+
+    expect rewrite_past(ena, 1, program, true).int_at("revision") == 2
+    expect liters_in(hal, 0) == "46904.800" and density_in(hal, 0) == 1_129.948
+  })
+}
+
+test "a delivery puts a product in use until it's withdrawn, and a stale revision comes first" {
+  after_recording([delivery("barite", 300)], readme_json, (ena, _) => {
+    program = with_50_kg_sacks("barite")
+    expect replace_program(ena, program).text_at("code") == "product_in_use"
+    expect revise(ena, 2, "Heron", "Egret", program).text_at("code") == "stale_revision"
+    expect ena.delete("/wells/1/entries/1").status() == 204
+    expect replace_program(ena, program).int_at("revision") == 2
+  })
+}
+
 fn set_up_crew(name: Str) -> Customer {
   (engineer, hand) = (hire("{name} engineer", "engineer"), hire("{name} hand", "hand"))
   program = json.encode(Program { ..samples.cased_heron(), name, utc_offset_minutes: 60 })

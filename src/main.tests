@@ -13,7 +13,7 @@ import ./compare { as_event, expect_same_day }
 import ./daily { Account, Totals }
 import ./events { DownholeLoss, Event, SurfaceLoss }
 import ./model { Line, Step }
-import ./program { Program }
+import ./program { Product, Program, SackWeight }
 import ./samples {
   cased_heron_json, cased_readme_json, casing, delivery, depth, heron_json, level, mud, readme_json,
   sacks, spill, transfer, water,
@@ -1164,6 +1164,96 @@ test "a delivery puts a product in use until it's withdrawn, and a stale revisio
     expect revise(ena, 2, "Heron", "Egret", program).text_at("code") == "stale_revision"
     expect ena.delete("/wells/1/entries/1").status() == 204
     expect replace_program(ena, program).int_at("revision") == 2
+  })
+}
+
+// What has been recorded of a product.
+type Usage = unused | withdrawn | delivered | mixed
+
+type ProductAt = Int where 0 <= it <= 1
+
+type ProductEdit =
+  | sack(ProductAt, SackWeight)
+  | solid(ProductAt, MaterialDensity)
+  | swap_names
+  | reverse_order
+  | add_first
+
+type ProductEdits = List<ProductEdit> where it.size <= 4
+
+fn edited(take program: Program, change: ProductEdit) -> Program {
+  var products = List<Product>()
+  products.extend(program.products)
+  match change {
+    :sack(at, sack_kg) => products[at].sack_kg = sack_kg
+    :solid(at, density) => products[at].density = density
+    :swap_names => products.edit_two(0, 1, (one, other) => swap(edit one.name, edit other.name))
+    :reverse_order => products.reverse()
+    :add_first =>
+      products.insert(0, Product { name: "salt {products.size}", sack_kg: 50, density: 2_160 })
+  }
+
+  Program { ..program, products }
+}
+
+test "however products are revised, mixed mud stays as it is, and only one in use is refused" (
+  usages: [Usage; 2],
+  changes: ProductEdits,
+) {
+  set_time_limit(2m)
+  after_recording([water("active", 30_000), water("mix", 9_000)], heron_json, (ena, hal) => {
+    var program = samples.heron(), revision = 1, in_use = List<Product>()
+    for at, product in program.products {
+      if usages[at] is :unused { continue }
+      id = record(hal, delivery(product.name, 40))
+      if usages[at] is :withdrawn {
+        expect hal.delete("/wells/1/entries/{id}").status() == 204
+        continue
+      }
+
+      in_use.push(product)
+      if usages[at] is :mixed {
+        _ = record(hal, sacks(model.pit_names[at], product.name, 40))
+      }
+    }
+
+    (tanks, day) = (hal.get("/wells/1/state").json_at("tanks"), day_of(hal))
+    for change in changes {
+      revised = edited(program, change)
+      reply = ena.put("/wells/1", "\{\"revision\":{revision},\"program\":{json.encode(revised)}}")
+      expect hal.get("/wells/1/state").json_at("tanks") == tanks and day_of(hal) == day
+
+      changed = in_use.filter(product => not revised.products.has(product))
+      if changed.is_empty() {
+        revision = reply.int_at("revision")
+        program = revised
+      } else {
+        expect reply.status() == 409 and reply.text_at("code") == "product_in_use"
+        expect changed.any(product => product.name == reply.text_at("field"))
+      }
+    }
+  })
+}
+
+test "a product that's revised while it's first being used changes before that or not at all" {
+  head_start = each(0..8)
+  after_recording([water("active", 45_000)], readme_json, (ena, hal) => {
+    // The engineer is told a status, and the hand a level.
+    told = tasks.map_index(2, i => {
+      if i == 0 {
+        for _ in 0..head_start { _ = ena.get("/wells/1/state") }
+        return "{replace_program(ena, with_50_kg_sacks("barite")).status()}"
+      }
+
+      for event in [delivery("barite", 300), sacks("active", "barite", 160)] {
+        _ = record(hal, event)
+      }
+
+      liters_in(hal, 0)
+    })
+
+    expect told == ["409", "45952.480"] or told == ["200", "46904.800"]
+    expect liters_in(hal, 0) == told[1]
   })
 }
 

@@ -32,6 +32,8 @@ None.
     working, and can be revised to put it right.
 17. If a reading finds a reserve tank over a twentieth of its capacity above its booked level, that whole
     gain is water. That changes no tank's level, and none of a day's totals in liters or barrels.
+18. Mud that's already mixed keeps its density when a product is revised, unless the engineer asks to
+    rewrite the past.
 
 ## Other rules
 - Every account sees every well.
@@ -69,6 +71,8 @@ None.
   tank stands even if the books had too little mud for its drilling.
 - Tanks, products, layers and sections go by name, so one that an entry names can't be renamed or
   removed.
+- If a revision changes several products that are in use, `product_in_use` names the first in the old
+  program. It comes before any refusal of an entry, such as `overflows`.
 - The next section is the first that hasn't been begun, or else the last.
 - A recipe first brings the active tank and the hole into range, with as little added as will do.
   If one tankful can't, there's no recipe or order until the engineer sets a nearer range, even if

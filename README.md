@@ -66,7 +66,7 @@ request for a token, which always issues a new one.
 | `POST`, `DELETE /accounts/:id/token` | admin | Issues a new token, or revokes it. `ADMIN_TOKEN` isn't affected |
 | `GET /accounts`, `/wells`, `/wells/:id` | hand | Lists the crew or the wells, or shows a well's program |
 | `POST /wells` | engineer | Adds a well, from its program |
-| `PUT /wells/:id` | engineer | Takes a new `program`, and the `revision` that it replaces |
+| `PUT /wells/:id` | engineer | Takes a new `program`, the `revision` that it replaces, and perhaps `rewrite_past` |
 | `POST /wells/:id/entries` | hand | Records an `event`, now or at an earlier time `at` (RFC 3339) |
 | `POST /wells/:id/entries/:entry/correction` | its author, or an engineer | Replaces an entry, from the same fields |
 | `DELETE /wells/:id/entries/:entry` | its author, or an engineer | Withdraws an entry |
@@ -102,6 +102,14 @@ needs its transfer or addition recorded, at a time before the reading.**
 
 Any other gain keeps the tank's density. That includes every gain in the active tank, and a run of small
 ones in a reserve tank, however much they add up to. So record water that goes in those ways.
+
+## Revising a product
+A revised program applies to every past entry. So a revision gets 409 `product_in_use` if it changes the
+`sack_kg` or `density` of a product that any standing entry names, even a delivery. The product's name
+begins the message, and is its `field`. `stale_revision` comes first.
+
+For a new size of sack, add a new product. To put right a mistyped figure, send `"rewrite_past": true`
+beside `revision`. **That changes the volume and density of all mud that was mixed with the product.**
 
 ## Barrels
 A day's account has its totals in whole barrels of 158.987 liters, ready for the morning report. For
@@ -245,6 +253,8 @@ Apart from the steps under "the ledger" below, working those two out from the en
   that one tankful can bring well into range.
 - On drawn tanks that got over a twentieth of water with no record: that the recipe really ends as it
   promises.
+- On drawn revisions of the products: that they leave the tanks and the day as they were, and are refused
+  just if they change a product that's in use.
 - On drawn wells of four sections, cased or not: a forecast as a caller gets it, against the recipe of
   a well that really stands as it assumes, and which section's refusal it gets.
 - On drawn tanks: that an additive's dose is only rounded up to whole sacks, and is no larger.
@@ -252,7 +262,7 @@ Apart from the steps under "the ledger" below, working those two out from the en
   hardly more than the known one.
 - By examples and generated requests: which casings a program may plan, which refusal a casing gets,
   the choice of section and tank, that a mix uses the section's fluid, products and doses, storage and
-  replies, roles, retries, a clock that's set back and callers who act at once. test/run.py races two
+  replies, `rewrite_past`, roles, retries, a clock that's set back and callers who act at once. test/run.py races two
   copies of the built server, and takes wells with the most entries, open and cased, through its
   routes and the longest forecast.
 - By examples: that a new or revised casing is at least 50 mm, and that a saved thinner one still works.

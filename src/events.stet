@@ -20,6 +20,14 @@ pub Event is Json {
   is_saved = true
 }
 
+pub fn Event.products_named(self) -> List<Name> {
+  match self {
+    :delivery(sacks) => [copy sacks.product]
+    :add(addition) => addition.sacks.map(sacks => copy sacks.product)
+    :transfer(_) | :loss(_) | :downhole_loss(_) | :depth(_) | :level(_) | :casing(_) => []
+  }
+}
+
 pub type Moved = Liters where 0 < it <= 1_000_000
 
 pub data NamedSacks { product: Name, count: SackCount }

@@ -9,7 +9,7 @@ import ./access { Locked }
 import ./daily
 import ./history { Entry, History, Impossible }
 import ./ledger { Ledger, Refusal }
-import ./program { Program }
+import ./program { Name, Program }
 
 // Each request replays the well, so this bounds its time. It's a year of 137 entries a day.
 const max_entries = 50_000
@@ -35,6 +35,16 @@ pub fn current_ledger(edit tx: Tx, caller: SignedIn<Text>, well: Int) -> Ledger 
 pub fn day_account(edit tx: Tx, caller: SignedIn<Text>, well: Int, date: Date) -> daily.Account {
   history = load(edit tx, caller, well)
   daily.account(history, date) catch _ { panic("`change` saves only what replays") }
+}
+
+// The products that the well's standing entries name.
+pub fn products_in_use(edit tx: Tx, caller: SignedIn<Text>, well: Int) -> Set<Name> {
+  var names = Set<Name>()
+  for entry in load(edit tx, caller, well).entries {
+    names.extend(entry.event.value.products_named())
+  }
+
+  names
 }
 
 // Runs `write`, and then fails, which rolls that back, unless the whole history can still have

@@ -1261,7 +1261,8 @@ fn set_up_crew(name: Str) -> Customer {
   (engineer, hand) = (hire("{name} engineer", "engineer"), hire("{name} hand", "hand"))
   program = json.encode(Program { ..samples.cased_heron(), name, utc_offset_minutes: 60 })
   well = "/wells/{engineer.post("/wells", program).int_at("id")}"
-  _ = engineer.put(well, "\{\"revision\":1,\"program\":{program}}").int_at("id")
+  revised = "\{\"revision\":1,\"rewrite_past\":true,\"program\":{program}}"
+  _ = engineer.put(well, revised).int_at("id")
 
   // These are sent again afterward, so none has a depth that the hole has passed by then.
   var last = 0

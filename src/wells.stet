@@ -7,7 +7,7 @@ import server/http { Created, SignedIn }
 import server/owned
 import server/row
 import server/verbs { Verbs }
-import ./access { Engineer }
+import ./access { Engineer, Locked }
 import ./journal
 import ./program { Diameter, Program }
 import ./retries
@@ -68,7 +68,9 @@ fn add_well(
 }
 
 // `revision` is the one that the engineer read, so that nobody undoes a change they haven't seen.
-data Revised is Json { revision: Int, program: Program }
+// `rewrite_past` is an optional so that a request without it has the JSON that it always had, which
+// is what a repeat under an old key is compared with.
+data Revised is Json { revision: Int, program: Program, rewrite_past: Bool? = none }
 
 // The new program applies to the whole history, as when a layer began higher than was forecast.
 fn revise_well(
@@ -81,7 +83,8 @@ fn revise_well(
   retries.once(edit tx, engineer.caller, request, revised, first => {
     check_casings(revised.program)
     journal.change(edit first, engineer.caller, id, (same, locked) => {
-      same.execute_one<Saved>("""
+      before = show_well(engineer.caller, edit same, id).program.value
+      saved = same.execute_one<Saved>("""
         update {access.well_to_revise(engineer, locked)}
         set program = {json.AsText(copy revised.program)}, revision = revision + 1
         where revision = {revised.revision} returning id, revision
@@ -90,6 +93,35 @@ fn revise_well(
           "The program has changed since that revision.",
           code: "stale_revision",
         )
+      if not (revised.rewrite_past else false) {
+        check_products(edit same, engineer.caller, locked, before, revised.program)
+      }
+
+      saved
     })
   })
+}
+
+// An entry only counts sacks, so another weight or density would change mud that's already mixed.
+fn check_products(
+  edit tx: Tx,
+  caller: SignedIn<Text>,
+  locked: Locked,
+  before: Program,
+  after: Program,
+) {
+  changed = before.products.filter(
+    product => after.find_product(product.name) is some(at) and after.products[at] != product
+  )
+  if changed.is_empty() { return }
+
+  in_use = journal.products_in_use(edit tx, caller, locked.well)
+  product = changed.first_where(each => in_use.has(each.name)) else return
+  fail error.with_field(
+    error.conflict(
+      "an entry names this product, so its sack_kg and density can't change. Add a new product instead. To put right a mistyped figure, send rewrite_past as true.",
+      code: "product_in_use",
+    ),
+    product.name,
+  )
 }

@@ -95,6 +95,11 @@ def two_copies_never_overflow_a_tank():
     assert expect(200, "GET", f"/wells/{well}/state")["tanks"][1]["liters"] == 1_000_000
 
 
+def with_denser_products(program, places):
+    products = [{**each, "density": 4200} if n in places else each for n, each in enumerate(program["products"])]
+    return {**program, "products": products}
+
+
 def every_route_takes_a_full_well(program, events):
     well = expect(201, "POST", "/wells", program)["id"]
     assert len(events) == MAX_ENTRIES - 1
@@ -107,6 +112,14 @@ def every_route_takes_a_full_well(program, events):
     last = expect(201, "POST", f"{path}/entries/{last}/correction", entry)["id"]
     expect(204, "DELETE", f"{path}/entries/{last}")
     expect(200, "PUT", path, {"revision": 1, "program": program})
+    unused = with_denser_products(program, range(38))
+    expect(200, "PUT", path, {"revision": 2, "program": unused})
+    if events[0]["type"] == "delivery":
+        used = with_denser_products(program, range(50))
+        refusal = expect(409, "PUT", path, {"revision": 3, "program": used})
+        assert (refusal["code"], refusal["field"]) == ("product_in_use", name("product", 38)), refusal
+        assert refusal["error"].startswith(name("product", 38))
+        expect(200, "PUT", path, {"revision": 3, "program": used, "rewrite_past": True})
     expect(200, "GET", f"{path}/entries")
     expect(200, "GET", f"{path}/state")
     assert expect(200, "GET", f"{path}/recipe")["mixes"]

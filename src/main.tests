@@ -1257,6 +1257,32 @@ test "a product that's revised while it's first being used changes before that o
   })
 }
 
+// The day's unexplained liters at the surface, and in each layer that has a row.
+fn unexplained(client: TestClient) -> (Liters, List<Liters>) {
+  day = day_of(client)
+  (day.surface.unexplained_liters, day.layers.map(row => row.unexplained_liters))
+}
+
+test "no rock is blamed for a difference while the hole stands at a set casing's bottom" {
+  at_the_cased_well(at_200_m(), (_, hal) => {
+    job = record(hal, casing("upper"))
+    _ = record(hal, level("active", 30_000, 200))
+    expect unexplained(hal) == (3_997.6, [0, 0])
+    expect day_of(hal).tanks[0].unexplained_liters == 3_997.6
+
+    _ = record(hal, level("active", 29_000, 210))
+    expect unexplained(hal) == (3_997.6, [0, 524.07])
+
+    expect hal.delete("/wells/1/entries/{job}").status() == 204
+    expect unexplained(hal) == (0, [0, -3_048.33])
+  })
+}
+
+test "a reading from before the casing still goes to the layer at the bit" {
+  events = [level("active", 26_000, 200), casing("upper"), level("active", 30_000, 200)]
+  at_the_cased_well(at_200_m() + events, (_, hal) => expect unexplained(hal) == (3_570, [0, 427.6]))
+}
+
 fn set_up_crew(name: Str) -> Customer {
   (engineer, hand) = (hire("{name} engineer", "engineer"), hire("{name} hand", "hand"))
   program = json.encode(Program { ..samples.cased_heron(), name, utc_offset_minutes: 60 })

@@ -1,6 +1,6 @@
 import ./compare { as_event, expect_same_day }
 import ./events { DownholeLoss }
-import ./model { Job, Line, Step, Tons }
+import ./model { Job, Leak, Line, Step, Tons }
 import ./program { UtcOffset }
 import ./samples { cased_heron, delivery, depth, heron_history, level, spill, water }
 
@@ -146,8 +146,9 @@ test "the accounts and the refusals agree with a plain model, in any time zone" 
   compare_with_model(steps, offset)
 }
 
-// A section is drilled to its bottom, a few tries are made at casing it, and other steps follow.
-data Stint { level: Tons, tries: [(Pause, Job); 3], then: [(Pause, Step); 3] }
+// A section is drilled to its bottom, a few tries are made at casing it, the active tank is read
+// there, and other steps follow.
+data Stint { level: Tons, tries: [(Pause, Job); 3], leak: Leak, then: [(Pause, Step); 3] }
 
 test "they also agree on wells that are mostly cased, on days with or without drilling" (
   stints: [Stint; 2],
@@ -156,6 +157,7 @@ test "they also agree on wells that are mostly cased, on days with or without dr
   for leg in 0..2 {
     steps.push((:hours, :finish(stints[leg].level)))
     for (pause, job) in stints[leg].tries { steps.push((pause, :chore(:case(Job { ..job, leg })))) }
+    steps.push((:at_once, :gauge(0, 0, stints[leg].leak)))
     steps.extend(stints[leg].then)
   }
 

@@ -231,6 +231,13 @@ pub fn Ledger.record(edit self, event: Event) fails Refusal {
   // Nobody knows what came in, so a large gain mustn't pass for the tank's own mud.
   claim if succeeds and event is :level(_) { takes_large_gains_for_water(old self, self) }
 
+  // Whatever the event, no rock is blamed while the hole ends where a casing does.
+  claim every layer: Size {
+    if succeeds and any lining in @linings { lining.bottom_m == @depth } {
+      @total(:unexplained_in(layer)) == (old self).total(:unexplained_in(layer))
+    }
+  }
+
   // Setting casing neither makes nor hides mud.
   claim if succeeds and event is :casing(job) { keeps_the_mud(old self, self, job) }
 

@@ -136,6 +136,8 @@ fn layer_at(depth: Int) -> Int {
 
 fn Rig.layer(self) -> Int { layer_at(@depth) }
 
+fn Rig.is_at_a_shoe(self) -> Bool { [0, 1].any(leg => @is_cased[leg] and @depth == bottoms[leg]) }
+
 // The liters in the meter of hole that ends at this depth.
 fn Rig.in_meter(self, depth: Int) -> Int {
   if @is_cased[1] and depth > 120 { return 30 }
@@ -223,7 +225,8 @@ fn Rig.note(edit self, report: Report) -> Bool {
     :level(pit, liters, depth) => {
       if (depth else @depth) < @depth or pit == 0 and depth is none { return false }
       @drill_to(depth else @depth)
-      @today.unexplained[if pit == 0 { @layer() } else { 3 }] += @liters[pit] - liters
+      place = if pit == 0 and not @is_at_a_shoe() { @layer() } else { 3 }
+      @today.unexplained[place] += @liters[pit] - liters
       @today.missing[pit] += @liters[pit] - liters
       gain = liters - @liters[pit]
       if pit != 0 and gain > capacities[pit] / 20 { @put(pit, gain, 1_000.0) }

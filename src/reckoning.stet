@@ -160,7 +160,9 @@ pub spec fn share(
     0
   }
 
-  layer = if tank == active { program.layer_at(depth_after(depth, event)) } else { none }
+  bit = depth_after(depth, event)
+  is_in_rock = every lining in linings { lining.bottom_m != bit }
+  layer = if tank == active and is_in_rock { program.layer_at(bit) } else { none }
   match figure {
     :added => added_by(program, event)
     :displaced => displaced_by(program, depth, linings, event)

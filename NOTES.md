@@ -34,6 +34,8 @@ None.
     gain is water. That changes no tank's level, and none of a day's totals in liters or barrels.
 18. Mud that's already mixed keeps its density when a product is revised, unless the engineer asks to
     rewrite the past.
+19. No unexplained difference goes to a layer while the hole stands at the bottom of a casing that's set.
+    That changes none of a day's totals either.
 
 ## Other rules
 - Every account sees every well.
@@ -64,8 +66,7 @@ None.
   17 makes it water, it has the tank's last density, or water's if it never had mud.
 - The twentieth in rule 17 is of the capacity in the present program, so revising a reserve tank's
   capacity can change which of its past gains were water.
-- An unexplained difference in the active tank goes to the layer at the bit, and one in a reserve
-  tank goes to the surface.
+- Rule 19 holds even for a casing that has open hole above its top.
 - An entry that needs more mud, room or sacks than the books show is refused. Record the missing
   reading, addition or delivery first, or a long run of drilling in parts. A reading of the active
   tank stands even if the books had too little mud for its drilling.

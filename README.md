@@ -103,6 +103,10 @@ needs its transfer or addition recorded, at a time before the reading.**
 Any other gain keeps the tank's density. That includes every gain in the active tank, and a run of small
 ones in a reserve tank, however much they add up to. So record water that goes in those ways.
 
+A difference in a reserve tank goes to the surface. So does one in the active tank, while the hole stands
+at the bottom of a casing that's set. A reading from before that casing, or at a greater depth, goes to
+the layer at the bit.
+
 ## Revising a product
 A revised program applies to every past entry. So a revision gets 409 `product_in_use` if it changes the
 `sack_kg` or `density` of a product that any standing entry names, even a delivery. The product's name
@@ -208,6 +212,7 @@ Apart from the steps under "the ledger" below, working those two out from the en
   gives it the total mass over the total volume.
 - A reading mixes in a reserve tank's gain as water if it's over a twentieth of the tank, and changes no
   other density.
+- No unexplained difference goes to a layer while the hole stands at the bottom of a casing that's set.
 - Each tenth of a meter of hole is within 0.51 ml of a true cylinder. The cuttings' share is rounded
   to the nearest milliliter, for each entry and layer.
 - When casing is set, what leaves the hole equals what the tanks gain, plus what's dumped and left

@@ -41,7 +41,7 @@ pub spec fn Cause.layer(self) -> Size? {
 pub data Loss { cause: Cause, liters: Liters }
 
 // How much less a tank had than was booked, so a gain is negative. For the active tank, `layer` is
-// where the bit was.
+// where the bit was, unless that was the bottom of a casing.
 pub data Difference { tank: Size, layer: Size?, liters: Liters }
 
 // The active tank's place in a ledger's `tanks`. The reserve tanks follow it.
@@ -424,7 +424,8 @@ fn Ledger.read_active(edit self, reading: Reading) {
   depth = reading.depth_m else fail Refusal.depth_needed
   drilling = @drilling_to(depth)
   expected = @tanks[active].liters - drilling.filled - drilling.lost
-  layer = @program.layer_at(depth)
+  is_at_casing = @linings.any(lining => lining.bottom_m == depth)
+  layer = if is_at_casing { none } else { @program.layer_at(depth) }
   @tanks[active].gauge(reading.liters, drilling.filled)
   @losses.extend(drilling.losses)
   @depth = depth

@@ -1283,6 +1283,38 @@ test "a reading from before the casing still goes to the layer at the bit" {
   at_the_cased_well(at_200_m() + events, (_, hal) => expect unexplained(hal) == (3_570, [0, 427.6]))
 }
 
+// README's well with these fluids, and a range for `lower` that the mud of `upper` is in.
+fn with_fluids(upper: Int, lower: Int) -> Text {
+  readme_json
+    .replace(`"max_density": 1100`, "\"max_density\": 1100, \"fluid_density\": {upper}")
+    .replace(`1200, "max_density": 1240`, "1050, \"max_density\": 1090, \"fluid_density\": {lower}")
+}
+
+fn changes_fluid(client: TestClient, section: Str) -> Bool {
+  json.decode<Bool>(client.get("/wells/1/recipe?section={section}").json_at("changes_fluid"))
+}
+
+test "a recipe warns of a change to oil until its section is begun, but counts on the old mud" {
+  after_recording([], with_fluids(1_000, 830), (ena, hal) => {
+    expect changes_fluid(ena, "lower") and not changes_fluid(ena, "upper")
+
+    for event in at_200_m() { _ = record(hal, event) }
+    recipe = ena.get("/wells/1/recipe")
+    expect changes_fluid(ena, "lower") and liters_at(recipe, "ready_liters") == 26_427.6
+    expect recipe.int_at("order.0.needed") == 378
+
+    _ = record(hal, depth(210))
+    expect not changes_fluid(ena, "lower")
+  })
+}
+
+test "only a change between oil and water or brine is a change of fluid" {
+  (upper, lower, is_change) = each((830, 830, false), (1_000, 1_025, false), (830, 1_000, true))
+  after_recording([], with_fluids(upper, lower), (ena, _) => {
+    expect changes_fluid(ena, "lower") == is_change and not changes_fluid(ena, "upper")
+  })
+}
+
 fn set_up_crew(name: Str) -> Customer {
   (engineer, hand) = (hire("{name} engineer", "engineer"), hire("{name} hand", "hand"))
   program = json.encode(Program { ..samples.cased_heron(), name, utc_offset_minutes: 60 })

@@ -279,7 +279,21 @@ type Filling = middle(Shade) | top(Shade) | bottom(Shade) | water
 
 // A casing's top is a share of its leg's. It `is_set` if the hole has reached its bottom.
 data Pipe { top: Percent, is_set: Bool }
-data Leg { shade: Shade, spare_thousands: Percent, has_bentonite: Bool, pipe: Pipe? = none }
+
+table Base     | grams_per_m3: Int | is_oil: Bool {
+  fresh_water  | 1_000_000         | false
+  brine        | 1_025_000         | false
+  diesel       | 830_000           | true
+  heaviest_oil | 999_999           | true
+}
+
+data Leg {
+  shade: Shade,
+  spare_thousands: Percent,
+  has_bentonite: Bool,
+  pipe: Pipe? = none,
+  base: Base = :fresh_water,
+}
 
 // The sample well in four sections of 100 m, whose ranges may repeat, rise or fall. It's drilled to
 // `fifties` times 50 m.
@@ -301,6 +315,7 @@ fn Prospect.program(self) -> Program {
       ..section.mud,
       min_density: middle_of(leg.shade) - 20,
       max_density: middle_of(leg.shade) + 20,
+      fluid_density: Density.units(leg.base.grams_per_m3),
     }
 
     sections.push(Section {
@@ -424,6 +439,19 @@ fn expect_forecasts(prospect: Prospect) {
 
 test "a forecast is the recipe of a well that stands as it assumes" (prospect: Prospect) {
   expect_forecasts(prospect)
+}
+
+test "a recipe warns just if the hole has yet to enter its leg, from one on the other fluid" (
+  prospect: Prospect,
+) {
+  now = prospect.ledger()
+  for leg in prospect.fifties / 2..4 {
+    :given(recipe) = prospect.ask(now, leg) else return
+    is_entered = leg == 0 or prospect.fifties > 2 * leg
+    in_hole = prospect.legs[if is_entered { leg } else { leg - 1 }].base
+    expect json.parse(json.encode(recipe)).at("changes_fluid").bool()
+      == (in_hole.is_oil != prospect.legs[leg].base.is_oil)
+  }
 }
 
 fn new_prospect() -> Prospect {

@@ -78,6 +78,8 @@ None.
 - A recipe first brings the active tank and the hole into range, with as little added as will do.
   If one tankful can't, there's no recipe or order until the engineer sets a nearer range, even if
   there's enough ready mud to swap it all.
+- The first section has none above it, so its `changes_fluid` is false even if it's on oil. The flag
+  goes by the program, and stays true at a section's top even once the mud has been swapped.
 - A recipe doesn't check that its mud can be stored, since batches are made as drilling uses them.
 - New mud is made in the first reserve tank, unless the engineer names another.
 - Reserve mud that's in range counts as ready. What's in the mixing tank goes into the first batch.

@@ -162,6 +162,13 @@ nothing unless it's topped up.
 
 So **water with some old mud in it counts as mud**, and only what's added to it is dosed.
 
+## Changing between water and oil
+A section is on oil if its `fluid_density` is under 1,000. A recipe has `changes_fluid` true just when it
+starts at its section's top, and exactly one of that section and the one just above is on oil.
+
+That's only a warning. **The recipe still counts on the old mud, and the engineer has to plan and order
+the swap.**
+
 ## Forecasts
 A recipe for a section whose top is below the present depth has `forecast` true. So does one at the
 section's top, while the casing just above is planned but not set. It's for planning and ordering.
@@ -261,7 +268,7 @@ Apart from the steps under "the ledger" below, working those two out from the en
 - On drawn revisions of the products: that they leave the tanks and the day as they were, and are refused
   just if they change a product that's in use.
 - On drawn wells of four sections, cased or not: a forecast as a caller gets it, against the recipe of
-  a well that really stands as it assumes, and which section's refusal it gets.
+  a well that really stands as it assumes, which section's refusal it gets, and `changes_fluid`.
 - On drawn tanks: that an additive's dose is only rounded up to whole sacks, and is no larger.
 - From mixes that are known to fit, in sacks of 25 to 1,500 kg: that a mix is found, and discards
   hardly more than the known one.

@@ -10,7 +10,7 @@ import ./ledger { Ledger, active }
 import ./plan { Batch, Demand, NoMix, NoPlan, OrderLine }
 import ./program { Program, Section }
 import ./start { is_ready_to_drill }
-import ./units { Density, Depth, Liters }
+import ./units { Density, Depth, Liters, water_density }
 
 pub fn add_routes(edit router: http.Router<Text>) {
   router.query("GET /wells/:well/recipe", show_recipe)
@@ -31,11 +31,13 @@ data MixView {
 }
 
 // A `forecast` is for a section that the hole hasn't reached, or that's waiting for the casing
-// above, so its mixes aren't to be made yet.
+// above, so its mixes aren't to be made yet. `changes_fluid` is only a warning, since the mixes and
+// the order still count on the old mud.
 data Recipe is Json {
   section: Text,
   forecast: Bool,
   from_depth_m: Depth,
+  changes_fluid: Bool,
   demand: Demand,
   ready_liters: Liters,
   mixes: List<MixView>,
@@ -72,6 +74,7 @@ fn recipe_for(now: Ledger, wanted: Wanted) -> Recipe {
     section: section.name,
     forecast: made.stage.start.is_forecast,
     from_depth_m: made.stage.start.depth,
+    changes_fluid: made.stage.start.depth == section.top_m and changes_fluid(now.program, section),
     demand: made.stage.demand,
     ready_liters: made.stage.supply.ready,
     mixes,
@@ -87,6 +90,14 @@ spec fn suits_depth(mixes: [MixView], program: Program, depth: Depth) -> Bool {
     }
   }
 }
+
+// Whether just one of this section and the one above is on oil.
+fn changes_fluid(program: Program, section: Section) -> Bool {
+  upper = program.sections.first_where(each => each.bottom_m == section.top_m) else return false
+  is_on_oil(upper) != is_on_oil(section)
+}
+
+fn is_on_oil(section: Section) -> Bool { section.mud.fluid_density < water_density }
 
 fn choose_section(now: Ledger, name: Text?) -> Section {
   wanted = name else {

@@ -449,8 +449,7 @@ test "a recipe warns just if the hole has yet to enter its leg, from one on the 
     :given(recipe) = prospect.ask(now, leg) else return
     is_entered = leg == 0 or prospect.fifties > 2 * leg
     in_hole = prospect.legs[if is_entered { leg } else { leg - 1 }].base
-    expect json.parse(json.encode(recipe)).at("changes_fluid").bool()
-      == (in_hole.is_oil != prospect.legs[leg].base.is_oil)
+    expect recipe.changes_fluid == (in_hole.is_oil != prospect.legs[leg].base.is_oil)
   }
 }
 

@@ -1315,6 +1315,31 @@ test "only a change between oil and water or brine is a change of fluid" {
   })
 }
 
+// README's well with barite in big bags, and this range and a little bentonite for `upper`.
+fn with_big_bags(low: Int, high: Int) -> Text {
+  additives = `"additives": [{"product": "bentonite", "kg_per_m3": 3}]`
+  readme_json
+    .replace(`"barite", "sack_kg": 25`, `"barite", "sack_kg": 1500`)
+    .replace(`1040, "max_density": 1100`, "{low}, \"max_density\": {high}, {additives}")
+}
+
+test "big bags get no recipe if it would be many tiny batches, and otherwise get the usual one" {
+  at_the_well(with_big_bags(1_030, 1_050), (ena, _) => {
+    for section in ["upper", "lower"] {
+      refusal = ena.get("/wells/1/recipe?section={section}")
+      expect refusal.status() == 409 and refusal.text_at("code") == "no_mix_for_mixing_tank"
+    }
+
+    expect ena.get("/wells/1/recipe?section=lower").text_at("field") == "upper"
+
+    larger = with_big_bags(1_030, 1_050).replace(`liters": 20000}`, `liters": 40000}`)
+    for (program, needed) in [(larger, (2, 8)), (with_big_bags(1_040, 1_100), (3, 7))] {
+      recipe = ena.get("{well_after(ena, [], program)}/recipe?section=upper")
+      expect (recipe.int_at("order.0.needed"), recipe.int_at("order.1.needed")) == needed
+    }
+  })
+}
+
 fn set_up_crew(name: Str) -> Customer {
   (engineer, hand) = (hire("{name} engineer", "engineer"), hire("{name} hand", "hand"))
   program = json.encode(Program { ..samples.cased_heron(), name, utc_offset_minutes: 60 })

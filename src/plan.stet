@@ -62,6 +62,7 @@ pub fn plan(now: Ledger, section: Section, mixing_tank: Size) -> Plan fails NoPl
   }
 
   claim if succeeds { are_in_range(result.stage.supply.batches, section) }
+  claim if succeeds { repeats_no_small_mix(result.stage.supply.batches) }
 
   // No unfinished section above is left out, and each has the stage that follows those before it.
   spec above = now.program.sections.filter(each => now.depth < each.bottom_m <= section.top_m)
@@ -104,6 +105,21 @@ pub fn plan(now: Ledger, section: Section, mixing_tank: Size) -> Plan fails NoPl
 spec fn are_in_range(batches: [Batch], section: Section) -> Bool {
   every batch in batches {
     section.mud.min_density <= batch.mix.after.density <= section.mud.max_density
+  }
+}
+
+// Whether each mix that's made more than once, or is listed again, leaves its tank a quarter full.
+spec fn repeats_no_small_mix(batches: [Batch]) -> Bool {
+  every at, batch in batches {
+    is_listed_above = any other in batches[..at] {
+      other.tank == batch.tank
+        and other.mix.charge == batch.mix.charge
+        and other.mix.after == batch.mix.after
+    }
+
+    if batch.times > 1 or is_listed_above {
+      4 * batch.mix.after.liters.units >= batch.mix.before.capacity.units
+    }
   }
 }
 

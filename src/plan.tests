@@ -1,6 +1,7 @@
 import ./events { Event }
+import ./program { Additive, Mud }
 import ./samples { delivery, depth, heron, heron_after, mud, water }
-import ./units { Meters }
+import ./units { Density, Kilograms, Meters }
 
 fn lower_plan(events: [Event]) -> Plan { plan(heron_after(events), heron().sections[1], 1) }
 
@@ -56,4 +57,66 @@ test "a plan says which tank has no mix" {
   var section = copy heron().sections[0]
   section.mud.fluid_density = 1_200
   expect plan(heron_after([]), section, 1) fails NoPlan { section: "upper", why: :for_mixing_tank }
+}
+
+type Thousands = Int where 2 <= it <= 40
+type Packing = Int where 0 <= it <= 3
+type Light = Int where 1_010 <= it <= 1_100
+type Width = Int where 5 <= it <= 40
+type Kilos = Int where 1 <= it <= 10
+type Wanted = Int where 1 <= it <= 60_000
+
+// The sample well, with a light mud for `upper` and sacks that may be too big for it. The hole is
+// all but drilled, and the active tank has just enough for that, so only `spare` has to be mixed.
+data Bagged {
+  thousands: Thousands,
+  barite: Packing,
+  bentonite: Packing,
+  low: Light,
+  width: Width,
+  dose: Kilos,
+  spare: Wanted,
+}
+
+fn Bagged.ledger(self) -> Ledger {
+  var program = heron()
+  program.reserve_tanks[0].capacity_liters = Liters(@thousands * 1_000)
+  program.products[0].sack_kg = Kilograms([500, 1_000, 1_500, 2_000][@barite])
+  program.products[1].sack_kg = Kilograms([25, 50, 100, 250][@bentonite])
+  program.sections[0].spare_liters = Liters(@spare)
+  program.sections[0].mud = Mud {
+    min_density: Density(@low),
+    max_density: Density(@low + @width),
+    weighting: "barite",
+    additives: [Additive { product: "bentonite", kg_per_m3: Density(@dose) }],
+  }
+
+  heron_after([mud("active", 26_000, Density(@low)), depth(199.9)], program)
+}
+
+fn Bagged.plan(self) -> Plan {
+  now = @ledger()
+  plan(now, now.program.sections[0], 1)
+}
+
+test "whatever the sacks, no small mix is made twice, and a large enough one is never refused" (
+  well: Bagged,
+) {
+  capacity = Liters(well.thousands * 1_000)
+  made = well.plan() catch NoPlan(refusal) {
+    program = well.ledger().program
+    formula = Formula.of(program, program.sections[0].mud)
+    expect refusal.why is :for_mixing_tank
+    if mix.propose(Tank.empty(capacity), formula, capacity) is some(largest) {
+      expect largest.after.liters * 4 < capacity
+    }
+
+    return
+  }
+
+  batches = made.stage.supply.batches
+  for batch in batches {
+    times = batches.filter(each => each.mix.charge == batch.mix.charge).sum(each => each.times)
+    expect times == 1 or batch.mix.after.liters * 4 >= capacity
+  }
 }

@@ -36,6 +36,7 @@ None.
     rewrite the past.
 19. No unexplained difference goes to a layer while the hole stands at the bottom of a casing that's set.
     That changes none of a day's totals either.
+20. No mix that's made more than once leaves its tank under a quarter full.
 
 ## Other rules
 - Every account sees every well.
@@ -84,6 +85,7 @@ None.
 - New mud is made in the first reserve tank, unless the engineer names another.
 - Reserve mud that's in range counts as ready. What's in the mixing tank goes into the first batch.
   Mud is drawn off only if no mix fits that tank otherwise, and isn't counted on again.
+- For rule 20, a mix that a recipe lists twice is made more than once, even if each has `times` of 1.
 - A mix's sacks are counted before its fluid is rounded down to a liter, so it may have the dose for
   up to a liter more than it ends with.
 - Mixes are searched in steps: a thousandth of the tank for what's added, and a hundredth of its mud

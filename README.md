@@ -94,6 +94,11 @@ the tank has to be at `starting_liters`, so if that's 0, first move its mud to o
 moved, a `loss` for mud that's dumped, and then that event as it is. A recipe's demand runs from its
 `from_depth_m`. To top up the section that's being drilled, name it as `section`.
 
+No mix that's made more than once leaves its tank under a quarter full. A smaller one gives way to the
+smallest that fills a quarter, so there may be mud to spare. If none is found, the recipe gets 409
+`no_mix_for_mixing_tank`. A mix that's made once may be smaller, and its whole sacks may then be many
+times an additive's dose.
+
 ## Readings
 A reading replaces the tank's booked level, and the difference is unexplained. If it finds a reserve
 tank above its booked level by more than a twentieth of its capacity, that whole gain counts as water,

@@ -28,7 +28,7 @@ pub data Stage { start: Start, demand: Demand, supply: Supply }
 // `earlier` has a stage for each unfinished section above.
 pub data Plan { earlier: List<Stage>, stage: Stage, order: List<OrderLine> }
 
-pub type NoMix = for_active_tank | for_mixing_tank
+pub type NoMix = for_active_tank | for_mixing_tank | too_small_to_repeat
 
 // The first section that has no mix, of those that a plan has to cover.
 pub data NoPlan { section: Text, why: NoMix }
@@ -143,7 +143,7 @@ spec fn has_cause(
   range = DensityRange { low: section.mud.min_density, high: section.mud.max_density }
   refusal.section == section.name and match refusal.why {
     :for_active_tank => start.tanks.get(active) is some(tank) and needs_treating(tank, range)
-    :for_mixing_tank => start.tanks.get(mixing_tank) is some(tank)
+    :for_mixing_tank | :too_small_to_repeat => start.tanks.get(mixing_tank) is some(tank)
       and not can_be_mixed(Formula.of(program, section.mud), tank.capacity)
   }
 }
@@ -186,7 +186,7 @@ fn stage_from(start: Start, program: Program, section: Section, mixing_tank: Siz
   claim if fails NoMix.for_active_tank { needs_treating(start.tanks[active], range) }
 
   // Nor is new mud refused, if a fresh tankful of it can be mixed.
-  claim if fails NoMix.for_mixing_tank {
+  claim if fails NoMix(why) and why is not :for_active_tank {
     not can_be_mixed(Formula.of(program, section.mud), start.tanks[mixing_tank].capacity)
   }
 
@@ -332,7 +332,9 @@ fn supply_for(tanks: [Tank], mixing_tank: Size, formula: Formula, wanted: Liters
   }
 
   claim if fails NoMix.for_active_tank { needs_treating(tanks[active], formula.range) }
-  claim if fails NoMix.for_mixing_tank { not can_be_mixed(formula, tanks[mixing_tank].capacity) }
+  claim if fails NoMix(why) and why is not :for_active_tank {
+    not can_be_mixed(formula, tanks[mixing_tank].capacity)
+  }
 
   var supply = supply_in_tanks(tanks, mixing_tank, formula, wanted)
   spec in_tanks = supply
@@ -342,7 +344,11 @@ fn supply_for(tanks: [Tank], mixing_tank: Size, formula: Formula, wanted: Liters
   if rest > 0 {
     empty = Tank.empty(tanks[mixing_tank].capacity)
     fewest = rest.units.ceil_div(new_mud(empty, formula, empty.capacity).after.liters.units)
-    each = new_mud(empty, formula, rest.div(fewest, :up))
+    var each = new_mud(empty, formula, rest.div(fewest, :up))
+    if each.after.liters < rest or supply.has(mixing_tank, each) {
+      each = fit_to_repeat(each, formula)
+    }
+
     supply.repeat(mixing_tank, each, rest)
   }
 
@@ -407,6 +413,24 @@ fn new_mud(tank: Tank, formula: Formula, wanted: Liters) -> Mix fails NoMix {
   claim if succeeds { result.before == tank and result.range == formula.range }
 
   mix.propose(tank, formula, wanted) else fail NoMix.for_mixing_tank
+}
+
+// Returns a mix that leaves the tank at least a quarter full. A smaller one may be in range only
+// because its additives were rounded up to whole sacks.
+fn fit_to_repeat(take fresh: Mix, formula: Formula) -> Mix fails NoMix {
+  quarter = fresh.before.capacity.div(4, :up)
+  if fresh.after.liters >= quarter { return fresh }
+  larger = new_mud(fresh.before, formula, quarter)
+  if larger.after.liters < quarter { fail NoMix.too_small_to_repeat }
+  larger
+}
+
+fn Supply.has(self, tank: Size, proposed: Mix) -> Bool {
+  @batches.any(
+    batch => batch.tank == tank
+      and batch.mix.charge == proposed.charge
+      and batch.mix.after == proposed.after
+  )
 }
 
 fn Supply.add(edit self, tank: Size, take proposed: Mix) {

@@ -106,9 +106,10 @@ test "whatever the sacks, no small mix is made twice, and a large enough one is 
   made = well.plan() catch NoPlan(refusal) {
     program = well.ledger().program
     formula = Formula.of(program, program.sections[0].mud)
-    expect refusal.why is :for_mixing_tank
     if mix.propose(Tank.empty(capacity), formula, capacity) is some(largest) {
-      expect largest.after.liters * 4 < capacity
+      expect refusal.why is :too_small_to_repeat and largest.after.liters * 4 < capacity
+    } else {
+      expect refusal.why is :for_mixing_tank
     }
 
     return
@@ -119,4 +120,31 @@ test "whatever the sacks, no small mix is made twice, and a large enough one is 
     times = batches.filter(each => each.mix.charge == batch.mix.charge).sum(each => each.times)
     expect times == 1 or batch.mix.after.liters * 4 >= capacity
   }
+}
+
+// One sack of bentonite brings 308 to 513 liters into range, and one of barite needs over 22,000.
+const big_bags = Bagged {
+  thousands: 20,
+  barite: 2,
+  bentonite: 0,
+  low: 1_030,
+  width: 20,
+  dose: 3,
+  spare: 1,
+}
+
+test "a small mix may be made once, but not twice, even if it's listed twice" {
+  expect outline(Bagged { ..big_bags, spare: 490 }.plan()) == [(1, 1, 500)]
+  expect outline(Bagged { ..big_bags, spare: 900 }.plan()) == [(1, 1, 500), (1, 1, 400)]
+  expect Bagged { ..big_bags, spare: each(1_000, 1_001, 60_000) }.plan() fails NoPlan {
+    section: "upper",
+    why: :too_small_to_repeat,
+  }
+}
+
+test "a mix that's repeated grows to just a quarter of the tank, if it can" {
+  // Each batch has a sack of 250 kg. Two of 3,500 liters would do for the rest.
+  well = Bagged { ..big_bags, bentonite: 3, spare: 12_000 }
+  expect outline(well.plan()) == [(1, 1, 5_000), (1, 2, 5_000)]
+  expect Bagged { ..well, thousands: 21 }.plan() fails NoPlan { why: :too_small_to_repeat, .. }
 }

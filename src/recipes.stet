@@ -141,6 +141,10 @@ fn explain(why: NoMix) -> (error.Sentence, error.Sentence) {
       "no_mix_for_mixing_tank",
       "No mix of that fluid and whole sacks was found that reaches that range in the mixing tank.",
     )
+    :too_small_to_repeat => (
+      "no_mix_for_mixing_tank",
+      "The only mixes that were found leave the mixing tank under a quarter full, and would have to be repeated. Try smaller sacks or a wider range.",
+    )
   }
 }
 

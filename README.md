@@ -242,6 +242,7 @@ Apart from the steps under "the ledger" below, working those two out from the en
   two. If the active tank is out of range, the first batch is for that.
 - Ready mud and batches meet that total. If the last batch is for a reserve tank, they'd fall short
   without it.
+- No mix that's made more than once leaves its tank under a quarter full.
 - Each batch has at least the full dose of each additive: for all that it ends with if it's made on
   plain fluid, and otherwise for what it adds. Looking up the section's additives is only tested.
 - Its order is just what the stock lacks for its batches and those of each unfinished section above.
@@ -275,6 +276,7 @@ Apart from the steps under "the ledger" below, working those two out from the en
 - On drawn wells of four sections, cased or not: a forecast as a caller gets it, against the recipe of
   a well that really stands as it assumes, which section's refusal it gets, and `changes_fluid`.
 - On drawn tanks: that an additive's dose is only rounded up to whole sacks, and is no larger.
+- On drawn light muds in big sacks: that a plan is refused only if the search has no mix of a quarter tank.
 - From mixes that are known to fit, in sacks of 25 to 1,500 kg: that a mix is found, and discards
   hardly more than the known one.
 - By examples and generated requests: which casings a program may plan, which refusal a casing gets,

@@ -148,6 +148,7 @@ pub fn propose(tank: Tank, formula: Formula, wanted: Liters) -> Mix? {
   }
 
   claim if tank.in_hole == 0 and can_be_mixed(formula, tank.capacity) { result is not none }
+  claim if tank.held() == 0 and can_be_mixed(formula, tank.capacity) { makes(result, wanted) }
 
   var best = best_after(tank, formula, wanted, 0)
   if tank.liters == 0 { return best }
@@ -163,6 +164,11 @@ pub fn propose(tank: Tank, formula: Formula, wanted: Liters) -> Mix? {
   }
 
   best
+}
+
+// Whether there's a mix that leaves its tank with what's wanted, or within a liter of full.
+spec fn makes(found: Mix?, wanted: Liters) -> Bool {
+  found is some(mix) and mix.after.liters >= min(wanted, mix.before.capacity - 1)
 }
 
 // Whether a mix is for this tank and formula, and adds something unless the mud is in range
@@ -207,6 +213,7 @@ fn best_after(tank: Tank, formula: Formula, wanted: Liters, least: Amount) -> Mi
   }
 
   claim if least == 0 and is_mixable { result is not none }
+  claim if tank.liters == 0 and is_mixable { makes(result, wanted) }
 
   var best: Mix? = none
   for step in 0..steps + 1 {
@@ -214,6 +221,7 @@ fn best_after(tank: Tank, formula: Formula, wanted: Liters, least: Amount) -> Mi
 
     // The last step draws off everything, and mixes a fresh tankful.
     invariant if step > steps and least == 0 and is_mixable { best is not none }
+    invariant if step > steps and tank.liters == 0 and is_mixable { makes(best, wanted) }
     invariant if step > 0 and is_left_alone {
       best is some(mix) and mix.draw_off == 0 and (wanted > tank.liters or mix.charge.liters() == 0)
     }
@@ -245,7 +253,7 @@ fn by_adding(tank: Tank, formula: Formula, draw_off: Amount, added: Amount) -> M
     and added == tank.capacity
     and tank.in_hole == 0
     and can_be_mixed(formula, tank.capacity)
-  claim if is_fresh { result is not none }
+  claim if is_fresh { makes(result, added) }
 
   // Plain fluid has no additives yet, but it's only dosed if something is mixed into it.
   kept = tank.held() - draw_off

@@ -159,6 +159,7 @@ fn stage_after(earlier: [Stage], now: Ledger, section: Section, mixing_tank: Siz
   proved require now.depth < section.bottom_m, active < mixing_tank < now.tanks.size
   claim if fails NoPlan(refusal) { is_refused(refusal, now, section, mixing_tank) }
   claim if succeeds { are_in_range(result.supply.batches, section) }
+  claim if succeeds { repeats_no_small_mix(result.supply.batches) }
 
   start = Start.of(now, section, taken_by(earlier, mixing_tank))
   stage_from(start, now.program, section, mixing_tank) catch why {
@@ -177,6 +178,7 @@ fn stage_from(start: Start, program: Program, section: Section, mixing_tank: Siz
   claim if succeeds { result.start == start }
   claim if succeeds { is_demand_of(result.demand, program, start.depth, section) }
   claim if succeeds { counts_mud_once(result.supply, start.tanks, range) }
+  claim if succeeds { repeats_no_small_mix(result.supply.batches) }
 
   // Mud that's out of range is never left to circulate, and mud that's in range is never refused.
   claim if succeeds and needs_treating(start.tanks[active], range) {
@@ -327,6 +329,7 @@ fn supply_for(tanks: [Tank], mixing_tank: Size, formula: Formula, wanted: Liters
 
   claim if succeeds { are_for(result.batches, tanks, mixing_tank, formula) }
   claim if succeeds { counts_mud_once(result, tanks, formula.range) }
+  claim if succeeds { repeats_no_small_mix(result.batches) }
   claim if succeeds and needs_treating(tanks[active], formula.range) {
     treats_first(result, tanks[active])
   }
@@ -367,6 +370,7 @@ fn supply_in_tanks(tanks: [Tank], mixing_tank: Size, formula: Formula, wanted: L
   spec range = formula.range
   claim if succeeds { are_for(result.batches, tanks, mixing_tank, formula) }
   claim if succeeds { has_none_too_many(result, wanted.units) }
+  claim if succeeds { repeats_no_small_mix(result.batches) }
   claim if succeeds {
     uses_of(result.batches, active) <= 1 and uses_of(result.batches, mixing_tank) <= 1
   }

@@ -308,6 +308,7 @@ fn by_layer(start: Ledger, end: Ledger) -> List<LayerAccount> {
 
   var rows = List<LayerAccount>()
   for at, layer in end.program.layers {
+    // Each row so far is that of a layer above this one.
     invariant every row in rows {
       any above in 0..at { is_row_of(row, end, above) }
     }
@@ -327,6 +328,8 @@ fn by_layer(start: Ledger, end: Ledger) -> List<LayerAccount> {
     prove lost_in_layers(end, at + 1) == lost_in_layers(end, at) + named_in(row)
     prove unexplained_in_layers(end, at + 1)
       == unexplained_in_layers(end, at) + row.unexplained_liters.units
+
+    // This is the layer that the new row stands for.
     prove is_row_of(row, end, at)
     took_mud = row.cuttings_liters != 0
       or row.downhole_liters != 0

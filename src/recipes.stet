@@ -58,13 +58,16 @@ fn recipe_for(now: Ledger, wanted: Wanted) -> Recipe {
   claim if succeeds and not result.forecast { is_ready_to_drill(now) }
 
   section = choose_section(now, wanted.section)
+
+  // The section that was chosen is the one whose range `suits_depth` finds.
   prove now.program.sections.has(section)
   made = plan.plan(now, section, choose_tank(now.program, wanted.tank)) catch NoPlan(refusal) {
     fail no_recipe(refusal, section)
   }
 
-  // The section that was chosen is the one whose range `suits_depth` finds.
   mixes = made.stage.supply.batches.map(batch => view(now.program, batch))
+
+  // Unless it's a forecast, the bit is in that section.
   prove if not made.stage.start.is_forecast { section.top_m <= now.depth < section.bottom_m }
   prove every mix in mixes {
     section.mud.min_density <= mix.final_density <= section.mud.max_density

@@ -1,7 +1,10 @@
 # Notes
 
 ## Open questions
-None.
+- **Should a new capacity for a reserve tank need `rewrite_past` too?** Rule 17's twentieth is of the
+  capacity in the present program. If a tank has 10,000 L at 1,220 and is read at 11,001 L, revising it
+  from 20,000 to 21,000 L takes that mud from 1,200 back to 1,220. Rule 18 only guards products, so such a
+  revision is accepted.
 
 ## Rules that must always hold
 1. Mud that fills newly drilled hole is never reported as lost, even on a day with both drilling and
@@ -65,8 +68,6 @@ None.
   rock adds nothing to the mud's density.
 - A level reading replaces the booked level. A gain is a negative unexplained difference. Unless rule
   17 makes it water, it has the tank's last density, or water's if it never had mud.
-- The twentieth in rule 17 is of the capacity in the present program, so revising a reserve tank's
-  capacity can change which of its past gains were water.
 - Rule 19 holds even for a casing that has open hole above its top.
 - An entry that needs more mud, room or sacks than the books show is refused. Record the missing
   reading, addition or delivery first, or a long run of drilling in parts. A reading of the active

@@ -107,6 +107,7 @@ needs its transfer or addition recorded, at a time before the reading.**
 
 Any other gain keeps the tank's density. That includes every gain in the active tank, and a run of small
 ones in a reserve tank, however much they add up to. So record water that goes in those ways.
+The capacity is the present program's, so revising it can change which past gains were water.
 
 A difference in a reserve tank goes to the surface. So does one in the active tank, while the hole stands
 at the bottom of a casing that's set. A reading from before that casing, or at a greater depth, goes to

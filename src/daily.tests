@@ -2,12 +2,12 @@ import ./compare { as_event, expect_same_day }
 import ./events { DownholeLoss }
 import ./model { Job, Leak, Line, Step, Tons }
 import ./program { UtcOffset }
-import ./samples { cased_heron, delivery, depth, heron_history, level, spill, water }
+import ./samples { cased_round_well, delivery, depth, timed_history, level, spill, water }
 
 fn march(day: Int) -> Date { Date.of(2027, 3, day) else panic("March has that day") }
 
 fn two_days() -> History {
-  heron_history([
+  timed_history([
     ("2027-03-01T08:00:00Z", water("active", 40_000)),
     ("2027-03-01T23:59:59.999Z", depth(80)),
     ("2027-03-02T00:00:00Z", water("mix", 5_000)),
@@ -46,7 +46,7 @@ fn balance_in_barrels(history: History, day: Int) -> [Int; 5] {
 
 test "a day balances in barrels, even where the nearest barrels don't" {
   // 100.44 barrels are added and 0.60 are spilled, which leaves 99.84.
-  history = heron_history([
+  history = timed_history([
     ("2027-03-01T08:00:00Z", water("mix", 15_968)),
     ("2027-03-01T09:00:00Z", spill("mix", 95)),
   ])
@@ -55,7 +55,7 @@ test "a day balances in barrels, even where the nearest barrels don't" {
 }
 
 test "a milliliter can turn the closing barrel, but never makes a loss where there's none" {
-  history = heron_history([
+  history = timed_history([
     ("2027-03-01T08:00:00Z", water("mix", 79.493)),
     ("2027-03-02T08:00:00Z", water("mix", 0.001)),
     ("2027-03-03T08:00:00Z", spill("mix", 0.001)),
@@ -69,7 +69,7 @@ test "a milliliter can turn the closing barrel, but never makes a loss where the
 
 test "two figures give way if the nearest barrels are two out" {
   // In barrels, 10.45 + 5.43 = 12.60 + 1.72 + 1.56.
-  history = heron_history([
+  history = timed_history([
     ("2027-03-01T08:00:00Z", water("mix", 1_661)),
     ("2027-03-02T08:00:00Z", water("mix", 863)),
     ("2027-03-02T09:00:00Z", spill("mix", 273)),
@@ -100,8 +100,8 @@ fn after(minute: Int, pause: Pause) -> Int {
 
 // The lines' minutes are on the rig's clock, from the start of March there.
 fn history_of(lines: [Line], offset: UtcOffset) -> History {
-  var history = heron_history([("2027-02-01T00:00:00Z", delivery("barite", 10_000_000))])
-  history.program = Program { ..cased_heron(), utc_offset_minutes: offset }
+  var history = timed_history([("2027-02-01T00:00:00Z", delivery("barite", 10_000_000))])
+  history.program = Program { ..cased_round_well(), utc_offset_minutes: offset }
   for line in lines {
     history.entries.push(Entry {
       id: history.entries.size + 1,

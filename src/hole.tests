@@ -1,9 +1,9 @@
 import math { pi }
 import ./program { Diameter }
-import ./samples { cased_heron, heron }
+import ./samples { cased_round_well, round_well }
 
 test "a hole holds what its sections' cylinders do" {
-  sections = heron().sections
+  sections = round_well().sections
   expect volume(sections, 0, 0) == 0
   expect volume(sections, 0, 0.1) == 10
   expect volume(sections, 0, 200) == 20_000
@@ -13,12 +13,12 @@ test "a hole holds what its sections' cylinders do" {
 
 test "a meter of any hole is within 5 ml of a true cylinder" (diameter_mm: Diameter) {
   radius_m = F64(diameter_mm) / 2_000.0
-  liters = volume([Section { ..heron().sections[0], diameter_mm }], 7, 8)
+  liters = volume([Section { ..round_well().sections[0], diameter_mm }], 7, 8)
   expect (F64(liters) - pi * radius_m * radius_m * 1_000.0).abs() < 0.0051
 }
 
 test "each layer loses mud only on its own rock" {
-  well = heron()
+  well = round_well()
   losses = well.layers.map(layer => cuttings_loss(well.sections, layer, 90, 220))
 
   // That's 1,000 liters of clay, 5,000 of salt, and 5,000 and 1,000 of sand in the two sections.
@@ -27,7 +27,7 @@ test "each layer loses mud only on its own rock" {
 }
 
 test "a cased hole holds what its innermost casing does" {
-  sections = cased_heron().sections
+  sections = cased_round_well().sections
   both = sections.filter_map(section => Lining.of(section))
   expect volume_inside(sections, [], 0, 1_000) == 60_000
   expect volume_inside(sections, both[..1], 0, 210) == 200 * 70 + 10 * 50
@@ -39,7 +39,7 @@ test "a cased hole holds what its innermost casing does" {
 }
 
 test "mud is left behind a casing from its top to the cement's, in open hole or an older casing" {
-  well = cased_heron()
+  well = cased_round_well()
   [upper, lower] = well.sections.filter_map(section => Lining.of(section)) else panic("it has two")
   (is_upper_set, cement_top, wanted) = each(
     (true, 120, [0, 0, 0]),

@@ -1,7 +1,7 @@
-import ./samples { heron_history, water }
+import ./samples { timed_history, water }
 
 test "a well takes entries up to its limit" {
-  history = heron_history([
+  history = timed_history([
     ("2027-03-01T06:00:00Z", water("mix", 1)),
     ("2027-03-01T07:00:00Z", water("mix", 1)),
   ])

@@ -2,11 +2,12 @@ import ./events { Moved }
 import ./program { Layer, Name, Section }
 import ./units { Meters, Millimeters }
 import ./samples {
-  cased_heron, casing, delivery, depth, heron_after, level, mud, sacks, spill, transfer, water,
+  cased_round_well, casing, delivery, depth, ledger_after, level, mud, sacks, spill, transfer,
+  water,
 }
 
 test "mud that's mixed in one tank takes its density to the next" {
-  ledger = heron_after([
+  ledger = ledger_after([
     delivery("barite", 200),
     water("mix", 9_000),
     sacks("mix", "barite", 160),
@@ -22,7 +23,7 @@ test "mud that's mixed in one tank takes its density to the next" {
 }
 
 test "what can't have happened is refused" {
-  var ledger = heron_after([delivery("barite", 3), water("mix", 19_990), water("spare", 50)])
+  var ledger = ledger_after([delivery("barite", 3), water("mix", 19_990), water("spare", 50)])
   (event, refusal) = each(
     (water("mix", 11), Refusal.overflows(1)),
     (sacks("mix", "barite", 2), Refusal.overflows(2.5)),
@@ -43,11 +44,11 @@ test "what can't have happened is refused" {
 test "a product that's listed twice comes out of the same stock" {
   two = NamedSacks { product: "barite", count: 2 }
   addition = Addition { tank: "mix", sacks: [copy two, two] }
-  expect heron_after([delivery("barite", 3), :add(addition)]) fails Refusal.out_of_stock(1)
+  expect ledger_after([delivery("barite", 3), :add(addition)]) fails Refusal.out_of_stock(1)
 }
 
 test "mud that fills new hole isn't lost, and the cuttings' share goes to each layer" {
-  ledger = heron_after([water("active", 50_000), depth(160)])
+  ledger = ledger_after([water("active", 50_000), depth(160)])
   expect ledger.tanks[active].in_hole == 16_000 and ledger.tanks[active].liters == 28_800
   expect ledger.losses
     == [Loss { cause: :cuttings(0), liters: 5_000 }, Loss { cause: :cuttings(2), liters: 200 }]
@@ -55,12 +56,12 @@ test "mud that fills new hole isn't lost, and the cuttings' share goes to each l
 }
 
 test "a reading that's the first news of drilling doesn't take the new hole for a loss" {
-  ledger = heron_after([water("active", 50_000), level("active", 28_800, 160)])
+  ledger = ledger_after([water("active", 50_000), level("active", 28_800, 160)])
   expect ledger.unexplained() == 0 and ledger.named_losses() == 5_200 and ledger.depth == 160
 }
 
 test "a difference goes to the layer at the bit, unless it's in a reserve tank" {
-  ledger = heron_after([
+  ledger = ledger_after([
     water("active", 50_000),
     level("active", 49_990, 0),
     level("active", 34_900, 100),
@@ -77,12 +78,12 @@ test "a difference goes to the layer at the bit, unless it's in a reserve tank" 
 }
 
 test "a reading stands even if the books had too little mud for the drilling" {
-  ledger = heron_after([water("active", 100), level("active", 30, 1)])
+  ledger = ledger_after([water("active", 100), level("active", 30, 1)])
   expect ledger.unexplained() == -80 and ledger.tanks[active].liters == 30
 }
 
 test "the hole never gets shallower, and only a layer that it has reached can take mud" {
-  var ledger = heron_after([water("active", 50_000), depth(100)])
+  var ledger = ledger_after([water("active", 50_000), depth(100)])
   ledger.record(:downhole_loss(DownholeLoss { layer: "clay", liters: 300 }))
   expect ledger.losses.last() == Loss { cause: :downhole(0), liters: 300 }
 
@@ -97,7 +98,7 @@ test "the hole never gets shallower, and only a layer that it has reached can ta
 
 // The active tank has 24,000 liters, and `upper`'s casing would displace up to 6,000.
 fn at_the_shoe() -> Ledger {
-  heron_after([mud("active", 50_000, 1_200), depth(200)], cased_heron())
+  ledger_after([mud("active", 50_000, 1_200), depth(200)], cased_round_well())
 }
 
 test "the active tank makes up what's stored beyond the displaced mud, and keeps its density" {
@@ -133,7 +134,7 @@ test "a casing that drilling has passed can't be set, and one that's set stays s
 }
 
 test "a liner's cement may end anywhere along it, but not above it" {
-  at_bottom = heron_after([level("active", 0, 1_000)], cased_heron())
+  at_bottom = ledger_after([level("active", 0, 1_000)], cased_round_well())
   var ledger = copy at_bottom
   expect ledger.record(casing("lower", cement_top_m: 119.9)) fails Refusal.bad_cement_top
 
@@ -159,7 +160,7 @@ fn program_for(runs: [Run], layer_ends: [Tenths; 2]) -> Program {
     outer = min(narrowest, diameter) - run.gaps[1]
     narrowest = outer - (run.gaps[2] + 1) / 3 - 1
     sections.push(Section {
-      ..cased_heron().sections[0],
+      ..cased_round_well().sections[0],
       name: "run{at}",
       top_m: Meters.units(top),
       bottom_m: Meters.units(top + run.length),
@@ -182,7 +183,7 @@ fn program_for(runs: [Run], layer_ends: [Tenths; 2]) -> Program {
     cuttings_loss_percent: 0,
   })
 
-  Program { ..cased_heron(), sections, layers }
+  Program { ..cased_round_well(), sections, layers }
 }
 
 // The books take pi as 3.14159264, and round to the nearest milliliter.
@@ -196,7 +197,7 @@ test "in any well, casing moves the mud that each tenth of a meter loses, and ma
   layer_ends: [Tenths; 2],
 ) {
   program = program_for(runs, layer_ends)
-  var ledger = heron_after([water("active", 40_000)], program), tenths = List<Liters>()
+  var ledger = ledger_after([water("active", 40_000)], program), tenths = List<Liters>()
   for at, section in program.sections {
     ledger.record(depth(section.bottom_m))
     tenths.grow_to(section.bottom_m.units, in_a_tenth(section.diameter_mm))

@@ -15,8 +15,8 @@ import ./events { DownholeLoss, Event, SurfaceLoss }
 import ./model { Line, Step }
 import ./program { Product, Program, SackWeight }
 import ./samples {
-  cased_heron_json, cased_readme_json, casing, delivery, depth, heron_json, level, mud, readme_json,
-  sacks, spill, transfer, water,
+  cased_round_well_json, cased_heron_json, casing, delivery, depth, round_well_json, level, mud,
+  heron_json, sacks, spill, transfer, water,
 }
 import ./units { Density, Liters, MaterialDensity, Meters, TankLiters }
 
@@ -45,10 +45,10 @@ fn hire(name: Str, role: Str) -> TestClient {
 
 test "only an engineer adds a well" {
   with_server(() => {
-    expect anonymous().post("/wells", heron_json).status() == 401
-    expect with_token("eve", "a guess").post("/wells", heron_json).status() == 401
-    expect hire("hal", "hand").post("/wells", heron_json).status() == 403
-    expect hire("ena", "engineer").post("/wells", heron_json).int_at("id") == 1
+    expect anonymous().post("/wells", round_well_json).status() == 401
+    expect with_token("eve", "a guess").post("/wells", round_well_json).status() == 401
+    expect hire("hal", "hand").post("/wells", round_well_json).status() == 403
+    expect hire("ena", "engineer").post("/wells", round_well_json).int_at("id") == 1
   })
 }
 
@@ -69,10 +69,11 @@ test "only the admin manages accounts, and a token ends when it's replaced or re
 test "a well's program is read back as it was sent" {
   with_server(() => {
     (ena, hal) = (hire("ena", "engineer"), hire("hal", "hand"))
-    expect ena.post("/wells", heron_json.replace(`"top_m": 100`, `"top_m": 90`)).status() == 400
-    expect ena.post("/wells", heron_json).status() == 201
-    expect hal.get("/wells").json_at("items") == `[{"id":1,"name":"Heron 1"}]`
-    expect json.decode<Program>(hal.get("/wells/1").json_at("program")) == samples.heron()
+    expect ena.post("/wells", round_well_json.replace(`"top_m": 100`, `"top_m": 90`)).status()
+      == 400
+    expect ena.post("/wells", round_well_json).status() == 201
+    expect hal.get("/wells").json_at("items") == `[{"id":1,"name":"Round 1"}]`
+    expect json.decode<Program>(hal.get("/wells/1").json_at("program")) == samples.round_well()
     expect hal.get("/wells/2").status() == 404
   })
 }
@@ -86,7 +87,7 @@ fn at_the_well(program: Str, scene: fn(TestClient, TestClient)) {
   })
 }
 
-fn at_the_rig(scene: fn(TestClient, TestClient)) { at_the_well(heron_json, scene) }
+fn at_the_rig(scene: fn(TestClient, TestClient)) { at_the_well(round_well_json, scene) }
 
 fn entry_json(event: Event, at: Str?) -> Text {
   time = if at is some(given) { ",\"at\":\"{given}\"" } else { "" }
@@ -136,7 +137,7 @@ test "wells keep their own entries" {
       expect hal.get("/wells/2/{page}").status() == 404
     }
 
-    _ = ena.post("/wells", heron_json)
+    _ = ena.post("/wells", round_well_json)
     _ = hal.post("/wells/2/entries", entry_json(water("mix", 5), none)).int_at("id")
     expect liters_in(hal, 1) == "0.000" and hal.get("/wells/1/entries").int_at("items.size") == 0
   })
@@ -235,8 +236,8 @@ fn write_with_keys(ena: TestClient) -> List<(Int, Text)> {
   replies = [
     admin().with_header("idempotency-key", "a").post("/accounts", `{"name":"ida","role":"hand"}`),
     admin().with_header("idempotency-key", "b").delete("/accounts/4/token"),
-    ena.with_header("idempotency-key", "a").post("/wells", heron_json),
-    revise(ena.with_header("idempotency-key", "b"), 1, "Heron", "Egret"),
+    ena.with_header("idempotency-key", "a").post("/wells", round_well_json),
+    revise(ena.with_header("idempotency-key", "b"), 1, "Round", "Egret"),
     ena.with_header("idempotency-key", "c").post("/wells/1/entries", entry),
     correct(ena.with_header("idempotency-key", "d"), 1, water("mix", 70)),
     ena.with_header("idempotency-key", "e").delete("/wells/1/entries/2"),
@@ -266,7 +267,7 @@ test "however late a write is repeated, it gets its first reply and changes noth
 
 test "a key is its caller's, is for one request, and isn't used up by a refusal" {
   at_the_rig((ena, hal) => {
-    _ = ena.post("/wells", heron_json).int_at("id")
+    _ = ena.post("/wells", round_well_json).int_at("id")
     retrying = hal.with_header("idempotency-key", "k")
     expect send(retrying, spill("mix", 1)).text_at("code") == "runs_dry"
     _ = record(ena.with_header("idempotency-key", "k"), water("mix", 100))
@@ -315,7 +316,7 @@ test "a hand changes only their own entries, and only through their own well" {
     (hugo, id) = (hire("hugo", "hand"), record(hal, water("mix", 100)))
     expect hugo.delete("/wells/1/entries/{id}").status() == 403
     expect correct(hugo, id, water("mix", 1)).status() == 403
-    _ = ena.post("/wells", heron_json)
+    _ = ena.post("/wells", round_well_json)
     expect hal.delete("/wells/2/entries/{id}").status() == 404
     expect hal.delete("/wells/1/entries/{id}").status() == 204 and liters_in(hal, 1) == "0.000"
   })
@@ -367,7 +368,7 @@ fn revise(
   revision: Int,
   from: Str,
   to: Str,
-  program: Str = heron_json,
+  program: Str = round_well_json,
 ) -> Reply {
   engineer.put("/wells/1", "\{\"revision\":{revision},\"program\":{program.replace(from, to)}}")
 }
@@ -376,23 +377,23 @@ test "a revised program applies to what's been recorded, and has to fit it" {
   at_the_rig((ena, hal) => {
     _ = record(hal, water("active", 50_000))
     _ = record(hal, depth(100))
-    expect revise(hal, 1, "Heron", "Egret").status() == 403
+    expect revise(hal, 1, "Round", "Egret").status() == 403
     expect revise(ena, 1, "60000", "49999").text_at("code") == "overflows"
     expect revise(ena, 1, `"active"`, `"suction"`).text_at("code") == "unknown_tank"
     expect liters_in(hal, 0) == "35000.000"
 
     expect revise(ena, 1, `percent": 50`, `percent": 80`).int_at("revision") == 2
     expect liters_in(hal, 0) == "32000.000"
-    expect revise(ena, 1, "Heron", "Egret").text_at("code") == "stale_revision"
+    expect revise(ena, 1, "Round", "Egret").text_at("code") == "stale_revision"
   })
 }
 
 test "a revision changes only its own well" {
   at_the_rig((ena, hal) => {
-    _ = ena.post("/wells", heron_json).int_at("id")
-    expect revise(ena, 1, "Heron", "Egret").int_at("revision") == 2
+    _ = ena.post("/wells", round_well_json).int_at("id")
+    expect revise(ena, 1, "Round", "Egret").int_at("revision") == 2
     expect hal.get("/wells").json_at("items")
-      == `[{"id":1,"name":"Egret 1"},{"id":2,"name":"Heron 1"}]`
+      == `[{"id":1,"name":"Egret 1"},{"id":2,"name":"Round 1"}]`
   })
 }
 
@@ -481,8 +482,8 @@ fn Logbook.act(edit self, engineer: TestClient, action: Action) {
     :move_to(zone) => {
       @offset = offsets[zone]
       moved = "\"utc_offset_minutes\": {@offset}, \"active_tank\""
-      @revision =
-        revise(engineer, @revision, `"active_tank"`, moved, cased_heron_json()).int_at("revision")
+      @revision = revise(engineer, @revision, `"active_tank"`, moved, cased_round_well_json())
+        .int_at("revision")
     }
   }
 }
@@ -491,7 +492,7 @@ test "with late entries, corrections and withdrawals, the server agrees with a p
   actions: Actions,
 ) {
   set_time_limit(2m)
-  at_the_well(cased_heron_json(), (ena, hal) => {
+  at_the_well(cased_round_well_json(), (ena, hal) => {
     _ = record(hal, delivery("barite", 10_000_000), "2027-02-01T00:00:00Z")
     var book = Logbook {}
     for line in model.first_lines(0) { book.enter(hal, line) }
@@ -514,7 +515,7 @@ test "entries with no time count in the order they're saved, whatever the clock 
   steps: Undated,
 ) {
   set_time_limit(2m)
-  at_the_well(cased_heron_json(), (_, hal) => {
+  at_the_well(cased_round_well_json(), (_, hal) => {
     _ = record(hal, delivery("barite", 10_000_000))
     var book = Logbook { lines: model.first_lines(0) }, last_skew = 0, id = 0
     for line in book.lines { id = record(hal, as_event(line.report)) }
@@ -598,7 +599,7 @@ test "a recipe makes room in a tank that's too full to weight up" {
 
 test "a mixing tank that's full of water gets a recipe, even if barite comes in big bags" {
   at_the_rig((ena, hal) => {
-    program = heron_json
+    program = round_well_json
       .replace(`"barite", "sack_kg": 25`, `"barite", "sack_kg": 1500`)
       .replace(`1050, "max_density": 1100`, `1240, "max_density": 1280`)
     expect ena.put("/wells/1", "\{\"revision\":1,\"program\":{program}}").status() == 200
@@ -627,7 +628,7 @@ test "the engineer may choose the section and the mixing tank" {
 }
 
 // Adds a well, records its events, and returns its path.
-fn well_after(engineer: TestClient, events: [Event], program: Str = readme_json) -> Text {
+fn well_after(engineer: TestClient, events: [Event], program: Str = heron_json) -> Text {
   well = "/wells/{engineer.post("/wells", program).int_at("id")}"
   for event in events {
     expect engineer.post("{well}/entries", entry_json(event, none)).status() == 201
@@ -727,7 +728,7 @@ test "a forecast doesn't count on mud that the section above will mix into its o
 test "there's no forecast if the section above has no recipe" {
   at_the_rig((ena, _) => {
     for name in ["upper", `12¼" hole`] {
-      program = readme_json
+      program = heron_json
         .replace(`1040, "max_density": 1100`, `900, "max_density": 950`)
         .replace(`"upper"`, json.quote(name))
       refusal = ena.get("{well_after(ena, [], program)}/recipe?section=lower")
@@ -771,7 +772,7 @@ fn after_recording(events: [Event], program: Str, scene: fn(TestClient, TestClie
 }
 
 fn at_the_cased_well(events: [Event], scene: fn(TestClient, TestClient)) {
-  after_recording(events, cased_readme_json(), scene)
+  after_recording(events, cased_heron_json(), scene)
 }
 
 // What the hole and the active tank hold.
@@ -863,15 +864,15 @@ test "a casing is set once, at its section's bottom, and nothing that it rests o
     _ = record(hal, casing("upper"))
     expect refusal_of(hal, casing("upper")) == "already_cased"
     expect ena.delete("/wells/1/entries/2").status() == 409
-    revised = ena.put("/wells/1", "\{\"revision\":1,\"program\":{readme_json}}")
+    revised = ena.put("/wells/1", "\{\"revision\":1,\"program\":{heron_json}}")
     expect revised.status() == 409 and revised.text_at("code") == "no_casing"
-    expect ena.post("/wells", cased_readme_json().replace("177.8", "215.9")).status() == 400
+    expect ena.post("/wells", cased_heron_json().replace("177.8", "215.9")).status() == 400
   })
 }
 
 // README's well, with these diameters for its lower casing.
 fn with_liner(outer: Str, inner: Str) -> Text {
-  cased_readme_json().replace("177.8", outer).replace("157.1", inner)
+  cased_heron_json().replace("177.8", outer).replace("157.1", inner)
 }
 
 fn replace_program(engineer: TestClient, program: Str) -> Reply {
@@ -910,7 +911,7 @@ test "a well that was saved with a thinner casing goes on working, and can be pu
 
     expect circulating(hal) == (5_751, 48_196.5) and day_of(hal).displaced_liters == 35_084
     expect replace_program(ena, with_liner("7", "6.18")).status() == 400
-    expect replace_program(ena, cased_readme_json()).int_at("revision") == 2
+    expect replace_program(ena, cased_heron_json()).int_at("revision") == 2
     expect circulating(hal) == (20_263.5, 33_684)
   })
 }
@@ -963,7 +964,7 @@ test "a recipe is a forecast until the casing above is set, or drilling goes on 
     expect recipe.int_at("order.0.needed_before") == 0
       and recipe.int_at("order.1.needed_before") == 0
 
-    unbegun = ena.get("{well_after(ena, [], cased_readme_json())}/recipe?section=lower")
+    unbegun = ena.get("{well_after(ena, [], cased_heron_json())}/recipe?section=lower")
     expect unbegun.json_at("mixes") == recipe.json_at("mixes")
     expect unbegun.int_at("order.0.needed_before") == 160
 
@@ -1039,7 +1040,7 @@ test "a day of casing is given in barrels" {
 }
 
 test "README's first well has the barrels that it shows" {
-  at_the_well(readme_json, (_, hal) => {
+  at_the_well(heron_json, (_, hal) => {
     for event in [
       delivery("barite", 300),
       water("active", 45_000),
@@ -1072,7 +1073,7 @@ test "water that's only read in an emptied tank isn't taken for its last mud" {
     :loss(SurfaceLoss { tank: "mix", cause: :dumped, liters: 20_000 }),
     level("mix", 18_000),
   ]
-  after_recording(events, readme_json, (ena, _) => {
+  after_recording(events, heron_json, (ena, _) => {
     expect density_in(ena, 1) == 1_000
     day = day_of(ena)
     expect day.added_liters == 70_000 and day.unexplained_liters == -18_000
@@ -1085,7 +1086,7 @@ test "water that's only read in an emptied tank isn't taken for its last mud" {
 }
 
 test "only a reserve tank's gain of over a twentieth is water, until a late entry explains it" {
-  after_recording([], readme_json, (_, hal) => {
+  after_recording([], heron_json, (_, hal) => {
     _ = record(hal, mud("mix", 10_000, 1_220), "2027-03-01T06:00:00Z")
     var reading = record(hal, level("mix", 11_000), "2027-03-01T08:00:00Z")
     expect density_in(hal, 1) == 1_220
@@ -1111,7 +1112,7 @@ fn rewrite_past(engineer: TestClient, revision: Int, program: Str, is_wanted: Bo
 }
 
 fn with_50_kg_sacks(product: Str) -> Text {
-  readme_json.replace("\"{product}\", \"sack_kg\": 25", "\"{product}\", \"sack_kg\": 50")
+  heron_json.replace("\"{product}\", \"sack_kg\": 25", "\"{product}\", \"sack_kg\": 50")
 }
 
 fn weighted_water() -> List<Event> {
@@ -1119,11 +1120,11 @@ fn weighted_water() -> List<Event> {
 }
 
 test "a product that's been used keeps its sack and its density, and others may change" {
-  after_recording(weighted_water(), readme_json, (ena, _) => {
+  after_recording(weighted_water(), heron_json, (ena, _) => {
     before = stored_rows()
     for refusal in [
       replace_program(ena, with_50_kg_sacks("barite")),
-      replace_program(ena, readme_json.replace("4200", "4100")),
+      replace_program(ena, heron_json.replace("4200", "4100")),
       rewrite_past(ena, 1, with_50_kg_sacks("barite"), false),
 
       // These sacks would also overflow the tank.
@@ -1138,14 +1139,14 @@ test "a product that's been used keeps its sack and its density, and others may 
 
     expect replace_program(ena, with_50_kg_sacks("bentonite")).int_at("revision") == 2
     third = `2600}, {"name": "barite 50", "sack_kg": 50, "density": 4200}`
-    program = readme_json.replace(`1240, "weighting": "barite"`, `1240, "weighting": "barite 50"`)
+    program = heron_json.replace(`1240, "weighting": "barite"`, `1240, "weighting": "barite 50"`)
     expect revise(ena, 2, "2600}", third, program).int_at("revision") == 3
     expect density_in(ena, 0) == 1_066.319
   })
 }
 
 test "an engineer who asks to rewrite the past may change a product, if the entries still fit" {
-  after_recording(weighted_water(), readme_json, (ena, hal) => {
+  after_recording(weighted_water(), heron_json, (ena, hal) => {
     program = with_50_kg_sacks("barite")
     expect rewrite_past(hal, 1, program, true).status() == 403
     expect rewrite_past(ena, 2, program, true).text_at("code") == "stale_revision"
@@ -1158,7 +1159,7 @@ test "an engineer who asks to rewrite the past may change a product, if the entr
 }
 
 test "a delivery puts a product in use until it's withdrawn, and a stale revision comes first" {
-  after_recording([delivery("barite", 300)], readme_json, (ena, _) => {
+  after_recording([delivery("barite", 300)], heron_json, (ena, _) => {
     program = with_50_kg_sacks("barite")
     expect replace_program(ena, program).text_at("code") == "product_in_use"
     expect revise(ena, 2, "Heron", "Egret", program).text_at("code") == "stale_revision"
@@ -1201,8 +1202,8 @@ test "however products are revised, mixed mud stays as it is, and only one in us
   changes: ProductEdits,
 ) {
   set_time_limit(2m)
-  after_recording([water("active", 30_000), water("mix", 9_000)], heron_json, (ena, hal) => {
-    var program = samples.heron(), revision = 1, in_use = List<Product>()
+  after_recording([water("active", 30_000), water("mix", 9_000)], round_well_json, (ena, hal) => {
+    var program = samples.round_well(), revision = 1, in_use = List<Product>()
     for at, product in program.products {
       if usages[at] is :unused { continue }
       id = record(hal, delivery(product.name, 40))
@@ -1237,7 +1238,7 @@ test "however products are revised, mixed mud stays as it is, and only one in us
 
 test "a product that's revised while it's first being used changes before that or not at all" {
   head_start = each(0..8)
-  after_recording([water("active", 45_000)], readme_json, (ena, hal) => {
+  after_recording([water("active", 45_000)], heron_json, (ena, hal) => {
     // The engineer is told a status, and the hand a level.
     told = tasks.map_index(2, i => {
       if i == 0 {
@@ -1285,7 +1286,7 @@ test "a reading from before the casing still goes to the layer at the bit" {
 
 // README's well with these fluids, and a range for `lower` that the mud of `upper` is in.
 fn with_fluids(upper: Int, lower: Int) -> Text {
-  readme_json
+  heron_json
     .replace(`"max_density": 1100`, "\"max_density\": 1100, \"fluid_density\": {upper}")
     .replace(`1200, "max_density": 1240`, "1050, \"max_density\": 1090, \"fluid_density\": {lower}")
 }
@@ -1318,7 +1319,7 @@ test "only a change between oil and water or brine is a change of fluid" {
 // README's well with barite in big bags, and this range and a little bentonite for `upper`.
 fn with_big_bags(low: Int, high: Int) -> Text {
   additives = `"additives": [{"product": "bentonite", "kg_per_m3": 3}]`
-  readme_json
+  heron_json
     .replace(`"barite", "sack_kg": 25`, `"barite", "sack_kg": 1500`)
     .replace(`1040, "max_density": 1100`, "{low}, \"max_density\": {high}, {additives}")
 }
@@ -1342,7 +1343,7 @@ test "big bags get no recipe if it would be many tiny batches, and otherwise get
 
 fn set_up_crew(name: Str) -> Customer {
   (engineer, hand) = (hire("{name} engineer", "engineer"), hire("{name} hand", "hand"))
-  program = json.encode(Program { ..samples.cased_heron(), name, utc_offset_minutes: 60 })
+  program = json.encode(Program { ..samples.cased_round_well(), name, utc_offset_minutes: 60 })
   well = "/wells/{engineer.post("/wells", program).int_at("id")}"
   revised = "\{\"revision\":1,\"rewrite_past\":true,\"program\":{program}}"
   _ = engineer.put(well, revised).int_at("id")
@@ -1396,7 +1397,7 @@ test "no route lets a hand change a program or an engineer's entry" {
 }
 
 test "a hand may record and correct each kind of event, and only an engineer may change another's" {
-  at_the_well(cased_heron_json(), (ena, hal) => {
+  at_the_well(cased_round_well_json(), (ena, hal) => {
     hugo = hire("hugo", "hand")
     for event in [
       delivery("barite", 9),

@@ -1,12 +1,12 @@
 import ./program { SackWeight }
-import ./samples { heron }
+import ./samples { round_well }
 
 // Water and barite, with no additives.
 fn plain(low: MaterialDensity, high: MaterialDensity) -> Formula {
   Formula {
     range: DensityRange { low, high },
     fluid_density: 1_000,
-    weighting: heron().products[0],
+    weighting: round_well().products[0],
     additives: [],
   }
 }
@@ -25,7 +25,7 @@ fn found(tank: Tank, formula: Formula, wanted: Liters = 0) -> Mix {
 fn counts(mix: Mix) -> List<Int> { mix.charge.sacks.map(sacks => sacks.count) }
 
 test "a fresh batch aims at the middle of the range, and has its additives" {
-  well = heron()
+  well = round_well()
   mix = found(Tank.empty(20_000), Formula.of(well, well.sections[1].mud), 10_000)
 
   // 500 kg of bentonite take up 200 liters, and 3,600 kg of barite 900.
@@ -64,7 +64,7 @@ test "the largest tank can be filled from the smallest sacks" {
 
 test "plain fluid that's in range is left alone, and is dosed if it's topped up" {
   var formula = plain(1_000, 1_100)
-  formula.additives.push((heron().products[1], 50))
+  formula.additives.push((round_well().products[1], 50))
   expect found(holding(20_000, 10_000, 1_000, in_hole: 5_000), formula).charge.liters() == 0
   expect found(holding(20_000, 19_900, 1_000), formula, 50_000).charge.liters() == 0
   expect counts(found(holding(20_000, 10_000, 1_000), formula, 50_000))[0] == 40
@@ -192,7 +192,7 @@ test "a mix has its dose in whole sacks, for all that it ends with only if it's 
     holding(Liters(thousands * 1_000), Liters(thousands * full * 10), density, Liters(hole * 100))
   var formula = plain(Density(fluid + 5 * gain), Density(fluid + 5 * gain + 60))
   formula.fluid_density = Density(fluid)
-  formula.additives.push((heron().products[1], Density(dose)))
+  formula.additives.push((round_well().products[1], Density(dose)))
   mix = propose(tank, formula, tank.capacity) else return
   if mix.charge.liters() == 0 { return }
 

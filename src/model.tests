@@ -1,5 +1,5 @@
-// A plain model of the sample rig with its casings planned, which tracks whole liters and float
-// densities, and drills a meter at a time. It calls none of the program's code.
+// A plain model of the round well's rig with its casings planned, which tracks whole liters and
+// float densities, and drills a meter at a time. It calls none of the program's code.
 
 pub type Pit = Int where 0 <= it <= 2
 pub type Stratum = Int where 0 <= it <= 2

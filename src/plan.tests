@@ -1,9 +1,9 @@
 import ./events { Event }
 import ./program { Additive, Mud }
-import ./samples { delivery, depth, heron, heron_after, mud, water }
+import ./samples { delivery, depth, round_well, ledger_after, mud, water }
 import ./units { Density, Kilograms, Meters }
 
-fn lower_plan(events: [Event]) -> Plan { plan(heron_after(events), heron().sections[1], 1) }
+fn lower_plan(events: [Event]) -> Plan { plan(ledger_after(events), round_well().sections[1], 1) }
 
 // Each batch's tank, how often it's made, and the liters that it leaves there.
 fn outline(made: Plan) -> List<(Int, Int, Liters)> {
@@ -12,12 +12,15 @@ fn outline(made: Plan) -> List<(Int, Int, Liters)> {
 
 test "the next section is the first that hasn't been begun" {
   (at, name) = each((0, "upper"), (1, "lower"), (200, "lower"), (999, "lower"), (1_000, "none"))
-  expect (next_section(heron(), Meters(at))?.name else "none") == name
+  expect (next_section(round_well(), Meters(at))?.name else "none") == name
 }
 
 test "a new well's mud is made in batches, and the order allows for the stock" {
-  made =
-    plan(heron_after([delivery("barite", 40), delivery("bentonite", 9)]), heron().sections[0], 1)
+  made = plan(
+    ledger_after([delivery("barite", 40), delivery("bentonite", 9)]),
+    round_well().sections[0],
+    1,
+  )
   expect made.stage.demand
     == Demand { new_hole_liters: 20_000, cuttings_liters: 6_000, spare_liters: 24_000 }
   expect outline(made) == [(1, 1, 20_000), (1, 2, 15_000)]
@@ -54,9 +57,9 @@ test "a plan says which tank has no mix" {
     mud("active", 20_000, 3_000),
   ]) fails NoPlan { section: "lower", why: :for_active_tank }
 
-  var section = copy heron().sections[0]
+  var section = copy round_well().sections[0]
   section.mud.fluid_density = 1_200
-  expect plan(heron_after([]), section, 1) fails NoPlan { section: "upper", why: :for_mixing_tank }
+  expect plan(ledger_after([]), section, 1) fails NoPlan { section: "upper", why: :for_mixing_tank }
 }
 
 type Thousands = Int where 2 <= it <= 40
@@ -66,7 +69,7 @@ type Width = Int where 5 <= it <= 40
 type Kilos = Int where 1 <= it <= 10
 type Wanted = Int where 1 <= it <= 60_000
 
-// The sample well, with a light mud for `upper` and sacks that may be too big for it. The hole is
+// The round well, with a light mud for `upper` and sacks that may be too big for it. The hole is
 // all but drilled, and the active tank has just enough for that, so only `spare` has to be mixed.
 data Bagged {
   thousands: Thousands,
@@ -79,7 +82,7 @@ data Bagged {
 }
 
 fn Bagged.ledger(self) -> Ledger {
-  var program = heron()
+  var program = round_well()
   program.reserve_tanks[0].capacity_liters = Liters(@thousands * 1_000)
   program.products[0].sack_kg = Kilograms([500, 1_000, 1_500, 2_000][@barite])
   program.products[1].sack_kg = Kilograms([25, 50, 100, 250][@bentonite])
@@ -91,7 +94,7 @@ fn Bagged.ledger(self) -> Ledger {
     additives: [Additive { product: "bentonite", kg_per_m3: Density(@dose) }],
   }
 
-  heron_after([mud("active", 26_000, Density(@low)), depth(199.9)], program)
+  ledger_after([mud("active", 26_000, Density(@low)), depth(199.9)], program)
 }
 
 fn Bagged.plan(self) -> Plan {

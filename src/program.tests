@@ -1,12 +1,12 @@
-import ./samples { cased_readme_json, heron, heron_json }
+import ./samples { cased_heron_json, round_well, round_well_json }
 
 // Why the sample is refused once `from` has become `to` in it.
-fn objection(from: Str, to: Str, sample: Str = heron_json) -> Text {
+fn objection(from: Str, to: Str, sample: Str = round_well_json) -> Text {
   _ = json.decode<Program>(sample.replace(from, to)) catch e { return "{e}" }
   "accepted"
 }
 
-expect json.decode<Program>(json.encode(heron())) == heron()
+expect json.decode<Program>(json.encode(round_well())) == round_well()
 
 test "layers and sections leave no gap, don't overlap and start at the surface" {
   expect objection(`"top_m": 100`, each(`"top_m": 99.9`, `"top_m": 100.1`)).contains("no gap")
@@ -43,7 +43,7 @@ test "a section's mud has a range, and uses the well's products" {
 }
 
 // A repeat's key is compared by this JSON, so a program from before casing has to keep it.
-expect not json.encode(heron()).contains("casing")
+expect not json.encode(round_well()).contains("casing")
 
 test "a casing has a wall, starts no deeper than its section, and fits through all that's above" {
   (from, to, why) = each(
@@ -58,7 +58,7 @@ test "a casing has a wall, starts no deeper than its section, and fits through a
     ("220.5", "177.81", "accepted"),
     ("220.5", "177.8", "must be narrower"),
   )
-  expect objection(from, to, cased_readme_json()).contains(why)
+  expect objection(from, to, cased_heron_json()).contains(why)
 }
 
 test "a casing has to pass a narrow section or casing that's far above its own top" {
@@ -77,6 +77,6 @@ test "a casing has to pass a narrow section or casing that's far above its own t
       "casing": \{"outer_diameter_mm": 200, "inner_diameter_mm": 180, "top_m": 1000}
     }]}
     """
-  deeper = heron_json.cut_last(']').0 + third
+  deeper = round_well_json.cut_last(']').0 + third
   expect objection(`"diameter_mm": 356.82`, upper, deeper).contains(why)
 }

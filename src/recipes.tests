@@ -1,5 +1,5 @@
 import ./program { Additive, Casing, Mud, TankSetup }
-import ./samples { casing, delivery, depth, heron, level, spill, transfer }
+import ./samples { casing, delivery, depth, round_well, level, spill, transfer }
 import ./units { Meters, Millimeters }
 
 type Percent = Int where 0 <= it <= 100
@@ -15,7 +15,7 @@ type Dose = Int where 0 <= it <= 60
 type Contents = in_range(Percent) | just_light | just_heavy | other(Weight)
 data Heel { thousands: Thousands, full: Percent, contents: Contents }
 
-// The sample well, partly drilled, with other tanks and another mud for the section that it's in.
+// The round well, partly drilled, with other tanks and another mud for the section that it's in.
 data Site {
   heels: [Heel; 3],
   barite: Stock,
@@ -44,7 +44,7 @@ fn Site.program(self) -> Program {
     capacity_liters: Liters(@heels[at].thousands * 1_000),
   })
 
-  var sections = heron().sections
+  var sections = round_well().sections
   sections[@section()].spare_liters = Liters(@spare_thousands * 1_000)
   sections[@section()].mud = Mud {
     min_density: Density(@low),
@@ -58,7 +58,7 @@ fn Site.program(self) -> Program {
   }
 
   Program {
-    ..heron(),
+    ..round_well(),
     active_tank: setups[0],
     reserve_tanks: setups[1..] + [TankSetup { name: store, capacity_liters: 1_000_000 }],
     sections,
@@ -295,7 +295,7 @@ data Leg {
   base: Base = :fresh_water,
 }
 
-// The sample well in four sections of 100 m, whose ranges may repeat, rise or fall. It's drilled to
+// The round well in four sections of 100 m, whose ranges may repeat, rise or fall. It's drilled to
 // `fifties` times 50 m.
 data Prospect {
   legs: [Leg; 4],
@@ -310,7 +310,7 @@ fn middle_of(shade: Shade) -> Density { Density(1_100 + 100 * shade) }
 fn Prospect.program(self) -> Program {
   var sections = List<Section>()
   for at, leg in @legs {
-    var section = copy heron().sections[if leg.has_bentonite { 1 } else { 0 }]
+    var section = copy round_well().sections[if leg.has_bentonite { 1 } else { 0 }]
     section.mud = Mud {
       ..section.mud,
       min_density: middle_of(leg.shade) - 20,
@@ -332,7 +332,7 @@ fn Prospect.program(self) -> Program {
     })
   }
 
-  Program { ..heron(), sections }
+  Program { ..round_well(), sections }
 }
 
 // Each tank's level and density.
@@ -346,7 +346,7 @@ fn Prospect.contents(self) -> List<(Liters, Density)> {
       :water => 1_000
     }
 
-    ((heron().tanks()[at].capacity_liters * full).div(100, :down), density)
+    ((round_well().tanks()[at].capacity_liters * full).div(100, :down), density)
   })
 }
 

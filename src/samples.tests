@@ -1,4 +1,4 @@
-// The well that most tests use, and short ways to write its events.
+// The two wells that the tests use, and short ways to write their events.
 import json
 import time
 import ./events {
@@ -11,10 +11,10 @@ import ./program { Name, Program }
 import ./tank { SackCount }
 import ./units { Depth, MaterialDensity, TankLiters }
 
-// A diameter of 356.825 mm would hold 100 liters a meter, and one of 252.313 mm would hold 50.
-pub const heron_json: Str = """
+// A well whose figures are round. Its upper section holds 100 liters a meter, and its lower 50.
+pub const round_well_json: Str = """
   \{
-    "name": "Heron 1",
+    "name": "Round 1",
     "active_tank": \{"name": "active", "capacity_liters": 60000},
     "reserve_tanks": [
       \{"name": "mix", "capacity_liters": 20000},
@@ -45,8 +45,8 @@ pub const heron_json: Str = """
   }
   """
 
-// The well in README.md, whose figures are less round.
-pub const readme_json: Str = """
+// Heron 1, just as README.md has it.
+pub const heron_json: Str = """
   \{
     "name": "Heron 1",
     "active_tank": \{"name": "active", "capacity_liters": 60000},
@@ -82,45 +82,45 @@ fn with_casings(program: Str, upper: Str, lower: Str) -> Text {
 }
 
 // A meter of the upper casing takes up 80 liters and holds 70. For the lower, it's 40 and 30.
-pub fn cased_heron_json() -> Text {
+pub fn cased_round_well_json() -> Text {
   with_casings(
-    heron_json,
+    round_well_json,
     `{"outer_diameter_mm": 319.15, "inner_diameter_mm": 298.54}`,
     `{"outer_diameter_mm": 225.68, "inner_diameter_mm": 195.44, "top_m": 120}`,
   )
 }
 
-pub fn cased_readme_json() -> Text {
+pub fn cased_heron_json() -> Text {
   with_casings(
-    readme_json,
+    heron_json,
     `{"outer_diameter_mm": 244.48, "inner_diameter_mm": 220.5}`,
     `{"outer_diameter_mm": 177.8, "inner_diameter_mm": 157.1, "top_m": 150}`,
   )
 }
 
-pub fn cased_heron() -> Program {
-  json.try_decode<Program>(cased_heron_json()) else panic("the sample is valid")
+pub fn cased_round_well() -> Program {
+  json.try_decode<Program>(cased_round_well_json()) else panic("the sample is valid")
 }
 
-pub fn heron() -> Program {
-  json.try_decode<Program>(heron_json) else panic("the sample is valid")
+pub fn round_well() -> Program {
+  json.try_decode<Program>(round_well_json) else panic("the sample is valid")
 }
 
-pub fn heron_after(events: [Event], program: Program = heron()) -> Ledger {
+pub fn ledger_after(events: [Event], program: Program = round_well()) -> Ledger {
   var ledger = Ledger(program)
   for event in events { ledger.record(event) }
   ledger
 }
 
 // Each event comes after its time.
-pub fn heron_history(timed: [(Str, Event)]) -> History {
+pub fn timed_history(timed: [(Str, Event)]) -> History {
   var entries = List<Entry>()
   for (when, event) in timed {
     at = time.parse(when) else panic("a test's times are valid")
     entries.push(Entry { id: entries.size + 1, at, event: json.AsText(copy event) })
   }
 
-  History { program: heron(), entries }
+  History { program: round_well(), entries }
 }
 
 pub fn water(tank: Name, liters: Moved) -> Event { :add(Addition { tank, fluid_liters: liters }) }

@@ -1,4 +1,4 @@
-import ./samples { heron }
+import ./samples { round_well }
 
 fn fluid(liters: Amount, density: Density) -> Charge {
   Charge { fluid_liters: liters, fluid_density: density }
@@ -6,7 +6,7 @@ fn fluid(liters: Amount, density: Density) -> Charge {
 
 test "sacks raise a tank's level and its density" {
   var tank = Tank.empty(20_000)
-  barite = Sacks { product: heron().products[0], count: 160 }
+  barite = Sacks { product: round_well().products[0], count: 160 }
   tank.pour(Charge { ..fluid(9_000, 1_000), sacks: [barite] })
 
   // 4,000 kg of barite take up 1,000 liters.

@@ -15,8 +15,7 @@ import ./events { DownholeLoss, Event, SurfaceLoss }
 import ./model { Line, Step }
 import ./program { Product, Program, SackWeight }
 import ./samples {
-  cased_round_well_json, cased_heron_json, casing, delivery, depth, round_well_json, level, mud,
-  heron_json, sacks, spill, transfer, water,
+  casing, delivery, depth, round_well_json, level, mud, heron_json, sacks, spill, transfer, water,
 }
 import ./units { Density, Liters, MaterialDensity, Meters, TankLiters }
 
@@ -481,9 +480,14 @@ fn Logbook.act(edit self, engineer: TestClient, action: Action) {
     }
     :move_to(zone) => {
       @offset = offsets[zone]
-      moved = "\"utc_offset_minutes\": {@offset}, \"active_tank\""
-      @revision = revise(engineer, @revision, `"active_tank"`, moved, cased_round_well_json())
-        .int_at("revision")
+      moved = "\"utc_offset_minutes\": {@offset}"
+      @revision = revise(
+        engineer,
+        @revision,
+        `"utc_offset_minutes":0`,
+        moved,
+        json.encode(samples.cased_round_well()),
+      ).int_at("revision")
     }
   }
 }
@@ -492,7 +496,7 @@ test "with late entries, corrections and withdrawals, the server agrees with a p
   actions: Actions,
 ) {
   set_time_limit(2m)
-  at_the_well(cased_round_well_json(), (ena, hal) => {
+  at_the_well(json.encode(samples.cased_round_well()), (ena, hal) => {
     _ = record(hal, delivery("barite", 10_000_000), "2027-02-01T00:00:00Z")
     var book = Logbook {}
     for line in model.first_lines(0) { book.enter(hal, line) }
@@ -515,7 +519,7 @@ test "entries with no time count in the order they're saved, whatever the clock 
   steps: Undated,
 ) {
   set_time_limit(2m)
-  at_the_well(cased_round_well_json(), (_, hal) => {
+  at_the_well(json.encode(samples.cased_round_well()), (_, hal) => {
     _ = record(hal, delivery("barite", 10_000_000))
     var book = Logbook { lines: model.first_lines(0) }, last_skew = 0, id = 0
     for line in book.lines { id = record(hal, as_event(line.report)) }
@@ -772,7 +776,7 @@ fn after_recording(events: [Event], program: Str, scene: fn(TestClient, TestClie
 }
 
 fn at_the_cased_well(events: [Event], scene: fn(TestClient, TestClient)) {
-  after_recording(events, cased_heron_json(), scene)
+  after_recording(events, json.encode(samples.cased_heron()), scene)
 }
 
 // What the hole and the active tank hold.
@@ -866,13 +870,16 @@ test "a casing is set once, at its section's bottom, and nothing that it rests o
     expect ena.delete("/wells/1/entries/2").status() == 409
     revised = ena.put("/wells/1", "\{\"revision\":1,\"program\":{heron_json}}")
     expect revised.status() == 409 and revised.text_at("code") == "no_casing"
-    expect ena.post("/wells", cased_heron_json().replace("177.8", "215.9")).status() == 400
+    expect ena.post(
+      "/wells",
+      samples.json_with(samples.cased_heron(), "sections.1.casing.outer_diameter_mm", "215.9"),
+    ).status() == 400
   })
 }
 
 // README's well, with these diameters for its lower casing.
 fn with_liner(outer: Str, inner: Str) -> Text {
-  cased_heron_json().replace("177.8", outer).replace("157.1", inner)
+  json.encode(samples.cased_heron()).replace("177.80", outer).replace("157.10", inner)
 }
 
 fn replace_program(engineer: TestClient, program: Str) -> Reply {
@@ -885,7 +892,7 @@ test "a new or revised program can't have a casing under 50 mm" {
     for (thin, field) in [
       (with_liner("7", "6.18"), "sections[1].casing"),
       (with_liner("60", "49.99"), "sections[1].casing"),
-      (with_liner("7", "6.18").replace("220.5", "8.68"), "sections[0].casing"),
+      (with_liner("7", "6.18").replace("220.50", "8.68"), "sections[0].casing"),
     ] {
       for refusal in [ena.post("/wells", thin), replace_program(ena, thin)] {
         expect refusal.status() == 400 and refusal.text_at("field") == field
@@ -911,7 +918,7 @@ test "a well that was saved with a thinner casing goes on working, and can be pu
 
     expect circulating(hal) == (5_751, 48_196.5) and day_of(hal).displaced_liters == 35_084
     expect replace_program(ena, with_liner("7", "6.18")).status() == 400
-    expect replace_program(ena, cased_heron_json()).int_at("revision") == 2
+    expect replace_program(ena, json.encode(samples.cased_heron())).int_at("revision") == 2
     expect circulating(hal) == (20_263.5, 33_684)
   })
 }
@@ -964,7 +971,8 @@ test "a recipe is a forecast until the casing above is set, or drilling goes on 
     expect recipe.int_at("order.0.needed_before") == 0
       and recipe.int_at("order.1.needed_before") == 0
 
-    unbegun = ena.get("{well_after(ena, [], cased_heron_json())}/recipe?section=lower")
+    unbegun =
+      ena.get("{well_after(ena, [], json.encode(samples.cased_heron()))}/recipe?section=lower")
     expect unbegun.json_at("mixes") == recipe.json_at("mixes")
     expect unbegun.int_at("order.0.needed_before") == 160
 
@@ -1397,7 +1405,7 @@ test "no route lets a hand change a program or an engineer's entry" {
 }
 
 test "a hand may record and correct each kind of event, and only an engineer may change another's" {
-  at_the_well(cased_round_well_json(), (ena, hal) => {
+  at_the_well(json.encode(samples.cased_round_well()), (ena, hal) => {
     hugo = hire("hugo", "hand")
     for event in [
       delivery("barite", 9),

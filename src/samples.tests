@@ -7,7 +7,7 @@ import ./events {
 }
 import ./history { Entry, History }
 import ./ledger { Ledger }
-import ./program { Name, Program }
+import ./program { Casing, Name, Program }
 import ./tank { SackCount }
 import ./units { Depth, MaterialDensity, TankLiters }
 
@@ -75,35 +75,47 @@ pub const heron_json: Str = """
   }
   """
 
-fn with_casings(program: Str, upper: Str, lower: Str) -> Text {
-  program
-    .replace(`"name": "upper",`, "\"name\": \"upper\", \"casing\": {upper},")
-    .replace(`"name": "lower",`, "\"name\": \"lower\", \"casing\": {lower},")
+pub fn round_well() -> Program {
+  json.try_decode<Program>(round_well_json) else panic("the sample is valid")
+}
+
+pub fn heron() -> Program {
+  json.try_decode<Program>(heron_json) else panic("the sample is valid")
 }
 
 // A meter of the upper casing takes up 80 liters and holds 70. For the lower, it's 40 and 30.
-pub fn cased_round_well_json() -> Text {
-  with_casings(
-    round_well_json,
-    `{"outer_diameter_mm": 319.15, "inner_diameter_mm": 298.54}`,
-    `{"outer_diameter_mm": 225.68, "inner_diameter_mm": 195.44, "top_m": 120}`,
-  )
-}
-
-pub fn cased_heron_json() -> Text {
-  with_casings(
-    heron_json,
-    `{"outer_diameter_mm": 244.48, "inner_diameter_mm": 220.5}`,
-    `{"outer_diameter_mm": 177.8, "inner_diameter_mm": 157.1, "top_m": 150}`,
-  )
-}
-
 pub fn cased_round_well() -> Program {
-  json.try_decode<Program>(cased_round_well_json()) else panic("the sample is valid")
+  var program = round_well()
+  program.sections[0].casing = Casing { outer_diameter_mm: 319.15, inner_diameter_mm: 298.54 }
+  program.sections[1].casing = Casing {
+    outer_diameter_mm: 225.68,
+    inner_diameter_mm: 195.44,
+    top_m: 120,
+  }
+
+  program
 }
 
-pub fn round_well() -> Program {
-  json.try_decode<Program>(round_well_json) else panic("the sample is valid")
+pub fn cased_heron() -> Program {
+  var program = heron()
+  program.sections[0].casing = Casing { outer_diameter_mm: 244.48, inner_diameter_mm: 220.5 }
+  program.sections[1].casing = Casing {
+    outer_diameter_mm: 177.8,
+    inner_diameter_mm: 157.1,
+    top_m: 150,
+  }
+
+  program
+}
+
+// A program's JSON with another value at a path such as "layers.1.top_m", which has to be there.
+// It's for programs that may not be valid. To vary a valid one, just assign to its fields.
+pub fn json_with(program: Program, path: Str, value: Str) -> Text {
+  var tree = json.parse(json.encode(program)).tree()
+  replacement = json.parse(value).tree()
+  _ = tree.edit_at(path.split('.').list(), field => field = replacement)
+    else panic("the program has no {path}")
+  tree.json()
 }
 
 pub fn ledger_after(events: [Event], program: Program = round_well()) -> Ledger {

@@ -4,9 +4,7 @@ import keys { FakeKeys }
 import sql
 import tasks
 import time { Date }
-import server/access_test { Customer }
 import server/db { Db, Schema }
-import server/request_search
 import server/scenarios { Reply, TestClient, anonymous, as_user, kill, move_clock, start }
 import server/test_db
 import ./compare { as_event, expect_same_day }
@@ -17,53 +15,23 @@ import ./program { Product, Program, SackWeight }
 import ./samples {
   casing, delivery, depth, round_well_json, level, mud, heron_json, sacks, spill, transfer, water,
 }
+import ./scenes/crew { admin, entry_json, hire, liters_at }
 import ./units { Density, Liters, MaterialDensity, Meters, TankLiters }
 
 with scenarios
 
-const admin_token: Str = "the admin's token for tests"
+with Keys, KeyChecks = fake_keys()
+
+pub const admin_token: Str = "the admin's token for tests"
 
 // The test database accepts any client, so its password is empty.
-with Keys, KeyChecks =
+pub fn fake_keys() -> FakeKeys {
   FakeKeys.with_keys([("DATABASE_URL", "".bytes), ("ADMIN_TOKEN", admin_token.bytes)])
-
-fn with_server(scene: fn()) { test_db.run(main, database.Migrations.steps, scene) }
-
-fn with_token(name: Str, token: Str) -> TestClient {
-  as_user(name).with_header("authorization", "Bearer {token}")
 }
 
-fn admin() -> TestClient { with_token("admin", admin_token) }
-
-fn hire(name: Str, role: Str) -> TestClient {
-  id = admin()
-    .post("/accounts", json.object().put("name", name).put("role", role).finish())
-    .int_at("id")
-  with_token(name, admin().post("/accounts/{id}/token", "").text_at("token"))
-}
-
-test "only an engineer adds a well" {
-  with_server(() => {
-    expect anonymous().post("/wells", round_well_json).status() == 401
-    expect with_token("eve", "a guess").post("/wells", round_well_json).status() == 401
-    expect hire("hal", "hand").post("/wells", round_well_json).status() == 403
-    expect hire("ena", "engineer").post("/wells", round_well_json).int_at("id") == 1
-  })
-}
-
-test "only the admin manages accounts, and a token ends when it's replaced or revoked" {
-  with_server(() => {
-    (ena, hal) = (hire("ena", "engineer"), hire("hal", "hand"))
-    expect ena.post("/accounts", `{"name":"eve","role":"admin"}`).status() == 403
-    expect ena.post("/accounts/3/token", "").status() == 403
-    expect ena.delete("/accounts/3/token").status() == 403
-    expect hal.get("/accounts").text_at("items.1.name") == "ena"
-
-    expect admin().post("/accounts/2/token", "").status() == 201
-    expect admin().delete("/accounts/3/token").status() == 204
-    expect ena.get("/accounts").status() == 401 and hal.get("/accounts").status() == 401
-  })
-}
+// Runs a scene against the real server, beside an empty database, on a simulated network and clock.
+// It begins on 2027-03-01 at 09:00.
+pub fn with_server(scene: fn()) { test_db.run(main, database.Migrations.steps, scene) }
 
 test "a well's program is read back as it was sent" {
   with_server(() => {
@@ -87,11 +55,6 @@ fn at_the_well(program: Str, scene: fn(TestClient, TestClient)) {
 }
 
 fn at_the_rig(scene: fn(TestClient, TestClient)) { at_the_well(round_well_json, scene) }
-
-fn entry_json(event: Event, at: Str?) -> Text {
-  time = if at is some(given) { ",\"at\":\"{given}\"" } else { "" }
-  "\{\"event\":{json.encode(event)}{time}}"
-}
 
 fn send(hand: TestClient, event: Event, at: Str? = none) -> Reply {
   hand.post("/wells/1/entries", entry_json(event, at))
@@ -307,17 +270,6 @@ test "a correction takes its original's place, and the original stays on record"
     expect listed.json_at("items.0.event.fluid_liters") == "19000.000"
     expect listed.int_at("items.0.withdrawn_by") == 3 and listed.int_at("items.2.withdrawn_by") == 2
     expect listed.int_at("items.3.original_id") == wrong
-  })
-}
-
-test "a hand changes only their own entries, and only through their own well" {
-  at_the_rig((ena, hal) => {
-    (hugo, id) = (hire("hugo", "hand"), record(hal, water("mix", 100)))
-    expect hugo.delete("/wells/1/entries/{id}").status() == 403
-    expect correct(hugo, id, water("mix", 1)).status() == 403
-    _ = ena.post("/wells", round_well_json)
-    expect hal.delete("/wells/2/entries/{id}").status() == 404
-    expect hal.delete("/wells/1/entries/{id}").status() == 204 and liters_in(hal, 1) == "0.000"
   })
 }
 
@@ -539,8 +491,6 @@ test "entries with no time count in the order they're saved, whatever the clock 
     expect_same_day(json.decode<Account>(reply.body), wanted, book.lines.size + 1)
   })
 }
-
-fn liters_at(reply: Reply, path: Str) -> Liters { json.decode<Liters>(reply.json_at(path)) }
 
 // Makes each of a recipe's mixes, and expects it to end as promised. New mud goes to the spare tank
 // or, while there's room, to the active one.
@@ -1347,95 +1297,4 @@ test "big bags get no recipe if it would be many tiny batches, and otherwise get
       expect (recipe.int_at("order.0.needed"), recipe.int_at("order.1.needed")) == needed
     }
   })
-}
-
-fn set_up_crew(name: Str) -> Customer {
-  (engineer, hand) = (hire("{name} engineer", "engineer"), hire("{name} hand", "hand"))
-  program = json.encode(Program { ..samples.cased_round_well(), name, utc_offset_minutes: 60 })
-  well = "/wells/{engineer.post("/wells", program).int_at("id")}"
-  revised = "\{\"revision\":1,\"rewrite_past\":true,\"program\":{program}}"
-  _ = engineer.put(well, revised).int_at("id")
-
-  // These are sent again afterward, so none has a depth that the hole has passed by then.
-  var last = 0
-  for event in [
-    water("active", 9_000),
-    delivery("barite", 9),
-    sacks("active", "barite", 2),
-    depth(2),
-    level("active", 8_000, 2),
-    :downhole_loss(DownholeLoss { layer: "clay", liters: 7 }),
-    transfer("active", "mix", 50),
-    spill("mix", 5),
-  ] {
-    body = entry_json(event, none)
-    first = engineer.post("{well}/entries", body).int_at("id")
-    last = engineer.post("{well}/entries/{first}/correction", body).int_at("id")
-  }
-
-  _ = engineer.delete("{well}/entries/{last}")
-  _ = hand.get("{well}/days/2027-03-01")
-  _ = hand.get("{well}/recipe?section=lower&tank=spare")
-  for list in ["/accounts", "{well}/entries"] {
-    _ = hand.get("{list}?after={hand.get("{list}?limit=1").text_at("next")}")
-  }
-
-  Customer {
-    people: [engineer, hand],
-    staff: [admin()],
-    staff_only: ["POST DELETE /accounts/*"],
-    never_changes: [
-      ([hand], "select * from well"),
-      (
-        [hand],
-        "select * from entry where recorded_by in (select id from account where role <> 'hand')",
-      ),
-      ([engineer, hand], "select id, name, role, token_hash::text from account"),
-    ],
-  }
-}
-
-// This finds each route by itself, including any that's added later. It notes that some case of
-// `event` never worked, because it makes up its own request for each, and mends one field at a
-// time. Its `add` has no fluid and no sacks, and its `transfer` never names two real tanks at once.
-// The next two tests send every case.
-test "no route lets a hand change a program or an engineer's entry" {
-  set_time_limit(5m)
-  access_test.run(with_server, set_up_crew, [:shared("/*")], read_rows: test_db.rows)
-}
-
-test "a hand may record and correct each kind of event, and only an engineer may change another's" {
-  at_the_well(json.encode(samples.cased_round_well()), (ena, hal) => {
-    hugo = hire("hugo", "hand")
-    for event in [
-      delivery("barite", 9),
-      water("active", 9_000),
-      sacks("active", "barite", 2),
-      depth(1),
-      level("active", 8_000, 2),
-      :downhole_loss(DownholeLoss { layer: "clay", liters: 7 }),
-      transfer("active", "mix", 50),
-      spill("mix", 5),
-      level("active", 8_000, 200),
-      casing("upper", 120, 10, [("mix", 10)]),
-    ] {
-      own = correct(hal, record(hal, event), event).int_at("id")
-      expect correct(hugo, own, event).status() == 403
-      expect correct(hal, correct(ena, own, event).int_at("id"), event).status() == 403
-    }
-  })
-}
-
-test "whatever event a hand sends, it can't replace an engineer's entry" (event: Event) {
-  at_the_rig((ena, hal) => {
-    id = record(ena, water("active", 9_000))
-    before = hal.get("/wells/1/entries").body
-    expect correct(hal, id, event).status() == 403
-    expect hal.get("/wells/1/entries").body == before
-  })
-}
-
-test "no sequence of requests gets a 500" (seed: request_search.Seed) {
-  set_time_limit(5m)
-  request_search.run(with_server, seed, set_up_crew, requests: 300)
 }

@@ -2,8 +2,8 @@
 import json
 import time
 import ./events {
-  Addition, CasingJob, Dumped, Event, Moved, NamedSacks, Progress, Reading, StoredMud, SurfaceLoss,
-  Transfer,
+  Addition, CasingJob, DownholeLoss, Dumped, Event, Moved, NamedSacks, Progress, Reading, StoredMud,
+  SurfaceLoss, Transfer,
 }
 import ./history { Entry, History }
 import ./ledger { Ledger }
@@ -155,6 +155,10 @@ pub fn transfer(from: Name, to: Name, liters: Moved) -> Event {
 
 pub fn spill(tank: Name, liters: Moved) -> Event {
   :loss(SurfaceLoss { tank, cause: :spilled, liters })
+}
+
+pub fn downhole_loss(layer: Name, liters: Moved) -> Event {
+  :downhole_loss(DownholeLoss { layer, liters })
 }
 
 pub fn depth(depth_m: Depth) -> Event { :depth(Progress { depth_m }) }

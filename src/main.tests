@@ -1,7 +1,6 @@
 // These tests run the real server beside an empty database, on a simulated network and clock.
 import json
 import keys { FakeKeys }
-import sql
 import tasks
 import time { Date }
 import server/db { Db, Schema }
@@ -66,111 +65,6 @@ fn record(hand: TestClient, event: Event, at: Str? = none) -> Int {
 
 fn liters_in(client: TestClient, tank: Int) -> Text {
   client.get("/wells/1/state").json_at("tanks.{tank}.liters")
-}
-
-test "what the hands record gives each tank's volume and density, and outlasts a kill" {
-  at_the_rig((_, hal) => {
-    for event in [
-      `{"type":"delivery","product":"barite","count":200}`,
-      `{"type":"add","tank":"mix","fluid_liters":9000,"sacks":[{"product":"barite","count":160}]}`,
-      `{"type":"transfer","from":"mix","to":"active","liters":8000}`,
-      `{"type":"depth","depth_m":20}`,
-      `{"type":"loss","tank":"mix","cause":"dumped","liters":500}`,
-      `{"type":"downhole_loss","layer":"clay","liters":100}`,
-      `{"type":"level","tank":"active","liters":4700,"depth_m":21}`,
-    ] {
-      expect hal.post("/wells/1/entries", "\{\"event\":{event}}").status() == 201
-    }
-
-    kill()
-    start([])
-    state = hal.get("/wells/1/state")
-    expect state.json_at("depth_m") == "21.0" and state.json_at("hole_liters") == "2100.000"
-    expect state.json_at("tanks.0") == `{"name":"active","liters":4700.000,"density":1300.000}`
-    expect state.json_at("tanks.1.liters") == "1500.000" and state.int_at("stock.0.sacks") == 40
-    expect hal.get("/wells/1/entries").int_at("items.6.recorded_by") == 3
-  })
-}
-
-test "wells keep their own entries" {
-  at_the_rig((ena, hal) => {
-    expect hal.post("/wells/2/entries", entry_json(water("mix", 5), none)).status() == 404
-    for page in ["entries", "state", "days/2027-03-01", "recipe"] {
-      expect hal.get("/wells/2/{page}").status() == 404
-    }
-
-    _ = ena.post("/wells", round_well_json)
-    _ = hal.post("/wells/2/entries", entry_json(water("mix", 5), none)).int_at("id")
-    expect liters_in(hal, 1) == "0.000" and hal.get("/wells/1/entries").int_at("items.size") == 0
-  })
-}
-
-test "a late entry takes its place in time, unless it makes a later one impossible" {
-  at_the_rig((_, hal) => {
-    _ = record(hal, water("mix", 1_000), "2027-03-01T06:00:00Z")
-    _ = record(hal, transfer("mix", "spare", 900), "2027-03-01T08:00:00Z")
-    expect send(hal, spill("spare", 1), "2027-03-01T07:00:00Z").text_at("error")
-      == "This entry needs 1.000 liters more than its tank has."
-
-    refused = send(hal, spill("mix", 101), "2027-03-01T07:00:00Z")
-    expect refused.status() == 409
-    expect refused.text_at("error")
-      == "Entry 2, at 2027-03-01T08:00:00.000Z, needs 1.000 liters more than its tank has."
-
-    _ = record(hal, spill("mix", 100), "2027-03-01T07:00:00Z")
-    expect liters_in(hal, 1) == "0.000" and hal.get("/wells/1/entries").int_at("items.size") == 3
-  })
-}
-
-test "a reading counts after the addition before it, even if the clock was set back between them" {
-  at_the_rig((_, hal) => {
-    _ = record(hal, water("mix", 1_000))
-    move_clock(-5s)
-    _ = record(hal, level("mix", 1_000))
-    expect liters_in(hal, 1) == "1000.000"
-  })
-}
-
-test "an entry from a clock that was far ahead has to be corrected, and drags no other after it" {
-  at_the_rig((_, hal) => {
-    move_clock(48h)
-    id = record(hal, water("mix", 1_000))
-    move_clock(-48h)
-    expect send(hal, spill("mix", 1)).text_at("code") == "clock_behind"
-
-    dated = entry_json(water("mix", 1_000), "2027-03-01T08:00:00Z")
-    expect hal.post("/wells/1/entries/{id}/correction", dated).status() == 201
-    _ = record(hal, spill("mix", 1))
-    expect hal.get("/wells/1/days/2027-03-01").json_at("closing_liters") == "999.000"
-  })
-}
-
-test "an entry has to make sense by itself" {
-  at_the_rig((_, hal) => {
-    for at in ["2027-03-01T10:00:00Z", "1970-01-01T00:00:00Z"] {
-      expect send(hal, water("mix", 1), at).text_at("code") == "bad_time"
-    }
-
-    for event in [
-      `{"type":"add","tank":"mix"}`,
-      `{"type":"add","tank":"mix","fluid_liters":-1}`,
-      `{"type":"transfer","from":"mix","to":"mix","liters":1}`,
-      `{"type":"depth","depth_m":1,"tank":"mix"}`,
-    ] {
-      expect hal.post("/wells/1/entries", "\{\"event\":{event}}").status() == 400
-    }
-
-    expect send(hal, level("active", 0)).text_at("code") == "depth_needed"
-    expect send(hal, water("m\u{0}x", 1)).status() == 400
-  })
-}
-
-test "hands who fill one tank at once can't overflow it" {
-  at_the_rig((ena, hal) => {
-    crew = [ena, hal]
-    statuses = tasks.map_index(6, i => send(crew[i % 2], water("mix", 6_000)).status())
-    expect statuses.sorted() == [201, 201, 201, 409, 409, 409] and liters_in(hal, 1) == "18000.000"
-  })
 }
 
 test "an entry that's sent again under its key counts once, even if a reply was lost" {
@@ -253,65 +147,6 @@ test "a write that's sent several times at once under one key is done once" {
 
 fn correct(hand: TestClient, id: Int, event: Event) -> Reply {
   hand.post("/wells/1/entries/{id}/correction", entry_json(event, none))
-}
-
-test "a correction takes its original's place, and the original stays on record" {
-  at_the_rig((ena, hal) => {
-    wrong = record(hal, water("mix", 19_000), "2027-03-01T06:00:00Z")
-    _ = record(hal, transfer("mix", "spare", 1_000), "2027-03-01T06:00:00Z")
-    expect hal.delete("/wells/1/entries/{wrong}").text_at("code") == "runs_dry"
-    expect correct(hal, wrong, water("mix", 999)).text_at("code") == "runs_dry"
-
-    closer = correct(hal, wrong, water("mix", 9_000)).int_at("id")
-    expect correct(ena, closer, water("mix", 1_900)).status() == 201
-    expect liters_in(hal, 1) == "900.000"
-
-    listed = hal.get("/wells/1/entries")
-    expect listed.json_at("items.0.event.fluid_liters") == "19000.000"
-    expect listed.int_at("items.0.withdrawn_by") == 3 and listed.int_at("items.2.withdrawn_by") == 2
-    expect listed.int_at("items.3.original_id") == wrong
-  })
-}
-
-test "when two people correct an entry at once, only one correction counts" {
-  at_the_rig((ena, hal) => {
-    (crew, id) = ([ena, hal], record(hal, water("mix", 100)))
-    statuses = tasks.map_index(2, i => correct(crew[i], id, water("mix", 70)).status())
-    expect statuses.sorted() == [201, 409] and liters_in(hal, 1) == "70.000"
-  })
-}
-
-fn expect_refused(reason: Str, statement: sql.Statement) {
-  with Db = test_db.of_scene() {
-    expect db.execute(statement) fails e and "{e}".contains(reason)
-  }
-}
-
-// No route sends these, so they go straight to the database. Accounts 3 and 4 are hands.
-test "the database refuses to erase an entry, count it twice or let another hand withdraw it" {
-  at_the_rig((_, hal) => {
-    _ = hire("hugo", "hand")
-    _ = correct(hal, record(hal, water("mix", 100)), water("mix", 70)).int_at("id")
-    before = hal.get("/wells/1/entries").body
-    expect_refused("entry_is_never_erased", "delete from entry where id = 2")
-    expect_refused("entry_is_only_withdrawn", "update entry set withdrawn_by = 2 where id = 1")
-    expect_refused(
-      "entry_is_only_withdrawn",
-      "update entry set at = at - interval '1 day', withdrawn_by = 3, withdrawn_at = at where id = 2",
-    )
-    expect_refused(
-      "withdrawn_by_author_or_engineer",
-      "update entry set withdrawn_by = 4, withdrawn_at = at where id = 2",
-    )
-    expect_refused(
-      "it already exists",
-      """
-        insert into entry (well_id, at, event, recorded_by, recorded_at, original_id)
-        select well_id, at, event, recorded_by, recorded_at, id from entry where id = 1
-        """,
-    )
-    expect hal.get("/wells/1/entries").body == before
-  })
 }
 
 fn revise(

@@ -47,6 +47,11 @@ pub fn Worker.send(self, event: Event, at: Str? = none) -> Reply {
   @client.post("/wells/{@well}/entries", entry_json(event, at))
 }
 
+// Sends an event's JSON as a caller would write it, which may leave fields out or be wrong.
+pub fn Worker.send_as_written(self, event: Str) -> Reply {
+  @client.post("/wells/{@well}/entries", "\{\"event\":{event}}")
+}
+
 // Sends an entry that has to be accepted, and returns its id.
 pub fn Worker.record(self, event: Event, at: Str? = none) -> Int {
   reply = @send(event, at)

@@ -14,7 +14,7 @@ import ./program { Product, Program, SackWeight }
 import ./samples {
   casing, delivery, depth, round_well_json, level, mud, heron_json, sacks, spill, transfer, water,
 }
-import ./scenes/crew { admin, entry_json, hire, liters_at }
+import ./scenes/crew { admin, entry_json, hire, liters_at, stored_rows }
 import ./units { Density, Liters, MaterialDensity, Meters, TankLiters }
 
 with scenarios
@@ -65,84 +65,6 @@ fn record(hand: TestClient, event: Event, at: Str? = none) -> Int {
 
 fn liters_in(client: TestClient, tank: Int) -> Text {
   client.get("/wells/1/state").json_at("tanks.{tank}.liters")
-}
-
-test "an entry that's sent again under its key counts once, even if a reply was lost" {
-  at_the_rig((_, hal) => {
-    retrying = hal.with_header("idempotency-key", "k")
-    _ = simulate(only: [:lost_reply], () => send(retrying, water("mix", 100)))
-    expect send(retrying, water("mix", 100)).status() == 201 and liters_in(hal, 1) == "100.000"
-  })
-}
-
-test "an entry that's sent again after a weekend with no link counts once" {
-  at_the_rig((_, hal) => {
-    retrying = hal.with_header("idempotency-key", "k")
-    first = record(retrying, water("mix", 100))
-    move_clock(48h)
-    expect record(retrying, water("mix", 100)) == first and liters_in(hal, 1) == "100.000"
-  })
-}
-
-type Days = Int where 0 <= it <= 4_000
-
-// Makes each write but that of a new token, under a key of its own, and returns the replies.
-fn write_with_keys(ena: TestClient) -> List<(Int, Text)> {
-  entry = entry_json(water("mix", 100), none)
-  replies = [
-    admin().with_header("idempotency-key", "a").post("/accounts", `{"name":"ida","role":"hand"}`),
-    admin().with_header("idempotency-key", "b").delete("/accounts/4/token"),
-    ena.with_header("idempotency-key", "a").post("/wells", round_well_json),
-    revise(ena.with_header("idempotency-key", "b"), 1, "Round", "Egret"),
-    ena.with_header("idempotency-key", "c").post("/wells/1/entries", entry),
-    correct(ena.with_header("idempotency-key", "d"), 1, water("mix", 70)),
-    ena.with_header("idempotency-key", "e").delete("/wells/1/entries/2"),
-  ]
-
-  replies.map(reply => (reply.status(), copy reply.body))
-}
-
-fn stored_rows() -> List<List<Text?>> {
-  test_db.rows("select id, token_hash::text from account order by id")
-    + test_db.rows("select * from well order by id")
-    + test_db.rows("select * from entry order by id")
-}
-
-test "however late a write is repeated, it gets its first reply and changes nothing" (days: Days) {
-  set_time_limit(2m)
-  at_the_rig((ena, _) => {
-    first = write_with_keys(ena)
-    expect first.map(reply => reply.0) == [201, 204, 201, 200, 201, 201, 204]
-    expect admin().post("/accounts/4/token", "").status() == 201
-
-    move_clock(24h * days)
-    before = stored_rows()
-    expect write_with_keys(ena) == first and stored_rows() == before
-  })
-}
-
-test "a key is its caller's, is for one request, and isn't used up by a refusal" {
-  at_the_rig((ena, hal) => {
-    _ = ena.post("/wells", round_well_json).int_at("id")
-    retrying = hal.with_header("idempotency-key", "k")
-    expect send(retrying, spill("mix", 1)).text_at("code") == "runs_dry"
-    _ = record(ena.with_header("idempotency-key", "k"), water("mix", 100))
-    _ = record(retrying, spill("mix", 1))
-
-    expect send(retrying, spill("mix", 2)).text_at("code") == "key_reused"
-    expect retrying.post("/wells/2/entries", entry_json(spill("mix", 1), none)).text_at("code")
-      == "key_reused"
-    expect send(hal.with_header("idempotency-key", " "), spill("mix", 1)).status() == 400
-    expect liters_in(hal, 1) == "99.000"
-  })
-}
-
-test "a write that's sent several times at once under one key is done once" {
-  at_the_rig((_, hal) => {
-    retrying = hal.with_header("idempotency-key", "k")
-    ids = tasks.map_index(3, _ => record(retrying, water("mix", 100)))
-    expect ids == [1, 1, 1] and liters_in(hal, 1) == "100.000"
-  })
 }
 
 fn correct(hand: TestClient, id: Int, event: Event) -> Reply {

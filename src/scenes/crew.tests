@@ -1,6 +1,7 @@
 // The people who call the server in this folder's scenes, and the one way to set up a well.
 import json
 import server/scenarios { Reply, TestClient, as_user }
+import server/test_db
 import /src/events { Event }
 import /src/main { admin_token }
 import /src/program { Program }
@@ -33,6 +34,10 @@ pub fn new_well(program: Program, events: [Event] = []) -> (Worker, Worker) {
   ena = Worker { client: engineer, well: added.int_at("id") }
   for event in events { _ = ena.record(event) }
   (ena, Worker { client: hand, well: ena.well })
+}
+
+pub fn Worker.with_key(self, key: Str) -> Worker {
+  Worker { ..self, client: @client.with_header("idempotency-key", key) }
 }
 
 // Gets one of the well's pages, such as "state" or "recipe?section=lower".
@@ -90,4 +95,10 @@ fn Worker.tank_figure(self, tank: Str, figure: Str) -> Text {
 
 pub fn Worker.liters_in(self, tank: Str) -> Liters {
   json.decode<Liters>(@tank_figure(tank, "liters"))
+}
+
+pub fn stored_rows() -> List<List<Text?>> {
+  test_db.rows("select id, token_hash::text from account order by id")
+    + test_db.rows("select * from well order by id")
+    + test_db.rows("select * from entry order by id")
 }

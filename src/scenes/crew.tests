@@ -2,6 +2,7 @@
 import json
 import server/scenarios { Reply, TestClient, as_user }
 import server/test_db
+import /src/daily { Account }
 import /src/events { Event }
 import /src/main { admin_token }
 import /src/program { Program }
@@ -95,6 +96,10 @@ fn Worker.tank_figure(self, tank: Str, figure: Str) -> Text {
 
 pub fn Worker.liters_in(self, tank: Str) -> Liters {
   json.decode<Liters>(@tank_figure(tank, "liters"))
+}
+
+pub fn Worker.day(self, date: Str = "2027-03-01") -> Account {
+  json.decode<Account>(@get("days/{date}").body)
 }
 
 pub fn stored_rows() -> List<List<Text?>> {

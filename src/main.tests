@@ -10,7 +10,8 @@ import ./events { DownholeLoss, Event, SurfaceLoss }
 import ./model { Line, Step }
 import ./program { Product, Program, SackWeight }
 import ./samples {
-  casing, delivery, depth, round_well_json, level, mud, heron_json, sacks, spill, transfer, water,
+  at_200_m, casing, delivery, depth, round_well_json, level, mud, heron_json, sacks, spill,
+  transfer, water,
 }
 import ./scenes/crew { admin, entry_json, hire, liters_at, stored_rows }
 import ./units { Density, Liters, MaterialDensity, Meters, TankLiters }
@@ -29,18 +30,6 @@ pub fn fake_keys() -> FakeKeys {
 // Runs a scene against the real server, beside an empty database, on a simulated network and clock.
 // It begins on 2027-03-01 at 09:00.
 pub fn with_server(scene: fn()) { test_db.run(main, database.Migrations.steps, scene) }
-
-test "a well's program is read back as it was sent" {
-  with_server(() => {
-    (ena, hal) = (hire("ena", "engineer"), hire("hal", "hand"))
-    expect ena.post("/wells", round_well_json.replace(`"top_m": 100`, `"top_m": 90`)).status()
-      == 400
-    expect ena.post("/wells", round_well_json).status() == 201
-    expect hal.get("/wells").json_at("items") == `[{"id":1,"name":"Round 1"}]`
-    expect json.decode<Program>(hal.get("/wells/1").json_at("program")) == samples.round_well()
-    expect hal.get("/wells/2").status() == 404
-  })
-}
 
 // Runs a scene with an engineer, a hand and a well whose id is 1. It's 2027-03-01 09:00.
 fn at_the_well(program: Str, scene: fn(TestClient, TestClient)) {
@@ -77,42 +66,6 @@ fn revise(
   program: Str = round_well_json,
 ) -> Reply {
   engineer.put("/wells/1", "\{\"revision\":{revision},\"program\":{program.replace(from, to)}}")
-}
-
-test "a revised program applies to what's been recorded, and has to fit it" {
-  at_the_rig((ena, hal) => {
-    _ = record(hal, water("active", 50_000))
-    _ = record(hal, depth(100))
-    expect revise(hal, 1, "Round", "Egret").status() == 403
-    expect revise(ena, 1, "60000", "49999").text_at("code") == "overflows"
-    expect revise(ena, 1, `"active"`, `"suction"`).text_at("code") == "unknown_tank"
-    expect liters_in(hal, 0) == "35000.000"
-
-    expect revise(ena, 1, `percent": 50`, `percent": 80`).int_at("revision") == 2
-    expect liters_in(hal, 0) == "32000.000"
-    expect revise(ena, 1, "Round", "Egret").text_at("code") == "stale_revision"
-  })
-}
-
-test "a revision changes only its own well" {
-  at_the_rig((ena, hal) => {
-    _ = ena.post("/wells", round_well_json).int_at("id")
-    expect revise(ena, 1, "Round", "Egret").int_at("revision") == 2
-    expect hal.get("/wells").json_at("items")
-      == `[{"id":1,"name":"Egret 1"},{"id":2,"name":"Round 1"}]`
-  })
-}
-
-test "a tank can't be shrunk while it's being filled" {
-  at_the_rig((ena, hal) => {
-    statuses = tasks.map_index(2, i => {
-      if i == 0 { return revise(ena, 1, "60000", "1000").status() }
-      send(hal, water("active", 2_000)).status()
-    })
-
-    expect statuses.count(status => status == 409) == 1
-      and hal.get("/wells/1/state").status() == 200
-  })
 }
 
 test "a late entry explains a day's difference" {
@@ -356,8 +309,6 @@ test "water in the active tank is dosed along with the hole's" {
   })
 }
 
-fn at_200_m() -> List<Event> { [mud("active", 50_000, 1_070), depth(200)] }
-
 // Runs a scene at a well after its engineer records these events.
 fn after_recording(events: [Event], program: Str, scene: fn(TestClient, TestClient)) {
   at_the_well(program, (ena, hal) => {
@@ -468,50 +419,8 @@ test "a casing is set once, at its section's bottom, and nothing that it rests o
   })
 }
 
-// README's well, with these diameters for its lower casing.
-fn with_liner(outer: Str, inner: Str) -> Text {
-  json.encode(samples.cased_heron()).replace("177.80", outer).replace("157.10", inner)
-}
-
 fn replace_program(engineer: TestClient, program: Str) -> Reply {
   engineer.put("/wells/1", "\{\"revision\":1,\"program\":{program}}")
-}
-
-test "a new or revised program can't have a casing under 50 mm" {
-  at_the_well(with_liner("60", "50"), (ena, _) => {
-    before = stored_rows()
-    for (thin, field) in [
-      (with_liner("7", "6.18"), "sections[1].casing"),
-      (with_liner("60", "49.99"), "sections[1].casing"),
-      (with_liner("7", "6.18").replace("220.50", "8.68"), "sections[0].casing"),
-    ] {
-      for refusal in [ena.post("/wells", thin), replace_program(ena, thin)] {
-        expect refusal.status() == 400 and refusal.text_at("field") == field
-      }
-    }
-
-    expect stored_rows() == before
-  })
-}
-
-test "a well that was saved with a thinner casing goes on working, and can be put right" {
-  at_the_cased_well(at_200_m(), (ena, hal) => {
-    thin = json.decode<Program>(with_liner("7", "6.18"))
-    with Db = test_db.of_scene() {
-      _ = db.execute("update well set program = {json.AsText(copy thin)}")
-    }
-
-    expect json.decode<Program>(hal.get("/wells/1").json_at("program")) == thin
-    expect ena.get("/wells/1/recipe").status() == 200
-    for event in [casing("upper"), mud("active", 20_000, 1_070), depth(900), casing("lower")] {
-      _ = record(hal, event)
-    }
-
-    expect circulating(hal) == (5_751, 48_196.5) and day_of(hal).displaced_liters == 35_084
-    expect replace_program(ena, with_liner("7", "6.18")).status() == 400
-    expect replace_program(ena, json.encode(samples.cased_heron())).int_at("revision") == 2
-    expect circulating(hal) == (20_263.5, 33_684)
-  })
 }
 
 test "a section with no casing planned can't have one set" {

@@ -180,3 +180,6 @@ pub fn casing(
     stored: stored.map(((tank, liters)) => StoredMud { tank, liters }),
   })
 }
+
+// Takes Heron 1 to the bottom of its upper section, with 26,427.6 liters left in the active tank.
+pub fn at_200_m() -> List<Event> { [mud("active", 50_000, 1_070), depth(200)] }

@@ -98,6 +98,12 @@ pub fn Worker.liters_in(self, tank: Str) -> Liters {
   json.decode<Liters>(@tank_figure(tank, "liters"))
 }
 
+// What the hole and the active tank hold.
+pub fn Worker.circulating(self) -> (Liters, Liters) {
+  state = @get("state")
+  (liters_at(state, "hole_liters"), liters_at(state, "tanks.0.liters"))
+}
+
 pub fn Worker.day(self, date: Str = "2027-03-01") -> Account {
   json.decode<Account>(@get("days/{date}").body)
 }

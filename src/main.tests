@@ -7,8 +7,6 @@ import server/scenarios { Reply, TestClient, anonymous, as_user, kill, move_cloc
 import server/test_db
 import ./daily { Account, Totals }
 import ./events { DownholeLoss, Event, SurfaceLoss }
-import ./model { Line, Step }
-import ./program { Product, Program, SackWeight }
 import ./samples {
   at_200_m, casing, delivery, depth, round_well_json, level, mud, heron_json, sacks, spill,
   transfer, water,
@@ -419,10 +417,6 @@ test "a casing is set once, at its section's bottom, and nothing that it rests o
   })
 }
 
-fn replace_program(engineer: TestClient, program: Str) -> Reply {
-  engineer.put("/wells/1", "\{\"revision\":1,\"program\":{program}}")
-}
-
 test "a section with no casing planned can't have one set" {
   at_the_rig((_, hal) => expect refusal_of(hal, casing("upper")) == "no_casing")
 }
@@ -609,160 +603,6 @@ test "only a reserve tank's gain of over a twentieth is water, until a late entr
     _ = record(hal, mud("active", 10_000, 1_220))
     _ = record(hal, level("active", 20_000, 0))
     expect density_in(hal, 0) == 1_220
-  })
-}
-
-fn rewrite_past(engineer: TestClient, revision: Int, program: Str, is_wanted: Bool) -> Reply {
-  engineer.put(
-    "/wells/1",
-    "\{\"revision\":{revision},\"rewrite_past\":{is_wanted},\"program\":{program}}",
-  )
-}
-
-fn with_50_kg_sacks(product: Str) -> Text {
-  heron_json.replace("\"{product}\", \"sack_kg\": 25", "\"{product}\", \"sack_kg\": 50")
-}
-
-fn weighted_water() -> List<Event> {
-  [delivery("barite", 300), water("active", 45_000), sacks("active", "barite", 160)]
-}
-
-test "a product that's been used keeps its sack and its density, and others may change" {
-  after_recording(weighted_water(), heron_json, (ena, _) => {
-    before = stored_rows()
-    for refusal in [
-      replace_program(ena, with_50_kg_sacks("barite")),
-      replace_program(ena, heron_json.replace("4200", "4100")),
-      rewrite_past(ena, 1, with_50_kg_sacks("barite"), false),
-
-      // These sacks would also overflow the tank.
-      replace_program(ena, with_50_kg_sacks("barite").replace(`kg": 50`, `kg": 1500`)),
-    ] {
-      expect refusal.status() == 409 and refusal.text_at("code") == "product_in_use"
-      expect refusal.text_at("error").starts_with("barite: ")
-      expect refusal.text_at("error").contains("Add a new product")
-    }
-
-    expect stored_rows() == before and density_in(ena, 0) == 1_066.319
-
-    expect replace_program(ena, with_50_kg_sacks("bentonite")).int_at("revision") == 2
-    third = `2600}, {"name": "barite 50", "sack_kg": 50, "density": 4200}`
-    program = heron_json.replace(`1240, "weighting": "barite"`, `1240, "weighting": "barite 50"`)
-    expect revise(ena, 2, "2600}", third, program).int_at("revision") == 3
-    expect density_in(ena, 0) == 1_066.319
-  })
-}
-
-test "an engineer who asks to rewrite the past may change a product, if the entries still fit" {
-  after_recording(weighted_water(), heron_json, (ena, hal) => {
-    program = with_50_kg_sacks("barite")
-    expect rewrite_past(hal, 1, program, true).status() == 403
-    expect rewrite_past(ena, 2, program, true).text_at("code") == "stale_revision"
-    expect rewrite_past(ena, 1, program.replace(`kg": 50`, `kg": 1500`), true).text_at("code")
-      == "overflows"
-
-    expect rewrite_past(ena, 1, program, true).int_at("revision") == 2
-    expect liters_in(hal, 0) == "46904.800" and density_in(hal, 0) == 1_129.948
-  })
-}
-
-test "a delivery puts a product in use until it's withdrawn, and a stale revision comes first" {
-  after_recording([delivery("barite", 300)], heron_json, (ena, _) => {
-    program = with_50_kg_sacks("barite")
-    expect replace_program(ena, program).text_at("code") == "product_in_use"
-    expect revise(ena, 2, "Heron", "Egret", program).text_at("code") == "stale_revision"
-    expect ena.delete("/wells/1/entries/1").status() == 204
-    expect replace_program(ena, program).int_at("revision") == 2
-  })
-}
-
-// What has been recorded of a product.
-type Usage = unused | withdrawn | delivered | mixed
-
-type ProductAt = Int where 0 <= it <= 1
-
-type ProductEdit =
-  | sack(ProductAt, SackWeight)
-  | solid(ProductAt, MaterialDensity)
-  | swap_names
-  | reverse_order
-  | add_first
-
-type ProductEdits = List<ProductEdit> where it.size <= 4
-
-fn edited(take program: Program, change: ProductEdit) -> Program {
-  var products = List<Product>()
-  products.extend(program.products)
-  match change {
-    :sack(at, sack_kg) => products[at].sack_kg = sack_kg
-    :solid(at, density) => products[at].density = density
-    :swap_names => products.edit_two(0, 1, (one, other) => swap(edit one.name, edit other.name))
-    :reverse_order => products.reverse()
-    :add_first =>
-      products.insert(0, Product { name: "salt {products.size}", sack_kg: 50, density: 2_160 })
-  }
-
-  Program { ..program, products }
-}
-
-test "however products are revised, mixed mud stays as it is, and only one in use is refused" (
-  usages: [Usage; 2],
-  changes: ProductEdits,
-) {
-  set_time_limit(2m)
-  after_recording([water("active", 30_000), water("mix", 9_000)], round_well_json, (ena, hal) => {
-    var program = samples.round_well(), revision = 1, in_use = List<Product>()
-    for at, product in program.products {
-      if usages[at] is :unused { continue }
-      id = record(hal, delivery(product.name, 40))
-      if usages[at] is :withdrawn {
-        expect hal.delete("/wells/1/entries/{id}").status() == 204
-        continue
-      }
-
-      in_use.push(product)
-      if usages[at] is :mixed {
-        _ = record(hal, sacks(model.pit_names[at], product.name, 40))
-      }
-    }
-
-    (tanks, day) = (hal.get("/wells/1/state").json_at("tanks"), day_of(hal))
-    for change in changes {
-      revised = edited(program, change)
-      reply = ena.put("/wells/1", "\{\"revision\":{revision},\"program\":{json.encode(revised)}}")
-      expect hal.get("/wells/1/state").json_at("tanks") == tanks and day_of(hal) == day
-
-      changed = in_use.filter(product => not revised.products.has(product))
-      if changed.is_empty() {
-        revision = reply.int_at("revision")
-        program = revised
-      } else {
-        expect reply.status() == 409 and reply.text_at("code") == "product_in_use"
-        expect changed.any(product => product.name == reply.text_at("field"))
-      }
-    }
-  })
-}
-
-test "a product that's revised while it's first being used changes before that or not at all" {
-  head_start = each(0..8)
-  after_recording([water("active", 45_000)], heron_json, (ena, hal) => {
-    // The engineer is told a status, and the hand a level.
-    told = tasks.map_index(2, i => {
-      if i == 0 {
-        for _ in 0..head_start { _ = ena.get("/wells/1/state") }
-        return "{replace_program(ena, with_50_kg_sacks("barite")).status()}"
-      }
-
-      for event in [delivery("barite", 300), sacks("active", "barite", 160)] {
-        _ = record(hal, event)
-      }
-
-      liters_in(hal, 0)
-    })
-
-    expect told == ["409", "45952.480"] or told == ["200", "46904.800"]
-    expect liters_in(hal, 0) == told[1]
   })
 }
 

@@ -6,7 +6,7 @@ import /src/daily { Account }
 import /src/events { Event }
 import /src/main { admin_token }
 import /src/program { Program }
-import /src/units { Liters }
+import /src/units { Density, Liters }
 
 pub fn with_token(name: Str, token: Str) -> TestClient {
   as_user(name).with_header("authorization", "Bearer {token}")
@@ -96,6 +96,10 @@ fn Worker.tank_figure(self, tank: Str, figure: Str) -> Text {
 
 pub fn Worker.liters_in(self, tank: Str) -> Liters {
   json.decode<Liters>(@tank_figure(tank, "liters"))
+}
+
+pub fn Worker.density_in(self, tank: Str) -> Density {
+  json.decode<Density>(@tank_figure(tank, "density"))
 }
 
 // What the hole and the active tank hold.

@@ -8,10 +8,10 @@ import server/test_db
 import ./daily { Account, Totals }
 import ./events { DownholeLoss, Event, SurfaceLoss }
 import ./samples {
-  at_200_m, casing, delivery, depth, round_well_json, level, mud, heron_json, sacks, spill,
-  transfer, water,
+  at_200_m, at_the_lower_top, casing, delivery, depth, round_well_json, level, mud, heron_json,
+  sacks, spill, transfer, water,
 }
-import ./scenes/crew { admin, entry_json, hire, liters_at, stored_rows }
+import ./scenes/crew { admin, entry_json, hire, liters_at, sacks_in_first_mix }
 import ./units { Density, Liters, MaterialDensity, Meters, TankLiters }
 
 with scenarios
@@ -56,16 +56,6 @@ fn correct(hand: TestClient, id: Int, event: Event) -> Reply {
   hand.post("/wells/1/entries/{id}/correction", entry_json(event, none))
 }
 
-fn revise(
-  engineer: TestClient,
-  revision: Int,
-  from: Str,
-  to: Str,
-  program: Str = round_well_json,
-) -> Reply {
-  engineer.put("/wells/1", "\{\"revision\":{revision},\"program\":{program.replace(from, to)}}")
-}
-
 test "a late entry explains a day's difference" {
   at_the_rig((ena, hal) => {
     _ = record(hal, water("active", 30_000), "2027-02-27T12:00:00+01:00")
@@ -84,95 +74,6 @@ test "a late entry explains a day's difference" {
   })
 }
 
-// Makes each of a recipe's mixes, and expects it to end as promised. New mud goes to the spare tank
-// or, while there's room, to the active one.
-fn follow(hand: TestClient, recipe: Reply) {
-  for line in 0..recipe.int_at("order.size") {
-    count = recipe.int_at("order.{line}.to_order")
-    if count > 0 {
-      _ = record(hand, delivery(recipe.text_at("order.{line}.product"), count))
-    }
-  }
-
-  for at in 0..recipe.int_at("mixes.size") {
-    tank = recipe.text_at("mixes.{at}.event.tank")
-    place = if tank == "active" { "tanks.0" } else { "tanks.1" }
-    for _ in 0..recipe.int_at("mixes.{at}.times") {
-      expect hand.get("/wells/1/state").json_at("{place}.liters")
-        == recipe.json_at("mixes.{at}.starting_liters")
-      draw_off = liters_at(recipe, "mixes.{at}.draw_off_liters")
-      if draw_off > 0 { _ = record(hand, spill(tank, draw_off)) }
-      _ = record(hand, json.decode<Event>(recipe.json_at("mixes.{at}.event")))
-
-      state = hand.get("/wells/1/state")
-      expect state.json_at("{place}.liters") == recipe.json_at("mixes.{at}.final_liters")
-      expect state.json_at("{place}.density") == recipe.json_at("mixes.{at}.final_density")
-      if tank == "active" { continue }
-      made = liters_at(state, "tanks.1.liters")
-      has_room = liters_at(state, "tanks.0.liters") + made <= 60_000
-      _ = record(hand, transfer("mix", if has_room { "active" } else { "spare" }, made))
-    }
-  }
-}
-
-test "a crew that follows the recipes has the mud and the sacks to drill the whole well" {
-  at_the_rig((ena, hal) => {
-    for (section, bottom) in [("upper", 200), ("lower", 1_000)] {
-      recipe = ena.get("/wells/1/recipe")
-      expect recipe.text_at("section") == section
-      follow(hal, recipe)
-      expect ena.get("/wells/1/recipe").int_at("mixes.size") == 0
-      _ = record(hal, depth(Meters(bottom)))
-    }
-
-    state = ena.get("/wells/1/state")
-    expect 10_000
-      <= liters_at(state, "tanks.0.liters") + liters_at(state, "tanks.2.liters")
-      < 10_100
-    expect state.int_at("stock.0.sacks") == 0 and state.int_at("stock.1.sacks") == 0
-    expect ena.get("/wells/1/recipe").text_at("code") == "drilled"
-  })
-}
-
-test "a recipe makes room in a tank that's too full to weight up" {
-  at_the_rig((ena, hal) => {
-    _ = record(hal, water("active", 60_000))
-    recipe = ena.get("/wells/1/recipe")
-    expect liters_at(recipe, "mixes.0.draw_off_liters") == 1_020
-    follow(hal, recipe)
-  })
-}
-
-test "a mixing tank that's full of water gets a recipe, even if barite comes in big bags" {
-  at_the_rig((ena, hal) => {
-    program = round_well_json
-      .replace(`"barite", "sack_kg": 25`, `"barite", "sack_kg": 1500`)
-      .replace(`1050, "max_density": 1100`, `1240, "max_density": 1280`)
-    expect ena.put("/wells/1", "\{\"revision\":1,\"program\":{program}}").status() == 200
-    _ = record(hal, water("mix", 20_000))
-
-    // In a full tank, four bags give 1,225 kg/m3 and five 1,281. Four do with 1,250 liters less.
-    recipe = ena.get("/wells/1/recipe")
-    expect recipe.status() == 200 and recipe.int_at("mixes.0.event.sacks.0.count") == 4
-    expect 2_750 <= liters_at(recipe, "mixes.0.draw_off_liters") <= 2_950
-  })
-}
-
-test "the engineer may choose the section and the mixing tank" {
-  at_the_rig((ena, hal) => {
-    recipe = ena.get("/wells/1/recipe?section=lower&tank=spare")
-    expect recipe.json_at("demand.new_hole_liters") == "40000.000"
-    expect recipe.text_at("mixes.1.event.tank") == "spare"
-    expect ena.get("/wells/1/recipe?tank=active").text_at("code") == "unknown_tank"
-    expect ena.get("/wells/1/recipe?section=middle").text_at("code") == "unknown_section"
-
-    _ = record(hal, level("active", 100, 200))
-    expect ena.get("/wells/1/recipe?section=upper").text_at("code") == "drilled"
-    _ = revise(ena, 1, "60000", "100").int_at("revision")
-    expect ena.get("/wells/1/recipe").text_at("code") == "no_mix_for_active_tank"
-  })
-}
-
 // Adds a well, records its events, and returns its path.
 fn well_after(engineer: TestClient, events: [Event], program: Str = heron_json) -> Text {
   well = "/wells/{engineer.post("/wells", program).int_at("id")}"
@@ -185,12 +86,6 @@ fn well_after(engineer: TestClient, events: [Event], program: Str = heron_json) 
 
 fn ten_meters_down(liters: TankLiters) -> List<Event> {
   [delivery("barite", 300), mud("active", liters, 1_070), depth(10)]
-}
-
-fn sacks_in_first_mix(recipe: Reply) -> List<(Text, Int)> {
-  :add(addition) =
-    json.decode<Event>(recipe.json_at("mixes.0.event")) else panic("a mix is an addition")
-  addition.sacks.map(each => (copy each.product, Int(each.count)))
 }
 
 test "the next section's recipe is a forecast, and leaves the circulating mud alone" {
@@ -213,10 +108,6 @@ test "the next section's recipe is a forecast, and leaves the circulating mud al
 
 fn mixes_of(engineer: TestClient, events: [Event]) -> Text {
   engineer.get("{well_after(engineer, events)}/recipe?section=lower").json_at("mixes")
-}
-
-fn at_the_lower_top(density: MaterialDensity) -> List<Event> {
-  [mud("active", 50_000, density), level("active", 20_000, 200)]
 }
 
 test "a forecast's mixes don't hang on the mud that the section above will use" {
@@ -282,28 +173,6 @@ test "there's no forecast if the section above has no recipe" {
       expect refusal.text_at("error").starts_with("{name}: this section comes first")
       expect refusal.text_at("field") == name
     }
-  })
-}
-
-test "a batch that's made on water gets its whole dose, and one on mud only what's added" {
-  at_the_rig((ena, _) => {
-    for (heel, bentonite) in [(mud("mix", 18_000, 1_070), 4), (water("mix", 18_000), 40)] {
-      recipe = ena.get("{well_after(ena, at_the_lower_top(1_220) + [copy heel])}/recipe")
-      expect liters_at(recipe, "mixes.0.starting_liters") == 18_000
-      expect liters_at(recipe, "mixes.0.draw_off_liters") == 0
-      expect sacks_in_first_mix(recipe)[0] == ("bentonite", bentonite)
-    }
-  })
-}
-
-test "water in the active tank is dosed along with the hole's" {
-  at_the_rig((ena, _) => {
-    recipe = ena.get("{well_after(ena, at_the_lower_top(1_000))}/recipe")
-    expect recipe.text_at("mixes.0.event.tank") == "active"
-
-    // At 50 kg/m3, there's a sack in each 500 liters.
-    bentonite = (liters_at(recipe, "mixes.0.final_liters") + 15_208).units.ceil_div(500_000)
-    expect bentonite > 70 and sacks_in_first_mix(recipe)[0] == ("bentonite", bentonite)
   })
 }
 
@@ -443,15 +312,6 @@ test "a casing that's recorded late explains a gain" {
       and day.new_hole_liters == 0
     expect day.opening_liters == 41_635.6 and day.closing_liters == 41_635.6
     expect day_of(hal, "2027-02-27") == first
-  })
-}
-
-test "once the casing is set, a mix treats only what the cased hole holds" {
-  at_the_cased_well(at_200_m() + [casing("upper")], (ena, _) => {
-    recipe = ena.get("/wells/1/recipe")
-    expect recipe.json_at("forecast") == "false" and recipe.int_at("order.0.needed") == 578
-    expect liters_at(recipe, "mixes.0.starting_liters") == 33_997.6
-    expect sacks_in_first_mix(recipe).has(("barite", 305))
   })
 }
 
@@ -630,61 +490,4 @@ test "no rock is blamed for a difference while the hole stands at a set casing's
 test "a reading from before the casing still goes to the layer at the bit" {
   events = [level("active", 26_000, 200), casing("upper"), level("active", 30_000, 200)]
   at_the_cased_well(at_200_m() + events, (_, hal) => expect unexplained(hal) == (3_570, [0, 427.6]))
-}
-
-// README's well with these fluids, and a range for `lower` that the mud of `upper` is in.
-fn with_fluids(upper: Int, lower: Int) -> Text {
-  heron_json
-    .replace(`"max_density": 1100`, "\"max_density\": 1100, \"fluid_density\": {upper}")
-    .replace(`1200, "max_density": 1240`, "1050, \"max_density\": 1090, \"fluid_density\": {lower}")
-}
-
-fn changes_fluid(client: TestClient, section: Str) -> Bool {
-  json.decode<Bool>(client.get("/wells/1/recipe?section={section}").json_at("changes_fluid"))
-}
-
-test "a recipe warns of a change to oil until its section is begun, but counts on the old mud" {
-  after_recording([], with_fluids(1_000, 830), (ena, hal) => {
-    expect changes_fluid(ena, "lower") and not changes_fluid(ena, "upper")
-
-    for event in at_200_m() { _ = record(hal, event) }
-    recipe = ena.get("/wells/1/recipe")
-    expect changes_fluid(ena, "lower") and liters_at(recipe, "ready_liters") == 26_427.6
-    expect recipe.int_at("order.0.needed") == 378
-
-    _ = record(hal, depth(210))
-    expect not changes_fluid(ena, "lower")
-  })
-}
-
-test "only a change between oil and water or brine is a change of fluid" {
-  (upper, lower, is_change) = each((830, 830, false), (1_000, 1_025, false), (830, 1_000, true))
-  after_recording([], with_fluids(upper, lower), (ena, _) => {
-    expect changes_fluid(ena, "lower") == is_change and not changes_fluid(ena, "upper")
-  })
-}
-
-// README's well with barite in big bags, and this range and a little bentonite for `upper`.
-fn with_big_bags(low: Int, high: Int) -> Text {
-  additives = `"additives": [{"product": "bentonite", "kg_per_m3": 3}]`
-  heron_json
-    .replace(`"barite", "sack_kg": 25`, `"barite", "sack_kg": 1500`)
-    .replace(`1040, "max_density": 1100`, "{low}, \"max_density\": {high}, {additives}")
-}
-
-test "big bags get no recipe if it would be many tiny batches, and otherwise get the usual one" {
-  at_the_well(with_big_bags(1_030, 1_050), (ena, _) => {
-    for section in ["upper", "lower"] {
-      refusal = ena.get("/wells/1/recipe?section={section}")
-      expect refusal.status() == 409 and refusal.text_at("code") == "no_mix_for_mixing_tank"
-    }
-
-    expect ena.get("/wells/1/recipe?section=lower").text_at("field") == "upper"
-
-    larger = with_big_bags(1_030, 1_050).replace(`liters": 20000}`, `liters": 40000}`)
-    for (program, needed) in [(larger, (2, 8)), (with_big_bags(1_040, 1_100), (3, 7))] {
-      recipe = ena.get("{well_after(ena, [], program)}/recipe?section=upper")
-      expect (recipe.int_at("order.0.needed"), recipe.int_at("order.1.needed")) == needed
-    }
-  })
 }

@@ -183,3 +183,8 @@ pub fn casing(
 
 // Takes Heron 1 to the bottom of its upper section, with 26,427.6 liters left in the active tank.
 pub fn at_200_m() -> List<Event> { [mud("active", 50_000, 1_070), depth(200)] }
+
+// The same, with mud of this density, and just the 20,000 liters left that a forecast assumes.
+pub fn at_the_lower_top(density: MaterialDensity) -> List<Event> {
+  [mud("active", 50_000, density), level("active", 20_000, 200)]
+}

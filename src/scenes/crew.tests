@@ -84,6 +84,12 @@ pub fn Worker.revise(
 
 pub fn liters_at(reply: Reply, path: Str) -> Liters { json.decode<Liters>(reply.json_at(path)) }
 
+pub fn sacks_in_first_mix(recipe: Reply) -> List<(Text, Int)> {
+  :add(addition) =
+    json.decode<Event>(recipe.json_at("mixes.0.event")) else panic("a mix is an addition")
+  addition.sacks.map(each => (copy each.product, Int(each.count)))
+}
+
 // The JSON of one of a tank's figures, as the well stands.
 fn Worker.tank_figure(self, tank: Str, figure: Str) -> Text {
   state = @get("state")

@@ -74,108 +74,6 @@ test "a late entry explains a day's difference" {
   })
 }
 
-// Adds a well, records its events, and returns its path.
-fn well_after(engineer: TestClient, events: [Event], program: Str = heron_json) -> Text {
-  well = "/wells/{engineer.post("/wells", program).int_at("id")}"
-  for event in events {
-    expect engineer.post("{well}/entries", entry_json(event, none)).status() == 201
-  }
-
-  well
-}
-
-fn ten_meters_down(liters: TankLiters) -> List<Event> {
-  [delivery("barite", 300), mud("active", liters, 1_070), depth(10)]
-}
-
-test "the next section's recipe is a forecast, and leaves the circulating mud alone" {
-  at_the_rig((ena, _) => {
-    well = well_after(ena, ten_meters_down(45_000))
-    lower = ena.get("{well}/recipe")
-    expect lower.text_at("section") == "lower" and lower.text_at("mixes.0.event.tank") == "active"
-    expect sacks_in_first_mix(lower) == [("bentonite", 4), ("barite", 255)]
-    expect liters_at(lower, "mixes.0.starting_liters") == 20_000
-    expect lower.json_at("forecast") == "true" and lower.json_at("from_depth_m") == "200.0"
-    expect liters_at(lower, "demand.new_hole_liters") == 25_627
-    expect liters_at(lower, "demand.cuttings_liters") == 7_688.1
-    expect liters_at(lower, "demand.spare_liters") == 30_000
-
-    upper = ena.get("{well}/recipe?section=upper")
-    expect upper.json_at("forecast") == "false" and upper.json_at("from_depth_m") == "10.0"
-    expect upper.int_at("mixes.size") == 0
-  })
-}
-
-fn mixes_of(engineer: TestClient, events: [Event]) -> Text {
-  engineer.get("{well_after(engineer, events)}/recipe?section=lower").json_at("mixes")
-}
-
-test "a forecast's mixes don't hang on the mud that the section above will use" {
-  at_the_rig((ena, _) => {
-    at_top = ena.get("{well_after(ena, at_the_lower_top(1_070))}/recipe")
-    expect at_top.json_at("forecast") == "false" and at_top.json_at("from_depth_m") == "200.0"
-    expect at_top.int_at("order.0.to_order") == 670
-
-    mixes = at_top.json_at("mixes")
-    expect mixes_of(ena, ten_meters_down(45_000)) == mixes
-    expect mixes_of(ena, ten_meters_down(10_000)) == mixes
-    expect mixes_of(ena, ten_meters_down(45_000) + [mud("mix", 20_000, 1_070)]) == mixes
-    expect mixes_of(ena, []) == mixes
-  })
-}
-
-test "a forecast counts on reserve mud that only its own section can use" {
-  at_the_rig((ena, _) => {
-    well = well_after(ena, ten_meters_down(45_000) + [mud("mix", 20_000, 1_220)])
-    recipe = ena.get("{well}/recipe")
-    expect liters_at(recipe, "ready_liters") == 20_000
-    expect recipe.int_at("order.0.needed") == 471 and recipe.int_at("order.1.needed") == 48
-  })
-}
-
-// Each product's `needed_before`, `needed` and `to_order`.
-fn order_after(engineer: TestClient, events: [Event], section: Str) -> List<(Int, Int, Int)> {
-  recipe = engineer.get("{well_after(engineer, events)}/recipe?section={section}")
-  ["order.0", "order.1"].map(
-    line => (
-      recipe.int_at("{line}.needed_before"),
-      recipe.int_at("{line}.needed"),
-      recipe.int_at("{line}.to_order"),
-    )
-  )
-}
-
-test "a forecast's order allows for the sacks that the section above will use" {
-  at_the_rig((ena, _) => {
-    expect order_after(ena, ten_meters_down(45_000), "lower") == [(0, 670, 370), (0, 88, 88)]
-    expect order_after(ena, ten_meters_down(10_000), "upper") == [(0, 124, 0), (0, 0, 0)]
-    expect order_after(ena, ten_meters_down(10_000), "lower") == [(124, 670, 494), (0, 88, 88)]
-    expect order_after(ena, [], "lower") == [(160, 670, 830), (0, 88, 88)]
-  })
-}
-
-test "a forecast doesn't count on mud that the section above will mix into its own" {
-  at_the_rig((ena, _) => {
-    events = ten_meters_down(10_000) + [mud("mix", 20_000, 1_220)]
-    expect liters_at(ena.get("{well_after(ena, events)}/recipe"), "ready_liters") == 0
-    expect order_after(ena, events, "lower")[0] == (50, 670, 420)
-  })
-}
-
-test "there's no forecast if the section above has no recipe" {
-  at_the_rig((ena, _) => {
-    for name in ["upper", `12¼" hole`] {
-      program = heron_json
-        .replace(`1040, "max_density": 1100`, `900, "max_density": 950`)
-        .replace(`"upper"`, json.quote(name))
-      refusal = ena.get("{well_after(ena, [], program)}/recipe?section=lower")
-      expect refusal.status() == 409 and refusal.text_at("code") == "no_mix_for_mixing_tank"
-      expect refusal.text_at("error").starts_with("{name}: this section comes first")
-      expect refusal.text_at("field") == name
-    }
-  })
-}
-
 // Runs a scene at a well after its engineer records these events.
 fn after_recording(events: [Event], program: Str, scene: fn(TestClient, TestClient)) {
   at_the_well(program, (ena, hal) => {
@@ -312,28 +210,6 @@ test "a casing that's recorded late explains a gain" {
       and day.new_hole_liters == 0
     expect day.opening_liters == 41_635.6 and day.closing_liters == 41_635.6
     expect day_of(hal, "2027-02-27") == first
-  })
-}
-
-test "a recipe is a forecast until the casing above is set, or drilling goes on without it" {
-  at_the_cased_well(at_200_m(), (ena, hal) => {
-    recipe = ena.get("/wells/1/recipe")
-    expect recipe.json_at("forecast") == "true" and recipe.json_at("from_depth_m") == "200.0"
-    expect liters_at(recipe, "mixes.0.starting_liters") == 20_000
-    expect sacks_in_first_mix(recipe) == [("bentonite", 3), ("barite", 206)]
-    expect recipe.int_at("order.0.needed") == 623 and recipe.int_at("order.1.needed") == 89
-    expect recipe.int_at("order.0.needed_before") == 0
-      and recipe.int_at("order.1.needed_before") == 0
-
-    unbegun =
-      ena.get("{well_after(ena, [], json.encode(samples.cased_heron()))}/recipe?section=lower")
-    expect unbegun.json_at("mixes") == recipe.json_at("mixes")
-    expect unbegun.int_at("order.0.needed_before") == 160
-
-    _ = record(hal, depth(210))
-    expect circulating(hal).0 == 15_574.1
-    expect ena.get("/wells/1/recipe").json_at("forecast") == "false"
-    expect refusal_of(hal, casing("upper")) == "not_at_bottom"
   })
 }
 

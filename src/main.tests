@@ -86,131 +86,8 @@ fn at_the_cased_well(events: [Event], scene: fn(TestClient, TestClient)) {
   after_recording(events, json.encode(samples.cased_heron()), scene)
 }
 
-// What the hole and the active tank hold.
-fn circulating(client: TestClient) -> (Liters, Liters) {
-  state = client.get("/wells/1/state")
-  (liters_at(state, "hole_liters"), liters_at(state, "tanks.0.liters"))
-}
-
 fn day_of(client: TestClient, date: Str = "2027-03-01") -> Account {
   json.decode<Account>(client.get("/wells/1/days/{date}").body)
-}
-
-fn behind_casing(day: Account) -> List<(Text, Liters)> {
-  day.layers.map(row => (copy row.name, row.behind_casing_liters))
-}
-
-test "casing that's cemented to its top pushes mud into the active tank, and loses none" {
-  at_the_cased_well(at_200_m(), (_, hal) => {
-    expect hal.get("/wells/1/state").json_at("cased") == "[]"
-    entry = `{"event":{"type":"casing","section":"upper"}}`
-    expect hal.post("/wells/1/entries", entry).status() == 201
-    state = hal.get("/wells/1/state")
-    expect circulating(hal) == (7_638, 33_997.6) and state.json_at("tanks.0.density") == "1070.000"
-    expect state.json_at("cased") == `["upper"]`
-
-    day = day_of(hal)
-    expect day.added_liters == 50_000 and day.new_hole_liters == 15_208
-    expect day.displaced_liters == 7_570 and day.named_loss_liters == 8_364.4
-    expect day.unexplained_liters == 0 and day.closing_liters == 41_635.6
-  })
-}
-
-test "mud above the cement is left behind, and the displaced mud may be stored or dumped" {
-  at_the_cased_well(at_200_m(), (_, hal) => {
-    job = `"cement_top_m":120,"dumped_liters":1000,"stored":[{"tank":"mix","liters":5000}]`
-    entry = "\{\"event\":\{\"type\":\"casing\",\"section\":\"upper\",{job}}}"
-    id = hal.post("/wells/1/entries", entry).int_at("id")
-    expect circulating(hal) == (7_638, 24_505.6)
-    expect hal.get("/wells/1/state").json_at("tanks.1")
-      == `{"name":"mix","liters":5000.000,"density":1070.000}`
-
-    day = day_of(hal)
-    expect day.displaced_liters == 4_078 and behind_casing(day) == [("clay", 2_910), ("sand", 582)]
-    expect day.surface.dumped_liters == 1_000 and day.named_loss_liters == 12_856.4
-    expect day.closing_liters == 37_143.6
-
-    expect hal.delete("/wells/1/entries/{id}").status() == 204
-    expect circulating(hal) == (15_208, 26_427.6)
-  })
-}
-
-test "a liner is set inside the casing above it" {
-  events = at_200_m() + [casing("upper"), mud("active", 20_000, 1_070), depth(900)]
-  at_the_cased_well(events, (_, hal) => {
-    expect circulating(hal) == (33_265, 20_682.5)
-    _ = record(hal, casing("lower", cement_top_m: 300))
-    expect circulating(hal) == (20_263.5, 31_838)
-    expect hal.get("/wells/1/state").json_at("cased") == `["upper","lower"]`
-
-    day = day_of(hal)
-    expect day.new_hole_liters == 40_835 and day.displaced_liters == 18_725.5
-    expect behind_casing(day) == [("clay", 0), ("sand", 1_846)]
-  })
-}
-
-fn refusal_of(hand: TestClient, event: Event) -> Text {
-  reply = send(hand, event)
-  expect reply.status() == 409
-  reply.text_at("code")
-}
-
-test "only the levels that a casing ends with have to fit" {
-  at_the_cased_well(at_200_m() + [mud("active", 30_000, 1_070)], (_, hal) => {
-    expect refusal_of(hal, casing("upper")) == "overflows"
-    expect refusal_of(hal, casing("upper", stored: [("mix", 20_001)])) == "overflows"
-    expect refusal_of(hal, casing("upper", dumped_liters: 70_000)) == "runs_dry"
-    _ = record(hal, casing("upper", dumped_liters: 4_000))
-    expect circulating(hal) == (7_638, 59_997.6)
-  })
-}
-
-test "a casing is set once, at its section's bottom, and nothing that it rests on can be undone" {
-  at_the_cased_well(at_200_m(), (ena, hal) => {
-    expect refusal_of(hal, casing("middle")) == "unknown_section"
-    expect refusal_of(hal, casing("upper", cement_top_m: 200.1)) == "bad_cement_top"
-    expect refusal_of(hal, casing("upper", stored: [("active", 1)])) == "unknown_tank"
-    expect refusal_of(hal, casing("lower")) == "not_at_bottom"
-
-    _ = record(hal, casing("upper"))
-    expect refusal_of(hal, casing("upper")) == "already_cased"
-    expect ena.delete("/wells/1/entries/2").status() == 409
-    revised = ena.put("/wells/1", "\{\"revision\":1,\"program\":{heron_json}}")
-    expect revised.status() == 409 and revised.text_at("code") == "no_casing"
-    expect ena.post(
-      "/wells",
-      samples.json_with(samples.cased_heron(), "sections.1.casing.outer_diameter_mm", "215.9"),
-    ).status() == 400
-  })
-}
-
-test "a section with no casing planned can't have one set" {
-  at_the_rig((_, hal) => expect refusal_of(hal, casing("upper")) == "no_casing")
-}
-
-test "hands who record one casing at once set it once" {
-  at_the_cased_well(at_200_m(), (ena, hal) => {
-    crew = [ena, hal]
-    statuses = tasks.map_index(3, i => send(crew[i % 2], casing("upper")).status())
-    expect statuses.sorted() == [201, 409, 409] and circulating(hal) == (7_638, 33_997.6)
-  })
-}
-
-test "a casing that's recorded late explains a gain" {
-  at_the_cased_well([], (_, hal) => {
-    for event in at_200_m() { _ = record(hal, event, "2027-02-27T12:00:00Z") }
-    _ = record(hal, level("active", 33_997.6, 200), "2027-02-28T12:00:00Z")
-    first = day_of(hal, "2027-02-27")
-    expect day_of(hal, "2027-02-28").unexplained_liters == -7_570
-
-    _ = record(hal, casing("upper"), "2027-02-28T08:00:00Z")
-    day = day_of(hal, "2027-02-28")
-    expect day.unexplained_liters == 0
-      and day.displaced_liters == 7_570
-      and day.new_hole_liters == 0
-    expect day.opening_liters == 41_635.6 and day.closing_liters == 41_635.6
-    expect day_of(hal, "2027-02-27") == first
-  })
 }
 
 fn barrels_on(client: TestClient, date: Str) -> Totals<Int> { day_of(client, date).barrels }

@@ -44,7 +44,7 @@ pub fn Worker.with_key(self, key: Str) -> Worker {
 // Gets one of the well's pages, such as "state" or "recipe?section=lower".
 pub fn Worker.get(self, page: Str) -> Reply { @client.get("/wells/{@well}/{page}") }
 
-pub fn entry_json(event: Event, at: Str?) -> Text {
+fn entry_json(event: Event, at: Str?) -> Text {
   time = if at is some(given) { ",\"at\":\"{given}\"" } else { "" }
   "\{\"event\":{json.encode(event)}{time}}"
 }

@@ -79,6 +79,18 @@ test "a delivery puts a product in use until it's withdrawn, and a stale revisio
   })
 }
 
+test "of several changed products that are in use, the first in the old program is named" {
+  var program = heron()
+  program.products.reverse()
+  for edit product in program.products { product.sack_kg = 50 }
+  with_server(() => {
+    (ena, _) = new_well(heron(), [delivery("bentonite", 10), delivery("barite", 10)])
+    refusal = ena.revise(program)
+    expect refusal.status() == 409 and refusal.text_at("code") == "product_in_use"
+    expect refusal.text_at("field") == "barite"
+  })
+}
+
 // What has been recorded of a product.
 type Usage = unused | withdrawn | delivered | mixed
 

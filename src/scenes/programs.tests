@@ -8,8 +8,8 @@ import server/test_db
 import /src/main { fake_keys, with_server }
 import /src/program { Casing, CasingDiameter, Program }
 import /src/samples {
-  at_200_m, cased_heron, casing, depth, heron, heron_json, json_with, mud, round_well,
-  round_well_json, water,
+  at_200_m, cased_heron, casing, delivery, depth, downhole_loss, heron, heron_json, json_with, mud,
+  round_well, round_well_json, water,
 }
 import ./crew { hire, new_well, stored_rows }
 
@@ -45,6 +45,35 @@ test "a revised program applies to what's been recorded, and has to fit it" {
     expect ena.revise(more_on_cuttings).int_at("revision") == 2
     expect hal.liters_in("active") == 32_000
     expect ena.revise(renamed()).text_at("code") == "stale_revision"
+  })
+}
+
+// Heron 1, with its bentonite called gel throughout.
+fn with_gel() -> Program {
+  var products = heron().products, sections = heron().sections
+  products[1].name = "gel"
+  sections[1].mud.additives[0].product = "gel"
+  Program { ..heron(), products, sections }
+}
+
+test "a product or a layer can be renamed only if no entry names it" {
+  var sand_renamed = heron(), clay_renamed = heron()
+  sand_renamed.layers[1].name = "gravel"
+  clay_renamed.layers[0].name = "marl"
+  events = at_200_m() + [delivery("bentonite", 10), downhole_loss("sand", 100)]
+  with_server(() => {
+    (ena, hal) = new_well(heron(), events)
+    for (refusal, code) in [
+      (ena.revise(with_gel()), "unknown_product"),
+      (ena.revise(with_gel(), rewrite_past: true), "unknown_product"),
+      (ena.revise(sand_renamed), "unknown_layer"),
+    ] {
+      expect refusal.status() == 409 and refusal.text_at("code") == code
+    }
+
+    expect ena.revise(clay_renamed).status() == 200
+    first = hal.day().layers[0]
+    expect first.name == "marl" and first.cuttings_liters == 6_083.2
   })
 }
 

@@ -2,8 +2,8 @@ import ./events { Moved }
 import ./program { Layer, Name, Section }
 import ./units { Meters, Millimeters }
 import ./samples {
-  cased_round_well, casing, delivery, depth, ledger_after, level, mud, sacks, spill, transfer,
-  water,
+  Percent, cased_round_well, casing, delivery, depth, ledger_after, level, mud, sacks, spill,
+  transfer, water,
 }
 
 test "mud that's mixed in one tank takes its density to the next" {
@@ -147,11 +147,10 @@ test "a liner's cement may end anywhere along it, but not above it" {
 
 type Tenths = Int where 1 <= it <= 40
 type Gap = Int where 1 <= it <= 9_000
-type Share = Int where 0 <= it <= 100
 
 // A section and its casing. `gaps` are how much narrower, in hundredths of a millimeter, the hole
 // is than the widest, the casing is than all above it, and its inside is than its outside.
-data Run { length: Tenths, gaps: [Gap; 3], top: Share, cement: Share, is_set: Bool }
+data Run { length: Tenths, gaps: [Gap; 3], top: Percent, cement: Percent, is_set: Bool }
 
 fn program_for(runs: [Run], layer_ends: [Tenths; 2]) -> Program {
   var sections = List<Section>(), top = 0, narrowest = 100_000

@@ -1,5 +1,5 @@
 import ./program { SackWeight }
-import ./samples { round_well }
+import ./samples { Percent, round_well }
 
 // Water and barite, with no additives.
 fn plain(low: MaterialDensity, high: MaterialDensity) -> Formula {
@@ -9,13 +9,6 @@ fn plain(low: MaterialDensity, high: MaterialDensity) -> Formula {
     weighting: round_well().products[0],
     additives: [],
   }
-}
-
-fn holding(capacity: Capacity, liters: Amount, density: Density, in_hole: Amount = 0) -> Tank {
-  var tank = Tank.empty(capacity)
-  tank.pour(Charge { fluid_liters: capacity, fluid_density: density })
-  tank.gauge(liters, in_hole)
-  tank
 }
 
 fn found(tank: Tank, formula: Formula, wanted: Liters = 0) -> Mix {
@@ -34,49 +27,55 @@ test "a fresh batch aims at the middle of the range, and has its additives" {
 }
 
 test "weighting up counts the mud in the hole" {
-  mix = found(holding(20_000, 7_000, 1_000, in_hole: 20_000), plain(1_300, 1_320))
+  mix = found(Tank.holding(20_000, 7_000, in_hole: 20_000, density: 1_000), plain(1_300, 1_320))
   expect counts(mix) == [480] and mix.charge.fluid_liters == 0 and mix.after.liters == 10_000
 }
 
 test "heavy mud is thinned, and some is drawn off only if there's no room otherwise" {
-  roomy = found(holding(20_000, 10_000, 1_500), plain(1_200, 1_250))
+  roomy = found(Tank.holding(20_000, 10_000, in_hole: 0, density: 1_500), plain(1_200, 1_250))
   expect roomy.draw_off == 0 and roomy.charge.fluid_liters == 10_000 and counts(roomy) == []
-  tight = found(holding(20_000, 16_000, 1_500), plain(1_200, 1_250))
+  tight = found(Tank.holding(20_000, 16_000, in_hole: 0, density: 1_500), plain(1_200, 1_250))
   expect tight.draw_off == 6_000 and tight.charge.fluid_liters == 10_000
 }
 
 test "mud that's in range needs nothing" {
-  mix = found(holding(20_000, 20_000, 1_200), plain(1_200, 1_250), 50_000)
+  mix = found(Tank.holding(20_000, 20_000, in_hole: 0, density: 1_200), plain(1_200, 1_250), 50_000)
   expect mix.draw_off == 0 and mix.charge.liters() == 0
 }
 
 test "a range that can't be reached has no mix" {
   expect propose(Tank.empty(20_000), each(plain(900, 950), plain(4_001, 4_100)), 100) is none
-  expect propose(holding(1_000, 500, 2_000, in_hole: 50_000), plain(1_100, 1_200), 0) is none
+  expect propose(Tank.holding(1_000, 500, in_hole: 50_000, density: 2_000), plain(1_100, 1_200), 0)
+    is none
 }
 
 test "the largest tank can be filled from the smallest sacks" {
   var formula = plain(7_900, 8_000)
   formula.weighting = Product { name: "galena", sack_kg: 1, density: 8_000 }
-  mix = found(holding(1_000_000, 0, 8_000, in_hole: 62_000_000), formula, 1_000_000)
+  mix = found(Tank.holding(1_000_000, 0, in_hole: 62_000_000, density: 8_000), formula, 1_000_000)
   expect mix.after.liters > 999_999
 }
 
 test "plain fluid that's in range is left alone, and is dosed if it's topped up" {
   var formula = plain(1_000, 1_100)
   formula.additives.push((round_well().products[1], 50))
-  expect found(holding(20_000, 10_000, 1_000, in_hole: 5_000), formula).charge.liters() == 0
-  expect found(holding(20_000, 19_900, 1_000), formula, 50_000).charge.liters() == 0
-  expect counts(found(holding(20_000, 10_000, 1_000), formula, 50_000))[0] == 40
+  expect found(Tank.holding(20_000, 10_000, in_hole: 5_000, density: 1_000), formula).charge
+      .liters()
+    == 0
+  expect found(Tank.holding(20_000, 19_900, in_hole: 0, density: 1_000), formula, 50_000).charge
+      .liters()
+    == 0
+  expect counts(found(Tank.holding(20_000, 10_000, in_hole: 0, density: 1_000), formula, 50_000))[0]
+    == 40
 }
 
 test "the largest hole's water has no mix if its dose is more than any tank holds" {
   var formula = plain(1_200, 1_240)
   formula.additives.push((Product { name: "gel", sack_kg: 1, density: 2_500 }, 500))
-  expect propose(holding(1_000_000, 0, 1_000, in_hole: 62_000_000), formula, 0) is none
+  expect propose(Tank.holding(1_000_000, 0, in_hole: 62_000_000, density: 1_000), formula, 0)
+    is none
 }
 
-type Percent = Int where 0 <= it <= 100
 type Weight = Int where 1_000 <= it <= 2_400
 
 // This works from the sacks' weights and densities in floats, and not through a Tank.
@@ -91,7 +90,12 @@ test "a mix really has the density and the level that it says" (
   solid: MaterialDensity,
   dose: Dose,
 ) {
-  tank = holding(capacity, (capacity * full).div(100, :down), Density(density), Liters(hole * 100))
+  tank = Tank.holding(
+    capacity,
+    (capacity * full).div(100, :down),
+    in_hole: Liters(hole * 100),
+    density: Density(density),
+  )
   var formula = plain(Density(low), Density(low + width))
   formula.additives.push((Product { name: "gel", sack_kg, density: solid }, dose))
   mix = propose(tank, formula, capacity) else return
@@ -117,7 +121,7 @@ test "if some sacks and water would do without discarding mud, so does the propo
   density: Weight,
   low: Weight,
 ) {
-  tank = holding(1_000, Liters(full * 10), Density(density))
+  tank = Tank.holding(1_000, Liters(full * 10), in_hole: 0, density: Density(density))
   var is_possible = false
   for sacks in 0..=160 {
     for water in 0..=1_000 by 10 {
@@ -168,7 +172,12 @@ test "if a mix can be made, one is proposed that discards hardly more, whatever 
 
   var formula = plain(Density(middle - below), Density(middle + above))
   formula.weighting.sack_kg = units.Kilograms(sack_kg)
-  tank = holding(Liters(capacity), Liters(level), Density(density), Liters(hole * 100))
+  tank = Tank.holding(
+    Liters(capacity),
+    Liters(level),
+    in_hole: Liters(hole * 100),
+    density: Density(density),
+  )
   expect propose(tank, formula, 0) is some(mix)
     and mix.draw_off <= Liters(draw_off + capacity * 11 / 1_000)
 }
@@ -188,8 +197,12 @@ test "a mix has its dose in whole sacks, for all that it ends with only if it's 
   dose: Kilos,
 ) {
   density = Density(fluid) - Density.units(lighter)
-  tank =
-    holding(Liters(thousands * 1_000), Liters(thousands * full * 10), density, Liters(hole * 100))
+  tank = Tank.holding(
+    Liters(thousands * 1_000),
+    Liters(thousands * full * 10),
+    in_hole: Liters(hole * 100),
+    density: density,
+  )
   var formula = plain(Density(fluid + 5 * gain), Density(fluid + 5 * gain + 60))
   formula.fluid_density = Density(fluid)
   formula.additives.push((round_well().products[1], Density(dose)))

@@ -67,7 +67,7 @@ type Packing = Int where 0 <= it <= 3
 type Light = Int where 1_010 <= it <= 1_100
 type Width = Int where 5 <= it <= 40
 type Kilos = Int where 1 <= it <= 10
-type Wanted = Int where 1 <= it <= 60_000
+type Spare = Int where 1 <= it <= 60_000
 
 // The round well, with a light mud for `upper` and sacks that may be too big for it. The hole is
 // all but drilled, and the active tank has just enough for that, so only `spare` has to be mixed.
@@ -78,7 +78,7 @@ data Bagged {
   low: Light,
   width: Width,
   dose: Kilos,
-  spare: Wanted,
+  spare: Spare,
 }
 
 fn Bagged.ledger(self) -> Ledger {

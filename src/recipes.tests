@@ -1,15 +1,14 @@
 import ./program { Additive, Casing, Mud, TankSetup }
-import ./samples { casing, delivery, depth, round_well, level, spill, transfer }
+import ./samples { Percent, casing, delivery, depth, round_well, level, spill, transfer }
 import ./units { Meters, Millimeters }
 
-type Percent = Int where 0 <= it <= 100
 type Thousands = Int where 2 <= it <= 90
 type Stock = Int where 0 <= it <= 3_000
-type Start = Int where 0 <= it <= 999
+type Drilled = Int where 0 <= it <= 999
 type Lowest = Int where 1_050 <= it <= 2_000
 type Width = Int where 20 <= it <= 100
 type Weight = Int where 900 <= it <= 2_400
-type Dose = Int where 0 <= it <= 60
+type Kilos = Int where 0 <= it <= 60
 
 // What a tank holds is given by the wanted range, or else few would be in it.
 type Contents = in_range(Percent) | just_light | just_heavy | other(Weight)
@@ -20,10 +19,10 @@ data Site {
   heels: [Heel; 3],
   barite: Stock,
   bentonite: Stock,
-  depth_m: Start,
+  depth_m: Drilled,
   low: Lowest,
   width: Width,
-  dose: Dose,
+  dose: Kilos,
   spare_thousands: Percent,
   mixes_in_spare: Bool,
 }

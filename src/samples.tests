@@ -11,6 +11,8 @@ import ./program { Casing, Name, Program }
 import ./tank { SackCount }
 import ./units { Depth, MaterialDensity, TankLiters }
 
+pub type Percent = Int where 0 <= it <= 100
+
 // A well whose figures are round. Its upper section holds 100 liters a meter, and its lower 50.
 pub const round_well_json: Str = """
   \{

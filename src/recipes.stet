@@ -17,11 +17,11 @@ pub fn add_routes(edit router: http.Router<Text>) {
 }
 
 // `tank` is the reserve tank to make new mud in.
-data Wanted is http.Query { section: Text? = none, tank: Text? = none }
+pub data Wanted is http.Query { section: Text? = none, tank: Text? = none }
 
 // The tank has to be at `starting_liters` first. That may be empty even for its first mix, since
 // ready mud that fills it needs no mix. Once `event` has been done, it can be recorded as it is.
-data MixView {
+pub data MixView {
   times: Int,
   starting_liters: Liters,
   draw_off_liters: Liters,
@@ -33,7 +33,7 @@ data MixView {
 // A `forecast` is for a section that the hole hasn't reached, or that's waiting for the casing
 // above, so its mixes aren't to be made yet. `changes_fluid` is only a warning, since the mixes and
 // the order still count on the old mud.
-data Recipe is Json {
+pub data Recipe is Json {
   section: Text,
   forecast: Bool,
   from_depth_m: Depth,
@@ -48,7 +48,7 @@ fn show_recipe(caller: SignedIn<Text>, edit tx: Tx, well: Int, wanted: Wanted) -
   recipe_for(journal.current_ledger(edit tx, caller, well), wanted)
 }
 
-fn recipe_for(now: Ledger, wanted: Wanted) -> Recipe {
+pub fn recipe_for(now: Ledger, wanted: Wanted) -> Recipe {
   // What the crew is told to mix now suits the rock at the bit.
   claim if succeeds and not result.forecast {
     result.from_depth_m == now.depth and suits_depth(result.mixes, now.program, now.depth)

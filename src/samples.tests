@@ -13,6 +13,9 @@ import ./units { Depth, MaterialDensity, TankLiters }
 
 pub type Percent = Int where 0 <= it <= 100
 
+// How many sacks of a product have been delivered.
+pub type Stock = Int where 0 <= it <= 3_000
+
 // A well whose figures are round. Its upper section holds 100 liters a meter, and its lower 50.
 pub const round_well_json: Str = """
   \{
@@ -46,6 +49,9 @@ pub const round_well_json: Str = """
     ]
   }
   """
+
+// The round well's tanks.
+pub const tank_names: List<Text> = ["active", "mix", "spare"]
 
 // Heron 1, just as README.md has it.
 pub const heron_json: Str = """

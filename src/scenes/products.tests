@@ -4,9 +4,8 @@ import tasks
 import server/scenarios
 import /src/events { Event }
 import /src/main { fake_keys, with_server }
-import /src/model
 import /src/program { Product, Program, SackWeight }
-import /src/samples { delivery, heron, round_well, sacks, water }
+import /src/samples { delivery, heron, round_well, sacks, tank_names, water }
 import /src/units { MaterialDensity }
 import ./crew { new_well, stored_rows }
 
@@ -137,7 +136,7 @@ test "however products are revised, mixed mud stays as it is, and only one in us
       }
 
       in_use.push(product)
-      if usages[at] is :mixed { _ = hal.record(sacks(model.pit_names[at], product.name, 40)) }
+      if usages[at] is :mixed { _ = hal.record(sacks(tank_names[at], product.name, 40)) }
     }
 
     (tanks, day) = (hal.get("state").json_at("tanks"), hal.day())

@@ -59,14 +59,12 @@ test "the largest tank can be filled from the smallest sacks" {
 test "plain fluid that's in range is left alone, and is dosed if it's topped up" {
   var formula = plain(1_000, 1_100)
   formula.additives.push((round_well().products[1], 50))
-  expect found(Tank.holding(20_000, 10_000, in_hole: 5_000, density: 1_000), formula).charge
-      .liters()
-    == 0
-  expect found(Tank.holding(20_000, 19_900, in_hole: 0, density: 1_000), formula, 50_000).charge
-      .liters()
-    == 0
-  expect counts(found(Tank.holding(20_000, 10_000, in_hole: 0, density: 1_000), formula, 50_000))[0]
-    == 40
+  circulating = Tank.holding(20_000, 10_000, in_hole: 5_000, density: 1_000)
+  expect found(circulating, formula).charge.liters() == 0
+  nearly_full = Tank.holding(20_000, 19_900, in_hole: 0, density: 1_000)
+  expect found(nearly_full, formula, 50_000).charge.liters() == 0
+  half_full = Tank.holding(20_000, 10_000, in_hole: 0, density: 1_000)
+  expect counts(found(half_full, formula, 50_000))[0] == 40
 }
 
 test "the largest hole's water has no mix if its dose is more than any tank holds" {

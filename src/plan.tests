@@ -1,6 +1,7 @@
 import ./events { Event }
 import ./program { Additive, Mud }
 import ./samples { delivery, depth, round_well, ledger_after, mud, water }
+import ./tank { Tank }
 import ./units { Density, Kilograms, Meters }
 
 fn lower_plan(events: [Event]) -> Plan { plan(ledger_after(events), round_well().sections[1], 1) }

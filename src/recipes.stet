@@ -7,9 +7,10 @@ import server/verbs { Verbs }
 import ./events { Addition, Event, NamedSacks }
 import ./journal
 import ./ledger { Ledger, active }
-import ./plan { Batch, Demand, NoMix, NoPlan, OrderLine }
+import ./plan { Demand, NoPlan, OrderLine }
 import ./program { Program, Section }
 import ./start { is_ready_to_drill }
+import ./supply { Batch, NoMix }
 import ./units { Density, Depth, Liters, water_density }
 
 pub fn add_routes(edit router: http.Router<Text>) {

@@ -1,9 +1,11 @@
-// The mixes that take a well to the bottom of a section, and the sacks to order.
+// The stages that take a well to the bottom of a section: one for it, and one for each unfinished
+// section above. src/supply.stet finds each stage's mud, and src/order.stet adds up their sacks.
 part proofs/plan
 
 import ./hole
 import ./ledger { Ledger, active }
 import ./mix { DensityRange, Formula, can_be_mixed, is_dosed }
+import ./order { OrderLine, covers, order_for }
 import ./program { Program, Section }
 import ./reckoning
 import ./start { Start, is_start_of, unfinished_above }
@@ -12,9 +14,6 @@ import ./supply {
   repeats_no_small_mix, starts_from, supply_for, treats_first,
 }
 import ./units { Depth, Liters }
-
-// `needed_before` is for the unfinished sections above.
-pub data OrderLine { product: Text, needed_before: Int, needed: Int, in_stock: Int, to_order: Int }
 
 // The mud that has to be there, and what for.
 pub data Demand { new_hole_liters: Liters, cuttings_liters: Liters, spare_liters: Liters }
@@ -202,60 +201,4 @@ fn demand_from(program: Program, from: Depth, section: Section) -> Demand {
     ),
     spare_liters: section.spare_liters,
   }
-}
-
-fn sacks_used(batches: [Batch], product: Str) -> Int {
-  claim result == sacks_in(batches, product)
-
-  batches.sum(batch => {
-    batch.times * batch.mix.charge.sacks
-      .filter(sacks => sacks.product.name == product)
-      .sum(sacks => sacks.count)
-  })
-}
-
-spec fn sacks_in(batches: [Batch], product: Str) -> Int {
-  batches.sum(
-    batch => batch.times * batch.mix.charge.sacks.sum(sacks => if sacks.product.name == product {
-      sacks.count
-    } else {
-      0
-    })
-  )
-}
-
-// Whether the order makes up each product's stock to what the earlier stages and these batches use,
-// and to no more.
-spec fn covers(order: [OrderLine], now: Ledger, earlier: [Stage], batches: [Batch]) -> Bool {
-  order.size == now.program.products.size
-    and order.size <= now.stock.size
-    and every at, line in order {
-      line.product == now.program.products[at].name
-        and line.in_stock == now.stock[at]
-        and line.needed_before == earlier.sum(stage => sacks_in(stage.supply.batches, line.product))
-        and line.needed == sacks_in(batches, line.product)
-        and line.to_order >= 0
-        and now.stock[at] + line.to_order >= line.needed_before + line.needed
-        and (line.to_order == 0
-          or now.stock[at] + line.to_order == line.needed_before + line.needed)
-    }
-}
-
-fn order_for(now: Ledger, earlier: [Stage], batches: [Batch]) -> List<OrderLine> {
-  claim covers(result, now, earlier, batches)
-
-  var order = List<OrderLine>()
-  for at, product in now.program.products {
-    needed_before = earlier.sum(stage => sacks_used(stage.supply.batches, product.name))
-    (needed, in_stock) = (sacks_used(batches, product.name), now.stock[at])
-    order.push(OrderLine {
-      product: product.name,
-      needed_before,
-      needed,
-      in_stock,
-      to_order: max(needed_before + needed - in_stock, 0),
-    })
-  }
-
-  order
 }

@@ -7,7 +7,8 @@ import server/verbs { Verbs }
 import ./events { Addition, Event, NamedSacks }
 import ./journal
 import ./ledger { Ledger, active }
-import ./plan { Demand, NoPlan, OrderLine }
+import ./order { OrderLine }
+import ./plan { Demand, NoPlan }
 import ./program { Program, Section }
 import ./start { is_ready_to_drill }
 import ./supply { Batch, NoMix }

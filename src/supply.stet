@@ -22,6 +22,7 @@ pub fn Supply.total(self) -> Liters {
   @ready + @batches.sum(batch => batch.mix.after.liters * batch.times)
 }
 
+// What the tanks can't supply as they are is made fresh, in the emptied mixing tank.
 pub fn supply_for(tanks: [Tank], mixing_tank: Size, formula: Formula, wanted: Liters) -> Supply
     fails NoMix {
   proved require active < mixing_tank < tanks.size, tanks[mixing_tank].in_hole == 0
@@ -29,7 +30,11 @@ pub fn supply_for(tanks: [Tank], mixing_tank: Size, formula: Formula, wanted: Li
     milliliters(result) >= wanted.units and has_none_too_many(result, wanted.units)
   }
 
-  claim if succeeds { are_for(result.batches, tanks, mixing_tank, formula) }
+  claim if succeeds { follow_formula(result.batches, formula) }
+  claim if succeeds {
+    use_active_or_mixing_tank(result.batches, tanks, mixing_tank)
+  }
+
   claim if succeeds { counts_mud_once(result, tanks, formula.range) }
   claim if succeeds { repeats_no_small_mix(result.batches) }
   claim if succeeds and needs_treating(tanks[active], formula.range) {
@@ -44,22 +49,21 @@ pub fn supply_for(tanks: [Tank], mixing_tank: Size, formula: Formula, wanted: Li
   var supply = supply_in_tanks(tanks, mixing_tank, formula, wanted)
   spec in_tanks = supply
 
-  // The rest is made in as few batches as will do, all alike.
   rest = wanted - supply.total()
   if rest > 0 {
     empty = Tank.empty(tanks[mixing_tank].capacity)
-    fewest = rest.units.ceil_div(new_mud(empty, formula, empty.capacity).after.liters.units)
-    var each = new_mud(empty, formula, rest.div(fewest, :up))
-    if each.after.liters < rest or supply.has(mixing_tank, each) {
-      each = fit_to_repeat(each, formula)
+    var each = mix_for_fewest_batches(empty, formula, rest)
+    if supply.would_make_more_than_once(mixing_tank, each, rest) {
+      each = at_least_a_quarter_tank(each, formula)
     }
 
-    supply.repeat(mixing_tank, each, rest)
+    supply.add_batches(mixing_tank, each, rest)
   }
 
   prove uses_of(supply.batches, active) == uses_of(in_tanks.batches, active)
   prove uses_of(supply.batches, mixing_tank) == uses_of(in_tanks.batches, mixing_tank)
-  prove are_for(supply.batches, tanks, mixing_tank, formula)
+  prove follow_formula(supply.batches, formula)
+  prove use_active_or_mixing_tank(supply.batches, tanks, mixing_tank)
 
   proof ready_by_tank(tanks, tanks.size, mixing_tank, supply.batches, formula.range)
   supply
@@ -70,7 +74,11 @@ fn supply_in_tanks(tanks: [Tank], mixing_tank: Size, formula: Formula, wanted: L
     fails NoMix {
   proved require active < mixing_tank < tanks.size, tanks[mixing_tank].in_hole == 0
   spec range = formula.range
-  claim if succeeds { are_for(result.batches, tanks, mixing_tank, formula) }
+  claim if succeeds { follow_formula(result.batches, formula) }
+  claim if succeeds {
+    use_active_or_mixing_tank(result.batches, tanks, mixing_tank)
+  }
+
   claim if succeeds { has_none_too_many(result, wanted.units) }
   claim if succeeds { repeats_no_small_mix(result.batches) }
   claim if succeeds {
@@ -90,11 +98,13 @@ fn supply_in_tanks(tanks: [Tank], mixing_tank: Size, formula: Formula, wanted: L
 
   var supply = Supply { ready: ready_mud(tanks, mixing_tank, formula), batches: [] }
   if tanks[active].held() > 0 {
-    supply.add(active, mix.propose(tanks[active], formula, 0) else fail NoMix.for_active_tank)
+    treated = mix.propose(tanks[active], formula, 0) else fail NoMix.for_active_tank
+    supply.add_batch_or_ready_mud(active, treated)
   }
 
   if supply.total() < wanted or is_ready(tanks[mixing_tank], formula) {
-    supply.add(mixing_tank, new_mud(tanks[mixing_tank], formula, wanted - supply.total()))
+    topped_up = new_mud(tanks[mixing_tank], formula, wanted - supply.total())
+    supply.add_batch_or_ready_mud(mixing_tank, topped_up)
   }
 
   supply
@@ -121,17 +131,19 @@ fn new_mud(tank: Tank, formula: Formula, wanted: Liters) -> Mix fails NoMix {
   mix.propose(tank, formula, wanted) else fail NoMix.for_mixing_tank
 }
 
-// Returns a mix that leaves the tank at least a quarter full. A smaller one may be in range only
-// because its additives were rounded up to whole sacks.
-fn fit_to_repeat(take fresh: Mix, formula: Formula) -> Mix fails NoMix {
-  quarter = fresh.before.capacity.div(4, :up)
-  if fresh.after.liters >= quarter { return fresh }
-  larger = new_mud(fresh.before, formula, quarter)
-  if larger.after.liters < quarter { fail NoMix.too_small_to_repeat }
-  larger
+// The mix that yields `liters` in as few batches as will do, all alike.
+fn mix_for_fewest_batches(empty: Tank, formula: Formula, liters: Liters) -> Mix fails NoMix {
+  fewest = liters.units.ceil_div(new_mud(empty, formula, empty.capacity).after.liters.units)
+  new_mud(empty, formula, liters.div(fewest, :up))
 }
 
-fn Supply.has(self, tank: Size, proposed: Mix) -> Bool {
+// Whether the crew would make this mix more than once, if it had to yield `liters` more.
+fn Supply.would_make_more_than_once(self, tank: Size, proposed: Mix, liters: Liters) -> Bool {
+  takes_several_batches = proposed.after.liters < liters
+  takes_several_batches or @already_lists(tank, proposed)
+}
+
+fn Supply.already_lists(self, tank: Size, proposed: Mix) -> Bool {
   @batches.any(
     batch => batch.tank == tank
       and batch.mix.charge == proposed.charge
@@ -139,7 +151,18 @@ fn Supply.has(self, tank: Size, proposed: Mix) -> Bool {
   )
 }
 
-fn Supply.add(edit self, tank: Size, take proposed: Mix) {
+// Returns this mix if it leaves its tank at least a quarter full, and otherwise the smallest that
+// does. A smaller one may be in range only because its additives were rounded up to whole sacks.
+fn at_least_a_quarter_tank(take fresh: Mix, formula: Formula) -> Mix fails NoMix {
+  quarter = fresh.before.capacity.div(4, :up)
+  if fresh.after.liters >= quarter { return fresh }
+  larger = new_mud(fresh.before, formula, quarter)
+  if larger.after.liters < quarter { fail NoMix.too_small_to_repeat }
+  larger
+}
+
+// A mix that adds nothing is no work for the crew, so its tank's mud just counts as ready.
+fn Supply.add_batch_or_ready_mud(edit self, tank: Size, take proposed: Mix) {
   if proposed.charge.liters() == 0 {
     @ready += proposed.after.liters
   } else {
@@ -148,7 +171,7 @@ fn Supply.add(edit self, tank: Size, take proposed: Mix) {
 }
 
 // Makes a mix as many times as it takes to yield `liters`.
-fn Supply.repeat(edit self, tank: Size, take proposed: Mix, liters: Liters) {
+fn Supply.add_batches(edit self, tank: Size, take proposed: Mix, liters: Liters) {
   proved require liters > 0
   claim 0 <= milliliters(self) - milliliters(old self) - liters.units < proposed.after.liters.units
 
@@ -156,13 +179,17 @@ fn Supply.repeat(edit self, tank: Size, take proposed: Mix, liters: Liters) {
   @batches.push(Batch { tank, times, mix: proposed })
 }
 
-// Whether each batch follows the formula, and is for the active tank or the mixing tank as it will
-// be.
-spec fn are_for(batches: [Batch], tanks: [Tank], mixing_tank: Int, formula: Formula) -> Bool {
+// Whether each batch has the formula's range and its doses.
+spec fn follow_formula(batches: [Batch], formula: Formula) -> Bool {
   every batch in batches {
-    batch.mix.range == formula.range
-      and is_dosed(batch.mix, formula)
-      and batch.times > 0
+    batch.mix.range == formula.range and is_dosed(batch.mix, formula)
+  }
+}
+
+// Whether each batch is made at least once, in one of those two tanks as it will then be.
+spec fn use_active_or_mixing_tank(batches: [Batch], tanks: [Tank], mixing_tank: Int) -> Bool {
+  every batch in batches {
+    batch.times > 0
       and (batch.tank == active or batch.tank == mixing_tank)
       and starts_from(batch, tanks)
   }

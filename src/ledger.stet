@@ -1,5 +1,6 @@
-// The state of a well's mud, and how each event changes it.
-part ledger/specs
+// The state of a well's mud, and how each event changes it. The simple events are here, and the
+// others each have a part.
+part ledger/casing, ledger/drilling, ledger/readings, ledger/specs
 
 import ./events {
   Addition, CasingJob, DownholeLoss, Event, NamedSacks, Progress, Reading, StoredMud, SurfaceCause,
@@ -246,213 +247,4 @@ fn Ledger.lose_downhole(edit self, loss: DownholeLoss) {
   if @program.layers[layer].top_m >= @depth { fail Refusal.layer_not_reached }
   @tanks[active].draw(loss.liters)
   @losses.push(Loss { cause: :downhole(layer), liters: loss.liters })
-}
-
-// What it takes from the active tank to make the hole deeper. `lost` is the total of `losses`.
-data Drilling { filled: Amount, lost: Amount, losses: List<Loss> }
-
-fn Ledger.drilling_to(self, depth: Depth) -> Drilling {
-  claim if succeeds {
-    @tanks[active].in_hole.units + result.filled.units
-        == hole.inside(@program.sections, @linings, 0, depth.units)
-      and result.filled.units == hole.milliliters(@program.sections, @depth, depth)
-      and result.lost.units == on_cuttings(@program, @depth, depth)
-      and result.lost == result.losses.sum(loss => loss.liters)
-      and every loss in result.losses { loss.cause is :cuttings(at) and at < @program.layers.size }
-  }
-
-  claim every at: Size {
-    if succeeds {
-      milliliters_lost(result.losses, :cuttings(at))
-        == if @program.layers.get(at) is some(layer) {
-          hole.carried(@program.sections, layer, @depth, depth)
-        } else {
-          0
-        }
-    }
-  }
-
-  if depth < @depth { fail Refusal.shallower_than(@depth) }
-  if depth > @program.total_depth() { fail Refusal.deeper_than(@program.total_depth()) }
-  proof hole.insides_add_up(@program.sections, @linings, @depth.units, depth.units)
-  proof hole.is_open_below(@program.sections, @linings, @depth, depth)
-
-  var drilling = Drilling {
-    filled: hole.volume(@program.sections, @depth, depth),
-    lost: 0,
-    losses: [],
-  }
-
-  for at, layer in @program.layers {
-    liters = hole.cuttings_loss(@program.sections, layer, @depth, depth)
-    drilling.lost += liters
-    if liters > 0 { drilling.losses.push(Loss { cause: :cuttings(at), liters }) }
-  }
-
-  drilling
-}
-
-fn Ledger.drill(edit self, depth: Depth) {
-  claim @depth >= old @depth
-  claim if succeeds { @depth == depth and spares_new_hole(old self, self) }
-  claim if succeeds { follows(old self, self, :depth(Progress { depth_m: depth })) }
-  claim if succeeds {
-    accounts_for(old self, self, :depth(Progress { depth_m: depth }))
-  }
-
-  drilling = @drilling_to(depth)
-  @tanks[active].supply_hole(drilling.filled, drilling.lost)
-  @losses.extend(drilling.losses)
-  @depth = depth
-}
-
-fn Ledger.read_level(edit self, reading: Reading) {
-  claim @depth >= old @depth
-  claim if succeeds { spares_new_hole(old self, self) }
-  claim if succeeds { follows(old self, self, :level(reading)) }
-  claim if succeeds { accounts_for(old self, self, :level(reading)) }
-
-  tank = @tank_named(reading.tank)
-  if tank == active { return @read_active(reading) }
-  if reading.depth_m is some(depth) { @drill(depth) }
-
-  // A small gain is the gauge's error, but a large one is something that came in.
-  gain = reading.liters - @tanks[tank].liters
-  if gain * 20 > @tanks[tank].capacity {
-    @tanks[tank].pour(Charge { fluid_liters: gain, fluid_density: water_density })
-  } else {
-    @tanks[tank].gauge(reading.liters)
-  }
-
-  @differences.push(Difference { tank, layer: none, liters: -gain })
-}
-
-// The reading stands even if the books had too little mud for the drilling. It's then a gain.
-fn Ledger.read_active(edit self, reading: Reading) {
-  proved require reading.tank == @program.active_tank.name
-  claim if succeeds { spares_new_hole(old self, self) }
-  claim if succeeds { follows(old self, self, :level(reading)) }
-  claim if succeeds { accounts_for(old self, self, :level(reading)) }
-
-  depth = reading.depth_m else fail Refusal.depth_needed
-  drilling = @drilling_to(depth)
-  expected = @tanks[active].liters - drilling.filled - drilling.lost
-  is_at_casing = @linings.any(lining => lining.bottom_m == depth)
-  layer = if is_at_casing { none } else { @program.layer_at(depth) }
-  @tanks[active].gauge(reading.liters, drilling.filled)
-  @losses.extend(drilling.losses)
-  @depth = depth
-  @differences.push(Difference { tank: active, layer, liters: expected - reading.liters })
-  prove reckoning.tank_read(@program, :level(reading)) == active
-  prove every cause: Cause {
-    milliliters_lost(drilling.losses, cause)
-      == reckoning.lost_to(@program, old @depth, @linings, :level(reading), cause)
-  }
-
-  prove every cause: Cause {
-    milliliters_lost(@losses, cause)
-      == milliliters_lost(old @losses, cause) + milliliters_lost(drilling.losses, cause)
-  }
-}
-
-fn Ledger.set_casing(edit self, job: CasingJob) {
-  claim @depth == old @depth
-  claim if succeeds { keeps_the_mud(old self, self, job) }
-  claim if succeeds { follows(old self, self, :casing(job)) }
-  claim if succeeds { accounts_for(old self, self, :casing(job)) }
-
-  lining = @lining_to_set(job)
-  behind = @losses_behind(lining.casing, job.cement_top_m else lining.casing.top_m)
-  linings = @linings + [lining]
-  in_hole = hole.volume_inside(@program.sections, linings, 0, @depth)
-  displaced = @tanks[active].in_hole - in_hole - behind.sum(loss => loss.liters)
-
-  // The active tank only takes the balance, since just its final level has to fit.
-  var tanks = @tanks_after_storing(job.stored)
-  stored = job.stored.sum(each => each.liters)
-  prove tanks.sum(tank => tank.in_hole.units) == @tanks.sum(tank => tank.in_hole.units)
-  prove tanks.sum(tank => tank.liters + tank.in_hole)
-    == @tanks.sum(tank => tank.liters + tank.in_hole) + stored
-  prove displaced.units == reckoning.displaced_by(@program, @depth, @linings, :casing(job))
-  tanks[active].shrink_hole(in_hole, balance: displaced - stored - job.dumped_liters)
-
-  @tanks = tanks
-  @linings = linings
-  @displaced += displaced
-  @losses.extend(behind)
-  @losses.push(Loss { cause: :surface(:dumped), liters: job.dumped_liters })
-  prove every cause: Cause {
-    milliliters_lost(behind, cause)
-        + (if cause == :surface(:dumped) { job.dumped_liters.units } else { 0 })
-      == reckoning.lost_to(@program, @depth, old @linings, :casing(job), cause)
-  }
-
-  prove every cause: Cause {
-    milliliters_lost(@losses, cause)
-      == milliliters_lost(old @losses, cause)
-        + reckoning.lost_to(@program, @depth, old @linings, :casing(job), cause)
-  }
-}
-
-fn Ledger.lining_to_set(self, job: CasingJob) -> Lining {
-  claim if succeeds {
-    reckoning.lining_for(@program, job) == result and result.bottom_m == @depth
-  }
-
-  section = @program.sections.first_where(each => each.name == job.section)
-    else fail Refusal.unknown_section
-  lining = Lining.of(section) else fail Refusal.no_casing
-  if @is_cased(section.name) { fail Refusal.already_cased }
-  if @depth != section.bottom_m { fail Refusal.not_at_bottom(section.bottom_m) }
-  if job.cement_top_m is some(top) and not (lining.casing.top_m <= top <= section.bottom_m) {
-    fail Refusal.bad_cement_top
-  }
-
-  lining
-}
-
-// What a new casing leaves behind at each layer's depths.
-fn Ledger.losses_behind(self, casing: Casing, cement_top: Depth) -> List<Loss> {
-  claim every loss in result {
-    loss.cause is :behind_casing(at) and at < @program.layers.size
-  }
-
-  claim result.sum(loss => loss.liters.units) == @program.layers.sum(
-    layer => hole.behind(@program.sections, @linings, casing, cement_top, layer)
-  )
-  claim every at: Size {
-    milliliters_lost(result, :behind_casing(at))
-      == if @program.layers.get(at) is some(layer) {
-        hole.behind(@program.sections, @linings, casing, cement_top, layer)
-      } else {
-        0
-      }
-  }
-
-  var losses = List<Loss>()
-  for at, layer in @program.layers {
-    liters = hole.left_behind(@program.sections, @linings, casing, cement_top, layer)
-    if liters != 0 { losses.push(Loss { cause: :behind_casing(at), liters }) }
-  }
-
-  losses
-}
-
-// The tanks once this mud from the hole has been poured in.
-fn Ledger.tanks_after_storing(self, stored: [StoredMud]) -> List<Tank> {
-  claim if succeeds { have_stored(result, self, stored) }
-
-  if stored.any(each => (@program.find_tank(each.tank) else active) == active) {
-    fail Refusal.not_a_reserve_tank
-  }
-
-  var tanks = copy @tanks
-  for at, each in stored {
-    invariant have_stored(tanks, self, stored[..at])
-
-    charge = Charge { fluid_liters: each.liters, fluid_density: @tanks[active].density }
-    tanks[@tank_named(each.tank)].pour(charge)
-  }
-
-  tanks
 }

@@ -1,6 +1,12 @@
 // A reading replaces a tank's booked level, and the difference is unexplained.
 part of ledger
 
+// A gauge may be out by one part in this many of its tank's capacity.
+const gauge_error_parts = 20
+
+// A small gain is the gauge's error, but a large one is something that came in.
+fn is_large_gain(gain: Liters, tank: Tank) -> Bool { gain * gauge_error_parts > tank.capacity }
+
 fn Ledger.read_level(edit self, reading: Reading) {
   claim @depth >= old @depth
   claim if succeeds { spares_new_hole(old self, self) }
@@ -8,12 +14,21 @@ fn Ledger.read_level(edit self, reading: Reading) {
   claim if succeeds { accounts_for(old self, self, :level(reading)) }
 
   tank = @tank_named(reading.tank)
-  if tank == active { return @read_active(reading) }
+  if tank == active { @read_active(reading) } else { @read_reserve(tank, reading) }
+}
+
+// Nobody knows what a large gain was, so it counts as water.
+fn Ledger.read_reserve(edit self, tank: Size, reading: Reading) {
+  proved require tank != active, @program.find_tank(reading.tank) == tank
+  claim @depth >= old @depth
+  claim if succeeds { spares_new_hole(old self, self) }
+  claim if succeeds { follows(old self, self, :level(reading)) }
+  claim if succeeds { accounts_for(old self, self, :level(reading)) }
+
   if reading.depth_m is some(depth) { @drill(depth) }
 
-  // A small gain is the gauge's error, but a large one is something that came in.
   gain = reading.liters - @tanks[tank].liters
-  if gain * 20 > @tanks[tank].capacity {
+  if is_large_gain(gain, @tanks[tank]) {
     @tanks[tank].pour(Charge { fluid_liters: gain, fluid_density: water_density })
   } else {
     @tanks[tank].gauge(reading.liters)

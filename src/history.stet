@@ -100,22 +100,16 @@ fn History.book(self, edit ledger: Ledger, first: Size, past_last: Size) fails I
     }
 
     spec (done, event) = (@entries[..at], entry.event.value)
-    spec level = reckoning.level(@program, done, reckoning.tank_read(@program, event))
-    prove before.tanks[reckoning.tank_read(@program, event)].liters.units == level
+    spec level = reckoning.level(@program, done, reckoning.tank_read_or_active(@program, event))
+    prove before.tanks[reckoning.tank_read_or_active(@program, event)].liters.units == level
     prove every figure: Figure {
       ledger.total(figure) - before.total(figure)
-        == reckoning.share(@program, before.depth, before.linings, level, event, figure)
+        == reckoning.share(before.wellbore(), level, event, figure)
     }
 
     prove every figure: Figure {
-      reckoning.between(@program, done, @entries[..at + 1], figure) == reckoning.share(
-        @program,
-        reckoning.depth(done),
-        reckoning.linings(@program, done),
-        level,
-        event,
-        figure,
-      )
+      reckoning.between(@program, done, @entries[..at + 1], figure)
+        == reckoning.share(reckoning.wellbore(@program, done), level, event, figure)
     }
 
     prove every figure: Figure {

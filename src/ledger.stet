@@ -8,7 +8,7 @@ import ./events {
 }
 import ./hole { Lining }
 import ./program { Casing, Program }
-import ./reckoning { Figure, on_cuttings }
+import ./reckoning { Figure, Wellbore, on_cuttings }
 import ./tank { Amount, Charge, Overflow, Sacks, Shortfall, Tank, sack_liters }
 import ./units { Depth, Liters, water_density }
 

@@ -8,6 +8,9 @@ import ./program { Layer, Program }
 import ./tank { sack_liters }
 import ./units { Depth }
 
+// The hole as it stands between two events: how deep it is, and which casings are set in it.
+pub spec data Wellbore { program: Program, depth: Depth, linings: [Lining] }
+
 // The mud that's expected to leave on cuttings between two depths.
 pub spec fn on_cuttings(program: Program, from: Depth, to: Depth) -> Int {
   program.layers.sum(layer => hole.carried(program.sections, layer, from, to))
@@ -31,18 +34,20 @@ pub spec fn linings_after(program: Program, linings: [Lining], event: Event) -> 
   linings + [lining]
 }
 
-// The mud that a casing leaves behind at a layer's depths, in a hole that had these linings.
-pub spec fn left_behind(program: Program, linings: [Lining], job: CasingJob, layer: Layer) -> Int {
-  casing = lining_for(program, job)?.casing else return 0
-  hole.behind(program.sections, linings, casing, job.cement_top_m else casing.top_m, layer)
+// The mud that a casing leaves behind at a layer's depths.
+pub spec fn left_behind(bore: Wellbore, job: CasingJob, layer: Layer) -> Int {
+  casing = lining_for(bore.program, job)?.casing else return 0
+  cement_top = job.cement_top_m else casing.top_m
+  hole.behind(bore.program.sections, bore.linings, casing, cement_top, layer)
 }
 
 // The mud that no longer fits in the hole, and isn't left behind.
-pub spec fn displaced_by(program: Program, depth: Depth, linings: [Lining], event: Event) -> Int {
+pub spec fn displaced_by(bore: Wellbore, event: Event) -> Int {
   :casing(job) = event else return 0
-  hole.inside(program.sections, linings, 0, depth.units)
-    - hole.inside(program.sections, linings_after(program, linings, event), 0, depth.units)
-    - program.layers.sum(layer => left_behind(program, linings, job, layer))
+  relined = linings_after(bore.program, bore.linings, event)
+  hole.inside(bore.program.sections, bore.linings, 0, bore.depth.units)
+    - hole.inside(bore.program.sections, relined, 0, bore.depth.units)
+    - bore.program.layers.sum(layer => left_behind(bore, job, layer))
 }
 
 pub spec fn in_a_sack(program: Program, product: Str) -> Int {
@@ -65,13 +70,8 @@ pub spec fn stored_in(program: Program, stored: [StoredMud], tank: Int) -> Int {
 }
 
 // What a tank should gain from an event that begins with this hole, if nothing goes missing.
-pub spec fn gain(
-  program: Program,
-  depth: Depth,
-  linings: [Lining],
-  event: Event,
-  tank: Int,
-) -> Int {
+pub spec fn gain(bore: Wellbore, event: Event, tank: Int) -> Int {
+  (program, depth) = (bore.program, bore.depth)
   match event {
     :delivery(_) => 0
     :add(addition) => if_named(program, addition.tank, tank, added_by(program, event))
@@ -85,7 +85,7 @@ pub spec fn gain(
       -hole.milliliters(program.sections, depth, deeper) - on_cuttings(program, depth, deeper)
     }
     :casing(job) => if tank == active {
-      displaced_by(program, depth, linings, event)
+      displaced_by(bore, event)
         - job.dumped_liters.units
         - job.stored.sum(stored => stored.liters.units)
     } else {
@@ -95,19 +95,14 @@ pub spec fn gain(
 }
 
 // A reading of the tank is the truth, whatever it was expected to have.
-pub spec fn level_after(
-  program: Program,
-  depth: Depth,
-  linings: [Lining],
-  level: Int,
-  event: Event,
-  tank: Int,
-) -> Int {
-  if event is :level(reading) and program.find_tank(reading.tank) is some(read) and read == tank {
+pub spec fn level_after(bore: Wellbore, level: Int, event: Event, tank: Int) -> Int {
+  if event is :level(reading)
+      and bore.program.find_tank(reading.tank) is some(read)
+      and read == tank {
     return reading.liters.units
   }
 
-  level + gain(program, depth, linings, event, tank)
+  level + gain(bore, event, tank)
 }
 
 // The hole's depth after all of these entries.
@@ -122,6 +117,10 @@ pub spec fn linings(program: Program, entries: [Entry]) -> [Lining] {
   linings_after(program, linings(program, entries[..entries.size - 1]), last.event.value)
 }
 
+pub spec fn wellbore(program: Program, entries: [Entry]) -> Wellbore {
+  Wellbore { program, depth: depth(entries), linings: linings(program, entries) }
+}
+
 // What the hole holds after all of these entries.
 pub spec fn in_hole(program: Program, entries: [Entry]) -> Int {
   hole.inside(program.sections, linings(program, entries), 0, depth(entries).units)
@@ -132,41 +131,35 @@ pub spec fn level(program: Program, entries: [Entry], tank: Int) -> Int {
   last = entries.last() else return 0
   earlier = entries[..entries.size - 1]
   booked = level(program, earlier, tank)
-  level_after(program, depth(earlier), linings(program, earlier), booked, last.event.value, tank)
+  level_after(wellbore(program, earlier), booked, last.event.value, tank)
 }
 
 // A line of an account. What's `unexplained_in` no layer is the surface's.
 pub type Figure = added | displaced | lost(Cause) | unexplained_in(Size?) | missing_from(Size)
 
-// The tank that an event reads. Any other event counts as the active tank's.
-pub spec fn tank_read(program: Program, event: Event) -> Size {
+// The tank that an event reads. Any other event finds nothing missing, so it adds the same to each
+// figure whichever tank stands in. Every well has an active tank, so its level can always be found.
+pub spec fn tank_read_or_active(program: Program, event: Event) -> Size {
   :level(reading) = event else return active
   program.find_tank(reading.tank) else active
 }
 
 // What an event adds to a figure. `level` is that of the tank that it reads, just before it.
-pub spec fn share(
-  program: Program,
-  depth: Depth,
-  linings: [Lining],
-  level: Int,
-  event: Event,
-  figure: Figure,
-) -> Int {
-  tank = tank_read(program, event)
+pub spec fn share(bore: Wellbore, level: Int, event: Event, figure: Figure) -> Int {
+  tank = tank_read_or_active(bore.program, event)
   missing = if event is :level(reading) {
-    level + gain(program, depth, linings, event, tank) - reading.liters.units
+    level + gain(bore, event, tank) - reading.liters.units
   } else {
     0
   }
 
-  bit = depth_after(depth, event)
-  is_in_rock = every lining in linings { lining.bottom_m != bit }
-  layer = if tank == active and is_in_rock { program.layer_at(bit) } else { none }
+  bit = depth_after(bore.depth, event)
+  is_in_rock = every lining in bore.linings { lining.bottom_m != bit }
+  layer = if tank == active and is_in_rock { bore.program.layer_at(bit) } else { none }
   match figure {
-    :added => added_by(program, event)
-    :displaced => displaced_by(program, depth, linings, event)
-    :lost(cause) => lost_to(program, depth, linings, event, cause)
+    :added => added_by(bore.program, event)
+    :displaced => displaced_by(bore, event)
+    :lost(cause) => lost_to(bore, event, cause)
     :unexplained_in(place) => if place == layer { missing } else { 0 }
     :missing_from(place) => if place == tank { missing } else { 0 }
   }
@@ -174,13 +167,8 @@ pub spec fn share(
 
 // A named loss is one that a hand recorded, the cuttings' share of what was drilled, or the mud
 // that a casing left behind.
-pub spec fn lost_to(
-  program: Program,
-  depth: Depth,
-  linings: [Lining],
-  event: Event,
-  cause: Cause,
-) -> Int {
+pub spec fn lost_to(bore: Wellbore, event: Event, cause: Cause) -> Int {
+  (program, depth) = (bore.program, bore.depth)
   match cause {
     :surface(kind) => match event {
       :loss(loss) if loss.cause == kind => loss.liters.units
@@ -202,7 +190,7 @@ pub spec fn lost_to(
     :behind_casing(at) => {
       :casing(job) = event else return 0
       layer = program.layers.get(at) else return 0
-      left_behind(program, linings, job, layer)
+      left_behind(bore, job, layer)
     }
   }
 }
@@ -211,9 +199,8 @@ pub spec fn lost_to(
 pub spec fn total(program: Program, entries: [Entry], figure: Figure) -> Int {
   last = entries.last() else return 0
   (earlier, event) = (entries[..entries.size - 1], last.event.value)
-  booked = level(program, earlier, tank_read(program, event))
-  total(program, earlier, figure)
-    + share(program, depth(earlier), linings(program, earlier), booked, event, figure)
+  booked = level(program, earlier, tank_read_or_active(program, event))
+  total(program, earlier, figure) + share(wellbore(program, earlier), booked, event, figure)
 }
 
 // A figure's total for a period, given the entries from before it opens and before it closes.

@@ -19,7 +19,7 @@ fn Ledger.set_casing(edit self, job: CasingJob) {
   prove tanks.sum(tank => tank.in_hole.units) == @tanks.sum(tank => tank.in_hole.units)
   prove tanks.sum(tank => tank.liters + tank.in_hole)
     == @tanks.sum(tank => tank.liters + tank.in_hole) + stored
-  prove displaced.units == reckoning.displaced_by(@program, @depth, @linings, :casing(job))
+  prove displaced.units == reckoning.displaced_by(@wellbore(), :casing(job))
   tanks[active].shrink_hole(in_hole, balance: displaced - stored - job.dumped_liters)
 
   @tanks = tanks
@@ -30,13 +30,13 @@ fn Ledger.set_casing(edit self, job: CasingJob) {
   prove every cause: Cause {
     milliliters_lost(behind, cause)
         + (if cause == :surface(:dumped) { job.dumped_liters.units } else { 0 })
-      == reckoning.lost_to(@program, @depth, old @linings, :casing(job), cause)
+      == reckoning.lost_to((old self).wellbore(), :casing(job), cause)
   }
 
   prove every cause: Cause {
     milliliters_lost(@losses, cause)
       == milliliters_lost(old @losses, cause)
-        + reckoning.lost_to(@program, @depth, old @linings, :casing(job), cause)
+        + reckoning.lost_to((old self).wellbore(), :casing(job), cause)
   }
 }
 

@@ -10,6 +10,7 @@ fn is_large_gain(gain: Liters, tank: Tank) -> Bool { gain * gauge_error_parts > 
 fn Ledger.read_level(edit self, reading: Reading) {
   claim @depth >= old @depth
   claim if succeeds { spares_new_hole(old self, self) }
+  claim if succeeds { takes_large_gains_for_water(old self, self) }
   claim if succeeds { follows(old self, self, :level(reading)) }
   claim if succeeds { accounts_for(old self, self, :level(reading)) }
 
@@ -22,6 +23,7 @@ fn Ledger.read_reserve(edit self, tank: Size, reading: Reading) {
   proved require tank != active, @program.find_tank(reading.tank) == tank
   claim @depth >= old @depth
   claim if succeeds { spares_new_hole(old self, self) }
+  claim if succeeds { takes_large_gains_for_water(old self, self) }
   claim if succeeds { follows(old self, self, :level(reading)) }
   claim if succeeds { accounts_for(old self, self, :level(reading)) }
 
@@ -41,6 +43,7 @@ fn Ledger.read_reserve(edit self, tank: Size, reading: Reading) {
 fn Ledger.read_active(edit self, reading: Reading) {
   proved require reading.tank == @program.active_tank.name
   claim if succeeds { spares_new_hole(old self, self) }
+  claim if succeeds { takes_large_gains_for_water(old self, self) }
   claim if succeeds { follows(old self, self, :level(reading)) }
   claim if succeeds { accounts_for(old self, self, :level(reading)) }
 
@@ -53,10 +56,10 @@ fn Ledger.read_active(edit self, reading: Reading) {
   @losses.extend(drilling.losses)
   @depth = depth
   @differences.push(Difference { tank: active, layer, liters: expected - reading.liters })
-  prove reckoning.tank_read(@program, :level(reading)) == active
+  prove reckoning.tank_read_or_active(@program, :level(reading)) == active
   prove every cause: Cause {
     milliliters_lost(drilling.losses, cause)
-      == reckoning.lost_to(@program, old @depth, @linings, :level(reading), cause)
+      == reckoning.lost_to((old self).wellbore(), :level(reading), cause)
   }
 
   prove every cause: Cause {

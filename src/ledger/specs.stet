@@ -25,6 +25,10 @@ pub spec fn Ledger.total(self, figure: Figure) -> Int {
   }
 }
 
+pub spec fn Ledger.wellbore(self) -> Wellbore {
+  Wellbore { program: @program, depth: @depth, linings: @linings }
+}
+
 // Whether one ledger has the depth, the casings and the levels that an event gives the other.
 spec fn follows(before: Ledger, after: Ledger, event: Event) -> Bool {
   after.program == before.program
@@ -32,19 +36,17 @@ spec fn follows(before: Ledger, after: Ledger, event: Event) -> Bool {
     and after.linings == reckoning.linings_after(before.program, before.linings, event)
     and after.tanks.size == before.tanks.size
     and every at, tank in before.tanks {
-      after.tanks[at].liters.units == reckoning.level_after(
-        before.program, before.depth, before.linings, tank.liters.units, event, at,
-      )
+      after.tanks[at].liters.units
+        == reckoning.level_after(before.wellbore(), tank.liters.units, event, at)
     }
 }
 
 // Whether each figure of the account has grown by just what the event gives it.
 spec fn accounts_for(before: Ledger, after: Ledger, event: Event) -> Bool {
-  level = before.tanks[reckoning.tank_read(before.program, event)].liters.units
+  level = before.tanks[reckoning.tank_read_or_active(before.program, event)].liters.units
   every figure: Figure {
     after.total(figure)
-      == before.total(figure)
-        + reckoning.share(before.program, before.depth, before.linings, level, event, figure)
+      == before.total(figure) + reckoning.share(before.wellbore(), level, event, figure)
   }
 }
 
@@ -81,9 +83,7 @@ spec fn keeps_the_mud(before: Ledger, after: Ledger, job: CasingJob) -> Bool {
   left_hole = before.tanks[active].in_hole.units - after.tanks[active].in_hole.units
   rise = after.tanks.sum(tank => tank.liters.units) - before.tanks.sum(tank => tank.liters.units)
   named = after.losses.sum(loss => loss.liters.units) - before.losses.sum(loss => loss.liters.units)
-  behind = before.program.layers.sum(
-    layer => reckoning.left_behind(before.program, before.linings, job, layer)
-  )
+  behind = before.program.layers.sum(layer => reckoning.left_behind(before.wellbore(), job, layer))
   left_hole == rise + named
     and named == job.dumped_liters.units + behind
     and after.added == before.added

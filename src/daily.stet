@@ -98,7 +98,7 @@ spec fn counts_the_hole(
       == day.tanks.sum(row => row.opening_liters.units) + reckoning.in_hole(program, opening)
     and day.closing_liters.units
       == day.tanks.sum(row => row.closing_liters.units) + reckoning.in_hole(program, closing)
-    and day.new_hole_liters.units == hole.milliliters(program.sections, from, to)
+    and day.new_hole_liters.units == hole.volume_spec(program.sections, from, to)
 }
 
 // Whether the additions, the displaced mud, and the rows for the surface and the tanks, are what

@@ -1,4 +1,6 @@
-// How much a stretch of hole holds, open or cased, and how much mud its cuttings carry away.
+// How much a stretch of hole holds, open or cased, and how much mud its cuttings carry away. A
+// function that ends in `_spec` says, in milliliters, what the one without that ending has to
+// return. Only claims use it.
 import ./program { Casing, Layer, Name, Section }
 import ./units { Depth, Liters, Meters, Millimeters }
 
@@ -23,24 +25,24 @@ fn overlap(top: Depth, bottom: Depth, from: Depth, to: Depth) -> Meters {
 }
 
 fn volume_in_section(section: Section, from: Depth, to: Depth) -> Liters {
-  claim result >= 0 and result.units == milliliters_in(section, from, to)
+  claim result >= 0 and result.units == volume_in_section_spec(section, from, to)
 
   volume_of_a_tenth(section.diameter_mm) * overlap(section.top_m, section.bottom_m, from, to).units
 }
 
-// What the hole holds between two depths, for claims.
-pub spec fn milliliters(sections: [Section], from: Depth, to: Depth) -> Int {
-  sections.sum(section => milliliters_in(section, from, to))
+// What the hole holds between two depths.
+pub spec fn volume_spec(sections: [Section], from: Depth, to: Depth) -> Int {
+  sections.sum(section => volume_in_section_spec(section, from, to))
 }
 
-spec fn milliliters_in(section: Section, from: Depth, to: Depth) -> Int {
+spec fn volume_in_section_spec(section: Section, from: Depth, to: Depth) -> Int {
   tenths = min(section.bottom_m, to).units - max(section.top_m, from).units
   if tenths > 0 { tenths * volume_of_a_tenth(section.diameter_mm).units } else { 0 }
 }
 
 // The volume of the hole between two depths, which is also that of the rock that came out of it.
 pub fn volume(sections: [Section], from: Depth, to: Depth) -> Liters {
-  claim result >= 0 and result.units == milliliters(sections, from, to)
+  claim result >= 0 and result.units == volume_spec(sections, from, to)
 
   Liters.units(sections.sum(section => volume_in_section(section, from, to).units))
 }
@@ -77,19 +79,19 @@ spec fn in_open_tenth(sections: [Section], at: Int) -> Int {
   })
 }
 
-// What a cased hole holds between two depths, which are in tenths of a meter, for claims.
-pub spec fn inside(sections: [Section], linings: [Lining], from: Int, to: Int) -> Int {
+// What a cased hole holds between two depths, which are in tenths of a meter.
+pub spec fn volume_inside_spec(sections: [Section], linings: [Lining], from: Int, to: Int) -> Int {
   claim result >= 0
   decreases to - from
 
   if to <= from { return 0 }
-  inside(sections, linings, from, to - 1) + in_tenth(sections, linings, to - 1)
+  volume_inside_spec(sections, linings, from, to - 1) + in_tenth(sections, linings, to - 1)
 }
 
 // What the hole holds between two depths, with these casings in it.
 // allow(deep-input): a well has at most 20 sections, and each is cased once
 pub fn volume_inside(sections: [Section], linings: [Lining], from: Depth, to: Depth) -> Liters {
-  claim result >= 0 and result.units == inside(sections, linings, from.units, to.units)
+  claim result >= 0 and result.units == volume_inside_spec(sections, linings, from.units, to.units)
   decreases linings.size
 
   if to <= from { return 0 }
@@ -107,8 +109,9 @@ pub fn volume_inside(sections: [Section], linings: [Lining], from: Depth, to: De
 
 pub proof fn insides_add_up(sections: [Section], linings: [Lining], from: Int, to: Int) {
   require 0 <= from <= to
-  claim inside(sections, linings, 0, from) + inside(sections, linings, from, to)
-    == inside(sections, linings, 0, to)
+  claim volume_inside_spec(sections, linings, 0, from)
+      + volume_inside_spec(sections, linings, from, to)
+    == volume_inside_spec(sections, linings, 0, to)
   decreases to
 
   if from < to { insides_add_up(sections, linings, from, to - 1) }
@@ -117,7 +120,8 @@ pub proof fn insides_add_up(sections: [Section], linings: [Lining], from: Int, t
 // Below every casing, the hole holds what was drilled.
 pub proof fn is_open_below(sections: [Section], linings: [Lining], from: Depth, to: Depth) {
   require from <= to, every lining in linings { lining.bottom_m <= from }
-  claim inside(sections, linings, from.units, to.units) == milliliters(sections, from, to)
+  claim volume_inside_spec(sections, linings, from.units, to.units)
+    == volume_spec(sections, from, to)
   decreases to.units
 
   if from < to { is_open_below(sections, linings, from, to - 0.1) }
@@ -129,10 +133,10 @@ proof fn newest_lines_it(sections: [Section], linings: [Lining], from: Int, to: 
   spec (older, newest) = (linings[..linings.size - 1], linings[linings.size - 1])
   spec (top, bottom) = (newest.casing.top_m.units, newest.bottom_m.units)
   spec tenth = volume_of_a_tenth(newest.casing.inner_diameter_mm).units
-  claim inside(sections, linings, from, to)
-    == inside(sections, older, from, min(to, top))
+  claim volume_inside_spec(sections, linings, from, to)
+    == volume_inside_spec(sections, older, from, min(to, top))
       + tenth * max(min(to, bottom) - max(from, top), 0)
-      + inside(sections, older, max(from, bottom), to)
+      + volume_inside_spec(sections, older, max(from, bottom), to)
 
   decreases to - from
 
@@ -143,12 +147,12 @@ pub fn meters_in_layer(layer: Layer, from: Depth, to: Depth) -> Meters {
   overlap(layer.top_m, layer.bottom_m, from, to)
 }
 
-// The layer's share of the rock that came out of it, to the nearest milliliter, for claims.
-pub spec fn carried(sections: [Section], layer: Layer, from: Depth, to: Depth) -> Int {
+// The layer's share of the rock that came out of it, to the nearest milliliter.
+pub spec fn cuttings_loss_spec(sections: [Section], layer: Layer, from: Depth, to: Depth) -> Int {
   claim result >= 0
   claim if min(to, layer.bottom_m) <= max(from, layer.top_m) { result == 0 }
 
-  rock = milliliters(sections, max(from, layer.top_m), min(to, layer.bottom_m))
+  rock = volume_spec(sections, max(from, layer.top_m), min(to, layer.bottom_m))
   hundredths = rock * layer.cuttings_loss_percent
   (whole, rest) = (hundredths / 100, hundredths % 100)
   if rest > 50 or rest == 50 and whole % 2 == 1 { whole + 1 } else { whole }
@@ -158,7 +162,7 @@ pub spec fn carried(sections: [Section], layer: Layer, from: Depth, to: Depth) -
 pub fn cuttings_loss(sections: [Section], layer: Layer, from: Depth, to: Depth) -> Liters {
   claim result >= 0
   claim if layer.cuttings_loss_percent == 0 { result == 0 }
-  claim result.units == carried(sections, layer, from, to)
+  claim result.units == cuttings_loss_spec(sections, layer, from, to)
 
   if meters_in_layer(layer, from, to) == 0 { return 0 }
   rock = volume(sections, max(from, layer.top_m), min(to, layer.bottom_m))
@@ -166,8 +170,8 @@ pub fn cuttings_loss(sections: [Section], layer: Layer, from: Depth, to: Depth) 
 }
 
 // The mud between a new casing's outside and what was the hole's wall, in the part of this layer
-// that's above the cement, for claims.
-pub spec fn behind(
+// that's above the cement.
+pub spec fn left_behind_spec(
   sections: [Section],
   older: [Lining],
   casing: Casing,
@@ -176,7 +180,7 @@ pub spec fn behind(
 ) -> Int {
   (from, to) = (max(casing.top_m, layer.top_m).units, min(cement_top, layer.bottom_m).units)
   if to <= from { return 0 }
-  inside(sections, older, from, to)
+  volume_inside_spec(sections, older, from, to)
     - (to - from) * volume_of_a_tenth(casing.outer_diameter_mm).units
 }
 
@@ -188,7 +192,7 @@ pub fn left_behind(
   cement_top: Depth,
   layer: Layer,
 ) -> Liters {
-  claim result.units == behind(sections, older, casing, cement_top, layer)
+  claim result.units == left_behind_spec(sections, older, casing, cement_top, layer)
 
   (from, to) = (max(casing.top_m, layer.top_m), min(cement_top, layer.bottom_m))
   tenths = meters_in_layer(layer, casing.top_m, cement_top).units

@@ -78,7 +78,8 @@ pub type Ledger {
 
   // The hole is always full, and no more than full.
   claim @tanks.size > 0
-    and @tanks[active].in_hole.units == hole.inside(@program.sections, @linings, 0, @depth.units)
+    and @tanks[active].in_hole.units
+      == hole.volume_inside_spec(@program.sections, @linings, 0, @depth.units)
   claim every at in 1..@tanks.size { @tanks[at].in_hole == 0 }
 
   // No casing reaches below the bit, so new hole is always open.
@@ -93,7 +94,7 @@ pub fn Ledger.new(program: Program) -> Ledger {
 pub fn Ledger.held(self) -> Liters {
   claim result.units
     == @tanks.sum(tank => tank.liters.units)
-      + hole.inside(@program.sections, @linings, 0, @depth.units)
+      + hole.volume_inside_spec(@program.sections, @linings, 0, @depth.units)
 
   @tanks.sum(tank => tank.liters + tank.in_hole)
 }

@@ -33,8 +33,9 @@ pub spec fn covers(order: [OrderLine], now: Ledger, earlier: [Stage], batches: [
     and every at, line in order {
       line.product == now.program.products[at].name
         and line.in_stock == now.stock[at]
-        and line.needed_before == earlier.sum(stage => sacks_in(stage.supply.batches, line.product))
-        and line.needed == sacks_in(batches, line.product)
+        and line.needed_before
+          == earlier.sum(stage => sacks_used_spec(stage.supply.batches, line.product))
+        and line.needed == sacks_used_spec(batches, line.product)
         and line.to_order >= 0
         and now.stock[at] + line.to_order >= line.needed_before + line.needed
         and (line.to_order == 0
@@ -43,7 +44,7 @@ pub spec fn covers(order: [OrderLine], now: Ledger, earlier: [Stage], batches: [
 }
 
 fn sacks_used(batches: [Batch], product: Str) -> Int {
-  claim result == sacks_in(batches, product)
+  claim result == sacks_used_spec(batches, product)
 
   batches.sum(batch => {
     batch.times * batch.mix.charge.sacks
@@ -52,7 +53,7 @@ fn sacks_used(batches: [Batch], product: Str) -> Int {
   })
 }
 
-spec fn sacks_in(batches: [Batch], product: Str) -> Int {
+spec fn sacks_used_spec(batches: [Batch], product: Str) -> Int {
   batches.sum(
     batch => batch.times * batch.mix.charge.sacks.sum(sacks => if sacks.product.name == product {
       sacks.count

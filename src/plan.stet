@@ -10,8 +10,8 @@ import ./program { Program, Section }
 import ./reckoning
 import ./start { Start, is_start_of, unfinished_above }
 import ./supply {
-  Batch, NoMix, Supply, counts_mud_once, has_none_too_many, milliliters, needs_treating,
-  repeats_no_small_mix, starts_from, supply_for, treats_first,
+  Batch, NoMix, Supply, counts_mud_once, has_none_too_many, needs_treating, repeats_no_small_mix,
+  starts_from, supply_for, total_spec, treats_first,
 }
 import ./units { Depth, Liters }
 
@@ -161,7 +161,7 @@ fn stage_from(start: Start, program: Program, section: Section, mixing_tank: Siz
     not can_be_mixed(Formula.of(program, section.mud), start.tanks[mixing_tank].capacity)
   }
 
-  claim if succeeds { milliliters(result.supply) >= result.demand.total().units }
+  claim if succeeds { total_spec(result.supply) >= result.demand.total().units }
   claim if succeeds {
     has_none_too_many(result.supply, result.demand.total().units)
   }
@@ -185,7 +185,7 @@ fn stage_from(start: Start, program: Program, section: Section, mixing_tank: Siz
 
 // Whether that's what the ledger will book for drilling to the section's bottom, and the spare mud.
 spec fn is_demand_of(demand: Demand, program: Program, from: Depth, section: Section) -> Bool {
-  demand.new_hole_liters.units == hole.milliliters(program.sections, from, section.bottom_m)
+  demand.new_hole_liters.units == hole.volume_spec(program.sections, from, section.bottom_m)
     and demand.cuttings_liters.units == reckoning.on_cuttings(program, from, section.bottom_m)
     and demand.spare_liters == section.spare_liters
 }

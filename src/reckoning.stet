@@ -13,7 +13,7 @@ pub spec data Wellbore { program: Program, depth: Depth, linings: [Lining] }
 
 // The mud that's expected to leave on cuttings between two depths.
 pub spec fn on_cuttings(program: Program, from: Depth, to: Depth) -> Int {
-  program.layers.sum(layer => hole.carried(program.sections, layer, from, to))
+  program.layers.sum(layer => hole.cuttings_loss_spec(program.sections, layer, from, to))
 }
 
 pub spec fn depth_after(depth: Depth, event: Event) -> Depth {
@@ -35,19 +35,19 @@ pub spec fn linings_after(program: Program, linings: [Lining], event: Event) -> 
 }
 
 // The mud that a casing leaves behind at a layer's depths.
-pub spec fn left_behind(bore: Wellbore, job: CasingJob, layer: Layer) -> Int {
+pub spec fn trapped_by(bore: Wellbore, job: CasingJob, layer: Layer) -> Int {
   casing = lining_for(bore.program, job)?.casing else return 0
   cement_top = job.cement_top_m else casing.top_m
-  hole.behind(bore.program.sections, bore.linings, casing, cement_top, layer)
+  hole.left_behind_spec(bore.program.sections, bore.linings, casing, cement_top, layer)
 }
 
 // The mud that no longer fits in the hole, and isn't left behind.
 pub spec fn displaced_by(bore: Wellbore, event: Event) -> Int {
   :casing(job) = event else return 0
   relined = linings_after(bore.program, bore.linings, event)
-  hole.inside(bore.program.sections, bore.linings, 0, bore.depth.units)
-    - hole.inside(bore.program.sections, relined, 0, bore.depth.units)
-    - bore.program.layers.sum(layer => left_behind(bore, job, layer))
+  hole.volume_inside_spec(bore.program.sections, bore.linings, 0, bore.depth.units)
+    - hole.volume_inside_spec(bore.program.sections, relined, 0, bore.depth.units)
+    - bore.program.layers.sum(layer => trapped_by(bore, job, layer))
 }
 
 pub spec fn in_a_sack(program: Program, product: Str) -> Int {
@@ -82,7 +82,7 @@ pub spec fn gain(bore: Wellbore, event: Event, tank: Int) -> Int {
     :depth(_) | :level(_) => {
       if tank != active { return 0 }
       deeper = depth_after(depth, event)
-      -hole.milliliters(program.sections, depth, deeper) - on_cuttings(program, depth, deeper)
+      -hole.volume_spec(program.sections, depth, deeper) - on_cuttings(program, depth, deeper)
     }
     :casing(job) => if tank == active {
       displaced_by(bore, event)
@@ -123,7 +123,7 @@ pub spec fn wellbore(program: Program, entries: [Entry]) -> Wellbore {
 
 // What the hole holds after all of these entries.
 pub spec fn in_hole(program: Program, entries: [Entry]) -> Int {
-  hole.inside(program.sections, linings(program, entries), 0, depth(entries).units)
+  hole.volume_inside_spec(program.sections, linings(program, entries), 0, depth(entries).units)
 }
 
 // A tank's level after all of these entries.
@@ -159,15 +159,15 @@ pub spec fn share(bore: Wellbore, level: Int, event: Event, figure: Figure) -> I
   match figure {
     :added => added_by(bore.program, event)
     :displaced => displaced_by(bore, event)
-    :lost(cause) => lost_to(bore, event, cause)
+    :lost(cause) => loss_share(bore, event, cause)
     :unexplained_in(place) => if place == layer { missing } else { 0 }
     :missing_from(place) => if place == tank { missing } else { 0 }
   }
 }
 
-// A named loss is one that a hand recorded, the cuttings' share of what was drilled, or the mud
-// that a casing left behind.
-pub spec fn lost_to(bore: Wellbore, event: Event, cause: Cause) -> Int {
+// What an event adds to a named loss. That's one that a hand recorded, the cuttings' share of what
+// was drilled, or the mud that a casing left behind.
+pub spec fn loss_share(bore: Wellbore, event: Event, cause: Cause) -> Int {
   (program, depth) = (bore.program, bore.depth)
   match cause {
     :surface(kind) => match event {
@@ -185,12 +185,12 @@ pub spec fn lost_to(bore: Wellbore, event: Event, cause: Cause) -> Int {
     }
     :cuttings(at) => {
       layer = program.layers.get(at) else return 0
-      hole.carried(program.sections, layer, depth, depth_after(depth, event))
+      hole.cuttings_loss_spec(program.sections, layer, depth, depth_after(depth, event))
     }
     :behind_casing(at) => {
       :casing(job) = event else return 0
       layer = program.layers.get(at) else return 0
-      left_behind(bore, job, layer)
+      trapped_by(bore, job, layer)
     }
   }
 }

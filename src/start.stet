@@ -104,8 +104,12 @@ spec fn is_passed(section: Section, now: Ledger) -> Bool {
 // Whether that's the active tank, with a full hole, as the section just above should leave them.
 spec fn is_left_at_top(tank: Tank, now: Ledger, section: Section) -> Bool {
   tank.capacity == now.program.active_tank.capacity_liters
-    and tank.in_hole.units
-      == hole.inside(now.program.sections, linings_above(now, section), 0, section.top_m.units)
+    and tank.in_hole.units == hole.volume_inside_spec(
+      now.program.sections,
+      linings_above(now, section),
+      0,
+      section.top_m.units,
+    )
     and any upper in now.program.sections {
       ends = upper.mud.min_density.units + upper.mud.max_density.units
       upper.bottom_m == section.top_m

@@ -12,12 +12,12 @@ pub data Supply { ready: Liters, batches: List<Batch> }
 
 pub type NoMix = for_active_tank | for_mixing_tank | too_small_to_repeat
 
-pub spec fn milliliters(supply: Supply) -> Int {
+pub spec fn total_spec(supply: Supply) -> Int {
   supply.ready.units + supply.batches.sum(batch => batch.mix.after.liters.units * batch.times)
 }
 
 pub fn Supply.total(self) -> Liters {
-  claim result.units == milliliters(self)
+  claim result.units == total_spec(self)
 
   @ready + @batches.sum(batch => batch.mix.after.liters * batch.times)
 }
@@ -27,7 +27,7 @@ pub fn supply_for(tanks: [Tank], mixing_tank: Size, formula: Formula, wanted: Li
     fails NoMix {
   proved require active < mixing_tank < tanks.size, tanks[mixing_tank].in_hole == 0
   claim if succeeds {
-    milliliters(result) >= wanted.units and has_none_too_many(result, wanted.units)
+    total_spec(result) >= wanted.units and has_none_too_many(result, wanted.units)
   }
 
   claim if succeeds { follow_formula(result.batches, formula) }
@@ -173,7 +173,7 @@ fn Supply.add_batch_or_ready_mud(edit self, tank: Size, take proposed: Mix) {
 // Makes a mix as many times as it takes to yield `liters`.
 fn Supply.add_batches(edit self, tank: Size, take proposed: Mix, liters: Liters) {
   proved require liters > 0
-  claim 0 <= milliliters(self) - milliliters(old self) - liters.units < proposed.after.liters.units
+  claim 0 <= total_spec(self) - total_spec(old self) - liters.units < proposed.after.liters.units
 
   times = liters.units.ceil_div(proposed.after.liters.units)
   @batches.push(Batch { tank, times, mix: proposed })
@@ -214,7 +214,7 @@ pub spec fn treats_first(supply: Supply, tank: Tank) -> Bool {
 // Whether the mud would fall short without the last batch of new mud.
 pub spec fn has_none_too_many(supply: Supply, wanted: Int) -> Bool {
   last = supply.batches.last() else return true
-  last.tank == active or milliliters(supply) - last.mix.after.liters.units < wanted
+  last.tank == active or total_spec(supply) - last.mix.after.liters.units < wanted
 }
 
 // Whether each mix that's made more than once, or is listed again, leaves its tank a quarter full.

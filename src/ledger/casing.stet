@@ -30,13 +30,13 @@ fn Ledger.set_casing(edit self, job: CasingJob) {
   prove every cause: Cause {
     milliliters_lost(behind, cause)
         + (if cause == :surface(:dumped) { job.dumped_liters.units } else { 0 })
-      == reckoning.lost_to((old self).wellbore(), :casing(job), cause)
+      == reckoning.loss_share((old self).wellbore(), :casing(job), cause)
   }
 
   prove every cause: Cause {
     milliliters_lost(@losses, cause)
       == milliliters_lost(old @losses, cause)
-        + reckoning.lost_to((old self).wellbore(), :casing(job), cause)
+        + reckoning.loss_share((old self).wellbore(), :casing(job), cause)
   }
 }
 
@@ -64,12 +64,12 @@ fn Ledger.losses_behind(self, casing: Casing, cement_top: Depth) -> List<Loss> {
   }
 
   claim result.sum(loss => loss.liters.units) == @program.layers.sum(
-    layer => hole.behind(@program.sections, @linings, casing, cement_top, layer)
+    layer => hole.left_behind_spec(@program.sections, @linings, casing, cement_top, layer)
   )
   claim every at: Size {
     milliliters_lost(result, :behind_casing(at))
       == if @program.layers.get(at) is some(layer) {
-        hole.behind(@program.sections, @linings, casing, cement_top, layer)
+        hole.left_behind_spec(@program.sections, @linings, casing, cement_top, layer)
       } else {
         0
       }

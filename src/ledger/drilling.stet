@@ -7,8 +7,8 @@ data Drilling { filled: Amount, lost: Amount, losses: List<Loss> }
 fn Ledger.drilling_to(self, depth: Depth) -> Drilling {
   claim if succeeds {
     @tanks[active].in_hole.units + result.filled.units
-        == hole.inside(@program.sections, @linings, 0, depth.units)
-      and result.filled.units == hole.milliliters(@program.sections, @depth, depth)
+        == hole.volume_inside_spec(@program.sections, @linings, 0, depth.units)
+      and result.filled.units == hole.volume_spec(@program.sections, @depth, depth)
       and result.lost.units == on_cuttings(@program, @depth, depth)
       and result.lost == result.losses.sum(loss => loss.liters)
       and every loss in result.losses { loss.cause is :cuttings(at) and at < @program.layers.size }
@@ -18,7 +18,7 @@ fn Ledger.drilling_to(self, depth: Depth) -> Drilling {
     if succeeds {
       milliliters_lost(result.losses, :cuttings(at))
         == if @program.layers.get(at) is some(layer) {
-          hole.carried(@program.sections, layer, @depth, depth)
+          hole.cuttings_loss_spec(@program.sections, layer, @depth, depth)
         } else {
           0
         }

@@ -59,7 +59,7 @@ fn Ledger.read_active(edit self, reading: Reading) {
   prove reckoning.tank_read_or_active(@program, :level(reading)) == active
   prove every cause: Cause {
     milliliters_lost(drilling.losses, cause)
-      == reckoning.lost_to((old self).wellbore(), :level(reading), cause)
+      == reckoning.loss_share((old self).wellbore(), :level(reading), cause)
   }
 
   prove every cause: Cause {

@@ -53,7 +53,7 @@ spec fn accounts_for(before: Ledger, after: Ledger, event: Event) -> Bool {
 // Whether the only named loss between two ledgers is on cuttings, and all that's unexplained is the
 // part of the tanks' fall that neither those nor the new hole account for.
 spec fn spares_new_hole(before: Ledger, after: Ledger) -> Bool {
-  new_hole = hole.milliliters(before.program.sections, before.depth, after.depth)
+  new_hole = hole.volume_spec(before.program.sections, before.depth, after.depth)
   cuttings = on_cuttings(before.program, before.depth, after.depth)
   fall = before.tanks.sum(tank => tank.liters.units) - after.tanks.sum(tank => tank.liters.units)
   named = after.losses.sum(loss => loss.liters.units) - before.losses.sum(loss => loss.liters.units)
@@ -83,7 +83,7 @@ spec fn keeps_the_mud(before: Ledger, after: Ledger, job: CasingJob) -> Bool {
   left_hole = before.tanks[active].in_hole.units - after.tanks[active].in_hole.units
   rise = after.tanks.sum(tank => tank.liters.units) - before.tanks.sum(tank => tank.liters.units)
   named = after.losses.sum(loss => loss.liters.units) - before.losses.sum(loss => loss.liters.units)
-  behind = before.program.layers.sum(layer => reckoning.left_behind(before.wellbore(), job, layer))
+  behind = before.program.layers.sum(layer => reckoning.trapped_by(before.wellbore(), job, layer))
   left_hole == rise + named
     and named == job.dumped_liters.units + behind
     and after.added == before.added

@@ -3,7 +3,7 @@
 import json { Json }
 import ./program { Name }
 import ./tank { SackCount }
-import ./units { Depth, Liters, MaterialDensity, TankLiters }
+import ./units { Depth, Liters, MaterialDensity, TankLiters, water_density }
 
 pub type Event =
   | delivery(NamedSacks)
@@ -37,7 +37,7 @@ pub type SackList = List<NamedSacks> where it.size <= 12, "must list at most 12 
 pub data Addition {
   tank: Name,
   fluid_liters: TankLiters = 0,
-  fluid_density: MaterialDensity = 1_000,
+  fluid_density: MaterialDensity = water_density,
   sacks: SackList = [],
 } where fluid_liters > 0 or not sacks.is_empty(), "it must add some fluid or some sacks"
 

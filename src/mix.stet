@@ -7,6 +7,10 @@ import ./units { Density, Liters, MaterialDensity }
 
 pub data DensityRange { low: MaterialDensity, high: MaterialDensity }
 
+pub fn DensityRange.of(mud: Mud) -> DensityRange {
+  DensityRange { low: mud.min_density, high: mud.max_density }
+}
+
 pub fn DensityRange.has(self, density: Density) -> Bool { @low <= density <= @high }
 
 // A section's mud, with its products looked up.
@@ -19,7 +23,7 @@ pub data Formula {
 
 pub fn Formula.of(program: Program, mud: Mud) -> Formula {
   Formula {
-    range: DensityRange { low: mud.min_density, high: mud.max_density },
+    range: DensityRange.of(mud),
     fluid_density: mud.fluid_density,
     weighting: product_named(program, mud.weighting),
     additives: mud.additives.map(each => (product_named(program, each.product), each.kg_per_m3)),

@@ -1,7 +1,9 @@
 // A well's program is what its engineer sets up: the tanks, the products in the sack store, the
 // layers of rock, and the sections of hole to drill.
 import json { Json }
-import ./units { Density, Depth, Kilograms, Liters, MaterialDensity, Millimeters, TankLiters }
+import ./units {
+  Density, Depth, Kilograms, Liters, MaterialDensity, Millimeters, TankLiters, water_density,
+}
 
 pub type Name = Text where 1 <= it.char_count() <= 40
 pub type Capacity = Liters where 100 <= it <= 1_000_000
@@ -33,7 +35,7 @@ pub type Additives = List<Additive> where it.size <= 10, "must list at most 10 a
 pub data Mud {
   min_density: MaterialDensity,
   max_density: MaterialDensity,
-  fluid_density: MaterialDensity = 1_000,
+  fluid_density: MaterialDensity = water_density,
   weighting: Name,
   additives: Additives = [],
 } where min_density < max_density, "its max_density must be above its min_density"
@@ -124,6 +126,11 @@ pub fn Program.find_product(self, name: Str) -> Size? {
 }
 
 pub fn Program.total_depth(self) -> Depth { @sections[@sections.size - 1].bottom_m }
+
+// The section that ends where this one begins. The first has none.
+pub fn Program.section_above(self, section: Section) -> read Section? {
+  @sections.first_where(each => each.bottom_m == section.top_m)
+}
 
 // The layer that was last drilled when the hole is this deep. There's none before drilling begins.
 pub fn Program.layer_at(self, depth: Depth) -> Size? {

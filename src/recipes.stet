@@ -98,7 +98,7 @@ spec fn suits_depth(mixes: [MixView], program: Program, depth: Depth) -> Bool {
 
 // Whether just one of this section and the one above is on oil.
 fn changes_fluid(program: Program, section: Section) -> Bool {
-  upper = program.sections.first_where(each => each.bottom_m == section.top_m) else return false
+  upper = program.section_above(section) else return false
   is_on_oil(upper) != is_on_oil(section)
 }
 

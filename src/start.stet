@@ -2,6 +2,7 @@
 // to be at the section's top.
 import ./hole { Lining }
 import ./ledger { Ledger, active }
+import ./mix { DensityRange }
 import ./program { Section }
 import ./tank { Tank }
 import ./units { Depth }
@@ -20,8 +21,7 @@ pub fn Start.of(now: Ledger, section: Section, taken: Size?) -> Start {
   var tanks: List<Tank> = [active_at_top(now, section)]
   for at in active + 1..now.tanks.size {
     tank = now.tanks[at]
-    is_used =
-      taken == at or above.any(each => each.mud.min_density <= tank.density <= each.mud.max_density)
+    is_used = taken == at or above.any(each => DensityRange.of(each.mud).has(tank.density))
     tanks.push(if is_used { Tank.empty(tank.capacity) } else { tank })
   }
 
@@ -44,8 +44,7 @@ pub fn unfinished_above(now: Ledger, section: Section) -> List<Section> {
 }
 
 fn active_at_top(now: Ledger, section: Section) -> Tank {
-  upper = now.program.sections.first_where(each => each.bottom_m == section.top_m)
-    else panic("sections have no gaps")
+  upper = now.program.section_above(section) else panic("sections have no gaps")
   linings = now.program.sections
     .filter(
       each => each.bottom_m <= section.top_m

@@ -1,6 +1,6 @@
 // The mud in one tank: its level and its density.
 import ./program { Capacity, Product }
-import ./units { Density, Liters }
+import ./units { Density, Liters, water_density }
 
 // Enough to fill the largest tank with the smallest sacks.
 pub type SackCount = Int where 1 <= it <= 10_000_000
@@ -56,7 +56,7 @@ pub type Tank {
   pub readonly capacity: Capacity,
   pub readonly liters: Liters = 0,
   pub readonly in_hole: Liters = 0,
-  pub readonly density: Density = 1_000,
+  pub readonly density: Density = water_density,
 }
   claim 0 <= @liters <= @capacity and @in_hole >= 0
 

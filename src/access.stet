@@ -66,8 +66,8 @@ pub fn well_to_revise(_: Engineer, locked: Locked) -> sql.Writable<Wells, sql.Ev
   Wells.rows().where("id = {locked.well}")
 }
 
-// Shows that this transaction holds a well's lock. Only `journal.change` may ask for one, so no
-// entry is written, and no program revised, without the check that it makes.
+// Shows that this transaction holds a well's lock. Only src/journal.stet may ask for one, so no
+// entry is written, and no program revised, without the checks that it makes.
 pub check Locked { pub readonly well: Int }
 
 // Fails with 404 if there's no such well.

@@ -4,7 +4,7 @@ import json
 import sql { Row }
 import ./events { Event }
 import ./ledger { Ledger, Refusal }
-import ./program { Program }
+import ./program { Name, Program }
 import ./reckoning { Figure }
 
 pub data Entry is Row { id: Int, at: Moment, event: json.AsText<Event> }
@@ -17,6 +17,13 @@ pub data Impossible { entry: Int, at: Moment, refusal: Refusal }
 
 pub spec fn History.before(self, moment: Moment) -> [Entry] {
   @entries.filter(entry => entry.at < moment)
+}
+
+// The products that any of the entries names.
+pub fn History.products_in_use(self) -> Set<Name> {
+  var names = Set<Name>()
+  for entry in @entries { names.extend(entry.event.value.products_named()) }
+  names
 }
 
 // Whether a ledger has the depth, the casings and the levels that these entries give.

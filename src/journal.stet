@@ -1,4 +1,4 @@
-// Loads a well's history, and is the one way to change it.
+// Loads a well's history, and has the only ways to change it.
 import error
 import json
 import sql { Row }
@@ -9,42 +9,39 @@ import ./access { Locked }
 import ./daily
 import ./history { Entry, History, Impossible }
 import ./ledger { Ledger, Refusal }
-import ./program { Name, Program }
+import ./program { Program }
 
 // Each request replays the well, so this bounds its time. It's a year of 137 entries a day.
 const max_entries = 50_000
 
 data StoredProgram is Row { id: Int, program: json.AsText<Program> }
 
+fn load_program(edit tx: Tx, caller: SignedIn<Text>, well: Int) -> Program {
+  error.found(tx.find<StoredProgram>(access.wells(caller), well)).program.value
+}
+
 fn load(edit tx: Tx, caller: SignedIn<Text>, well: Int) -> History {
-  stored = error.found(tx.find<StoredProgram>(access.wells(caller), well))
+  program = load_program(edit tx, caller, well)
 
   // Among entries with the same time, a correction keeps its original's place.
   entries = tx.all<Entry>("""
     select id, at, event from {access.entries(caller, well)}
     where withdrawn_at is null order by at, coalesce(original_id, id)
     """)
-  History { program: stored.program.value, entries }
+
+  // allow(slow-guard): Only Postgres knows that it sorted these, so History has to check. That's one
+  // comparison for each entry, which costs far less than reading it did.
+  History { program, entries }
 }
 
 pub fn current_ledger(edit tx: Tx, caller: SignedIn<Text>, well: Int) -> Ledger {
   history = load(edit tx, caller, well)
-  history.replay() catch _ { panic("`change` saves only what replays") }
+  history.replay() catch _ { panic("only what replays is ever saved") }
 }
 
 pub fn day_account(edit tx: Tx, caller: SignedIn<Text>, well: Int, date: Date) -> daily.Account {
   history = load(edit tx, caller, well)
-  daily.account(history, date) catch _ { panic("`change` saves only what replays") }
-}
-
-// The products that the well's standing entries name.
-pub fn products_in_use(edit tx: Tx, caller: SignedIn<Text>, well: Int) -> Set<Name> {
-  var names = Set<Name>()
-  for entry in load(edit tx, caller, well).entries {
-    names.extend(entry.event.value.products_named())
-  }
-
-  names
+  daily.account(history, date) catch _ { panic("only what replays is ever saved") }
 }
 
 // Runs `write`, and then fails, which rolls that back, unless the whole history can still have
@@ -60,6 +57,47 @@ pub fn change<T: Owned>(
   written = write(edit tx, locked)
   check(load(edit tx, caller, well), last_saved else 0, max_entries)
   written
+}
+
+// Like `change`, for a `write` that replaces the program. The checks come after it, so that its own
+// refusal of a stale revision comes first, and so that they share one reading of the entries.
+pub fn revise<T: Owned>(
+  edit tx: Tx,
+  caller: SignedIn<Text>,
+  well: Int,
+  may_rewrite_past: Bool,
+  write: fn(edit Tx, Locked) -> T fails error.Error,
+) -> T {
+  locked = access.lock_well(edit tx, caller, well)
+  before = load_program(edit tx, caller, well)
+  written = write(edit tx, locked)
+  history = load(edit tx, caller, well)
+
+  // A changed product may also make an entry impossible, and is then the cause to report.
+  if not may_rewrite_past { check_products(before, history) }
+
+  // A revision adds no entry, so any that's refused was already saved.
+  check(history, last_saved: Int.max_value(), entry_limit: max_entries)
+  written
+}
+
+// An entry only counts sacks, so another weight or density would change mud that's already mixed.
+fn check_products(before: Program, history: History) {
+  after = history.program
+  changed = before.products.filter(
+    product => after.find_product(product.name) is some(at) and after.products[at] != product
+  )
+  if changed.is_empty() { return }
+
+  in_use = history.products_in_use()
+  product = changed.first_where(each => in_use.has(each.name)) else return
+  fail error.with_field(
+    error.conflict(
+      "an entry names this product, so its sack_kg and density can't change. Add a new product instead. To put right a mistyped figure, send rewrite_past as true.",
+      code: "product_in_use",
+    ),
+    product.name,
+  )
 }
 
 fn check(history: History, last_saved: Int, entry_limit: Int) {

@@ -45,7 +45,7 @@ fn main() {
   // Check the settings first, since a migration can't be undone.
   http_config.validate(host)
 
-  // A well's writers take turns by its lock, in `journal.change`. Each reads all of its entries, so
+  // A well's writers take turns by its lock, in src/journal.stet. Each reads all of its entries, so
   // serializable transactions would only keep failing each other.
   var opened = db.open_from_settings(db.all_read_committed())
   opened.migrate<database.Migrations>()

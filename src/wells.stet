@@ -7,7 +7,7 @@ import server/http { Created, SignedIn }
 import server/owned
 import server/row
 import server/verbs { Verbs }
-import ./access { Engineer, Locked }
+import ./access { Engineer }
 import ./journal
 import ./program { Diameter, Program }
 import ./retries
@@ -82,9 +82,9 @@ fn revise_well(
 ) -> Saved {
   retries.once(edit tx, engineer.caller, request, revised, first => {
     check_casings(revised.program)
-    journal.change(edit first, engineer.caller, id, (same, locked) => {
-      before = show_well(engineer.caller, edit same, id).program.value
-      saved = same.execute_one<Saved>("""
+    may_rewrite_past = revised.rewrite_past else false
+    journal.revise(edit first, engineer.caller, id, may_rewrite_past, (same, locked) => {
+      same.execute_one<Saved>("""
         update {access.well_to_revise(engineer, locked)}
         set program = {json.AsText(copy revised.program)}, revision = revision + 1
         where revision = {revised.revision} returning id, revision
@@ -93,35 +93,6 @@ fn revise_well(
           "The program has changed since that revision.",
           code: "stale_revision",
         )
-      if not (revised.rewrite_past else false) {
-        check_products(edit same, engineer.caller, locked, before, revised.program)
-      }
-
-      saved
     })
   })
-}
-
-// An entry only counts sacks, so another weight or density would change mud that's already mixed.
-fn check_products(
-  edit tx: Tx,
-  caller: SignedIn<Text>,
-  locked: Locked,
-  before: Program,
-  after: Program,
-) {
-  changed = before.products.filter(
-    product => after.find_product(product.name) is some(at) and after.products[at] != product
-  )
-  if changed.is_empty() { return }
-
-  in_use = journal.products_in_use(edit tx, caller, locked.well)
-  product = changed.first_where(each => in_use.has(each.name)) else return
-  fail error.with_field(
-    error.conflict(
-      "an entry names this product, so its sack_kg and density can't change. Add a new product instead. To put right a mistyped figure, send rewrite_past as true.",
-      code: "product_in_use",
-    ),
-    product.name,
-  )
 }

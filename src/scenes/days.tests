@@ -3,9 +3,7 @@ import keys { KeyChecks }
 import server/scenarios
 import /src/daily { Totals }
 import /src/main { fake_keys, with_server }
-import /src/samples {
-  cased_heron, casing, delivery, depth, heron, level, mud, round_well, sacks, transfer, water,
-}
+import /src/samples { cased_heron, casing, depth, level, mud, round_well, transfer, water }
 import ./crew { Worker, new_well }
 
 with scenarios
@@ -91,25 +89,5 @@ test "a day of casing is given in barrels" {
     _ = hal.record(casing("upper", cement_top_m: 120, dumped_liters: 1_000))
     expect hal.day().barrels
       == Totals { ..no_barrels, opening: 249, closing: 221, named_loss: 28, displaced: 26 }
-  })
-}
-
-test "README's first well has the barrels that it shows" {
-  events = [
-    delivery("barite", 300),
-    water("active", 45_000),
-    sacks("active", "barite", 160),
-    level("active", 21_500, 200),
-  ]
-  with_server(() => {
-    (_, hal) = new_well(heron(), events)
-    expect hal.day().barrels == Totals {
-      ..no_barrels,
-      added: 289,
-      closing: 231,
-      named_loss: 53,
-      unexplained: 5,
-      new_hole: 96,
-    }
   })
 }

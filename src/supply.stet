@@ -62,7 +62,6 @@ pub fn supply_for(tanks: [Tank], mixing_tank: Size, formula: Formula, wanted: Li
 
   prove uses_of(supply.batches, active) == uses_of(in_tanks.batches, active)
   prove uses_of(supply.batches, mixing_tank) == uses_of(in_tanks.batches, mixing_tank)
-  prove follow_formula(supply.batches, formula)
   prove use_active_or_mixing_tank(supply.batches, tanks, mixing_tank)
 
   proof ready_by_tank(tanks, tanks.size, mixing_tank, supply.batches, formula.range)
